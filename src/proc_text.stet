@@ -1,0 +1,68 @@
+// Parses the files that Linux keeps in /proc. Each parser returns none for text in another form.
+
+// Linux keeps only this many bytes of the name of a process or a thread.
+pub const max_name_bytes = 15
+
+// The files give CPU time in hundredths of a second, whatever the kernel's own tick is.
+const clock_tick = 10ms
+
+pub data Stat {
+  name: Text,
+  cpu: Duration,
+  started: Size,  // in clock ticks since boot
+}
+
+pub type State = running | asleep | dead
+
+pub data Status {
+  process_id: Size,
+  state: State,
+  sleeps: Size,  // voluntary context switches
+}
+
+fn count(word: [u8]) -> Size? { Size.of(try word.parse_digits(10)) }
+
+// Finds the value on a line such as "Tgid:\t12".
+fn field(text: [u8], key: Str) -> [u8]? {
+  for line in text.split('\n') {
+    if line.cut(':') is (name, some(value)) and name == key.bytes { return value.trim() }
+  }
+
+  none
+}
+
+pub fn stat(text: [u8]) -> Stat? {
+  // The name is in parentheses, and may itself hold parentheses, spaces and line breaks.
+  (_, some(from_name)) = text.cut('(') else return none
+  (name, some(rest)) = from_name.cut_last(')') else return none
+
+  // proc(5) numbers the fields from 1, and the first one after the name is number 3.
+  words = rest.words().list()
+  user_ticks = try count(try words.get(14 - 3))
+  system_ticks = try count(try words.get(15 - 3))
+  Stat {
+    name: name.trim_partial_char().utf8_lossy(),
+    cpu: clock_tick * (user_ticks + system_ticks),
+    started: try count(try words.get(22 - 3)),
+  }
+}
+
+pub fn status(text: [u8]) -> Status? {
+  state: State = match try (try field(text, "State")).first() {
+    'R' => :running
+    'Z' | 'X' => :dead
+    else => :asleep
+  }
+
+  Status {
+    process_id: try count(try field(text, "Tgid")),
+    state,
+    sleeps: try count(try field(text, "voluntary_ctxt_switches")),
+  }
+}
+
+// Returns how long a thread has been ready to run without getting a processor.
+pub fn time_queued(schedstat: [u8]) -> Duration? {
+  nanos = try (try schedstat.words().get(1)).parse_digits(10)
+  1us * (nanos / 1000)
+}

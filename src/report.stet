@@ -1,0 +1,62 @@
+// Words the findings as plain text.
+import unicode
+import ./sampler { Sample }
+import ./threads { Task, Thread, Window }
+
+fn label(task: Task) -> Text { "{task.name}[{task.id}]" }
+
+fn per_second(count: Int, window: Duration) -> Text {
+  (F64(count) / window.float_seconds()).to_fixed(2)
+}
+
+// Lays out a titled table, or nothing if it has no rows. The layout replaces any control characters
+// in a name.
+fn section(
+  title: Str,
+  take header: List<Text>,
+  take rows: List<List<Text>>,
+  aligned: [unicode.Align] = [],
+) -> Text {
+  if rows.is_empty() { return "" }
+  rows.insert(0, header)
+  "\n{title}\n{unicode.format_table(rows, aligned)}"
+}
+
+fn thread_row(thread: Thread) -> List<Text> {
+  cpu_percent = 100.0 * thread.cpu.float_seconds() / thread.window.float_seconds()
+  [
+    label(thread.process),
+    label(thread.task),
+    per_second(thread.wakeups, thread.window),
+    "{cpu_percent.to_fixed(0)}%",
+  ]
+}
+
+fn threads_section(sample: Sample) -> Text {
+  section("Threads", ["PROCESS", "THREAD", "WAKEUPS/S", "CPU"], sample.threads.map(thread_row), [
+    :left,
+    :left,
+    :right,
+    :right,
+  ])
+}
+
+fn unmeasured_section(sample: Sample) -> Text {
+  section(
+    "Threads that couldn't be measured",
+    ["PROCESS", "THREAD", "WHY"],
+    sample.unmeasured.map(thread => [
+      label(thread.process),
+      label(thread.task),
+      "{thread.change.name} during the sample",
+    ]),
+  )
+}
+
+pub fn text(sample: Sample, length: Window) -> Text {
+  thread_count = sample.threads.size.with_noun("thread", "threads")
+  process_count = sample.processes.size.with_noun("process", "processes")
+  "Sampled {thread_count} of {process_count} for {length}.\n"
+    + threads_section(sample)
+    + unmeasured_section(sample)
+}

@@ -1,0 +1,161 @@
+// Looks at the robot's processes in /proc, sleeps, and looks again. It does nothing in between, so
+// that it adds no wakeups of its own.
+import io
+import tasks
+import ./proc_text
+import ./threads { Reading, Task, Thread, Window }
+
+pub type Problem = no_process(Text) | unknown_format(Text) | interrupted
+
+Problem is Shown {
+  fn text(self) -> Text {
+    match self {
+      :no_process(target) => "no running process has the id or name {target}"
+      :unknown_format(file) => "{file} isn't in the form that Linux writes"
+      :interrupted => "the sample was interrupted"
+    }
+  }
+}
+
+// A thread that was there at only one of the looks, so that its wakeups can't be counted.
+pub data Unmeasured { process: Task, task: Task, change: Change }
+
+pub type Change = started | ended
+
+pub data Sample {
+  processes: List<Task>,
+  threads: List<Thread> = [],
+  unmeasured: List<Unmeasured> = [],
+}
+
+// Lists the numbered entries of a folder in order. A folder that has gone has none.
+fn ids_in(folder: Path) -> List<Size> {
+  names = io.list_names(folder) catch e {
+    if e.reason is not :missing and io.exists(folder) { fail e }
+    return []
+  }
+
+  names.filter_map(name => Size.of(try name.parse_digits(10))).sorted()
+}
+
+// Returns none if the file isn't there. A task that ends in the middle of a read gives other errors
+// than `missing`, so those are told apart by looking again.
+fn read_if_there(file: Path) -> List<u8>? {
+  io.read(file) catch e {
+    if e.reason is not :missing and io.exists(file) { fail e }
+    return none
+  }
+}
+
+fn read_stat(folder: Path) -> proc_text.Stat? {
+  text = try read_if_there("{folder}/stat")
+  proc_text.stat(text) else fail Problem.unknown_format("{folder}/stat")
+}
+
+fn read_status(folder: Path) -> proc_text.Status? {
+  text = try read_if_there("{folder}/status")
+  proc_text.status(text) else fail Problem.unknown_format("{folder}/status")
+}
+
+// A kernel may be built without this file. Then only CPU time shows that a thread was awake.
+fn read_time_queued(folder: Path) -> Duration {
+  text = read_if_there("{folder}/schedstat") else return 0s
+  proc_text.time_queued(text) else fail Problem.unknown_format("{folder}/schedstat")
+}
+
+// /proc also answers to the id of any thread, and this returns that thread's process.
+fn process_with_id(id: Size) -> Task? {
+  process_id = (try read_status("/proc/{id}")).process_id
+  Task { id: process_id, name: (try read_stat("/proc/{process_id}")).name }
+}
+
+fn processes_called(name: Str) -> List<Task> {
+  var found = List<Task>()
+  for id in ids_in("/proc") {
+    // With hidepid=1, other users' processes are listed but can't be read.
+    stat = (read_stat("/proc/{id}") catch io.Error { reason: :denied, .. } { none }) else continue
+    process = Task { id, name: stat.name }
+    if process.is_called(name) { found.push(process) }
+  }
+
+  found
+}
+
+// Finds the processes that the targets name, each once. A target is an id or a name.
+pub fn find_processes(targets: [Text]) -> List<Task> {
+  var found = Map<Size, Task>()
+  for target in targets {
+    processes: List<Task> = if target.parse_digits(10) is some(number)
+        and Size.of(number) is some(id) {
+      if process_with_id(id) is some(process) { [process] } else { [] }
+    } else {
+      processes_called(target)
+    }
+
+    if processes.is_empty() { fail Problem.no_process(target) }
+    for process in processes { found[process.id] = process }
+  }
+
+  found.values()
+}
+
+fn read_thread(process: Task, id: Size) -> Reading? {
+  folder: Path = "/proc/{process.id}/task/{id}"
+  queued = read_time_queued(folder)
+  stat = try read_stat(folder)
+  status = try read_status(folder)
+  if status.state is :dead { return none }
+  Reading {
+    task: Task { id, name: stat.name },
+    started: stat.started,
+    at: Clock.monotonic(),
+    is_running: status.state is :running,
+    sleeps: status.sleeps,
+    cpu: stat.cpu,
+    queued,
+  }
+}
+
+// One look at a process.
+data Look { threads: Map<Size, Reading> }
+
+fn look_at(process: Task) -> Look {
+  var readings = Map<Size, Reading>()
+  for id in ids_in("/proc/{process.id}/task") {
+    if read_thread(process, id) is some(reading) { readings[id] = reading }
+  }
+
+  Look { threads: readings }
+}
+
+fn Sample.add_threads(edit self, process: Task, first: Look, second: Look) {
+  var measured = Set<Size>()
+  for id, before in first.threads {
+    if second.threads.get(id) is some(after)
+        and threads.measure(process, before, after) is some(thread) {
+      @threads.push(thread)
+      measured.add(id)
+    } else {
+      @unmeasured.push(Unmeasured { process, task: before.task, change: :ended })
+    }
+  }
+
+  for id, after in second.threads {
+    if not measured.has(id) {
+      @unmeasured.push(Unmeasured { process, task: after.task, change: :started })
+    }
+  }
+}
+
+pub fn take_sample(processes: [Task], length: Window) -> Sample {
+  first_looks = processes.map(look_at)
+  if tasks.sleep(length) is not :woke { fail Problem.interrupted }
+  second_looks = processes.map(look_at)
+
+  var sample = Sample { processes: copy processes }
+  for at, process in processes {
+    sample.add_threads(process, first_looks[at], second_looks[at])
+  }
+
+  sample
+}
