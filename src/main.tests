@@ -57,7 +57,53 @@ test "wakeups are the sleeps between the two looks" with scenarios {
       report_of("100", () => put(FakeThread { id: 101, name: "mic", sleeps: 7500, cpu_ticks: 110 }))
     expect output.starts_with("Sampled 2 threads of 1 process for 10s.\n")
     expect rows(output, "Threads")
-      == ["robot[100] robot[100] 0.00 0%", "robot[100] mic[101] 50.00 2%"]
+      == ["robot[100] mic[101] 50.00 2% wakes", "robot[100] robot[100] 0.00 0% quiet"]
+  })
+}
+
+test "threads that keep running rank first, even with no wakeups and no CPU time" with scenarios {
+  with_robot(() => {
+    put(FakeThread { id: 101, name: "slow" })
+    put(FakeThread { id: 102, name: "fast" })
+    put(FakeThread { id: 103, name: "crowded", state: "R" })
+    put(FakeThread { id: 104, name: "late" })
+    put(FakeThread { id: 105, name: "spins", state: "R" })
+    put(FakeThread { id: 106, name: "starved", state: "R" })
+    put(FakeThread { id: 107, name: "caught", state: "R" })
+    output = report_of("robot", () => {
+      put(FakeThread { id: 101, name: "slow", sleeps: 1 })
+      put(FakeThread { id: 102, name: "fast", sleeps: 900 })
+      put(FakeThread {
+        id: 103,
+        name: "crowded",
+        state: "R",
+        sleeps: 2,
+        cpu_ticks: 100,
+        queued_ms: 8900,
+      })
+
+      put(FakeThread { id: 104, name: "late", state: "R", cpu_ticks: 200 })
+      put(FakeThread { id: 105, name: "spins", state: "R", cpu_ticks: 1000 })
+      put(FakeThread { id: 107, name: "caught", state: "R", sleeps: 100, cpu_ticks: 30 })
+    })
+
+    expect rows(output, "Threads, most") == [
+      "robot[100] spins[105] 0.00 100% NEVER SLEEPS",
+      "robot[100] starved[106] 0.00 0% NEVER SLEEPS",
+      "robot[100] crowded[103] 0.20 10% BUSY",
+      "robot[100] late[104] 0.00 20% BUSY",
+      "robot[100] fast[102] 90.00 0% wakes",
+      "robot[100] caught[107] 10.00 3% wakes",
+      "robot[100] slow[101] 0.10 0% wakes",
+      "robot[100] robot[100] 0.00 0% quiet",
+    ]
+  })
+}
+
+test "a kernel without schedstat can be sampled" with scenarios {
+  with_robot(() => {
+    scenarios.remove_file("/proc/100/task/100/schedstat")
+    expect rows(report_of("robot", () => {}), "Threads") == ["robot[100] robot[100] 0.00 0% quiet"]
   })
 }
 

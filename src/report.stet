@@ -29,16 +29,17 @@ fn thread_row(thread: Thread) -> List<Text> {
     label(thread.task),
     per_second(thread.wakeups, thread.window),
     "{cpu_percent.to_fixed(0)}%",
+    thread.activity.label,
   ]
 }
 
 fn threads_section(sample: Sample) -> Text {
-  section("Threads", ["PROCESS", "THREAD", "WAKEUPS/S", "CPU"], sample.threads.map(thread_row), [
-    :left,
-    :left,
-    :right,
-    :right,
-  ])
+  section(
+    "Threads, most restless first",
+    ["PROCESS", "THREAD", "WAKEUPS/S", "CPU", "STATE"],
+    threads.ranked(sample.threads).map(thread_row),
+    [:left, :left, :right, :right],
+  )
 }
 
 fn unmeasured_section(sample: Sample) -> Text {

@@ -1,10 +1,12 @@
 #!/bin/sh
-# Runs the built program, $PROGRAM, against the real /proc.
+# Samples a real process that has one thread of each kind.
 set -eu
+. "$(dirname "$0")/helpers.sh"
 
-# This shell sleeps until the program ends.
-"$PROGRAM" $$ --for 100ms > out
-grep -qF 'Sampled 1 thread of 1 process for 100ms.' out
-grep -qF "[$$]" out
+start_robot vision:spin poller:sleep=70
+"$PROGRAM" "$robot" --for 3s > out
+expect_row Threads 'vision\[[0-9]+\] +0\.00 +[0-9]+% +NEVER SLEEPS'
+expect_row Threads 'poller\[[0-9]+\] +1[2-4]\.[0-9]+ +[0-9]+% +wakes'
+expect_row Threads "robot\[$robot\] +0\.00 +0% +quiet"
 
 "$PROGRAM" --help | grep -q usage
