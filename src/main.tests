@@ -25,6 +25,17 @@ fn put(thread: FakeThread) {
   if thread.id == thread.process { write_file("/proc/{thread.id}/stat", stat) }
 }
 
+// Gives robot[100] a timer. The tests sample for a whole number of its periods, so that it looks
+// the same both times.
+fn put_timer(fd: Int, interval_ms: Int, remaining_ms: Int, thread: Int = 100) {
+  write_file(
+    "/proc/100/task/{thread}/fdinfo/{fd}",
+    "ticks: 0\nit_value: {timespec(remaining_ms)}\nit_interval: {timespec(interval_ms)}\n",
+  )
+}
+
+fn timespec(ms: Int) -> Text { "({ms / 1000}, {ms % 1000 * 1_000_000})" }
+
 // Runs a test on a machine that has the process robot[100].
 fn with_robot(scene: fn()) {
   sim.set_max_delay(0ms)  // The expected rates are exact, so reading a file has to take no time.
@@ -136,6 +147,39 @@ test "threads that come, go or reuse an id are listed as unmeasured" with scenar
       "robot[100] new[102] started during the sample",
       "robot[100] comes[104] started during the sample",
     ]
+  })
+}
+
+test "steady timers are listed apart from the others" with scenarios {
+  with_robot(() => {
+    write_file("/proc/100/task/100/fdinfo/0", "pos:\t0\n")
+    put_timer(3, 20, 5)
+    put_timer(4, 0, 5)
+    put_timer(5, 20, 5)
+    output = report_of("robot", () => put_timer(5, 50, 5))
+    expect rows(output, "Periodic timers") == ["robot[100] fd:3 20ms"]
+    expect rows(output, "Timers that were left out") == [
+      "robot[100] fd:4 has no interval, and is set again for each tick",
+      "robot[100] fd:5 was started, stopped or set again during the sample",
+    ]
+  })
+}
+
+test "timers are found after the main thread has ended" with scenarios {
+  with_robot(() => {
+    put(FakeThread { id: 100, name: "robot", state: "Z" })
+    put(FakeThread { id: 101, name: "mic" })
+    put_timer(3, 20, 5, thread: 101)
+    expect rows(report_of("robot", () => {}), "Periodic timers") == ["robot[100] fd:3 20ms"]
+  })
+}
+
+test "the report says when it may not read a process's timers" with scenarios {
+  with_robot(() => {
+    put_timer(3, 20, 5)
+    main_host().edit_disk(disk => { disk.denied = ["/proc/100/task/100/fdinfo"] })
+    expect rows(report_of("robot", () => {}), "Timers that were left out")
+      == ["robot[100] any access is denied, so run this as the process's user or as root"]
   })
 }
 

@@ -1,4 +1,5 @@
 // Parses the files that Linux keeps in /proc. Each parser returns none for text in another form.
+import ./ticks { Nanos }
 
 // Linux keeps only this many bytes of the name of a process or a thread.
 pub const max_name_bytes = 15
@@ -18,6 +19,12 @@ pub data Status {
   process_id: Size,
   state: State,
   sleeps: Size,  // voluntary context switches
+}
+
+pub data TimerInfo {
+  interval: Nanos,   // 0 for a timer that ticks once
+  remaining: Nanos,  // until its next tick, or 0 if none is scheduled
+  has_unread_ticks: Bool,
 }
 
 fn count(word: [u8]) -> Size? { Size.of(try word.parse_digits(10)) }
@@ -65,4 +72,22 @@ pub fn status(text: [u8]) -> Status? {
 pub fn time_queued(schedstat: [u8]) -> Duration? {
   nanos = try (try schedstat.words().get(1)).parse_digits(10)
   1us * (nanos / 1000)
+}
+
+// Reads "(seconds, nanoseconds)".
+fn timespec(text: [u8]) -> Nanos? {
+  inside = try (try text.strip_prefix("(")).strip_suffix(")")
+  (seconds, some(nanos)) = inside.cut(',') else return none
+  whole = try (try seconds.parse_digits(10)).checked_mul(1_000_000_000)
+  whole.checked_add(try nanos.trim().parse_digits(10))
+}
+
+pub fn is_timer(fdinfo: [u8]) -> Bool { field(fdinfo, "it_interval") is not none }
+
+pub fn timer(fdinfo: [u8]) -> TimerInfo? {
+  TimerInfo {
+    interval: try timespec(try field(fdinfo, "it_interval")),
+    remaining: try timespec(try field(fdinfo, "it_value")),
+    has_unread_ticks: (try (try field(fdinfo, "ticks")).to_u64()) > 0,
+  }
 }

@@ -20,6 +20,17 @@ test "status gives the voluntary switches, and not the others" {
 
 expect time_queued("64101020 8606000 148\n") == 8606us
 
+test "fdinfo gives a timer's interval, up to the longest that Linux keeps" {
+  other = "pos:\t0\nflags:\t02\nmnt_id:\t21\nino:\t1041\n"
+  text =
+    other + "clockid: 1\nticks: 0\nsettime flags: 00\nit_value: (0, 9256860)\nit_interval: (2, 5)\n"
+  expect is_timer(text) and not is_timer(other)
+  expect timer(text)
+    == TimerInfo { interval: 2_000_000_005, remaining: 9_256_860, has_unread_ticks: false }
+  expect timer(text.replace("(2, 5)", "(9223372036, 854775807)"))?.interval == Int.max_value()
+  expect timer(text.replace("(2, 5)", "(9223372037, 0)")) is none
+}
+
 test "text in another form is refused" {
   text = each("", "1 (a) S 2 3", "State:\tR\nTgid:\t7\nvoluntary_ctxt_switches:\t-1\n")
   expect stat(text) is none and status(text) is none and time_queued(text) is none
@@ -29,4 +40,5 @@ test "no bytes make a parser panic" (text: List<u8>) {
   _ = stat(text)
   _ = status(text)
   _ = time_queued(text)
+  _ = timer(text)
 }

@@ -2,6 +2,7 @@
 import unicode
 import ./sampler { Sample }
 import ./threads { Task, Thread, Window }
+import ./ticks
 
 fn label(task: Task) -> Text { "{task.name}[{task.id}]" }
 
@@ -54,10 +55,42 @@ fn unmeasured_section(sample: Sample) -> Text {
   )
 }
 
+fn timers_section(sample: Sample) -> Text {
+  section(
+    "Periodic timers",
+    ["PROCESS", "TIMER", "PERIOD"],
+    sample.timers.map(timer => [
+      label(timer.process),
+      "fd:{timer.fd}",
+      ticks.period_text(timer.schedule.period),
+    ]),
+    [:left, :left, :right],
+  )
+}
+
+fn left_out_section(sample: Sample) -> Text {
+  var rows = List<List<Text>>()
+  for timer in sample.unsteady_timers {
+    rows.push([label(timer.process), "fd:{timer.fd}", timer.reason.description])
+  }
+
+  for process in sample.hidden {
+    rows.push([
+      label(process),
+      "any",
+      "access is denied, so run this as the process's user or as root",
+    ])
+  }
+
+  section("Timers that were left out", ["PROCESS", "TIMER", "WHY"], rows)
+}
+
 pub fn text(sample: Sample, length: Window) -> Text {
   thread_count = sample.threads.size.with_noun("thread", "threads")
   process_count = sample.processes.size.with_noun("process", "processes")
   "Sampled {thread_count} of {process_count} for {length}.\n"
     + threads_section(sample)
     + unmeasured_section(sample)
+    + timers_section(sample)
+    + left_out_section(sample)
 }

@@ -4,6 +4,11 @@ import io
 import tasks
 import ./proc_text
 import ./threads { Reading, Task, Thread, Window }
+import ./timers { Timer }
+
+// A timer that's caught between a tick and its reader is read again, this often and this far apart.
+const max_rereads = 3
+const reread_delay = 1300us
 
 pub type Problem = no_process(Text) | unknown_format(Text) | interrupted
 
@@ -22,10 +27,15 @@ pub data Unmeasured { process: Task, task: Task, change: Change }
 
 pub type Change = started | ended
 
+pub data UnsteadyTimer { process: Task, fd: Size, reason: timers.Unsteady }
+
 pub data Sample {
   processes: List<Task>,
   threads: List<Thread> = [],
   unmeasured: List<Unmeasured> = [],
+  timers: List<Timer> = [],
+  unsteady_timers: List<UnsteadyTimer> = [],
+  hidden: List<Task> = [],  // the processes whose descriptors this user may not read
 }
 
 // Lists the numbered entries of a folder in order. A folder that has gone has none.
@@ -116,8 +126,37 @@ fn read_thread(process: Task, id: Size) -> Reading? {
   }
 }
 
-// One look at a process.
-data Look { threads: Map<Size, Reading> }
+fn pause(length: Duration) {
+  if tasks.sleep(length) is not :woke { fail Problem.interrupted }
+}
+
+// Returns none if the descriptor is closed, or isn't a timer.
+fn read_timer(fdinfo: Path, fd: Size) -> timers.Reading? {
+  from_micros = Clock.monotonic_micros()
+  text = try read_if_there("{fdinfo}/{fd}")
+  to_micros = Clock.monotonic_micros()
+  if not proc_text.is_timer(text) { return none }
+  info = proc_text.timer(text) else fail Problem.unknown_format("{fdinfo}/{fd}")
+  timers.Reading { info, from_micros, to_micros }
+}
+
+fn read_timers(fdinfo: Path) -> Map<Size, timers.Reading> {
+  var readings = Map<Size, timers.Reading>(), wanted = ids_in(fdinfo)
+  for round in 0..=max_rereads {
+    if wanted.is_empty() { break }
+    if round > 0 { pause(reread_delay) }
+    for fd in wanted {
+      if read_timer(fdinfo, fd) is some(reading) { readings[fd] = reading }
+    }
+
+    wanted.retain(fd => readings.get(fd) is some(reading) and reading.has_no_phase())
+  }
+
+  readings
+}
+
+// One look at a process. Its timers are none if this user may not read them.
+data Look { threads: Map<Size, Reading>, timers: Map<Size, timers.Reading>? }
 
 fn look_at(process: Task) -> Look {
   var readings = Map<Size, Reading>()
@@ -125,7 +164,15 @@ fn look_at(process: Task) -> Look {
     if read_thread(process, id) is some(reading) { readings[id] = reading }
   }
 
-  Look { threads: readings }
+  // The process's own fdinfo is empty once its main thread has ended, so this asks a live thread.
+  live = readings.keys().first() else return Look { threads: readings, timers: Map() }
+  timer_readings: Map<Size, timers.Reading>? = read_timers(
+    "/proc/{process.id}/task/{live}/fdinfo"
+  ) catch io.Error { reason: :denied, .. } {
+    none
+  }
+
+  Look { threads: readings, timers: timer_readings }
 }
 
 fn Sample.add_threads(edit self, process: Task, first: Look, second: Look) {
@@ -147,14 +194,30 @@ fn Sample.add_threads(edit self, process: Task, first: Look, second: Look) {
   }
 }
 
+fn Sample.add_timers(edit self, process: Task, first: Look, second: Look) {
+  (some(before), some(after)) = (first.timers, second.timers) else {
+    @hidden.push(process)
+    return
+  }
+
+  for fd in Set.of(before.keys() + after.keys()) {
+    match timers.behavior(process, fd, before.get(fd), after.get(fd)) {
+      :steady(timer) => @timers.push(timer)
+      :unsteady(reason) => @unsteady_timers.push(UnsteadyTimer { process, fd, reason })
+      :unused => {}
+    }
+  }
+}
+
 pub fn take_sample(processes: [Task], length: Window) -> Sample {
   first_looks = processes.map(look_at)
-  if tasks.sleep(length) is not :woke { fail Problem.interrupted }
+  pause(length)
   second_looks = processes.map(look_at)
 
   var sample = Sample { processes: copy processes }
   for at, process in processes {
     sample.add_threads(process, first_looks[at], second_looks[at])
+    sample.add_timers(process, first_looks[at], second_looks[at])
   }
 
   sample

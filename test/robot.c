@@ -1,30 +1,68 @@
 // A stand-in for a robot's software. Each argument starts a thread:
 //
-//   NAME:spin        never sleeps
-//   NAME:sleep=MS    sleeps in a loop, with no timer descriptor
+//   NAME:spin          never sleeps
+//   NAME:sleep=MS      sleeps in a loop, with no timer descriptor
+//   NAME:timers=MS,…   waits for these timers, each started at a different moment
+//   NAME:aligned=MS,…  the same, but in step with all other aligned timers
+//   NAME:unread=MS     starts a timer, and never reads it
 //
 // It prints "ready" once they have all started, and ends by itself after two minutes.
 #define _GNU_SOURCE
 #include <pthread.h>
+#include <stdatomic.h>
 #include <stdio.h>
 #include <stdlib.h>
 #include <string.h>
+#include <sys/epoll.h>
+#include <sys/timerfd.h>
 #include <unistd.h>
 
 static pthread_barrier_t started;
+static long long start_ns;
+static atomic_int timer_count;
+
+static struct timespec from_ns(long long ns) {
+  return (struct timespec){ns / 1000000000, ns % 1000000000};
+}
+
+// Starts a timer for each period in the list, and returns an epoll descriptor that watches them.
+static int start_timers(char *periods, int is_aligned) {
+  int watcher = epoll_create1(0);
+  while (periods) {
+    long long period = atof(strsep(&periods, ",")) * 1e6 + 0.5;
+    long long offset = is_aligned ? 0 : ++timer_count * 2330000LL;
+    struct itimerspec setting = {from_ns(period), from_ns(start_ns + offset % period)};
+    int timer = timerfd_create(CLOCK_MONOTONIC, 0);
+    if (timerfd_settime(timer, TFD_TIMER_ABSTIME, &setting, NULL) != 0) abort();
+    epoll_ctl(watcher, EPOLL_CTL_ADD, timer, &(struct epoll_event){EPOLLIN, {.fd = timer}});
+  }
+  return watcher;
+}
 
 static void *run(void *argument) {
   char *job = argument;
   pthread_setname_np(pthread_self(), strsep(&job, ":"));
   char *kind = strsep(&job, "=");
+  int is_aligned = strcmp(kind, "aligned") == 0, is_unread = strcmp(kind, "unread") == 0;
+  int has_timers = is_aligned || is_unread || strcmp(kind, "timers") == 0;
+  int watcher = has_timers ? start_timers(job, is_aligned) : -1;
 
   pthread_barrier_wait(&started);
   if (strcmp(kind, "spin") == 0) for (;;) {}
   if (strcmp(kind, "sleep") == 0) for (;;) usleep(atoi(job) * 1000);
-  abort();
+  if (is_unread) for (;;) pause();
+  for (;;) {
+    struct epoll_event event;
+    unsigned long long ticks;
+    if (epoll_wait(watcher, &event, 1, -1) != 1 || read(event.data.fd, &ticks, 8) != 8) abort();
+  }
 }
 
 int main(int count, char **arguments) {
+  struct timespec now;
+  clock_gettime(CLOCK_MONOTONIC, &now);
+  start_ns = now.tv_sec * 1000000000LL + now.tv_nsec;
+
   pthread_barrier_init(&started, NULL, count);
   for (int i = 1; i < count; i++) {
     pthread_t thread;

@@ -1,0 +1,61 @@
+// Works out what a timer descriptor did between two looks at it.
+import ./proc_text { TimerInfo }
+import ./threads { Task }
+import ./ticks { Period, Schedule }
+
+// A descriptor's state at some moment between two readings of the monotonic clock.
+pub data Reading { info: TimerInfo, from_micros: Size, to_micros: Size }
+
+// A periodic timer that kept to one schedule through the sample.
+pub data Timer {
+  process: Task,
+  fd: Size,
+  schedule: Schedule,
+  has_ticked: Bool = true,  // false if it's so slow that the sample fell between its ticks
+}
+
+// Why a timer that's in use has no steady rate to match or to change.
+pub table Unsteady | description: Str {
+  one_shot         | "has no interval, and is set again for each tick"
+  unread           | "has expired, and won't tick again until it's read"
+  changed          | "was started, stopped or set again during the sample"
+}
+
+pub type Behavior = steady(Timer) | unsteady(Unsteady) | unused
+
+// Linux only schedules a periodic timer's next tick when the last one is read. Until then it shows
+// no time remaining, and so no phase.
+pub fn Reading.has_no_phase(self) -> Bool { @info.interval > 0 and @info.remaining == 0 }
+
+fn Reading.is_in_use(self) -> Bool { @info.remaining > 0 or @info.has_unread_ticks }
+
+fn Reading.schedule(self, period: Period) -> Schedule? {
+  if @has_no_phase() { return none }
+  middle = (i128(@from_micros) + @to_micros) * 500
+  Schedule {
+    period,
+    phase: Int((middle + @info.remaining) % period),
+    blur: (@to_micros - @from_micros) * 500,
+  }
+}
+
+// A reading is none if the descriptor wasn't an open timer at that look.
+pub fn behavior(process: Task, fd: Size, first: Reading?, second: Reading?) -> Behavior {
+  in_use = [first, second].filter_map(reading => reading).filter(reading => reading.is_in_use())
+  if in_use.is_empty() { return :unused }
+  if in_use.all(reading => reading.info.interval == 0) { return :unsteady(:one_shot) }
+  [before, after] = in_use else return :unsteady(:changed)
+  if before.info.interval != after.info.interval { return :unsteady(:changed) }
+
+  period = before.info.interval
+  schedules = in_use.filter_map(reading => reading.schedule(period))
+  sharpest = schedules.min_by(schedule => schedule.blur) else return :unsteady(:unread)
+
+  // A watchdog that keeps being put off has an interval too, but its phase moves.
+  if not schedules.all(schedule => schedule.is_in_step_with(sharpest)) {
+    return :unsteady(:changed)
+  }
+
+  has_ticked = before.info.remaining / 1000 <= after.to_micros - before.from_micros
+  :steady(Timer { process, fd, schedule: sharpest, has_ticked })
+}

@@ -1,0 +1,55 @@
+const robot = Task { id: 1, name: "robot" }
+const ms = 1_000_000
+
+fn seen(at_ms: Int, interval_ms: Int, remaining_ms: Int, unread: Bool = false) -> Reading {
+  Reading {
+    info: TimerInfo {
+      interval: interval_ms * ms,
+      remaining: remaining_ms * ms,
+      has_unread_ticks: unread,
+    },
+    from_micros: at_ms * 1000,
+    to_micros: at_ms * 1000,
+  }
+}
+
+fn between(first: Reading?, second: Reading?) -> Behavior { behavior(robot, 3, first, second) }
+
+fn steady(period_ms: Int, phase_ms: Int, has_ticked: Bool = true) -> Behavior {
+  schedule = Schedule { period: period_ms * ms, phase: phase_ms * ms }
+  :steady(Timer { process: robot, fd: 3, schedule, has_ticked })
+}
+
+test "a timer that keeps its interval and phase is steady" {
+  expect between(seen(0, 30, 7), seen(1000, 30, 27)) == steady(30, 7)
+  expect between(seen(0, 30, 0, unread: true), seen(1000, 30, 27)) == steady(30, 7)
+  expect between(seen(0, 9000, 5000), seen(1000, 9000, 4000))
+    == steady(9000, 5000, has_ticked: false)
+}
+
+test "the phase comes from the look that wasn't held up" {
+  held_up = Reading { ..seen(0, 30, 7), to_micros: 8000 }
+  expect between(held_up, seen(1000, 30, 27)) == steady(30, 7)
+}
+
+test "other timers are told apart" {
+  expect between(seen(0, 30, 0), seen(1000, 30, 0)) == :unused
+  expect between(seen(0, 0, 5), seen(1000, 0, 0)) == :unsteady(:one_shot)
+  expect between(seen(0, 30, 0, unread: true), seen(1000, 30, 0, unread: true))
+    == :unsteady(:unread)
+
+  second: Reading? = each(none, seen(1000, 30, 0), seen(1000, 40, 7), seen(1000, 30, 20))
+  expect between(seen(0, 30, 7), second) == :unsteady(:changed)
+  expect between(none, seen(1000, 30, 27)) == :unsteady(:changed)
+}
+
+test "the longest interval that Linux keeps doesn't overflow" {
+  info = TimerInfo {
+    interval: Int.max_value(),
+    remaining: Int.max_value(),
+    has_unread_ticks: false,
+  }
+
+  reading = Reading { info, from_micros: 1 << 53, to_micros: 1 << 53 }
+  expect between(reading, reading) is :steady(_)
+}
