@@ -165,6 +165,16 @@ test "steady timers are listed apart from the others" with scenarios {
   })
 }
 
+test "the estimate counts ticks at the same moment once" with scenarios {
+  with_robot(() => {
+    put_timer(3, 20, 5)
+    put_timer(4, 40, 25)
+    put_timer(5, 100, 12)
+    expect rows(report_of("robot", () => {}), "Estimated")
+      == ["as they run now 60.00", "started together 50.00"]
+  })
+}
+
 test "timers are found after the main thread has ended" with scenarios {
   with_robot(() => {
     put(FakeThread { id: 100, name: "robot", state: "Z" })

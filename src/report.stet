@@ -85,6 +85,21 @@ fn left_out_section(sample: Sample) -> Text {
   section("Timers that were left out", ["PROCESS", "TIMER", "WHY"], rows)
 }
 
+fn estimate_section(sample: Sample) -> Text {
+  if sample.timers.is_empty() { return "" }
+  schedules = sample.timers.map(timer => timer.schedule)
+  together = ticks.wakeups_together(schedules.map(schedule => schedule.period), ticks.hour)
+  section(
+    "Estimated processor wakeups from the periodic timers",
+    ["TIMERS", "WAKEUPS/S"],
+    [
+      ["as they run now", per_second(ticks.wakeups(schedules, ticks.hour), 1h)],
+      ["started together", per_second(together, 1h)],
+    ],
+    [:left, :right],
+  )
+}
+
 pub fn text(sample: Sample, length: Window) -> Text {
   thread_count = sample.threads.size.with_noun("thread", "threads")
   process_count = sample.processes.size.with_noun("process", "processes")
@@ -93,4 +108,5 @@ pub fn text(sample: Sample, length: Window) -> Text {
     + unmeasured_section(sample)
     + timers_section(sample)
     + left_out_section(sample)
+    + estimate_section(sample)
 }
