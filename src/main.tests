@@ -157,11 +157,38 @@ test "steady timers are listed apart from the others" with scenarios {
     put_timer(4, 0, 5)
     put_timer(5, 20, 5)
     output = report_of("robot", () => put_timer(5, 50, 5))
-    expect rows(output, "Periodic timers") == ["robot[100] fd:3 20ms"]
+    expect rows(output, "Periodic timers") == ["robot[100] fd:3 20ms none at this rate"]
     expect rows(output, "Timers that were left out") == [
       "robot[100] fd:4 has no interval, and is set again for each tick",
       "robot[100] fd:5 was started, stopped or set again during the sample",
     ]
+  })
+}
+
+test "timers are matched to threads, and the other wakeups are listed separately" with scenarios {
+  with_robot(() => {
+    put(FakeThread { id: 101, name: "mic" })
+    put(FakeThread { id: 102, name: "radio" })
+    put(FakeThread { id: 103, name: "worker" })
+    put_timer(3, 20, 5)
+    put_timer(4, 500, 7)
+    put_timer(5, 60_000, 50_000)
+    output = report_of("robot", () => {
+      put(FakeThread { id: 100, name: "robot", sleeps: 143 })
+      put(FakeThread { id: 101, name: "mic", sleeps: 500 })
+      put(FakeThread { id: 102, name: "radio", sleeps: 20 })
+      put(FakeThread { id: 103, name: "worker", sleeps: 20 })
+      put_timer(5, 60_000, 40_000)
+    })
+
+    expect rows(output, "Periodic timers") == [
+      "robot[100] fd:3 20ms mic[101]",
+      "robot[100] fd:4 500ms radio[102] ?",
+      "robot[100] fd:5 60000ms none, as it didn't tick",
+      "? Another thread of the process wakes at about the same rate, and the timer may be either one's.",
+    ]
+    expect rows(output, "Wakeups that no timer explains")
+      == ["robot[100] robot[100] 14.30 143", "robot[100] worker[103] ? 2.00 20"]
   })
 }
 
@@ -180,7 +207,8 @@ test "timers are found after the main thread has ended" with scenarios {
     put(FakeThread { id: 100, name: "robot", state: "Z" })
     put(FakeThread { id: 101, name: "mic" })
     put_timer(3, 20, 5, thread: 101)
-    expect rows(report_of("robot", () => {}), "Periodic timers") == ["robot[100] fd:3 20ms"]
+    expect rows(report_of("robot", () => {}), "Periodic timers")
+      == ["robot[100] fd:3 20ms none at this rate"]
   })
 }
 

@@ -1,5 +1,6 @@
 // Words the findings as plain text.
 import unicode
+import ./matching { Match }
 import ./sampler { Sample }
 import ./threads { Task, Thread, Window }
 import ./ticks
@@ -55,16 +56,47 @@ fn unmeasured_section(sample: Sample) -> Text {
   )
 }
 
-fn timers_section(sample: Sample) -> Text {
+fn matched_label(found: Match) -> Text {
+  label(found.thread.task) + if found.is_ambiguous { " ?" } else { "" }
+}
+
+fn ambiguity_note(matches: [Match]) -> Text {
+  if not matches.any(found => found.is_ambiguous) { return "" }
+  "? Another thread of the process wakes at about the same rate, and the timer may be either one's.\n"
+}
+
+fn timers_section(sample: Sample, matches: [Match]) -> Text {
+  var woken = Map<(Size, Size), Text>()
+  for found in matches {
+    for timer in found.timers { woken[(timer.process.id, timer.fd)] = matched_label(found) }
+  }
+
+  rows: List<List<Text>> = sample.timers.map(timer => {
+    unmatched = if timer.has_ticked { "none at this rate" } else { "none, as it didn't tick" }
+    thread: Text = woken.get((timer.process.id, timer.fd)) else unmatched
+    [label(timer.process), "fd:{timer.fd}", ticks.period_text(timer.schedule.period), thread]
+  })
+
+  section("Periodic timers", ["PROCESS", "TIMER", "PERIOD", "MATCHING THREAD"], rows, [
+    :left,
+    :left,
+    :right,
+  ]) + ambiguity_note(matches)
+}
+
+fn unexplained_section(matches: [Match]) -> Text {
+  listed = matches.filter(found => found.unexplained() > 0).sorted_by(found => -found.unexplained())
+  if listed.is_empty() { return "\nNo wakeups are unexplained.\n" }
   section(
-    "Periodic timers",
-    ["PROCESS", "TIMER", "PERIOD"],
-    sample.timers.map(timer => [
-      label(timer.process),
-      "fd:{timer.fd}",
-      ticks.period_text(timer.schedule.period),
+    "Wakeups that no timer explains",
+    ["PROCESS", "THREAD", "WAKEUPS/S", "COUNT"],
+    listed.map(found => [
+      label(found.thread.process),
+      matched_label(found),
+      per_second(found.unexplained(), found.thread.window),
+      "{found.unexplained()}",
     ]),
-    [:left, :left, :right],
+    [:left, :left, :right, :right],
   )
 }
 
@@ -101,12 +133,14 @@ fn estimate_section(sample: Sample) -> Text {
 }
 
 pub fn text(sample: Sample, length: Window) -> Text {
+  matches = matching.match_timers(sample.threads, sample.timers)
   thread_count = sample.threads.size.with_noun("thread", "threads")
   process_count = sample.processes.size.with_noun("process", "processes")
   "Sampled {thread_count} of {process_count} for {length}.\n"
     + threads_section(sample)
     + unmeasured_section(sample)
-    + timers_section(sample)
+    + timers_section(sample, matches)
     + left_out_section(sample)
+    + unexplained_section(matches)
     + estimate_section(sample)
 }

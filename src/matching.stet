@@ -1,0 +1,151 @@
+// Matches threads to the timers that wake them. Linux doesn't record what woke a thread, so this
+// compares each thread's wakeups with the ticks of the timers in its process.
+import ./threads { Thread }
+import ./timers { Timer }
+
+// A count agrees with some timers if it's within one part in this many of their ticks.
+const agreement = 50
+
+// A thread that's slow to handle its timers may miss up to one tick in this many.
+const max_miss = 10
+
+// The wakeups that some timers would cause in a sample. It's a range, since each timer may tick
+// once more or less, depending on where the sample began.
+data Expected { least: Size = 0, most: Size = 0 }
+
+// A thread, and the timers that are taken to wake it.
+pub type Match {
+  pub readonly thread: Thread,
+  pub readonly timers: List<Timer> = [],
+  pub readonly is_ambiguous: Bool = false,  // another thread's rate fits the same timers
+  expected: Expected = Expected {},
+}
+  claim every timer in @timers { timer.process.id == @thread.process.id }
+  claim if @timers.is_empty() { @expected.most == 0 }
+
+pub fn Match.unexplained(self) -> Int {
+  claim 0 <= result <= @thread.wakeups
+  claim if @timers.is_empty() { result == @thread.wakeups }
+
+  max(@thread.wakeups - @expected.most, 0)
+}
+
+// How far a thread's wakeups are from the range.
+fn Expected.gap(self, thread: Thread) -> Int {
+  max(max(@least - thread.wakeups, thread.wakeups - @most), 0)
+}
+
+fn margin(thread: Thread) -> Int { 1 + thread.wakeups / agreement }
+
+fn Expected.agrees_with(self, thread: Thread) -> Bool { @gap(thread) <= margin(thread) }
+
+// What to expect of this thread if the timer woke it too, or none if the timer can't have.
+fn Match.expected_with(self, timer: Timer) -> Expected? {
+  if timer.process.id != @thread.process.id or @thread.wakeups == 0 or not timer.has_ticked {
+    return none
+  }
+
+  schedules = @timers.map(other => other.schedule)
+  added = timer.schedule.wakeups_added_to(schedules, @thread.window.micros() * 1000)
+  Expected { least: @expected.least + added, most: @expected.most + added + 1 }
+}
+
+fn Match.add(edit self, timer: Timer) {
+  claim @thread == old @thread
+
+  @expected = @expected_with(timer) else panic("only a timer that may wake this thread is added")
+  @timers.push(timer)
+}
+
+// How badly the timer fits as all that wakes a thread. It's none if it doesn't fit at all.
+fn Match.misfit_alone(self, timer: Timer) -> (Int, Int)? {
+  if not @timers.is_empty() { return none }
+  expected = try @expected_with(timer)
+  if not expected.agrees_with(@thread) { return none }
+  (expected.gap(@thread), (@thread.wakeups - expected.least).abs())
+}
+
+// How badly the timer fits as one of the things that wake a thread. A thread that's then explained
+// in full comes before one that's explained in part, so that a guess doesn't hide other wakeups.
+fn Match.misfit_as_part(self, timer: Timer) -> (Int, Int)? {
+  expected = try @expected_with(timer)
+  gap = expected.gap(@thread)
+  gain = @expected.gap(@thread) - gap
+  agrees = expected.agrees_with(@thread)
+  if agrees and gain >= 0 { return (0, -gain) }
+  if gain > 0 and expected.least - @thread.wakeups <= expected.least / max_miss { return (1, gap) }
+  if agrees or expected.least == @expected.least { (2, -gain) } else { none }
+}
+
+// Gives each timer to the thread that it fits best, and returns those that fit none.
+fn give_to_best(
+  edit matches: List<Match>,
+  timers: [Timer],
+  misfit: fn(Match, Timer) -> (Int, Int)?,
+) -> List<Timer> {
+  claim matches.size == old matches.size
+  claim every at in 0..matches.size { matches[at].thread == (old matches)[at].thread }
+
+  var left = List<Timer>()
+  for timer in timers {
+    var best: ((Int, Int), Size)? = none
+    for at, candidate in matches {
+      score = misfit(candidate, timer) else continue
+      if best is not some((best_score, _)) or score < best_score { best = (score, at) }
+    }
+
+    if best is some((_, at)) { matches[at].add(timer) } else { left.push(timer) }
+  }
+
+  left
+}
+
+// Takes several of the timers for a thread that has none, if together they agree with its wakeups.
+fn Match.take_group(edit self, edit timers: List<Timer>) {
+  claim @thread == old @thread
+
+  if not @timers.is_empty() { return }
+  var trial = Match { thread: copy @thread }
+  for timer in timers {
+    expected = trial.expected_with(timer) else continue
+    if trial.expected.least < expected.least <= @thread.wakeups + margin(@thread) {
+      trial.add(timer)
+    }
+  }
+
+  if not trial.expected.agrees_with(@thread) { return }
+  timers.retain(timer => not trial.timers.has(timer))
+  @timers = trial.timers
+  @expected = trial.expected
+}
+
+fn Match.could_swap_with(self, other: Match) -> Bool {
+  not @timers.is_empty()
+    and other.thread.process.id == @thread.process.id
+    and other.thread.task.id != @thread.task.id
+    and other.thread.wakeups > 0
+    and @expected.agrees_with(other.thread)
+}
+
+// Returns a match for each thread, in the same order. A timer is in at most one of them.
+pub fn match_timers(threads: [Thread], timers: [Timer]) -> List<Match> {
+  claim result.size == threads.size
+  claim every at in 0..threads.size { result[at].thread == threads[at] }
+
+  // The simplest explanations go first: one timer, then several, then timers and something else.
+  var matches = threads.map(thread => Match { thread })
+  fastest_first = timers.sorted_by(timer => timer.schedule.period)
+  var left = give_to_best(edit matches, fastest_first, (each, timer) => each.misfit_alone(timer))
+
+  // A thread with few wakeups has the fewest groups to choose from.
+  for at in List.filled_by(threads.size, at => at).sorted_by(at => threads[at].wakeups) {
+    matches[at].take_group(edit left)
+  }
+
+  _ = give_to_best(edit matches, left, (each, timer) => each.misfit_as_part(timer))
+
+  matches.map(each => Match {
+    ..each,
+    is_ambiguous: matches.any(other => each.could_swap_with(other) or other.could_swap_with(each)),
+  })
+}

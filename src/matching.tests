@@ -1,0 +1,96 @@
+import ./threads { Task }
+import ./ticks { Schedule }
+
+fn thread(id: Int, wakeups: Int, process: Int = 1) -> Thread {
+  Thread {
+    process: Task { id: process, name: "robot" },
+    task: Task { id, name: "thread" },
+    window: 10s,
+    wakeups,
+    cpu: 0s,
+    activity: :wakes,
+  }
+}
+
+fn timer(fd: Int, period_ms: Int, phase_us: Int, process: Int = 1) -> Timer {
+  Timer {
+    process: Task { id: process, name: "robot" },
+    fd,
+    schedule: Schedule { period: period_ms * 1_000_000, phase: phase_us * 1000 },
+  }
+}
+
+// Matches threads with these wakeups in 10 s to timers with these periods in ms. Describes each
+// thread by its timers' periods, any wakeups left over, and "?" if it's ambiguous.
+fn matched(wakeups: [Int], periods: [Int], in_step: Bool = false) -> List<Text> {
+  threads = List.filled_by(wakeups.size, at => thread(at, wakeups[at]))
+  timers =
+    List.filled_by(periods.size, at => timer(at, periods[at], if in_step { 0 } else { at * 170 }))
+  match_timers(threads, timers).map(each => {
+    var words = each.timers.map(timer => "{timer.schedule.period / 1_000_000}ms")
+    if each.unexplained() > 0 { words.push("+{each.unexplained()}") }
+    if each.is_ambiguous { words.push("?") }
+    words.join(" ")
+  })
+}
+
+test "a thread is matched to the timer with its rate" {
+  expect matched([100, 1430, 501, 0], [20, 100]) == ["100ms", "+1430", "20ms", ""]
+}
+
+test "an event loop is matched to all its timers, though another thread's rate is nearer the first" {
+  expect matched([1600, 1430], [10, 20, 100]) == ["10ms 20ms 100ms", "+1430"]
+  expect matched([1010, 1430], [10, 1000]) == ["10ms 1000ms", "+1430"]
+}
+
+test "timers that tick together wake a thread once" {
+  expect matched([1000], [10, 20], in_step: true) == ["10ms 20ms"]
+  expect matched([1430, 1000], [10, 20], in_step: true) == ["+1430", "10ms 20ms"]
+  expect matched([600], [20, 50], in_step: true) == ["20ms 50ms"]
+  expect matched([1000, 500], [10, 20], in_step: true) == ["10ms", "20ms"]
+}
+
+test "wakeups beyond a thread's timers stay unexplained" {
+  expect matched([800], [20]) == ["20ms +299"]
+  expect matched([510], [20]) == ["20ms +9"]
+}
+
+test "a thread may miss a few ticks, but not most" {
+  expect matched([460], [20]) == ["20ms"]
+  expect matched([250], [20]) == ["+250"]
+  expect matched([1000], [10, 200]) == ["10ms"]
+}
+
+test "threads with the same rate are ambiguous" {
+  expect matched([500, 500, 70], [20]) == ["20ms ?", "+500 ?", "+70"]
+}
+
+test "a slow timer explains one wakeup, and only if it ticked" {
+  expect matched([1], [60_000]) == ["60000ms"]
+  silent = Timer { ..timer(3, 60_000, 0), has_ticked: false }
+  expect match_timers([thread(1, 1)], [silent])[0].unexplained() == 1
+}
+
+type FewProcesses = Int where 1 <= it <= 2
+type Wakeups = Int where 0 <= it <= 2000
+type PeriodMs = Int where 5 <= it <= 200
+
+test "a timer explains no more wakeups than it has ticks, and only in one thread of its process" (
+  counts: List<(FewProcesses, Wakeups)>,
+  periods: List<(FewProcesses, PeriodMs, u8)>,
+) {
+  threads = List.filled_by(counts.size, at => thread(at, counts[at].1, counts[at].0))
+  timers =
+    List.filled_by(periods.size, at => timer(at, periods[at].1, Int(periods[at].2), periods[at].0))
+  var used = Set<Int>()
+  for each in match_timers(threads, timers) {
+    var most_ticks = 0
+    for used_timer in each.timers {
+      expect used_timer.process.id == each.thread.process.id and not used.has(used_timer.fd)
+      used.add(used_timer.fd)
+      most_ticks += 10_000 / periods[used_timer.fd].1 + 1
+    }
+
+    expect each.thread.wakeups - each.unexplained() <= most_ticks
+  }
+}
