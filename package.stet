@@ -2,4 +2,4 @@ stet 55 sha384:26ddffcae810c9e652173bd82c143449b901fbec22662ef3d37be99e9c436ea6b
 
 // The tool only looks: it can't write a file, run a program or use the network.
 limits src/main.stet
-  may read /proc
+  may read /proc, $--tolerances

@@ -3,31 +3,49 @@ import io
 import system
 import ./report
 import ./sampler
+import ./tolerance_file
+import ./tolerances { Rule }
 
 type Targets = List<Text> where it.size > 0
 type Length = Duration where it > 0s, "has to be longer than 0s"
 
 // Shows what wakes an idle robot's threads, and which timer periods would let it rest longer.
 data Options {
-  targets: Targets,      // a process's id or name
-  length: Length = 10s,  // how long to sample
+  targets: Targets,       // a process's id or name
+  length: Length = 10s,   // how long to sample
+  tolerances: cli.File?,  // lines of PROCESS TIMER TOLERANCE, such as "listener 20ms 10%"
 }
 
-Options is cli.Cli { targets as "PROCESS", length as "--for TIME" }
+Options is cli.Cli {
+  targets as "PROCESS", length as "--for TIME", tolerances as "-t --tolerances FILE"
+}
 
 fn complain(exit_code: u8, message: Str) -> u8 {
   io.report(exit_code, "wakes: {system.unquoted_line(message)}")
 }
 
-fn run(options: Options) {
+fn read_rules(options: Options) -> List<Rule> {
+  file = options.tolerances else return []
+  tolerance_file.parse(io.read_text(file.path()))
+}
+
+fn run(options: Options, rules: [Rule]) {
   processes = sampler.find_processes(options.targets)
   sample = sampler.take_sample(processes, options.length)
-  io.write_stdout(report.text(sample, options.length))
+  io.write_stdout(report.text(sample, options.length, rules))
 }
 
 fn main() -> u8 {
   options = cli.read<Options>("wakes") catch e { return cli.report(e) }
-  run(options) catch e {
+  rules = read_rules(options) catch e {
+    return match e {
+      tolerance_file.BadLine(bad) =>
+        complain(2, "line {bad.line} of the tolerances: {bad.mistake.message}")
+      io.Error(failure) => complain(2, failure.unquoted())
+    }
+  }
+
+  run(options, rules) catch e {
     return match e {
       sampler.Problem(problem) => complain(1, problem.text())
       io.Error(failure) => complain(1, failure.unquoted())

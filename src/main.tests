@@ -202,6 +202,34 @@ test "the estimate counts ticks at the same moment once" with scenarios {
   })
 }
 
+test "each timer gets its tolerance, and a line that matches none is pointed out" with scenarios {
+  with_robot(() => {
+    put_timer(3, 20, 5)
+    put_timer(4, 50, 7)
+    put_timer(5, 100, 9)
+    write_file("rules", "robot 20ms critical\nrobot fd:4 10%\nrobto 100ms critical\n")
+    output = report_of("robot -t rules", () => {})
+    expect rows(output, "Tolerances") == [
+      "robot[100] fd:3 20ms critical",
+      "robot[100] fd:4 50ms 45-55ms",
+      "robot[100] fd:5 100ms not stated",
+    ]
+    expect output.contains("\nWarning: these lines of the tolerances match no periodic timer: 3\n")
+  })
+}
+
+test "tolerances that can't be read end the run with 2" with scenarios {
+  with_robot(() => {
+    expect run_command("robot -t rules")
+      == CommandResult { exit_code: 2, stderr: "wakes: rules: no such file or folder\n" }
+    write_file("rules", "\nrobot 5ms\n")
+    expect run_command("robot -t rules") == CommandResult {
+      exit_code: 2,
+      stderr: "wakes: line 2 of the tolerances: expected a process, a timer and a tolerance\n",
+    }
+  })
+}
+
 test "timers are found after the main thread has ended" with scenarios {
   with_robot(() => {
     put(FakeThread { id: 100, name: "robot", state: "Z" })

@@ -4,6 +4,7 @@ import ./matching { Match }
 import ./sampler { Sample }
 import ./threads { Task, Thread, Window }
 import ./ticks
+import ./tolerances { Limit, Rule }
 
 fn label(task: Task) -> Text { "{task.name}[{task.id}]" }
 
@@ -117,6 +118,37 @@ fn left_out_section(sample: Sample) -> Text {
   section("Timers that were left out", ["PROCESS", "TIMER", "WHY"], rows)
 }
 
+fn limit_text(limit: Limit) -> Text {
+  match limit {
+    :unstated => "not stated"
+    :critical => "critical"
+    :no_whole_period => "no whole ms"
+    :between(low, high) => "{low}-{high}ms"
+  }
+}
+
+fn limits_section(sample: Sample, rules: [Rule]) -> Text {
+  section(
+    "Tolerances",
+    ["PROCESS", "TIMER", "PERIOD", "TOLERANCE"],
+    sample.timers.map(timer => [
+      label(timer.process),
+      "fd:{timer.fd}",
+      ticks.period_text(timer.schedule.period),
+      limit_text(tolerances.limit(rules, timer)),
+    ]),
+    [:left, :left, :right],
+  )
+}
+
+// A slip in a line that says `critical` would leave its timer to a looser line, so this is shown.
+fn unused_rules_warning(sample: Sample, rules: [Rule]) -> Text {
+  unused = rules.filter(rule => not sample.timers.any(timer => rule.applies_to(timer)))
+  if unused.is_empty() { return "" }
+  lines = unused.map(rule => "{rule.line}").join(", ")
+  "\nWarning: these lines of the tolerances match no periodic timer: {lines}\n"
+}
+
 fn estimate_section(sample: Sample) -> Text {
   if sample.timers.is_empty() { return "" }
   schedules = sample.timers.map(timer => timer.schedule)
@@ -132,7 +164,7 @@ fn estimate_section(sample: Sample) -> Text {
   )
 }
 
-pub fn text(sample: Sample, length: Window) -> Text {
+pub fn text(sample: Sample, length: Window, rules: [Rule]) -> Text {
   matches = matching.match_timers(sample.threads, sample.timers)
   thread_count = sample.threads.size.with_noun("thread", "threads")
   process_count = sample.processes.size.with_noun("process", "processes")
@@ -142,5 +174,7 @@ pub fn text(sample: Sample, length: Window) -> Text {
     + timers_section(sample, matches)
     + left_out_section(sample)
     + unexplained_section(matches)
+    + limits_section(sample, rules)
+    + unused_rules_warning(sample, rules)
     + estimate_section(sample)
 }

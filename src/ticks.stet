@@ -6,6 +6,7 @@ pub type Period = Int where it >= 1
 // A number of milliseconds, whose smallest unit is a nanosecond.
 pub type Millis = Decimal(6)
 
+pub const millisecond = 1_000_000
 pub const hour = 3_600_000_000_000
 
 // Ticks that are this close are handled in one wakeup. It's the slack that Linux gives a sleep.

@@ -1,0 +1,68 @@
+// Parses a file of tolerances, which has a line such as "listener 20ms 10%" for each rule.
+import ./ticks { Millis, Nanos, Period }
+import ./tolerances { Processes, Rule, Timers, Tolerance }
+
+pub table Mistake | message: Str {
+  too_few_words   | "expected a process, a timer and a tolerance"
+  bad_timer       | "the timer has to be a period such as 20ms, a descriptor such as fd:5, or *"
+  bad_tolerance   | "the tolerance has to be a time such as 5ms, a share such as 10%, or critical"
+}
+
+pub data BadLine { line: Int, mistake: Mistake }
+
+// The smallest unit of each of these is a nanosecond, as that of Millis is.
+type Micros = Decimal(3)
+type Seconds = Decimal(9)
+
+type Percent = Decimal(6)
+
+fn nanos(word: Str) -> Nanos? {
+  if word.strip_suffix("us") is some(number) { return Nanos.of((try Micros.read(number)).units) }
+  if word.strip_suffix("ms") is some(number) { return Nanos.of((try Millis.read(number)).units) }
+  Nanos.of((try Seconds.read(try word.strip_suffix("s"))).units)
+}
+
+fn processes(name: Str) -> Processes {
+  if name == "*" { return :any_process }
+  if name.parse_digits(10) is some(number) and Size.of(number) is some(id) { return :with_id(id) }
+  :called(name)
+}
+
+fn timers(word: Str) -> Timers? {
+  if word == "*" { return :any_timer }
+  if word.strip_prefix("fd:") is some(fd) { return :with_fd(try Size.of(try fd.parse_digits(10))) }
+  :with_period(try Period.of(try nanos(word)))
+}
+
+fn tolerance(word: Str) -> Tolerance? {
+  if word == "critical" { return :critical }
+
+  // A tolerance goes both ways, so "+5ms" would promise something that isn't kept.
+  if word.starts_with("+") or word.starts_with("-") { return none }
+  number = word.strip_suffix("%") else return :time(try nanos(word))
+  :percent(try Nanos.of((try Percent.read(number)).units))
+}
+
+pub fn parse(text: Str) -> List<Rule> {
+  var rules = List<Rule>()
+  for index, whole_line in text.trim_prefix("\u{feff}").lines() {
+    line = index + 1
+    content = whole_line.cut('#').0.trim()
+    if content.is_empty() { continue }
+
+    // A process's name may have spaces in it, so the line is taken apart from its end.
+    words = content.words().list()
+    if words.size < 3 { fail BadLine { line, mistake: :too_few_words } }
+    timer_word = words[words.size - 2]
+    tolerance_word = words[words.size - 1]
+    name = content.trim_suffix(tolerance_word).trim().trim_suffix(timer_word).trim()
+    rules.push(Rule {
+      line,
+      processes: processes(name),
+      timers: timers(timer_word) else fail BadLine { line, mistake: :bad_timer },
+      tolerance: tolerance(tolerance_word) else fail BadLine { line, mistake: :bad_tolerance },
+    })
+  }
+
+  rules
+}

@@ -1,0 +1,33 @@
+test "each form of line is read" {
+  text = "\u{feff}* * 2.5%\r\n\n# motors\n  motor driver\t1.5s critical  # safety\n42 fd:7 250us"
+  expect parse(text) == [
+    Rule { line: 1, processes: :any_process, timers: :any_timer, tolerance: :percent(2_500_000) },
+    Rule {
+      line: 4,
+      processes: :called("motor driver"),
+      timers: :with_period(1_500_000_000),
+      tolerance: :critical,
+    },
+    Rule { line: 5, processes: :with_id(42), timers: :with_fd(7), tolerance: :time(250_000) },
+  ]
+}
+
+expect parse("a * 1e3ms")[0].tolerance == :time(1_000_000_000)
+
+test "a period can be copied from the report" (period: Period) {
+  expect parse("a {ticks.period_text(period)} 0ms")[0].timers == :with_period(period)
+}
+
+test "a mistake is refused with its line" {
+  expect parse("a * 5ms\na 5ms") fails BadLine { line: 2, mistake: :too_few_words }
+
+  timer = each("20", "0ms", "-5ms", "fd:", "fd:-1", "99999999999999s", "1.0000001ms")
+  expect parse("a {timer} 5ms") fails BadLine { line: 1, mistake: :bad_timer }
+
+  word = each("5", "-5ms", "+5ms", "-1%", "%", "ms", "Critical")
+  expect parse("a * {word}") fails BadLine { line: 1, mistake: :bad_tolerance }
+}
+
+test "no text makes the parser panic" (text: Text) {
+  _ = parse(text) catch _ { [] }
+}

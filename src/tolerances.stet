@@ -1,0 +1,90 @@
+// What the user has stated about how far each timer's period may move.
+import ./ticks { Nanos, Period, millisecond }
+import ./timers { Timer }
+
+// The longest whole period that Linux can keep.
+const max_ms = 9_223_372_036_854
+
+pub type Ms = Int where 1 <= it <= max_ms
+
+pub type Processes = any_process | with_id(Size) | called(Text)
+pub type Timers = any_timer | with_fd(Size) | with_period(Period)
+pub type Tolerance = critical | time(Nanos) | percent(millionths: Nanos)
+
+pub data Rule { line: Int, processes: Processes, timers: Timers, tolerance: Tolerance }
+
+pub fn Rule.applies_to(self, timer: Timer) -> Bool {
+  has_process = match @processes {
+    :any_process => true
+    :with_id(id) => timer.process.id == id
+    :called(name) => timer.process.is_called(name)
+  }
+
+  has_process and match @timers {
+    :any_timer => true
+    :with_fd(fd) => timer.fd == fd
+    :with_period(period) => timer.schedule.period == period
+  }
+}
+
+pub spec fn is_within(tolerance: Tolerance, period: Int, ms: Int) -> Bool {
+  change = max(ms * 1_000_000 - period, period - ms * 1_000_000)
+  match tolerance {
+    :critical => false
+    :time(nanos) => change <= nanos
+    :percent(millionths) => change * 100 * 1_000_000 <= period * millionths
+  }
+}
+
+// A period is permitted if some line is about the timer, and it's within what each such line says.
+pub spec fn is_permitted(rules: [Rule], timer: Timer, ms: Int) -> Bool {
+  rules.any(rule => rule.applies_to(timer)) and every rule in rules {
+    if rule.applies_to(timer) { is_within(rule.tolerance, timer.schedule.period, ms) }
+  }
+}
+
+// The whole periods that a timer may be given.
+pub type Limit = unstated | critical | no_whole_period | between(low: Ms, high: Ms)
+
+pub fn Limit.allows(self, ms: Int) -> Bool { self is :between(low, high) and low <= ms <= high }
+
+fn Tolerance.limit(self, period: Period) -> Limit {
+  claim every ms: Ms { result.allows(ms) == is_within(self, period, ms) }
+  claim result is not :unstated
+
+  slack: i128 = match self {
+    :critical => return :critical
+    :time(nanos) => nanos
+    :percent(millionths) => i128(period) * millionths / 100_000_000
+  }
+
+  low = max((period - slack + millisecond - 1) / millisecond, 1)
+  high = min((period + slack) / millisecond, max_ms)
+  if low <= high { :between(Int(low), Int(high)) } else { :no_whole_period }
+}
+
+fn Limit.combined_with(self, other: Limit) -> Limit {
+  match (self, other) {
+    (:unstated, only) | (only, :unstated) => only
+    (:critical, _) | (_, :critical) => :critical
+    (:between(a, b), :between(c, d)) if max(a, c) <= min(b, d) => :between(max(a, c), min(b, d))
+    else => :no_whole_period
+  }
+}
+
+// The strictest line wins, so the order of the lines doesn't matter.
+pub fn limit(rules: [Rule], timer: Timer) -> Limit {
+  claim every ms: Ms { result.allows(ms) == is_permitted(rules, timer, ms) }
+
+  var strictest = Limit.unstated
+  for at, rule in rules {
+    invariant (strictest is :unstated) == not rules[..at].any(each => each.applies_to(timer))
+    invariant every ms: Ms { strictest.allows(ms) == is_permitted(rules[..at], timer, ms) }
+
+    if rule.applies_to(timer) {
+      strictest = strictest.combined_with(rule.tolerance.limit(timer.schedule.period))
+    }
+  }
+
+  strictest
+}

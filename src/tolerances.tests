@@ -1,0 +1,33 @@
+import ./threads { Task }
+import ./ticks { Schedule }
+import ./tolerance_file
+
+// The limit that a file sets for descriptor 5 of the process thermal-camera-[42].
+fn limit_in(file: Str, period: Period = 20_000_000) -> Limit {
+  process = Task { id: 42, name: "thermal-camera-" }
+  limit(tolerance_file.parse(file), Timer { process, fd: 5, schedule: Schedule { period } })
+}
+
+test "a line applies to the timers that it names, and to no others" {
+  process = each("*", "42", "thermal-camera-", "thermal-camera-driver")
+  expect limit_in("{process} {each("*", "fd:5", "20ms", "0.02s")} 10%") == :between(18, 22)
+  expect limit_in("{each("43 *", "thermal *", "* fd:6", "* 21ms")} 10%") == :unstated
+}
+
+test "the strictest line wins, wherever it is" {
+  expect limit_in("* * 50%\n* fd:5 1ms\n* 20ms 3ms") == :between(19, 21)
+  expect limit_in("* * 50%\n* fd:5 critical") == :critical
+  expect limit_in("* fd:5 critical\n* * 50%") == :critical
+}
+
+test "the ends are rounded inward to whole milliseconds" {
+  expect limit_in("* * 1.999999ms") == :between(19, 21)
+  expect limit_in("* * 1ms", 16_666_667) == :between(16, 17)
+  expect limit_in("* * 0.3ms", 16_666_667) == :no_whole_period
+  expect limit_in("* * 50%", 500_000) == :no_whole_period
+}
+
+test "a huge tolerance allows neither 0 ms nor more than Linux can keep" {
+  expect limit_in("* * 1s") == :between(1, 1020)
+  expect limit_in("* * 9000000000000%", Int.max_value()) == :between(1, max_ms)
+}
