@@ -197,8 +197,11 @@ test "the estimate counts ticks at the same moment once" with scenarios {
     put_timer(3, 20, 5)
     put_timer(4, 40, 25)
     put_timer(5, 100, 12)
-    expect rows(report_of("robot", () => {}), "Estimated")
-      == ["as they run now 60.00", "started together 50.00"]
+    expect rows(report_of("robot", () => {}), "Estimated") == [
+      "as they run now 60.00",
+      "same periods, started together 50.00 36,000 17%",
+      "proposed periods, started together 50.00 36,000 17%",
+    ]
   })
 }
 
@@ -209,12 +212,28 @@ test "each timer gets its tolerance, and a line that matches none is pointed out
     put_timer(5, 100, 9)
     write_file("rules", "robot 20ms critical\nrobot fd:4 10%\nrobto 100ms critical\n")
     output = report_of("robot -t rules", () => {})
-    expect rows(output, "Tolerances") == [
-      "robot[100] fd:3 20ms critical",
-      "robot[100] fd:4 50ms 45-55ms",
-      "robot[100] fd:5 100ms not stated",
+    expect rows(output, "Proposed periods") == [
+      "robot[100] fd:3 20ms critical unchanged",
+      "robot[100] fd:4 50ms 45-55ms unchanged",
+      "robot[100] fd:5 100ms not stated unchanged",
     ]
     expect output.contains("\nWarning: these lines of the tolerances match no periodic timer: 3\n")
+  })
+}
+
+test "periods are proposed, with the wakeups that they save" with scenarios {
+  with_robot(() => {
+    put_timer(3, 20, 5)
+    put_timer(4, 50, 7)
+    write_file("rules", "* * 20%\nrobot 20ms critical\n")
+    output = report_of("robot -t rules", () => {})
+    expect rows(output, "Proposed periods")
+      == ["robot[100] fd:3 20ms critical unchanged", "robot[100] fd:4 50ms 40-60ms 60ms"]
+    expect rows(output, "Estimated") == [
+      "as they run now 70.00",
+      "same periods, started together 60.00 36,000 14%",
+      "proposed periods, started together 50.00 72,000 29%",
+    ]
   })
 }
 

@@ -1,6 +1,7 @@
 // Words the findings as plain text.
 import unicode
 import ./matching { Match }
+import ./plan { Estimate, Proposal }
 import ./sampler { Sample }
 import ./threads { Task, Thread, Window }
 import ./ticks
@@ -127,17 +128,18 @@ fn limit_text(limit: Limit) -> Text {
   }
 }
 
-fn limits_section(sample: Sample, rules: [Rule]) -> Text {
+fn proposals_section(proposals: [Proposal]) -> Text {
   section(
-    "Tolerances",
-    ["PROCESS", "TIMER", "PERIOD", "TOLERANCE"],
-    sample.timers.map(timer => [
-      label(timer.process),
-      "fd:{timer.fd}",
-      ticks.period_text(timer.schedule.period),
-      limit_text(tolerances.limit(rules, timer)),
+    "Proposed periods",
+    ["PROCESS", "TIMER", "PERIOD", "TOLERANCE", "PROPOSED"],
+    proposals.map(proposal => [
+      label(proposal.timer.process),
+      "fd:{proposal.timer.fd}",
+      ticks.period_text(proposal.timer.schedule.period),
+      limit_text(proposal.limit),
+      if proposal.new_ms is some(ms) { "{ms}ms" } else { "unchanged" },
     ]),
-    [:left, :left, :right],
+    [:left, :left, :right, :right, :right],
   )
 }
 
@@ -149,23 +151,29 @@ fn unused_rules_warning(sample: Sample, rules: [Rule]) -> Text {
   "\nWarning: these lines of the tolerances match no periodic timer: {lines}\n"
 }
 
-fn estimate_section(sample: Sample) -> Text {
-  if sample.timers.is_empty() { return "" }
-  schedules = sample.timers.map(timer => timer.schedule)
-  together = ticks.wakeups_together(schedules.map(schedule => schedule.period), ticks.hour)
+fn estimate_row(timers: Str, wakeups: Int, now: Int) -> List<Text> {
+  saved = now - wakeups
+  percent = 100.0 * F64(saved) / F64(now)
+  [timers, per_second(wakeups, 1h), saved.with_commas(), "{percent.to_fixed(0)}%"]
+}
+
+fn estimate_section(estimate: Estimate) -> Text {
+  if estimate.now == 0 { return "" }
   section(
     "Estimated processor wakeups from the periodic timers",
-    ["TIMERS", "WAKEUPS/S"],
+    ["TIMERS", "WAKEUPS/S", "SAVED/HOUR", "SAVED"],
     [
-      ["as they run now", per_second(ticks.wakeups(schedules, ticks.hour), 1h)],
-      ["started together", per_second(together, 1h)],
+      ["as they run now", per_second(estimate.now, 1h)],
+      estimate_row("same periods, started together", estimate.together, estimate.now),
+      estimate_row("proposed periods, started together", estimate.proposed, estimate.now),
     ],
-    [:left, :right],
+    [:left, :right, :right, :right],
   )
 }
 
 pub fn text(sample: Sample, length: Window, rules: [Rule]) -> Text {
   matches = matching.match_timers(sample.threads, sample.timers)
+  proposed = plan.propose(sample.timers, rules)
   thread_count = sample.threads.size.with_noun("thread", "threads")
   process_count = sample.processes.size.with_noun("process", "processes")
   "Sampled {thread_count} of {process_count} for {length}.\n"
@@ -174,7 +182,7 @@ pub fn text(sample: Sample, length: Window, rules: [Rule]) -> Text {
     + timers_section(sample, matches)
     + left_out_section(sample)
     + unexplained_section(matches)
-    + limits_section(sample, rules)
+    + proposals_section(proposed.proposals)
     + unused_rules_warning(sample, rules)
-    + estimate_section(sample)
+    + estimate_section(proposed.estimate)
 }

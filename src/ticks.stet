@@ -25,7 +25,7 @@ pub fn Schedule.is_in_step_with(self, other: Schedule) -> Bool {
 }
 
 // Counts the moments in 1..=span that are a multiple of `period`, and of none of the `others`.
-fn unshared_ticks(period: Period, others: [Period], span: Nanos) -> Int {
+pub fn unshared_ticks(period: Period, others: [Period], span: Nanos) -> Int {
   // Tick number k is shared with another period if k is a multiple of that period's stride.
   count = span / period
   strides = others.map(other => Period(other / other.gcd(period)))

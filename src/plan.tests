@@ -1,0 +1,103 @@
+import ./threads { Task }
+import ./ticks { Schedule }
+import ./tolerance_file
+
+// Plans for timers that are each a period in microseconds and a tolerance.
+fn plan_for(stated: [(Int, Text)]) -> Plan {
+  var timers = List<Timer>(), file = ""
+  for fd, (micros, tolerance) in stated {
+    schedule = Schedule { period: micros * 1000, phase: fd * 170_000 }
+    timers.push(Timer { process: Task { id: 1, name: "robot" }, fd, schedule })
+    if not tolerance.is_empty() { file.add("robot fd:{fd} {tolerance}\n") }
+  }
+
+  propose(timers, tolerance_file.parse(file))
+}
+
+fn new_periods(stated: [(Int, Text)]) -> List<Ms?> {
+  plan_for(stated).proposals.map(each => each.new_ms)
+}
+
+test "timers move onto a critical timer's beat" {
+  stated: List<(Int, Text)> = [
+    (20_000, "critical"),
+    (37_000, "10%"),
+    (95_000, "30ms"),
+    (60_000, "50%"),
+  ]
+  expect new_periods(stated) == [none, 40, 120, none]
+  expect plan_for(stated).estimate.proposed == 50 * 3600
+}
+
+test "the fastest timer takes less than it may, so that the others can join it" {
+  expect new_periods([(9000, "2ms"), (21_000, "1ms"), (29_000, "1ms")]) == [10, 20, 30]
+}
+
+test "a timer that can't join a beat shares as many ticks as it can" {
+  expect new_periods([(100_000, "critical"), (148_000, "8ms")]) == [none, 150]
+  expect new_periods([(109_000, "1ms"), (70_000, "2ms"), (108_000, "2ms")]) == [108, 72, none]
+}
+
+test "a timer by itself is slowed down" { expect new_periods([(100_000, "10%")]) == [110] }
+
+test "a period that isn't whole is rounded only within its tolerance" {
+  expect new_periods([(16_667, each("", "critical", "0.3ms", "0ms"))]) == [none]
+  expect new_periods([(16_667, "0.4ms")]) == [17]
+  expect new_periods([(2500, "critical"), (21_000, "5ms")]) == [none, 25]
+
+  // 16 ms is allowed, but it would wake the processor more often.
+  expect new_periods([(16_300, "0.4ms")]) == [none]
+}
+
+test "no timers give an empty plan" {
+  expect plan_for([])
+    == Plan { proposals: [], estimate: Estimate { now: 0, together: 0, proposed: 0 } }
+}
+
+test "no period or tolerance is too large or too small" (
+  period: Period,
+  other: Period,
+  slack: ticks.Nanos,
+) {
+  timers = [period, other].map(each => Timer {
+    process: Task { id: 1, name: "a" },
+    fd: 3,
+    schedule: Schedule { period: each },
+  })
+
+  rule = Rule { line: 1, processes: :any_process, timers: :any_timer, tolerance: :time(slack) }
+  estimate = propose(timers, [rule]).estimate
+  expect 0 <= estimate.proposed <= estimate.now
+}
+
+type PeriodMs = Int where 6 <= it <= 120
+type SlackMs = Int where 0 <= it <= 5
+
+// The moments in an hour at which any of three timers ticks, by inclusion and exclusion.
+fn model_wakeups(a: Int, b: Int, c: Int) -> Int {
+  hour = 3_600_000
+  singles = hour / a + hour / b + hour / c
+  singles - hour / lcm(a, b) - hour / lcm(a, c) - hour / lcm(b, c) + hour / lcm(lcm(a, b), c)
+}
+
+fn lcm(a: Int, b: Int) -> Int { a * b / a.gcd(b) }
+
+test "a plan is honest about its wakeups, and for three timers is the best of all choices" (
+  timers: [(PeriodMs, SlackMs); 3],
+) {
+  plan = plan_for(timers.map(((ms, slack)) => (ms * 1000, "{slack}ms")))
+  periods = List.filled_by(3, at => plan.proposals[at].new_ms else timers[at].0)
+  expect plan.estimate.proposed == model_wakeups(periods[0], periods[1], periods[2])
+  expect plan.estimate.together == model_wakeups(timers[0].0, timers[1].0, timers[2].0)
+  expect plan.estimate.proposed <= plan.estimate.together <= plan.estimate.now
+
+  choices = timers.map(((ms, slack)) => List.filled_by(2 * slack + 1, at => ms - slack + at))
+  var best = Int.max_value()
+  for a in choices[0] {
+    for b in choices[1] {
+      for c in choices[2] { best = min(best, model_wakeups(a, b, c)) }
+    }
+  }
+
+  expect plan.estimate.proposed == best
+}
