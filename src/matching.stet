@@ -108,6 +108,7 @@ fn Match.take_group(edit self, edit timers: List<Timer>) {
   var trial = Match { thread: copy @thread }
   for timer in timers {
     expected = trial.expected_with(timer) else continue
+    if trial.expected.gap(@thread) == 0 { break }
     if trial.expected.least < expected.least <= @thread.wakeups + margin(@thread) {
       trial.add(timer)
     }

@@ -43,6 +43,10 @@ test "an event loop is matched to all its timers, though another thread's rate i
   expect matched([1010, 1430], [10, 1000]) == ["10ms 1000ms", "+1430"]
 }
 
+test "a thread that's explained in full doesn't take another's slow timer" {
+  expect matched([630, 510], [17, 20, 250, 1000]) == ["17ms 250ms", "20ms 1000ms"]
+}
+
 test "timers that tick together wake a thread once" {
   expect matched([1000], [10, 20], in_step: true) == ["10ms 20ms"]
   expect matched([1430, 1000], [10, 20], in_step: true) == ["+1430", "10ms 20ms"]
