@@ -12,3 +12,16 @@
 4. No wakeup goes missing: each is put down to a timer of its own process, or listed separately as unexplained.
 5. Following the proposal never makes the timers wake the processor more often.
 6. Measuring changes nothing on the robot.
+
+## Other rules that a user would notice
+- The tool looks twice, at the start and the end. A thread that was there only once is listed as unmeasured and isn't ranked, and one that lived only in between isn't seen.
+- A name means every process that has it. Linux keeps 15 bytes of a name, so only those are compared. A thread's id means its whole process.
+- An id or a name that matches no process ends the run, and the others aren't sampled.
+- If a process's descriptors may not be read, its threads are still measured, and the report says that its timers were left out.
+- A timer that's unread, has no interval, or was set again during the sample is listed as left out, and isn't matched, changed or estimated. A stopped timer isn't listed.
+- A timer explains at most its ticks in the sample, rounded up, so one stray wakeup for each timer can go unlisted. A thread may miss a tenth of its timers' ticks and still be matched.
+- Ticks within 50 microseconds of each other, plus the time that it took to read them, count as one moment.
+- Estimates are counted over an hour, so a timer that's slower than that adds nothing to them.
+- A proposed period may be shorter than the present one, if that lets it share ticks. A timer whose period already fits the proposal is left as it is, even if it could be slower.
+- A tolerance is measured from the period that the timer has now. After following a proposal, restate it, or the next proposal may move the period further.
+- A line of the tolerances that matches no periodic timer gets a warning in the report, and isn't an error.
