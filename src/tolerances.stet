@@ -79,6 +79,8 @@ pub fn limit(rules: [Rule], timer: Timer) -> Limit {
   var strictest = Limit.unstated
   for at, rule in rules {
     invariant (strictest is :unstated) == not rules[..at].any(each => each.applies_to(timer))
+
+    // The limit so far allows just what the lines so far permit.
     invariant every ms: Ms { strictest.allows(ms) == is_permitted(rules[..at], timer, ms) }
 
     if rule.applies_to(timer) {
