@@ -52,7 +52,9 @@ pub fn propose(timers: [Timer], rules: [Rule]) -> Plan {
   // A timer that any line calls critical isn't changed, whatever the other lines say.
   claim every proposal in result.proposals {
     every rule in rules {
-      if rule.tolerance is :critical and rule.applies_to(proposal.timer) { proposal.new_ms is none }
+      if rule.tolerance is :critical and tolerances.names(rule, proposal.timer) {
+        proposal.new_ms is none
+      }
     }
   }
 

@@ -4,8 +4,18 @@ import ./proc_text
 // A process or a thread.
 pub data Task { id: Size, name: Text }
 
+// Whether `kept` is what Linux keeps of a longer name: as many whole characters as fit in 15 bytes.
+pub spec fn is_cut_from(kept: Str, name: Str) -> Bool {
+  kept.size <= 15 < name.size
+    and name.bytes[..kept.size] == kept.bytes
+    and name.is_boundary(kept.size)
+    and every end in kept.size + 1..=15 { not name.is_boundary(end) }
+}
+
 // Whether a name that the user wrote means this task, whose own name Linux may have cut short.
 pub fn Task.is_called(self, name: Str) -> Bool {
+  claim result == (@name == name or is_cut_from(@name, name))
+
   @name == name or @name == name.first_bytes(proc_text.max_name_bytes)
 }
 

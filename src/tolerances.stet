@@ -1,4 +1,5 @@
 // What the user has stated about how far each timer's period may move.
+import ./threads
 import ./ticks { Nanos, Period, millisecond }
 import ./timers { Timer }
 
@@ -13,7 +14,23 @@ pub type Tolerance = critical | time(Nanos) | percent(millionths: Nanos)
 
 pub data Rule { line: Int, processes: Processes, timers: Timers, tolerance: Tolerance }
 
+// Whether a line names a timer, as README.md defines it. The claims use this and the code uses
+// `applies_to`. They're kept apart so that a slip in either one fails the proof.
+pub spec fn names(rule: Rule, timer: Timer) -> Bool {
+  process = timer.process
+  names_process = rule.processes is :any_process
+    or rule.processes == :with_id(process.id)
+    or rule.processes == :called(process.name)
+    or (rule.processes is :called(name) and threads.is_cut_from(process.name, name))
+  names_timer = rule.timers is :any_timer
+    or rule.timers == :with_fd(timer.fd)
+    or rule.timers == :with_period(timer.schedule.period)
+  names_process and names_timer
+}
+
 pub fn Rule.applies_to(self, timer: Timer) -> Bool {
+  claim result == names(self, timer)
+
   has_process = match @processes {
     :any_process => true
     :with_id(id) => timer.process.id == id
@@ -38,8 +55,8 @@ pub spec fn is_within(tolerance: Tolerance, period: Int, ms: Int) -> Bool {
 
 // A period is permitted if some line is about the timer, and it's within what each such line says.
 pub spec fn is_permitted(rules: [Rule], timer: Timer, ms: Int) -> Bool {
-  rules.any(rule => rule.applies_to(timer)) and every rule in rules {
-    if rule.applies_to(timer) { is_within(rule.tolerance, timer.schedule.period, ms) }
+  rules.any(rule => names(rule, timer)) and every rule in rules {
+    if names(rule, timer) { is_within(rule.tolerance, timer.schedule.period, ms) }
   }
 }
 
@@ -75,10 +92,15 @@ fn Limit.combined_with(self, other: Limit) -> Limit {
 // The strictest line wins, so the order of the lines doesn't matter.
 pub fn limit(rules: [Rule], timer: Timer) -> Limit {
   claim every ms: Ms { result.allows(ms) == is_permitted(rules, timer, ms) }
+  claim (result is :unstated) == not rules.any(rule => names(rule, timer))
+  claim (result is :critical)
+    == rules.any(rule => names(rule, timer) and rule.tolerance is :critical)
 
   var strictest = Limit.unstated
   for at, rule in rules {
-    invariant (strictest is :unstated) == not rules[..at].any(each => each.applies_to(timer))
+    invariant (strictest is :unstated) == not rules[..at].any(each => names(each, timer))
+    invariant (strictest is :critical)
+      == rules[..at].any(each => names(each, timer) and each.tolerance is :critical)
 
     // The limit so far allows just what the lines so far permit.
     invariant every ms: Ms { strictest.allows(ms) == is_permitted(rules[..at], timer, ms) }

@@ -31,3 +31,13 @@ test "a huge tolerance allows neither 0 ms nor more than Linux can keep" {
   expect limit_in("* * 1s") == :between(1, 1020)
   expect limit_in("* * 9000000000000%", Int.max_value()) == :between(1, max_ms)
 }
+
+test "a long name is cut between characters, and nothing shorter or different matches it" {
+  // Byte 15 of the whole name is the first half of an é.
+  process = Task { id: 42, name: "capteur-de-fum" }
+  timer = Timer { process, fd: 5, schedule: Schedule { period: 20_000_000 } }
+  expect limit(tolerance_file.parse("capteur-de-fumée * critical"), timer) == :critical
+
+  other = each("capteur-de-fu", "capteur-de-fumer", "Capteur-de-fum")
+  expect limit(tolerance_file.parse("{other} * critical"), timer) == :unstated
+}
