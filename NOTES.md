@@ -23,5 +23,6 @@
 - Ticks within 50 microseconds of each other, plus the time that it took to read them, count as one moment.
 - Estimates are counted over an hour, so a timer that's slower than that adds nothing to them.
 - A proposed period may be shorter than the present one, if that lets it share ticks. A timer whose period already fits the proposal is left as it is, even if it could be slower.
+- Timers that have the same period get the same proposal, within the strictest of their tolerances, since they may be descriptors of one timer. If one of them is critical or has no tolerance, none is changed.
 - A tolerance is measured from the period that the timer has now. After following a proposal, restate it, or the next proposal may move the period further.
 - A line of the tolerances that matches no periodic timer gets a warning in the report, and isn't an error.

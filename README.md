@@ -65,7 +65,7 @@ A thread is `NEVER SLEEPS` if it was running throughout, `BUSY` if it was awake 
 ## What it can't see
 - Linux doesn't record what woke a thread, so a match is an inference from rates. A `?` marks threads that could be swapped. A longer sample tells rates apart better.
 - Sleep loops, poll timeouts, POSIX timers and descriptors that are set again for each tick have no interval to read. Their wakeups are listed as unexplained.
-- A timer that has two descriptors, after `dup` or `fork`, looks like two timers. If it's critical, mark it in each process, and by its period.
+- A timer that has two descriptors, after `dup` or `fork`, looks like two timers. So timers with the same period always get the same proposal, and the strictest of their tolerances holds. That only covers the processes that you sample, and the timers that aren't left out.
 - The estimate covers only the periodic timers, and counts ticks at the same moment as one wakeup. To get that saving, start all the timers, critical ones too, from one moment (`TFD_TIMER_ABSTIME`).
 
 ## What's proved and what's tested

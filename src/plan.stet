@@ -20,20 +20,40 @@ fn Proposal.period(self) -> Period {
   if @new_ms is some(ms) { ms * millisecond } else { @timer.schedule.period }
 }
 
-fn Proposal.flexible(self) -> Flexible? {
-  :between(low, high) = @limit else return none
-  Flexible { period: @timer.schedule.period, low, high }
+// How far all the timers with this period may move together, or none if one of them has to stay.
+// They may be descriptors of one timer, which /proc doesn't show. Moving them as one costs no
+// wakeups, since the strictest has to tick anyway.
+fn flexible(proposals: [Proposal], period: Period) -> Flexible? {
+  claim if result is some(shared) {
+    every proposal in proposals {
+      if proposal.timer.schedule.period == period {
+        proposal.limit is :between(low, high) and low <= shared.low and shared.high <= high
+      }
+    }
+  }
+
+  var shared = Flexible { period, low: 1, high: tolerances.max_ms }
+  for proposal in proposals {
+    if proposal.timer.schedule.period != period { continue }
+    :between(low, high) = proposal.limit else return none
+    shared.low = max(shared.low, low)
+    shared.high = min(shared.high, high)
+  }
+
+  shared
 }
 
 // A timer that's already on one of the beats is left alone, since moving it would save nothing.
-fn Proposal.moved_onto(self, chosen: [Period]) -> Proposal {
-  claim result.timer == @timer and result.limit == @limit
-  claim result.new_ms == @new_ms or result.new_ms is some(ms) and @limit.allows(ms)
+fn new_period(proposals: [Proposal], period: Period, chosen: [Period]) -> Ms? {
+  claim if result is some(ms) {
+    every proposal in proposals {
+      if proposal.timer.schedule.period == period { proposal.limit.allows(ms) }
+    }
+  }
 
-  timer = @flexible() else return self
-  if chosen.any(beat => timer.is_on(beat)) { return self }
-  longest = chosen.filter_map(beat => timer.longest_on(beat)).max() else return self
-  Proposal { ..self, new_ms: longest }
+  timer = try flexible(proposals, period)
+  if chosen.any(beat => timer.is_on(beat)) { return none }
+  chosen.filter_map(beat => timer.longest_on(beat)).max()
 }
 
 fn wakeups_together(proposals: [Proposal]) -> Int {
@@ -43,6 +63,9 @@ fn wakeups_together(proposals: [Proposal]) -> Int {
 pub fn propose(timers: [Timer], rules: [Rule]) -> Plan {
   claim result.proposals.size == timers.size
   claim every at in 0..timers.size { result.proposals[at].timer == timers[at] }
+  claim every proposal in result.proposals {
+    proposal.limit == tolerances.limit(rules, proposal.timer)
+  }
 
   // Each new period is within every tolerance that was stated for its timer.
   claim every proposal in result.proposals {
@@ -58,6 +81,13 @@ pub fn propose(timers: [Timer], rules: [Rule]) -> Plan {
     }
   }
 
+  // Two descriptors of one timer get one answer, so the claims above hold for the lines of both.
+  claim every one in result.proposals {
+    every other in result.proposals {
+      if one.timer.schedule.period == other.timer.schedule.period { one.new_ms == other.new_ms }
+    }
+  }
+
   // The estimate is of the periods that are proposed, and a change has to lower it.
   claim result.estimate.proposed == wakeups_together(result.proposals)
   claim result.estimate.proposed <= result.estimate.together
@@ -66,9 +96,13 @@ pub fn propose(timers: [Timer], rules: [Rule]) -> Plan {
   }
 
   kept = timers.map(timer => Proposal { timer, limit: tolerances.limit(rules, timer) })
-  fixed = kept.filter(proposal => proposal.flexible() is none).map(proposal => proposal.period())
-  chosen = beats.search(fixed, kept.filter_map(proposal => proposal.flexible()))
-  moved = kept.map(proposal => proposal.moved_onto(chosen))
+  periods = timers.map(timer => timer.schedule.period)
+  fixed = periods.filter(period => flexible(kept, period) is none)
+  chosen = beats.search(fixed, periods.filter_map(period => flexible(kept, period)))
+  moved = kept.map(proposal => Proposal {
+    ..proposal,
+    new_ms: new_period(kept, proposal.timer.schedule.period, chosen),
+  })
 
   now = ticks.wakeups(timers.map(timer => timer.schedule), ticks.hour)
   together = wakeups_together(kept)

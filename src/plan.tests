@@ -49,6 +49,17 @@ test "a period that isn't whole is rounded only within its tolerance" {
   expect new_periods([(16_300, "0.4ms")]) == [none]
 }
 
+test "a second descriptor doesn't get around a critical timer, or one with no tolerance" {
+  expect new_periods([(37_000, each("critical", "")), (37_000, "200%")]) == [none, none]
+  expect new_periods([(37_000, "200%"), (20_000, "critical"), (37_000, "critical")])
+    == [none, none, none]
+}
+
+test "a second descriptor doesn't get around a stricter tolerance" {
+  expect new_periods([(100_000, "10%"), (100_000, "200%")]) == [110, 110]
+  expect new_periods([(20_000, "critical"), (37_000, "70%"), (37_000, "10%")]) == [none, 40, 40]
+}
+
 test "no timers give an empty plan" {
   expect plan_for([])
     == Plan { proposals: [], estimate: Estimate { now: 0, together: 0, proposed: 0 } }

@@ -4,7 +4,7 @@ import ./ticks { Nanos, Period, millisecond }
 import ./timers { Timer }
 
 // The longest whole period that Linux can keep.
-const max_ms = 9_223_372_036_854
+pub const max_ms = 9_223_372_036_854
 
 pub type Ms = Int where 1 <= it <= max_ms
 
