@@ -17,6 +17,8 @@ pub data Estimate {
 pub data Plan { proposals: List<Proposal>, estimate: Estimate }
 
 fn Proposal.period(self) -> Period {
+  claim result == if @new_ms is some(ms) { ms * 1_000_000 } else { @timer.schedule.period }
+
   if @new_ms is some(ms) { ms * millisecond } else { @timer.schedule.period }
 }
 
@@ -88,8 +90,13 @@ pub fn propose(timers: [Timer], rules: [Rule]) -> Plan {
     }
   }
 
-  // The estimate is of the periods that are proposed, and a change has to lower it.
-  claim result.estimate.proposed == wakeups_together(result.proposals)
+  // The estimates count every moment in an hour at which a timer ticks, and count it once.
+  claim result.estimate.together
+    == ticks.moments_with_a_tick(timers.map(timer => timer.schedule.period), ticks.hour)
+  claim result.estimate.proposed
+    == ticks.moments_with_a_tick(result.proposals.map(proposal => proposal.period()), ticks.hour)
+
+  // A change has to lower that count.
   claim result.estimate.proposed <= result.estimate.together
   claim if result.proposals.any(proposal => proposal.new_ms is not none) {
     result.estimate.proposed < result.estimate.together
