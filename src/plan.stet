@@ -58,10 +58,6 @@ fn new_period(proposals: [Proposal], period: Period, chosen: [Period]) -> Ms? {
   chosen.filter_map(beat => timer.longest_on(beat)).max()
 }
 
-fn wakeups_together(proposals: [Proposal]) -> Int {
-  ticks.wakeups_together(proposals.map(proposal => proposal.period()), ticks.hour)
-}
-
 pub fn propose(timers: [Timer], rules: [Rule]) -> Plan {
   claim result.proposals.size == timers.size
   claim every at in 0..timers.size { result.proposals[at].timer == timers[at] }
@@ -96,8 +92,9 @@ pub fn propose(timers: [Timer], rules: [Rule]) -> Plan {
   claim result.estimate.proposed
     == ticks.moments_with_a_tick(result.proposals.map(proposal => proposal.period()), ticks.hour)
 
-  // A change has to lower that count.
-  claim result.estimate.proposed <= result.estimate.together
+  // The saving is against the timers as they run now. It's never negative, and a change adds to it.
+  claim result.estimate.now == ticks.wakeups(timers.map(timer => timer.schedule), ticks.hour).now
+  claim result.estimate.proposed <= result.estimate.together <= result.estimate.now
   claim if result.proposals.any(proposal => proposal.new_ms is not none) {
     result.estimate.proposed < result.estimate.together
   }
@@ -111,9 +108,8 @@ pub fn propose(timers: [Timer], rules: [Rule]) -> Plan {
     new_ms: new_period(kept, proposal.timer.schedule.period, chosen),
   })
 
-  now = ticks.wakeups(timers.map(timer => timer.schedule), ticks.hour)
-  together = wakeups_together(kept)
-  proposed = wakeups_together(moved)
+  ticks.Wakeups { now, together } = ticks.wakeups(timers.map(timer => timer.schedule), ticks.hour)
+  proposed = ticks.wakeups_together(moved.map(proposal => proposal.period()), ticks.hour)
   if proposed < together {
     Plan { proposals: moved, estimate: Estimate { now, together, proposed } }
   } else {

@@ -13,12 +13,22 @@ pub const hour = 3_600_000_000_000
 // Ticks that are this close are handled in one wakeup. It's the slack that Linux gives a sleep.
 const same_moment = 50_000
 
+// The work of telling apart the ticks that staggered timers share may double with each of them.
+const max_staggered = 10
+
 // When a timer ticks: at `phase` on the monotonic clock, and every `period` from then on. The phase
 // was measured, and may be off by `blur` either way.
 pub data Schedule { period: Period, phase: Nanos = 0, blur: Nanos = 0 }
 
 // Whether two timers ever tick at the same moment, as they do if they were started together.
 pub fn Schedule.is_in_step_with(self, other: Schedule) -> Bool {
+  claim if @phase == other.phase { result }
+  claim if @period == other.period {
+    result
+      == ((@phase - other.phase).floor_mod(@period) <= 50_000 + @blur + other.blur
+        or (other.phase - @phase).floor_mod(@period) <= 50_000 + @blur + other.blur)
+  }
+
   // The gaps between their ticks differ by multiples of this.
   step = @period.gcd(other.period)
   gap = (@phase - other.phase).floor_mod(step)
@@ -43,6 +53,7 @@ fn stride(period: Period, other: Period) -> Period { Period(other / other.gcd(pe
 pub fn unshared_ticks(period: Period, others: [Period], span: Nanos) -> Int {
   claim result == moments_with_a_tick(others + [period], span) - moments_with_a_tick(others, span)
   claim 0 <= result <= span / period
+  claim if others.is_empty() { result == span / period }
 
   count = span / period
   strides = others.map(other => stride(period, other))
@@ -82,18 +93,81 @@ pub fn wakeups_together(periods: [Period], span: Nanos) -> Int {
   total
 }
 
-// Estimates how many wakeups a timer adds, within the span, to those that the others cause.
-pub fn Schedule.wakeups_added_to(self, others: [Schedule], span: Nanos) -> Int {
-  in_step = others.filter(other => @is_in_step_with(other)).map(other => other.period)
-  unshared_ticks(@period, in_step, span)
+// Counts the ticks that a timer shares with none of the others, which are each in step with it.
+// Two of them that are out of step with each other share different ticks. Past `max_staggered`
+// that's ignored, and the count may be too high.
+fn ticks_apart(period: Period, others: [Schedule], span: Nanos) -> Int {
+  claim 0 <= result <= span / period
+  claim if others.is_empty() { result == span / period }
+  claim if are_in_step(others) {
+    result == unshared_ticks(period, others.map(other => other.period), span)
+  }
+
+  if others.size > max_staggered
+      or others.all(one => others.all(other => one.is_in_step_with(other))) {
+    return unshared_ticks(period, others.map(other => other.period), span)
+  }
+
+  // Of the ticks that the rest leave, take away those that the last one shares.
+  last = others[others.size - 1]
+  rest = others[..others.size - 1]
+  left = ticks_apart(period, rest, span)
+  step = stride(period, last.period)
+  if step > span / period { return left }
+  shared = ticks_apart(period * step, rest.filter(other => last.is_in_step_with(other)), span)
+
+  // Ticks that only nearly meet can be taken away twice.
+  max(left - shared, 0)
 }
 
-// Estimates the wakeups that timers cause within the span, with the phases that they have.
-pub fn wakeups(schedules: [Schedule], span: Nanos) -> Int {
+pub spec fn are_in_step(schedules: [Schedule]) -> Bool {
+  every one in schedules {
+    every other in schedules { one.is_in_step_with(other) }
+  }
+}
+
+pub spec fn moments_together(schedules: [Schedule], span: Int) -> Int {
+  moments_with_a_tick(schedules.map(schedule => schedule.period), span)
+}
+
+// Estimates how many wakeups a timer adds, within the span, to those that the others cause.
+pub fn Schedule.wakeups_added_to(self, others: [Schedule], span: Nanos) -> Int {
+  claim 0 <= result <= span / @period
+  claim if not others.any(other => @is_in_step_with(other)) { result == span / @period }
+  claim if are_in_step(others + [self]) {
+    result == moments_together(others + [self], span) - moments_together(others, span)
+  }
+
+  ticks_apart(@period, others.filter(other => @is_in_step_with(other)), span)
+}
+
+// The wakeups that timers cause with the phases that they have, and if they all start together.
+pub data Wakeups { now: Int, together: Int }
+
+pub fn wakeups(schedules: [Schedule], span: Nanos) -> Wakeups {
+  claim result.together == moments_together(schedules, span)
+  claim result.together <= result.now <= schedules.sum(each => span / each.period)
+  claim if are_in_step(schedules) { result.now == result.together }
+
   sorted = schedules.sorted_by(schedule => schedule.period)
   var total = 0
-  for at, schedule in sorted { total += schedule.wakeups_added_to(sorted[..at], span) }
-  total
+  for at, schedule in sorted {
+    invariant total <= sorted[..at].sum(each => span / each.period)
+    invariant if are_in_step(schedules) { total == moments_together(sorted[..at], span) }
+
+    prove sorted[..at + 1] == sorted[..at] + [schedule]
+    prove if are_in_step(schedules) { are_in_step(sorted[..at] + [schedule]) }
+    total += schedule.wakeups_added_to(sorted[..at], span)
+  }
+
+  periods = schedules.map(schedule => schedule.period)
+  together = wakeups_together(periods, span)
+  proof at_most_all_ticks(schedules, span)
+  proof covered_adds_nothing(sorted.map(each => each.period), periods, span)
+
+  // In the long run, no phases give fewer wakeups than starting together (Rogers' theorem). The
+  // total only falls below that by rounding, or by ticks that nearly meet.
+  Wakeups { now: max(total, together), together }
 }
 
 pub fn period_text(period: Period) -> Text {

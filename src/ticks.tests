@@ -34,15 +34,59 @@ test "wakeups together are the moments at which any timer ticks" (
 
 test "only timers that are in step share wakeups" {
   second = 1_000_000_000
-  expect wakeups([schedule(20_000, 0), schedule(10_000, 0)], second) == 100
-  expect wakeups([schedule(20_000, 3000), schedule(10_000, 0)], second) == 150
-  expect wakeups([schedule(20_000, 5000), schedule(50_000, 15_000)], second) == 60
-  expect wakeups([], second) == 0
+  expect wakeups([schedule(20_000, 0), schedule(10_000, 0)], second).now == 100
+  expect wakeups([schedule(20_000, 3000), schedule(10_000, 0)], second).now == 150
+  expect wakeups([schedule(20_000, 5000), schedule(50_000, 15_000)], second).now == 60
+  expect wakeups([], second).now == 0
 }
 
 test "starting timers together never adds wakeups" (timers: List<(SmallPeriod, SmallSpan)>) {
   schedules = timers.map(((period_ms, phase_us)) => schedule(period_ms * 1000, phase_us * 20))
   together = wakeups_together(schedules.map(each => each.period), hour)
-  expect together <= wakeups(schedules, hour) <= schedules.sum(each => hour / each.period)
-  expect wakeups(schedules.map(each => Schedule { period: each.period }), hour) == together
+  expect together <= wakeups(schedules, hour).now <= schedules.sum(each => hour / each.period)
+  expect wakeups(schedules.map(each => Schedule { period: each.period }), hour).now == together
+}
+
+test "a tick is shared whichever of two staggered timers it meets" {
+  // Each tick of the last timer meets one of the first two, which never meet each other.
+  staggered = [schedule(20_000, 0), schedule(20_000, 10_000), schedule(30_000, 0)]
+  expect wakeups(staggered, hour).now == 100 * 3600
+}
+
+// Any of these periods divides the cycle, so the count doesn't depend on where the cycle starts.
+const cycle_ms = 720
+const cycle_periods = [2, 3, 4, 5, 6, 8, 9, 10, 12, 15, 16, 18, 20, 24, 30, 36]
+
+type PeriodIndex = Int where 0 <= it < cycle_periods.size
+type Phased = (PeriodIndex, u8)
+
+fn schedules_in_cycle(timers: [Phased]) -> List<Schedule> {
+  timers.map(((index, phase)) => schedule(cycle_periods[index] * 1000, Int(phase) * 1000))
+}
+
+fn moments_in_cycle(timers: [Phased]) -> Int {
+  var moments = 0
+  for moment in 0..cycle_ms {
+    if timers.any(((index, phase)) => (moment - phase) % cycle_periods[index] == 0) { moments += 1 }
+  }
+
+  moments
+}
+
+test "wakeups are the moments at which any timer ticks, whatever its phase" (timers: List<Phased>) {
+  estimate = wakeups(schedules_in_cycle(timers), cycle_ms * millisecond).now
+  moments = moments_in_cycle(timers)
+  expect if timers.size <= 11 { estimate == moments } else { estimate >= moments }
+
+  // Rule 5 relies on this, and here no estimate is involved.
+  expect moments_in_cycle(timers.map(((index, _)) => (index, u8(0)))) <= moments
+}
+
+test "eleven staggered timers are counted exactly, and twelve may be counted too high" {
+  // The 21 ms timer meets each 20 ms timer once in 20 ticks.
+  for count in [10, 11] {
+    staggered = List.filled_by(count, at => schedule(20_000, at * 1000)) + [schedule(21_000, 0)]
+    shared = if count == 10 { 10 } else { 1 }
+    expect wakeups(staggered, 420 * millisecond).now == count * 21 + 20 - shared
+  }
 }

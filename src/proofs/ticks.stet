@@ -158,3 +158,32 @@ proof fn covered_adds_nothing(periods: [Period], beats: [Period], span: Nanos) {
     }
   }
 }
+
+proof fn at_most_all_ticks(schedules: [Schedule], span: Nanos) {
+  decreases schedules.size
+  claim moments_together(schedules, span) <= schedules.sum(each => span / each.period)
+
+  if schedules.last() is some(last) {
+    rest = schedules[..schedules.size - 1]
+    at_most_all_ticks(rest, span)
+    adds_at_most_its_ticks(last.period, rest.map(each => each.period), span)
+    prove schedules.map(each => each.period) == rest.map(each => each.period) + [last.period]
+  }
+}
+
+proof fn adds_at_most_its_ticks(period: Period, others: [Period], span: Nanos) {
+  decreases span
+  claim moments_with_a_tick(others + [period], span)
+    <= moments_with_a_tick(others, span) + span / period
+
+  if span > 0 {
+    adds_at_most_its_ticks(period, others, span - 1)
+    one_more_moment(others + [period], span)
+    one_more_moment(others, span)
+    if span % period == 0 {
+      division_is_unique(span - 1, period, span / period - 1, period - 1)
+    } else {
+      division_is_unique(span - 1, period, span / period, span % period - 1)
+    }
+  }
+}
