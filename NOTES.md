@@ -19,7 +19,7 @@
 - An id or a name that matches no process ends the run, and the others aren't sampled.
 - If a process's descriptors may not be read, its threads are still measured, and the report says that its timers were left out.
 - A timer that's unread, has no interval, or was set again during the sample is listed as left out, and isn't matched, changed or estimated. A stopped timer isn't listed.
-- A timer explains at most its ticks in the sample, rounded up, so one stray wakeup for each timer can go unlisted. A thread may miss a tenth of its timers' ticks and still be matched.
+- A timer explains at most one wakeup for each whole period in the sample, and one more, so one stray wakeup for each timer can go unlisted. A thread may miss a tenth of its timers' ticks and still be matched.
 - Ticks within 50 microseconds of each other, plus the time that it took to read them, count as one moment, if they meet like that again and again. Timers that only drift past each other share next to no ticks.
 - The estimate for the timers as they run now may be too high, and so may the saving, if a timer shares ticks with more than ten others that aren't all in step. It's never put below the estimate for starting them together.
 - Estimates are counted over an hour, so a timer that's slower than that adds nothing to them.

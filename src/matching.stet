@@ -1,6 +1,7 @@
 // Matches threads to the timers that wake them. Linux doesn't record what woke a thread, so this
 // compares each thread's wakeups with the ticks of the timers in its process.
 import ./threads { Thread }
+import ./ticks
 import ./timers { Timer }
 
 // A count agrees with some timers if it's within one part in this many of their ticks.
@@ -13,6 +14,29 @@ const max_miss = 10
 // once more or less, depending on where the sample began.
 data Expected { least: Size = 0, most: Size = 0 }
 
+// The most ticks that the timers can have while a thread is sampled, wherever the sample begins.
+pub spec fn most_ticks(thread: Thread, timers: [Timer]) -> Int {
+  timers.sum(timer => thread.window.micros() * 1000 / timer.schedule.period + 1)
+}
+
+// The same for timers that are all in step, whose shared ticks wake the thread once.
+pub spec fn most_ticks_in_step(thread: Thread, timers: [Timer]) -> Int {
+  ticks.moments_together(timers.map(timer => timer.schedule), thread.window.micros() * 1000)
+    + timers.size
+}
+
+pub spec fn all_in_step(timers: [Timer]) -> Bool {
+  ticks.are_in_step(timers.map(timer => timer.schedule))
+}
+
+pub spec fn none_in_step(timers: [Timer]) -> Bool {
+  every later in 0..timers.size {
+    every earlier in 0..later {
+      not timers[later].schedule.is_in_step_with(timers[earlier].schedule)
+    }
+  }
+}
+
 // A thread, and the timers that are taken to wake it.
 pub type Match {
   pub readonly thread: Thread,
@@ -20,14 +44,33 @@ pub type Match {
   pub readonly is_ambiguous: Bool = false,  // another thread's rate fits the same timers
   expected: Expected = Expected {},
 }
-  claim every timer in @timers { timer.process.id == @thread.process.id }
-  claim if @timers.is_empty() { @expected.most == 0 }
+  claim every timer in @timers { timer.process.id == @thread.process.id and timer.has_ticked }
+  claim @expected.most <= most_ticks(@thread, @timers)
+  claim if none_in_step(@timers) { @expected.most == most_ticks(@thread, @timers) }
+  claim if all_in_step(@timers) { @expected.most == most_ticks_in_step(@thread, @timers) }
 
 pub fn Match.unexplained(self) -> Int {
   claim 0 <= result <= @thread.wakeups
   claim if @timers.is_empty() { result == @thread.wakeups }
 
+  // Timers explain no more wakeups than they have ticks.
+  claim @thread.wakeups - result <= most_ticks(@thread, @timers)
+
+  // They explain just that many, unless some are in step and others aren't.
+  claim if none_in_step(@timers) {
+    result == max(@thread.wakeups - most_ticks(@thread, @timers), 0)
+  }
+
+  claim if all_in_step(@timers) {
+    result == max(@thread.wakeups - most_ticks_in_step(@thread, @timers), 0)
+  }
+
   max(@thread.wakeups - @expected.most, 0)
+}
+
+// How many threads a timer has been given to.
+pub spec fn times_given(matches: [Match], timer: Timer) -> Int {
+  matches.sum(each => each.timers.count_of(timer))
 }
 
 // How far a thread's wakeups are from the range.
@@ -51,7 +94,7 @@ fn Match.expected_with(self, timer: Timer) -> Expected? {
 }
 
 fn Match.add(edit self, timer: Timer) {
-  claim @thread == old @thread
+  claim @thread == old @thread and @timers == old @timers + [timer]
 
   @expected = @expected_with(timer) else panic("only a timer that may wake this thread is added")
   @timers.push(timer)
@@ -85,9 +128,18 @@ fn give_to_best(
 ) -> List<Timer> {
   claim matches.size == old matches.size
   claim every at in 0..matches.size { matches[at].thread == (old matches)[at].thread }
+  claim every timer: Timer {
+    times_given(matches, timer) + result.count_of(timer)
+      == times_given(old matches, timer) + timers.count_of(timer)
+  }
 
   var left = List<Timer>()
-  for timer in timers {
+  for done, timer in timers {
+    invariant every each: Timer {
+      times_given(matches, each) + left.count_of(each)
+        == times_given(old matches, each) + timers[..done].count_of(each)
+    }
+
     var best: ((Int, Int), Size)? = none
     for at, candidate in matches {
       score = misfit(candidate, timer) else continue
@@ -103,10 +155,16 @@ fn give_to_best(
 // Takes several of the timers for a thread that has none, if together they agree with its wakeups.
 fn Match.take_group(edit self, edit timers: List<Timer>) {
   claim @thread == old @thread
+  claim every timer: Timer {
+    @timers.count_of(timer) + timers.count_of(timer)
+      <= (old @timers).count_of(timer) + (old timers).count_of(timer)
+  }
 
   if not @timers.is_empty() { return }
   var trial = Match { thread: copy @thread }
-  for timer in timers {
+  for done, timer in timers {
+    invariant every each: Timer { trial.timers.count_of(each) <= timers[..done].count_of(each) }
+
     expected = trial.expected_with(timer) else continue
     if trial.expected.gap(@thread) == 0 { break }
     if trial.expected.least < expected.least <= @thread.wakeups + margin(@thread) {
@@ -128,10 +186,13 @@ fn Match.could_swap_with(self, other: Match) -> Bool {
     and @expected.agrees_with(other.thread)
 }
 
-// Returns a match for each thread, in the same order. A timer is in at most one of them.
+// Returns a match for each thread, in the same order.
 pub fn match_timers(threads: [Thread], timers: [Timer]) -> List<Match> {
   claim result.size == threads.size
   claim every at in 0..threads.size { result[at].thread == threads[at] }
+
+  // A timer goes to one thread at most, and none is made up.
+  claim every timer: Timer { times_given(result, timer) <= timers.count_of(timer) }
 
   // The simplest explanations go first: one timer, then several, then timers and something else.
   var matches = threads.map(thread => Match { thread })
@@ -140,6 +201,10 @@ pub fn match_timers(threads: [Thread], timers: [Timer]) -> List<Match> {
 
   // A thread with few wakeups has the fewest groups to choose from.
   for at in List.filled_by(threads.size, at => at).sorted_by(at => threads[at].wakeups) {
+    invariant every timer: Timer {
+      times_given(matches, timer) + left.count_of(timer) <= timers.count_of(timer)
+    }
+
     matches[at].take_group(edit left)
   }
 
