@@ -5,6 +5,7 @@ import ./plan { Estimate, Proposal }
 import ./sampler { Sample }
 import ./threads { Task, Thread, Window }
 import ./ticks
+import ./timers { Timer }
 import ./tolerances { Limit, Rule }
 
 fn label(task: Task) -> Text { "{task.name}[{task.id}]" }
@@ -13,20 +14,23 @@ fn per_second(count: Int, window: Duration) -> Text {
   (F64(count) / window.float_seconds()).to_fixed(2)
 }
 
-// Lays out a titled table, or nothing if it has no rows. The layout replaces any control characters
-// in a name.
-fn section(
-  title: Str,
-  take header: List<Text>,
-  take rows: List<List<Text>>,
-  aligned: [unicode.Align] = [],
-) -> Text {
-  if rows.is_empty() { return "" }
-  rows.insert(0, header)
-  "\n{title}\n{unicode.format_table(rows, aligned)}"
+type Row = List<Text>
+
+data Table { title: Text, header: Row, rows: List<Row>, aligned: List<unicode.Align> = [] }
+
+// A table that has no rows isn't shown. The layout replaces any control characters in a name.
+fn Table.text(self) -> Text {
+  claim @rows.is_empty() or result.ends_with(unicode.format_table([@header] + @rows, @aligned))
+
+  if @rows.is_empty() { return "" }
+  "\n{@title}\n" + unicode.format_table([@header] + @rows, @aligned)
 }
 
-fn thread_row(thread: Thread) -> List<Text> {
+fn thread_row(thread: Thread) -> Row {
+  claim result.size == 5 and result[0] == label(thread.process) and result[1] == label(thread.task)
+  claim (result[4] == "quiet") == (thread.activity is :quiet)
+  claim (result[4] == "NEVER SLEEPS") == (thread.activity is :never_sleeps)
+
   cpu_percent = 100.0 * thread.cpu.float_seconds() / thread.window.float_seconds()
   [
     label(thread.process),
@@ -37,28 +41,44 @@ fn thread_row(thread: Thread) -> List<Text> {
   ]
 }
 
-fn threads_section(sample: Sample) -> Text {
-  section(
-    "Threads, most restless first",
-    ["PROCESS", "THREAD", "WAKEUPS/S", "CPU", "STATE"],
-    threads.ranked(sample.threads).map(thread_row),
-    [:left, :left, :right, :right],
-  )
+fn threads_table(measured: [Thread]) -> Table {
+  claim is_permutation(result.rows, measured.map(thread_row))
+
+  // Only quiet threads are printed below a quiet one, and those that never sleep come first.
+  claim every low in 0..result.rows.size {
+    every high in 0..low {
+      (result.rows[high].get(4) != "quiet" or result.rows[low].get(4) == "quiet")
+        and (result.rows[low].get(4) != "NEVER SLEEPS"
+          or result.rows[high].get(4) == "NEVER SLEEPS")
+    }
+  }
+
+  Table {
+    title: "Threads, most restless first",
+    header: ["PROCESS", "THREAD", "WAKEUPS/S", "CPU", "STATE"],
+    rows: threads.ranked(measured).map(thread_row),
+    aligned: [:left, :left, :right, :right],
+  }
 }
 
-fn unmeasured_section(sample: Sample) -> Text {
-  section(
-    "Threads that couldn't be measured",
-    ["PROCESS", "THREAD", "WHY"],
-    sample.unmeasured.map(thread => [
+fn unmeasured_table(unmeasured: [sampler.Unmeasured]) -> Table {
+  claim result.rows.size == unmeasured.size
+  claim every at, row in result.rows { row.get(1) == label(unmeasured[at].task) }
+
+  Table {
+    title: "Threads that couldn't be measured",
+    header: ["PROCESS", "THREAD", "WHY"],
+    rows: unmeasured.map(thread => [
       label(thread.process),
       label(thread.task),
       "{thread.change.name} during the sample",
     ]),
-  )
+  }
 }
 
 fn matched_label(found: Match) -> Text {
+  claim result.starts_with(label(found.thread.task))
+
   label(found.thread.task) + if found.is_ambiguous { " ?" } else { "" }
 }
 
@@ -67,43 +87,81 @@ fn ambiguity_note(matches: [Match]) -> Text {
   "? Another thread of the process wakes at about the same rate, and the timer may be either one's.\n"
 }
 
-fn timers_section(sample: Sample, matches: [Match]) -> Text {
-  var woken = Map<(Size, Size), Text>()
-  for found in matches {
-    for timer in found.timers { woken[(timer.process.id, timer.fd)] = matched_label(found) }
-  }
-
-  rows: List<List<Text>> = sample.timers.map(timer => {
-    unmatched = if timer.has_ticked { "none at this rate" } else { "none, as it didn't tick" }
-    thread: Text = woken.get((timer.process.id, timer.fd)) else unmatched
-    [label(timer.process), "fd:{timer.fd}", ticks.period_text(timer.schedule.period), thread]
-  })
-
-  section("Periodic timers", ["PROCESS", "TIMER", "PERIOD", "MATCHING THREAD"], rows, [
-    :left,
-    :left,
-    :right,
-  ]) + ambiguity_note(matches)
+// Whether a row begins with this timer's process, descriptor and present period.
+spec fn is_row_of(row: Row, timer: Timer) -> Bool {
+  row.size > 3
+    and row[0] == label(timer.process)
+    and row[1] == "fd:{timer.fd}"
+    and row[2] == ticks.period_text(timer.schedule.period)
 }
 
-fn unexplained_section(matches: [Match]) -> Text {
+fn matching_thread(timer: Timer, matches: [Match]) -> Text {
+  claim if matches.any(found => found.timers.has(timer)) {
+    any found in matches { found.timers.has(timer) and result == matched_label(found) }
+  } else {
+    result.starts_with("none")
+  }
+
+  if matches.first_where(found => found.timers.has(timer)) is some(found) {
+    return matched_label(found)
+  }
+
+  if timer.has_ticked { "none at this rate" } else { "none, as it didn't tick" }
+}
+
+fn timers_table(sampled: [Timer], matches: [Match]) -> Table {
+  claim result.rows.size == sampled.size
+  claim every at, row in result.rows {
+    is_row_of(row, sampled[at]) and row[3] == matching_thread(sampled[at], matches)
+  }
+
+  Table {
+    title: "Periodic timers",
+    header: ["PROCESS", "TIMER", "PERIOD", "MATCHING THREAD"],
+    rows: sampled.map(timer => [
+      label(timer.process),
+      "fd:{timer.fd}",
+      ticks.period_text(timer.schedule.period),
+      matching_thread(timer, matches),
+    ]),
+    aligned: [:left, :left, :right],
+  }
+}
+
+fn unexplained_table(matches: [Match]) -> Table {
+  // Each thread that has unexplained wakeups is listed with their count, and no other is.
+  claim result.rows.size == matches.count(found => found.unexplained() > 0)
+  claim every found in matches {
+    found.unexplained() == 0 or any row in result.rows {
+      row.size == 4
+        and row[0] == label(found.thread.process)
+        and row[1] == matched_label(found)
+        and row[3] == "{found.unexplained()}"
+    }
+  }
+
   listed = matches.filter(found => found.unexplained() > 0).sorted_by(found => -found.unexplained())
-  if listed.is_empty() { return "\nNo wakeups are unexplained.\n" }
-  section(
-    "Wakeups that no timer explains",
-    ["PROCESS", "THREAD", "WAKEUPS/S", "COUNT"],
-    listed.map(found => [
+  Table {
+    title: "Wakeups that no timer explains",
+    header: ["PROCESS", "THREAD", "WAKEUPS/S", "COUNT"],
+    rows: listed.map(found => [
       label(found.thread.process),
       matched_label(found),
       per_second(found.unexplained(), found.thread.window),
       "{found.unexplained()}",
     ]),
-    [:left, :left, :right, :right],
-  )
+    aligned: [:left, :left, :right, :right],
+  }
 }
 
-fn left_out_section(sample: Sample) -> Text {
-  var rows = List<List<Text>>()
+fn all_explained_note(matches: [Match]) -> Text {
+  claim result.is_empty() == matches.any(found => found.unexplained() > 0)
+
+  if matches.any(found => found.unexplained() > 0) { "" } else { "\nNo wakeups are unexplained.\n" }
+}
+
+fn left_out_table(sample: Sample) -> Table {
+  var rows = List<Row>()
   for timer in sample.unsteady_timers {
     rows.push([label(timer.process), "fd:{timer.fd}", timer.reason.description])
   }
@@ -116,7 +174,7 @@ fn left_out_section(sample: Sample) -> Text {
     ])
   }
 
-  section("Timers that were left out", ["PROCESS", "TIMER", "WHY"], rows)
+  Table { title: "Timers that were left out", header: ["PROCESS", "TIMER", "WHY"], rows }
 }
 
 fn limit_text(limit: Limit) -> Text {
@@ -128,61 +186,96 @@ fn limit_text(limit: Limit) -> Text {
   }
 }
 
-fn proposals_section(proposals: [Proposal]) -> Text {
-  section(
-    "Proposed periods",
-    ["PROCESS", "TIMER", "PERIOD", "TOLERANCE", "PROPOSED"],
-    proposals.map(proposal => [
+fn proposals_table(proposals: [Proposal]) -> Table {
+  // Each period is printed beside its own timer.
+  claim result.rows.size == proposals.size
+  claim every at, row in result.rows {
+    is_row_of(row, proposals[at].timer) and row.size == 5 and match proposals[at].new_ms {
+      some(ms) => row[4] == "{ms}ms"
+      none => row[4] == "unchanged"
+    }
+  }
+
+  Table {
+    title: "Proposed periods",
+    header: ["PROCESS", "TIMER", "PERIOD", "TOLERANCE", "PROPOSED"],
+    rows: proposals.map(proposal => [
       label(proposal.timer.process),
       "fd:{proposal.timer.fd}",
       ticks.period_text(proposal.timer.schedule.period),
       limit_text(proposal.limit),
       if proposal.new_ms is some(ms) { "{ms}ms" } else { "unchanged" },
     ]),
-    [:left, :left, :right, :right, :right],
-  )
+    aligned: [:left, :left, :right, :right, :right],
+  }
 }
 
 // A slip in a line that says `critical` would leave its timer to a looser line, so this is shown.
 fn unused_rules_warning(sample: Sample, rules: [Rule]) -> Text {
+  claim result.is_empty()
+    == every rule in rules { sample.timers.any(timer => tolerances.names(rule, timer)) }
+
   unused = rules.filter(rule => not sample.timers.any(timer => rule.applies_to(timer)))
   if unused.is_empty() { return "" }
   lines = unused.map(rule => "{rule.line}").join(", ")
   "\nWarning: these lines of the tolerances match no periodic timer: {lines}\n"
 }
 
-fn estimate_row(timers: Str, wakeups: Int, now: Int) -> List<Text> {
+fn estimate_row(name: Str, wakeups: Int, now: Int) -> Row {
   saved = now - wakeups
   percent = 100.0 * F64(saved) / F64(now)
-  [timers, per_second(wakeups, 1h), saved.with_commas(), "{percent.to_fixed(0)}%"]
+  [name, per_second(wakeups, 1h), saved.with_commas(), "{percent.to_fixed(0)}%"]
 }
 
-fn estimate_section(estimate: Estimate) -> Text {
-  if estimate.now == 0 { return "" }
-  section(
-    "Estimated processor wakeups from the periodic timers",
-    ["TIMERS", "WAKEUPS/S", "SAVED/HOUR", "SAVED"],
-    [
-      ["as they run now", per_second(estimate.now, 1h)],
-      estimate_row("same periods, started together", estimate.together, estimate.now),
-      estimate_row("proposed periods, started together", estimate.proposed, estimate.now),
-    ],
-    [:left, :right, :right, :right],
-  )
+fn estimate_table(estimate: Estimate) -> Table {
+  claim estimate.now == 0 or any row in result.rows {
+    row.get(0) == "proposed periods, started together"
+      and row.get(2) == (estimate.now - estimate.proposed).with_commas()
+  }
+
+  Table {
+    title: "Estimated processor wakeups from the periodic timers",
+    header: ["TIMERS", "WAKEUPS/S", "SAVED/HOUR", "SAVED"],
+    rows: if estimate.now == 0 {
+      []
+    } else {
+      [
+        ["as they run now", per_second(estimate.now, 1h)],
+        estimate_row("same periods, started together", estimate.together, estimate.now),
+        estimate_row("proposed periods, started together", estimate.proposed, estimate.now),
+      ]
+    },
+    aligned: [:left, :right, :right, :right],
+  }
 }
 
 pub fn text(sample: Sample, length: Window, rules: [Rule]) -> Text {
+  // The report has each table that a rule relies on, made from the whole sample and all the lines.
+  claim result.contains(threads_table(sample.threads).text())
+  claim result.contains(unmeasured_table(sample.unmeasured).text())
+  claim result.contains(
+    timers_table(sample.timers, matching.match_timers(sample.threads, sample.timers)).text()
+  )
+  claim result.contains(
+    unexplained_table(matching.match_timers(sample.threads, sample.timers)).text()
+  )
+  claim result.contains(proposals_table(plan.propose(sample.timers, rules).proposals).text())
+  claim result.contains(unused_rules_warning(sample, rules))
+  claim result.contains(estimate_table(plan.propose(sample.timers, rules).estimate).text())
+
   matches = matching.match_timers(sample.threads, sample.timers)
   proposed = plan.propose(sample.timers, rules)
   thread_count = sample.threads.size.with_noun("thread", "threads")
   process_count = sample.processes.size.with_noun("process", "processes")
   "Sampled {thread_count} of {process_count} for {length}.\n"
-    + threads_section(sample)
-    + unmeasured_section(sample)
-    + timers_section(sample, matches)
-    + left_out_section(sample)
-    + unexplained_section(matches)
-    + proposals_section(proposed.proposals)
+    + threads_table(sample.threads).text()
+    + unmeasured_table(sample.unmeasured).text()
+    + timers_table(sample.timers, matches).text()
+    + ambiguity_note(matches)
+    + left_out_table(sample).text()
+    + unexplained_table(matches).text()
+    + all_explained_note(matches)
+    + proposals_table(proposed.proposals).text()
     + unused_rules_warning(sample, rules)
-    + estimate_section(proposed.estimate)
+    + estimate_table(proposed.estimate).text()
 }
