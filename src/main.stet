@@ -25,17 +25,35 @@ fn complain(exit_code: u8, message: Str) -> u8 {
 }
 
 fn read_rules(options: Options) -> List<Rule> {
+  claim if succeeds and options.tolerances is none { result.is_empty() }
+  claim if succeeds and options.tolerances is not none {
+    any io.read_text(_, _) returned text {
+      tolerance_file.parse(text) returns rules and result == rules
+    }
+  }
+
   file = options.tolerances else return []
   tolerance_file.parse(io.read_text(file.path()))
 }
 
 fn run(options: Options, rules: [Rule]) {
+  claim if succeeds {
+    any sampler.take_sample(_, _) returned sample {
+      io.printed() == report.text(sample, options.length, rules).bytes
+    }
+  }
+
   processes = sampler.find_processes(options.targets)
   sample = sampler.take_sample(processes, options.length)
   io.write_stdout(report.text(sample, options.length, rules))
 }
 
 fn main() -> u8 {
+  // Tolerances that can't be read are never taken as none.
+  claim before run(_, given) {
+    any read_rules(_) returned stated { given == stated }
+  }
+
   options = cli.read<Options>("wakes") catch e { return cli.report(e) }
   rules = read_rules(options) catch e {
     return match e {

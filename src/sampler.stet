@@ -175,9 +175,29 @@ fn look_at(process: Task) -> Look {
   Look { threads: readings, timers: timer_readings }
 }
 
+spec fn Sample.lists(self, task: Task) -> Bool {
+  @threads.any(thread => thread.task == task) or @unmeasured.any(thread => thread.task == task)
+}
+
 fn Sample.add_threads(edit self, process: Task, first: Look, second: Look) {
+  // No thread that was seen is dropped: it's measured from its own two readings, or said not to be.
+  claim (old @threads).is_prefix_of(@threads) and (old @unmeasured).is_prefix_of(@unmeasured)
+  claim every id, before in first.threads {
+    @unmeasured.any(thread => thread.task == before.task)
+      or second.threads.get(id) is some(after)
+        and before.at < after.at
+        and threads.measure(process, before, after) is some(thread)
+        and @threads.has(thread)
+  }
+
+  claim every _, after in second.threads { @lists(after.task) }
+
   var measured = Set<Size>()
   for id, before in first.threads {
+    invariant every each, after in second.threads {
+      not measured.has(each) or @threads.any(thread => thread.task == after.task)
+    }
+
     if second.threads.get(id) is some(after)
         and threads.measure(process, before, after) is some(thread) {
       @threads.push(thread)
@@ -188,6 +208,8 @@ fn Sample.add_threads(edit self, process: Task, first: Look, second: Look) {
   }
 
   for id, after in second.threads {
+    invariant every each, reading in second.threads { _rest.has(each) or @lists(reading.task) }
+
     if not measured.has(id) {
       @unmeasured.push(Unmeasured { process, task: after.task, change: :started })
     }

@@ -71,6 +71,11 @@ pub fn measure(process: Task, before: Reading, after: Reading) -> Thread? {
   require before.at < after.at
   claim (result is none) == (after.started != before.started or after.sleeps < before.sleeps)
   claim if result is some(thread) { thread.wakeups == after.sleeps - before.sleeps }
+  claim if result is some(thread) {
+    thread.process == process
+      and thread.task == after.task
+      and thread.window == after.at - before.at
+  }
 
   // A thread is flagged exactly if it was running at both looks, with no sleep between them.
   claim if result is some(thread) {
