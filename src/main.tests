@@ -299,3 +299,139 @@ test "a sample that can't be taken ends with 1, and a wrong command line with 2"
     }
   })
 }
+
+test "a line that gives a thread's id for the process is pointed out" with scenarios {
+  with_robot(() => {
+    put(FakeThread { id: 101, name: "mic" })
+    put_timer(3, 20, 5)
+    write_file("rules", "101 * critical\n")
+    expect report_of("101 -t rules", () => {})
+      .contains("\nWarning: these lines of the tolerances match no periodic timer: 1\n")
+  })
+}
+
+// The generated robots have few periods and descriptors, so that lines and timers often overlap.
+table FakePeriod | ms: Int {
+  fast           | 20
+  odd            | 37
+  medium         | 50
+  near           | 93
+  slow           | 250
+}
+
+table ProcessWord | word: Str | names_robot: Bool {
+  star            | "*"       | true
+  by_id           | "100"     | true
+  by_name         | "robot"   | true
+  other_id        | "10"      | false
+  other_name      | "robots"  | false
+}
+
+type Fd = Int where 0 <= it <= 4
+type TimerWord = star | fd(Fd) | period(FakePeriod)
+type ToleranceWord = critical | ms(u8) | percent(u8)
+data FakeLine { process: ProcessWord, timer: TimerWord, tolerance: ToleranceWord }
+
+type FakeTimers = List<(FakePeriod, u8)> where 1 <= it.size <= 5
+type FakeWakeups = Int where 0 <= it <= 1000
+
+fn FakeLine.text(self) -> Text {
+  timer: Text = match @timer {
+    :star => "*"
+    :fd(fd) => "fd:{fd}"
+    :period(period) => "{period.ms}ms"
+  }
+
+  tolerance: Text = match @tolerance {
+    :critical => "critical"
+    :ms(ms) => "{ms}ms"
+    :percent(percent) => "{percent}%"
+  }
+
+  "{@process.word} {timer} {tolerance}\n"
+}
+
+fn FakeLine.names(self, fd: Fd, period: FakePeriod) -> Bool {
+  @process.names_robot and (@timer is :star or @timer == :fd(fd) or @timer == :period(period))
+}
+
+fn FakeLine.allows(self, change_ms: Int, period_ms: Int) -> Bool {
+  match @tolerance {
+    :critical => false
+    :ms(ms) => change_ms <= ms
+    :percent(percent) => change_ms * 100 <= period_ms * percent
+  }
+}
+
+// Makes each timer look as it would at this time. The first ticks of all are after 0.
+fn put_timers(timers: FakeTimers, now_ms: Int) {
+  for fd, (period, phase_ms) in timers {
+    put_timer(fd, period.ms, (phase_ms - now_ms).floor_mod(period.ms) + 1)
+  }
+}
+
+fn last_number(row: Str) -> Int {
+  (row.cut_last(' ').1?.trim_suffix("ms").to_int()) else panic("no whole number ends {row}")
+}
+
+test "every printed period keeps to the lines of the file" (
+  timers: FakeTimers,
+  lines: List<FakeLine>,
+  has_wide_line: Bool,
+) with scenarios {
+  wide = FakeLine { process: :star, timer: :star, tolerance: :percent(120) }
+  stated = if has_wide_line { lines + [wide] } else { lines }
+  with_robot(() => {
+    put_timers(timers, 0)
+    write_file("rules", stated.map(line => line.text()).join(""))
+    output = report_of("robot -t rules", () => put_timers(timers, 10_000))
+    printed = rows(output, "Proposed periods")
+    expect printed.size == timers.size
+    for fd, (period, _) in timers {
+      expect printed[fd].starts_with("robot[100] fd:{fd} {period.ms}ms ")
+      if printed[fd].ends_with(" unchanged") { continue }
+
+      // Any descriptor with this period may be of the same timer.
+      change = (last_number(printed[fd]) - period.ms).abs()
+      for twin, (twin_period, _) in timers {
+        if twin_period != period { continue }
+        naming = stated.filter(line => line.names(twin, period))
+        expect not naming.is_empty() and naming.all(line => line.allows(change, period.ms))
+      }
+    }
+
+    expect rows(output, "Estimated").size == 3
+    expect rows(output, "Estimated").all(row => not row.contains("-"))
+  })
+}
+
+test "every wakeup is printed as unexplained, or beside timers that ticked as often" (
+  timers: FakeTimers,
+  wakeups: [FakeWakeups; 3],
+) with scenarios {
+  with_robot(() => {
+    put_timers(timers, 0)
+    for at in 0..3 { put(FakeThread { id: 101 + at, name: "t" }) }
+    output = report_of("robot", () => {
+      put_timers(timers, 10_000)
+      for at, sleeps in wakeups { put(FakeThread { id: 101 + at, name: "t", sleeps }) }
+    })
+
+    timer_rows = rows(output, "Periodic timers")
+    for at, count in wakeups {
+      thread = " t[{101 + at}]"
+      listed = rows(output, "Wakeups that").filter(row => row.contains(thread))
+      unexplained = listed.sum(row => last_number(row))
+      own = List.filled_by(timers.size, fd => fd).filter(fd => timer_rows[fd].contains(thread))
+
+      // The milliseconds of the sample in which one of the thread's timers ticked.
+      moments = List
+        .filled_by(10_000, ms => ms)
+        .count(ms => own.any(fd => (ms - timers[fd].1) % timers[fd].0.ms == 0))
+
+      // The ends of the sample can move the count of each timer, and of each set that shares ticks.
+      slack = (1 << own.size) - 1 + own.size
+      expect (unexplained - max(count - moments, 0)).abs() <= slack
+    }
+  })
+}

@@ -4,6 +4,7 @@
 //   NAME:sleep=MS      sleeps in a loop, with no timer descriptor
 //   NAME:timers=MS,…   waits for these timers, each started at a different moment
 //   NAME:aligned=MS,…  the same, but in step with all other aligned timers
+//   NAME:twice=MS      waits for a timer that has a second descriptor
 //   NAME:unread=MS     starts a timer, and never reads it
 //
 // It prints "ready" once they have all started, and ends by itself after two minutes.
@@ -26,7 +27,7 @@ static struct timespec from_ns(long long ns) {
 }
 
 // Starts a timer for each period in the list, and returns an epoll descriptor that watches them.
-static int start_timers(char *periods, int is_aligned) {
+static int start_timers(char *periods, int is_aligned, int has_twin) {
   int watcher = epoll_create1(0);
   while (periods) {
     long long period = atof(strsep(&periods, ",")) * 1e6 + 0.5;
@@ -34,6 +35,7 @@ static int start_timers(char *periods, int is_aligned) {
     struct itimerspec setting = {from_ns(period), from_ns(start_ns + offset % period)};
     int timer = timerfd_create(CLOCK_MONOTONIC, 0);
     if (timerfd_settime(timer, TFD_TIMER_ABSTIME, &setting, NULL) != 0) abort();
+    if (has_twin && dup(timer) < 0) abort();
     epoll_ctl(watcher, EPOLL_CTL_ADD, timer, &(struct epoll_event){EPOLLIN, {.fd = timer}});
   }
   return watcher;
@@ -44,8 +46,9 @@ static void *run(void *argument) {
   pthread_setname_np(pthread_self(), strsep(&job, ":"));
   char *kind = strsep(&job, "=");
   int is_aligned = strcmp(kind, "aligned") == 0, is_unread = strcmp(kind, "unread") == 0;
-  int has_timers = is_aligned || is_unread || strcmp(kind, "timers") == 0;
-  int watcher = has_timers ? start_timers(job, is_aligned) : -1;
+  int has_twin = strcmp(kind, "twice") == 0;
+  int has_timers = is_aligned || is_unread || has_twin || strcmp(kind, "timers") == 0;
+  int watcher = has_timers ? start_timers(job, is_aligned, has_twin) : -1;
 
   pthread_barrier_wait(&started);
   if (strcmp(kind, "spin") == 0) for (;;) {}

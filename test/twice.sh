@@ -1,0 +1,17 @@
+#!/bin/sh
+# Checks that a loose line for a timer's second descriptor doesn't get around the line for its first.
+set -eu
+. "$(dirname "$0")/helpers.sh"
+
+start_robot motor:twice=100
+set -- $(grep -l it_interval /proc/"$robot"/fdinfo/* | sed 's|.*/||')
+
+printf 'robot fd:%s critical\nrobot fd:%s 200%%\n' "$1" "$2" > tolerances
+"$PROGRAM" "$robot" --for 1s --tolerances tolerances > out
+expect_row Proposed "fd:$1 +100ms +critical +unchanged"
+expect_row Proposed "fd:$2 +100ms +1-300ms +unchanged"
+
+printf 'robot fd:%s 10%%\nrobot fd:%s 200%%\n' "$1" "$2" > tolerances
+"$PROGRAM" "$robot" --for 1s --tolerances tolerances > out
+expect_row Proposed "fd:$1 +100ms +90-110ms +110ms"
+expect_row Proposed "fd:$2 +100ms +1-300ms +110ms"
