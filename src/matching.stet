@@ -135,6 +135,7 @@ fn give_to_best(
 
   var left = List<Timer>()
   for done, timer in timers {
+    // Each timer so far has gone to one thread, or is left.
     invariant every each: Timer {
       times_given(matches, each) + left.count_of(each)
         == times_given(old matches, each) + timers[..done].count_of(each)

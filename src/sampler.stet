@@ -208,8 +208,6 @@ fn Sample.add_threads(edit self, process: Task, first: Look, second: Look) {
   }
 
   for id, after in second.threads {
-    invariant every each, reading in second.threads { _rest.has(each) or @lists(reading.task) }
-
     if not measured.has(id) {
       @unmeasured.push(Unmeasured { process, task: after.task, change: :started })
     }

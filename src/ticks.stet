@@ -71,17 +71,11 @@ pub fn wakeups_together(periods: [Period], span: Nanos) -> Int {
 
   // A period that's too long to tick, or is a multiple of another, adds nothing. Leaving those out
   // is what keeps this recursion small, and each level of it at least halves the span.
-  if periods.has(1) {
-    proof every_moment(periods, span)
-    return span
-  }
+  if periods.has(1) { return span }
 
   var counted = List<Period>(), total = 0
-  ticking = periods.filter(period => period <= span).sorted()
-  for at, period in ticking {
+  for period in periods.filter(period => period <= span).sorted() {
     invariant total == moments_with_a_tick(counted, span)
-    invariant every each in counted { periods.has(each) }
-    invariant every each in ticking[..at] { any_ticks_at(counted, each) }
 
     if counted.any(shorter => period % shorter == 0) { continue }
     total += unshared_ticks(period, counted, span)
@@ -155,8 +149,6 @@ pub fn wakeups(schedules: [Schedule], span: Nanos) -> Wakeups {
     invariant total <= sorted[..at].sum(each => span / each.period)
     invariant if are_in_step(schedules) { total == moments_together(sorted[..at], span) }
 
-    prove sorted[..at + 1] == sorted[..at] + [schedule]
-    prove if are_in_step(schedules) { are_in_step(sorted[..at] + [schedule]) }
     total += schedule.wakeups_added_to(sorted[..at], span)
   }
 

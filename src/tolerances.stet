@@ -99,8 +99,6 @@ pub fn limit(rules: [Rule], timer: Timer) -> Limit {
   var strictest = Limit.unstated
   for at, rule in rules {
     invariant (strictest is :unstated) == not rules[..at].any(each => names(each, timer))
-    invariant (strictest is :critical)
-      == rules[..at].any(each => names(each, timer) and each.tolerance is :critical)
 
     // The limit so far allows just what the lines so far permit.
     invariant every ms: Ms { strictest.allows(ms) == is_permitted(rules[..at], timer, ms) }

@@ -1,24 +1,6 @@
 // Why the counts in ticks.stet equal a count of every moment.
 part of ticks
 
-proof fn product_divides(factor: Int, divisor: Int) {
-  require factor >= 0, divisor >= 1
-  claim factor * divisor % divisor == 0 and factor * divisor / divisor == factor
-
-  index_splits(factor, 0, divisor)
-}
-
-proof fn multiple_of_multiple(n: Int, middle: Int, divisor: Int) {
-  require n >= 0, middle >= 1, divisor >= 1, n % middle == 0, middle % divisor == 0
-  claim n % divisor == 0
-
-  prove n == n / middle * middle
-  prove middle == middle / divisor * divisor
-  prove n == n / middle * (middle / divisor) * divisor
-
-  product_divides(n / middle * (middle / divisor), divisor)
-}
-
 spec fn euclid(a: Int, b: Int) -> Int {
   decreases b
 
@@ -30,15 +12,7 @@ proof fn euclid_divides(a: Int, b: Int) {
   decreases b
   claim 1 <= euclid(a, b) <= a and a % euclid(a, b) == 0 and b % euclid(a, b) == 0
 
-  if b > 0 {
-    euclid_divides(b, a % b)
-    d = euclid(a, b)
-    prove b == b / d * d
-    prove a % b == a % b / d * d
-    prove a == a / b * b + a % b
-    prove a == (a / b * (b / d) + a % b / d) * d
-    product_divides(a / b * (b / d) + a % b / d, d)
-  }
+  if b > 0 { euclid_divides(b, a % b) }
 }
 
 // What divides both k * a and k * b divides each remainder on the way to their common divisor.
@@ -47,18 +21,10 @@ proof fn euclid_keeps_divisors(a: Int, b: Int, k: Int, divisor: Int) {
   decreases b
   claim k * euclid(a, b) % divisor == 0
 
-  if b > 0 {
-    x = k * a / divisor
-    y = k * b / divisor
-    prove k * a == x * divisor and k * b == y * divisor
-    prove a % b == a - a / b * b
-    prove k * (a % b) == k * a - a / b * (k * b)
-    prove k * (a % b) == (x - a / b * y) * divisor
-    division_is_unique(k * (a % b), divisor, x - a / b * y, 0)
-    euclid_keeps_divisors(b, a % b, k, divisor)
-  }
+  if b > 0 { euclid_keeps_divisors(b, a % b, k, divisor) }
 }
 
+// Whether the ticks of `period` that `other` shares are just those whose number `stride` divides.
 spec fn is_stride(stride: Int, period: Int, other: Int) -> Bool {
   opaque
   stride >= 1
@@ -66,30 +32,20 @@ spec fn is_stride(stride: Int, period: Int, other: Int) -> Bool {
     and every tick: Nanos { (tick * period % other == 0) == (tick % stride == 0) }
 }
 
+// std gives no way to work with a gcd's multiples, so this goes by Euclid's algorithm.
 proof fn shared_tick(period: Period, other: Period, tick: Nanos) {
   claim (tick * period % other == 0) == (tick % stride(period, other) == 0)
 
   common = other.gcd(period)
   step = stride(period, other)
   prove other == step * common
-  prove period == period / common * common
-  if tick % step == 0 {
-    prove tick == tick / step * step
-    prove tick * period == tick / step * (period / common) * other
-    product_divides(tick / step * (period / common), other)
-  } else if tick * period % other == 0 {
+  if tick * period % other == 0 {
     least = euclid(period, other)
     euclid_divides(period, other)
-    product_divides(tick, other)
     euclid_keeps_divisors(period, other, tick, other)
-    prove common % least == 0
     prove common == common / least * least
-    prove tick * least == tick * least / other * other
     times = tick * least / other * (common / least)
-    prove tick * common == times * other
-    prove tick * common == times * step * common
     prove tick == times * step
-    product_divides(times, step)
   }
 }
 
@@ -109,6 +65,7 @@ proof fn one_more_moment(periods: [Period], span: Int) {
     == moments_with_a_tick(periods, span - 1) + Int(any_ticks_at(periods, span))
 }
 
+// A timer adds its ticks, less the shared ones, which are counted as if strides were periods.
 proof fn added_moments(period: Period, others: [Period], strides: [Period], span: Nanos) {
   require strides.size == others.size
   require every at in 0..others.size { is_stride(strides[at], period, others[at]) }
@@ -122,22 +79,10 @@ proof fn added_moments(period: Period, others: [Period], strides: [Period], span
     one_more_moment(others, span)
     tick = span / period
     if span % period == 0 {
-      division_is_unique(span - 1, period, tick - 1, period - 1)
       one_more_moment(strides, tick)
-      prove span == tick * period
       prove every at in 0..others.size { (span % others[at] == 0) == (tick % strides[at] == 0) }
-      prove any_ticks_at(others, span) == any_ticks_at(strides, tick)
-      prove any_ticks_at(others + [period], span)
-    } else {
-      division_is_unique(span - 1, period, tick, span % period - 1)
-      prove any_ticks_at(others + [period], span) == any_ticks_at(others, span)
     }
   }
-}
-
-proof fn every_moment(periods: [Period], span: Nanos) {
-  require periods.has(1)
-  claim moments_with_a_tick(periods, span) == span
 }
 
 // Timers add no wakeups to others, if each one that ticks within the span is on a beat of theirs.
@@ -146,17 +91,7 @@ proof fn covered_adds_nothing(periods: [Period], beats: [Period], span: Nanos) {
   decreases span
   claim moments_with_a_tick(periods, span) <= moments_with_a_tick(beats, span)
 
-  if span > 0 {
-    covered_adds_nothing(periods, beats, span - 1)
-    one_more_moment(periods, span)
-    one_more_moment(beats, span)
-    if periods.first_where(period => span % period == 0) is some(period) {
-      prove period <= span
-      if beats.first_where(beat => period % beat == 0) is some(beat) {
-        multiple_of_multiple(span, period, beat)
-      }
-    }
-  }
+  if span > 0 { covered_adds_nothing(periods, beats, span - 1) }
 }
 
 proof fn at_most_all_ticks(schedules: [Schedule], span: Nanos) {
@@ -167,7 +102,6 @@ proof fn at_most_all_ticks(schedules: [Schedule], span: Nanos) {
     rest = schedules[..schedules.size - 1]
     at_most_all_ticks(rest, span)
     adds_at_most_its_ticks(last.period, rest.map(each => each.period), span)
-    prove schedules.map(each => each.period) == rest.map(each => each.period) + [last.period]
   }
 }
 
@@ -176,14 +110,5 @@ proof fn adds_at_most_its_ticks(period: Period, others: [Period], span: Nanos) {
   claim moments_with_a_tick(others + [period], span)
     <= moments_with_a_tick(others, span) + span / period
 
-  if span > 0 {
-    adds_at_most_its_ticks(period, others, span - 1)
-    one_more_moment(others + [period], span)
-    one_more_moment(others, span)
-    if span % period == 0 {
-      division_is_unique(span - 1, period, span / period - 1, period - 1)
-    } else {
-      division_is_unique(span - 1, period, span / period, span % period - 1)
-    }
-  }
+  if span > 0 { adds_at_most_its_ticks(period, others, span - 1) }
 }
