@@ -4,6 +4,7 @@
 - **Where is a tolerance stated?** Linux keeps none for a timer descriptor, so they come from a file. A timer that the file doesn't mention is never changed.
 - **Is a period that stays as it is "proposed"?** Taken as no. A 16.667 ms timer that is critical, or has no whole millisecond within its tolerance, is shown as unchanged and isn't rounded.
 - **Whose wakeups are saved?** The processor's: timers that fire at the same moment count once, even in different threads. Each of those threads still has to run.
+- **What is following the proposal?** Taking all its periods, and starting all the timers from one moment. Rule 5 doesn't hold for the periods alone, since one may be shorter than before.
 
 ## Rules that must always hold
 1. Every period that I'm told to use is a whole number of milliseconds, within the tolerance that I stated for that timer.
@@ -15,7 +16,7 @@
 
 ## Other rules that a user would notice
 - The tool looks twice, at the start and the end. A thread that was there only once is listed as unmeasured and isn't ranked, and one that lived only in between isn't seen.
-- A name means every process that has it. Linux keeps 15 bytes of a name, so only those are compared. A thread's id means its whole process.
+- A name means every process that has it. Linux keeps 15 bytes of a name, so only those are compared. On the command line, a thread's id means its whole process. In the tolerances it matches nothing, and gets the warning below.
 - An id or a name that matches no process ends the run, and the others aren't sampled.
 - If a process's descriptors may not be read, its threads are still measured, and the report says that its timers were left out.
 - A timer that's unread, has no interval, or was set again during the sample is listed as left out, and isn't matched, changed or estimated. A stopped timer isn't listed.

@@ -69,16 +69,21 @@ A thread is `NEVER SLEEPS` if it was running throughout, `BUSY` if it was awake 
 - The estimate covers only the periodic timers, and counts ticks at the same moment as one wakeup. To get that saving, start all the timers, critical ones too, from one moment (`TFD_TIMER_ABSTIME`).
 
 ## What's proved and what's tested
+The proofs run from the parsed tolerances and the parsed readings of /proc to the cells of the report's tables. Parsing comes before them and the layout of those cells after them, and both are only tested.
+
 Proved, for all inputs:
-- Each new period is a whole number of milliseconds, within the tolerance of every line that names its timer. A timer that a line calls critical, or that no line names, isn't changed. Reading the lines, and which timers a line names, are only tested.
-- A thread that was running at either end of the sample, used CPU time or went to sleep during it isn't called quiet. One that was running at both ends, with no sleep between, is flagged as never sleeping. The ranking keeps every measured thread, with those that never sleep first and the quiet ones last.
-- A thread is only matched to timers of its own process, and if it has none, all its wakeups count as unexplained. Which timers it gets, and how many wakeups they explain, are only tested.
+- **Tolerances.** Each new period is a whole number of milliseconds, within the tolerance of every line that names its timer. A timer that a line calls critical, or that no line names, isn't changed. A line names just the timers that its process and timer words describe, with a long name cut as Linux cuts it. Timers with the same period get the same answer, so all of this holds for a second descriptor too.
+- **Running threads.** A thread that was running at either end of the sample, used CPU time or went to sleep during it isn't called quiet. One that was running at both ends, with no sleep between, is flagged as never sleeping. Each thread in a process's two looks is either measured or listed as unmeasured. Taking those looks for each process is only tested.
+- **Wakeups.** A descriptor goes to one thread at most, of its own process. A thread's timers explain at most one wakeup for each of their whole periods in the sample, and one more each. The rest of its wakeups are unexplained. If none of its timers are in step, they explain just that many, up to its count, and if all are, their shared ticks count once. Which thread gets a timer, if any does, is only tested, and so is the exact count for a mix.
+- **Estimates.** The two counts for timers that start together are exactly the moments in the first hour at which a timer ticks. The count for the timers as they run now is at most all their ticks, and equals the count for starting together if they're all in step. Otherwise its value is only tested, as is telling whether timers with different periods and phases are in step.
+- **The report.** What's printed has a row for every measured thread, with those that never sleep first and the quiet ones last. It has each proposed period beside its own timer, each matched timer beside its thread, and every thread that has unexplained wakeups with their count. The wakeups saved in an hour by the proposal are the count for now less the proposal's. It has a warning if a line names no periodic timer. The rates, the percentages, the TOLERANCE column, the headings and how a present period is spelled are only tested.
 
 Checked on every run:
-- New periods are only proposed if their estimate is lower than that of the present ones, started together. Otherwise all stay as they are.
+- New periods are only proposed if their count is lower than that of the present ones, started together. Otherwise all stay as they are. The count for now is raised to the latter if it falls below it, so the saving is never negative. That starting together never adds wakeups in the long run is a known theorem, which is only tested here.
 - The program can't write files, run programs or use the network. package.stet sets that limit.
 
 Only tested:
-- Reading /proc and printing the report, on a simulated machine and on real processes of up to 1,000 threads and 600 timers.
-- The estimates, against a count of every tick, and against a real process that follows a proposal.
+- Reading /proc and the tolerances, and laying out the report, on a simulated machine and on real processes of up to 1,000 threads and 600 timers. For generated robots and tolerances, the printed periods and unexplained wakeups are checked against a separate model.
+- The count for now, against a count of every tick of up to eleven timers with any phases in whole milliseconds, and against a real process that follows a proposal. With more it may be too high (see NOTES.md).
+- That sampling a real process wakes none of its threads, and takes no tick from its timer.
 - That the proposal is a good one. For three timers with a few milliseconds of tolerance it's compared with the best of all choices. With many timers the search is a heuristic, and may miss some savings.
