@@ -76,10 +76,10 @@ Proved, for all inputs:
 - **Running threads.** A thread that was running at either end of the sample, used CPU time or went to sleep during it isn't called quiet. One that was running at both ends, with no sleep between, is flagged as never sleeping. Each thread in a process's two looks is either measured or listed as unmeasured. Taking those looks for each process is only tested.
 - **Wakeups.** A descriptor goes to one thread at most, of its own process. A thread's timers explain at most one wakeup for each of their whole periods in the sample, and one more each. The rest of its wakeups are unexplained. If none of its timers are in step, they explain just that many, up to its count, and if all are, their shared ticks count once. Which thread gets a timer, if any does, is only tested, and so is the exact count for a mix.
 - **Estimates.** The two counts for timers that start together are exactly the moments in the first hour at which a timer ticks. The count for the timers as they run now is at most all their ticks, and equals the count for starting together if they're all in step. Otherwise its value is only tested, as is telling whether timers with different periods and phases are in step.
-- **The report.** What's printed has a row for every measured thread, with those that never sleep first and the quiet ones last. It has each proposed period beside its own timer, each matched timer beside its thread, and every thread that has unexplained wakeups with their count. The wakeups saved in an hour by the proposal are the count for now less the proposal's. It has a warning if a line names no periodic timer. The rates, the percentages, the TOLERANCE column, the headings and how a present period is spelled are only tested.
+- **The report.** What's printed has a row for every measured thread, with those that never sleep first and the quiet ones last. It has each proposed period beside its own timer, each matched timer beside its thread, and every thread that has unexplained wakeups with their count. The wakeups saved in an hour by the proposal are the count for now less the proposal's. It has a warning if a line names no periodic timer. The rates, the percentages, the TOLERANCE column, the headings, and how a name or a present period is spelled are only tested.
 
 Checked on every run:
-- New periods are only proposed if their count is lower than that of the present ones, started together. Otherwise all stay as they are. The count for now is raised to the latter if it falls below it, so the saving is never negative. That starting together never adds wakeups in the long run is a known theorem, which is only tested here.
+- New periods are only proposed if their count is lower than that of the present ones, started together. Otherwise all stay as they are. The count for now is never put below the one for starting together, so the saving is never negative. That starting together never adds wakeups in the long run is a known theorem, which is only tested here.
 - The program can't write files, run programs or use the network. package.stet sets that limit.
 
 Only tested:

@@ -87,13 +87,14 @@ pub fn propose(timers: [Timer], rules: [Rule]) -> Plan {
   }
 
   // The estimates count every moment in an hour at which a timer ticks, and count it once.
+  spec one_hour = 3600 * 1_000_000_000
   claim result.estimate.together
-    == ticks.moments_with_a_tick(timers.map(timer => timer.schedule.period), ticks.hour)
+    == ticks.moments_with_a_tick(timers.map(timer => timer.schedule.period), one_hour)
   claim result.estimate.proposed
-    == ticks.moments_with_a_tick(result.proposals.map(proposal => proposal.period()), ticks.hour)
+    == ticks.moments_with_a_tick(result.proposals.map(proposal => proposal.period()), one_hour)
 
   // The saving is against the timers as they run now. It's never negative, and a change adds to it.
-  claim result.estimate.now == ticks.wakeups(timers.map(timer => timer.schedule), ticks.hour).now
+  claim result.estimate.now == ticks.wakeups(timers.map(timer => timer.schedule), one_hour).now
   claim result.estimate.proposed <= result.estimate.together <= result.estimate.now
   claim if result.proposals.any(proposal => proposal.new_ms is not none) {
     result.estimate.proposed < result.estimate.together
