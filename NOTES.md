@@ -1,11 +1,5 @@
 # Notes
 
-## Open questions about the spec
-- **Where is a tolerance stated?** Linux keeps none for a timer descriptor, so they come from a file. A timer that the file doesn't mention is never changed.
-- **Is a period that stays as it is "proposed"?** Taken as no. A 16.667 ms timer that is critical, or has no whole millisecond within its tolerance, is shown as unchanged and isn't rounded.
-- **Whose wakeups are saved?** The processor's: timers that fire at the same moment count once, even in different threads. Each of those threads still has to run.
-- **What is following the proposal?** Taking all its periods, and starting all the timers from one moment. Rule 5 doesn't hold for the periods alone, since one may be shorter than before.
-
 ## Rules that must always hold
 1. Every period that I'm told to use is a whole number of milliseconds, within the tolerance that I stated for that timer.
 2. A timer that I marked critical, or gave no tolerance, is never changed.
@@ -15,6 +9,10 @@
 6. Measuring changes nothing on the robot.
 
 ## Other rules that a user would notice
+- Tolerances come from a file, since Linux keeps none for a timer descriptor. A timer that the file doesn't mention is never changed.
+- A period that stays as it is isn't "proposed". A 16.667 ms timer that is critical, or has no whole millisecond within its tolerance, is shown as unchanged and isn't rounded.
+- The wakeups saved are the processor's: timers that fire at the same moment count once, even in different threads. Each of those threads still has to run.
+- Following the proposal is taking all its periods, and starting all the timers from one moment. Rule 5 doesn't hold for the periods alone, since one may be shorter than before.
 - The tool looks twice, at the start and the end. A thread that was there only once is listed as unmeasured and isn't ranked, and one that lived only in between isn't seen.
 - A name means every process that has it. Linux keeps 15 bytes of a name, so only those are compared. On the command line, a thread's id means its whole process. In the tolerances it matches nothing, and gets the warning below.
 - An id or a name that matches no process ends the run, and the others aren't sampled.
