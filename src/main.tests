@@ -28,13 +28,17 @@ fn put(thread: FakeThread) {
 // Gives robot[100] a timer. The tests sample for a whole number of its periods, so that it looks
 // the same both times.
 fn put_timer(fd: Int, interval_ms: Int, remaining_ms: Int, thread: Int = 100) {
+  put_timer_in_nanos(fd, interval_ms * 1_000_000, remaining_ms * 1_000_000, thread)
+}
+
+fn put_timer_in_nanos(fd: Int, interval: Int, remaining: Int, thread: Int = 100) {
   write_file(
     "/proc/100/task/{thread}/fdinfo/{fd}",
-    "ticks: 0\nit_value: {timespec(remaining_ms)}\nit_interval: {timespec(interval_ms)}\n",
+    "ticks: 0\nit_value: {timespec(remaining)}\nit_interval: {timespec(interval)}\n",
   )
 }
 
-fn timespec(ms: Int) -> Text { "({ms / 1000}, {ms % 1000 * 1_000_000})" }
+fn timespec(nanos: Int) -> Text { "({nanos / 1_000_000_000}, {nanos % 1_000_000_000})" }
 
 // Runs a test on a machine that has the process robot[100].
 fn with_robot(scene: fn()) {
@@ -307,6 +311,107 @@ test "a line that gives a thread's id for the process is pointed out" with scena
     write_file("rules", "101 * critical\n")
     expect report_of("101 -t rules", () => {})
       .contains("\nWarning: these lines of the tolerances match no periodic timer: 1\n")
+  })
+}
+
+// Makes each timer look as it would this many nanoseconds after the first was started.
+fn put_started_timers(periods: [Int], second_is_late_by: Int, now: Int) {
+  for fd, period in periods {
+    start = if fd == 1 { second_is_late_by } else { 0 }
+    put_timer_in_nanos(fd, period, period - (now - start).floor_mod(period))
+  }
+}
+
+// Samples a robot whose one thread reads all the timers, which start just before the sample. The
+// first is critical, and the rest have the tolerance.
+fn report_of_loop(periods: [Int], sleeps: Int, late_ms: Int = 0, tolerance: Str = "10%") -> Text {
+  put_started_timers(periods, late_ms * 1_000_000, 12_000_000)
+  write_file("rules", "robot fd:0 critical\nrobot * {tolerance}\n")
+  report_of("robot -t rules", () => {
+    put(FakeThread { id: 100, name: "robot", sleeps })
+    put_started_timers(periods, late_ms * 1_000_000, 10_012_000_000)
+  })
+}
+
+fn proposed(output: Str) -> List<Text> {
+  rows(output, "Proposed periods").filter_map(row => row.cut_last(' ').1?.replace("unchanged", "="))
+}
+
+fn estimates(output: Str) -> List<Text> {
+  rows(output, "Estimated")
+    .filter_map(row => "{try row.words().first_where(word => word.has('.'))}")
+}
+
+fn is_all_matched(output: Str) -> Bool {
+  rows(output, "Periodic timers").all(row => row.ends_with("ms robot[100]"))
+    and output.contains("\nNo wakeups are unexplained.\n")
+}
+
+test "a 100 ms timer shares every tick with one at 30 Hz" with scenarios {
+  with_robot(() => {
+    // How long the machine has been up makes no difference.
+    wait(each(0s, 1h, 31h))
+    output = report_of_loop([33_333_333, 100_000_000], sleeps: 300)
+    expect proposed(output) == ["=", "="]
+    expect estimates(output) == ["30.00", "30.00", "30.00"]
+    expect is_all_matched(output)
+  })
+}
+
+test "a 100 ms timer that starts late only has to start with the one at 30 Hz" with scenarios {
+  with_robot(() => {
+    output = report_of_loop([33_333_333, 100_000_000], sleeps: 400, late_ms: 7)
+    expect proposed(output) == ["=", "="]
+    expect estimates(output) == ["40.00", "30.00", "30.00"]
+    expect is_all_matched(output)
+  })
+}
+
+test "a timer moves to a period that shares its ticks with one at 30 Hz" with scenarios {
+  with_robot(() => {
+    output = report_of_loop([33_333_333, 105_000_000], sleeps: 391)
+    expect proposed(output) == ["=", "100ms"]
+    expect estimates(output) == ["39.05", "39.05", "30.00"]
+  })
+}
+
+test "a 250 ms timer shares every second tick with one at 30 Hz" with scenarios {
+  with_robot(() => {
+    output = report_of_loop([33_333_333, 250_000_000], sleeps: 320)
+    expect proposed(output) == ["=", "="]
+    expect estimates(output) == ["32.00", "32.00", "32.00"]
+  })
+}
+
+test "timers share ticks with one at 60 Hz until they part" with scenarios {
+  with_robot(() => {
+    output = report_of_loop([16_666_667, 50_000_000, 100_000_000, 1_000_000_000], sleeps: 600)
+    expect proposed(output) == ["=", "=", "=", "="]
+    expect estimates(output) == ["66.11", "66.11", "66.11"]
+    expect is_all_matched(output)
+  })
+}
+
+test "timers at 60 and 30 Hz share ticks until they part" with scenarios {
+  with_robot(() => {
+    output = report_of_loop([16_666_667, 33_333_333], sleeps: 600, tolerance: "critical")
+    expect estimates(output) == ["76.11", "76.11", "76.11"]
+  })
+}
+
+test "timers that part within seconds aren't kept for the ticks that they share" with scenarios {
+  with_robot(() => {
+    output = report_of_loop([33_333_000, 100_000_000], sleeps: 350)
+    expect proposed(output) == ["=", "110ms"]
+    expect estimates(output) == ["39.96", "39.96", "39.06"]
+  })
+}
+
+test "staggered timers in whole milliseconds share just the ticks that meet" with scenarios {
+  with_robot(() => {
+    periods = [20_000_000, 20_000_000, 30_000_000]
+    output = report_of_loop(periods, sleeps: 1000, late_ms: 10, tolerance: "critical")
+    expect estimates(output) == ["100.00", "66.67", "66.67"]
   })
 }
 
