@@ -93,6 +93,12 @@ pub fn propose(timers: [Timer], rules: [Rule]) -> Plan {
   claim result.estimate.proposed
     == ticks.moments_with_a_tick(result.proposals.map(proposal => proposal.period()), one_hour)
 
+  // Following the proposal never wakes the processor more often than starting together would.
+  claim if timers.all(timer => timer.schedule.period > 50_000) {
+    ticks.wakeup_moments(result.proposals.map(proposal => proposal.period()), one_hour).size
+      <= ticks.wakeup_moments(timers.map(timer => timer.schedule.period), one_hour).size
+  }
+
   // The saving is against the timers as they run now. It's never negative, and a change adds to it.
   claim result.estimate.now == ticks.wakeups(timers.map(timer => timer.schedule), one_hour).now
   claim result.estimate.proposed <= result.estimate.together <= result.estimate.now

@@ -112,3 +112,61 @@ test "a plan is honest about its wakeups, and for three timers is the best of al
 
   expect plan.estimate.proposed == best
 }
+
+// Counts an hour's wakeups from a list of every tick. One wakeup handles 50 microseconds of them.
+fn wakeups_of_every_tick(periods: [Int]) -> Int {
+  var moments = periods.flat_map(period => {
+    List.filled_by(3_600_000_000_000 / period, at => (at + 1) * period)
+  })
+
+  moments.sort_by_int(moment => moment)
+  var count = 0, awake_until = 0
+  for moment in moments {
+    if moment <= awake_until { continue }
+    count += 1
+    awake_until = moment + 50_000
+  }
+
+  count
+}
+
+// A rate in Hz, as a period that was rounded either way, or was cut to whole microseconds.
+type Hz = Int where 1 <= it <= 60
+type Rate = rounded_down(Hz) | rounded_up(Hz) | in_micros(Hz)
+type Rates = List<Rate> where 1 <= it.size <= 2
+type SlowMs = Int where 40 <= it <= 1200
+type SlowTimers = List<SlowMs> where 1 <= it.size <= 2
+
+fn Rate.period(self) -> Period {
+  match self {
+    :rounded_down(hz) => 1_000_000_000 / hz
+    :rounded_up(hz) => 1_000_000_000 / hz + 1
+    :in_micros(hz) => 1_000_000 / hz * 1000
+  }
+}
+
+// Plans for timers that start together. The first ones are critical, and the rest have 10%.
+fn plan_beside(critical: [Int], flexible_ms: [Int]) -> Plan {
+  var timers = List<Timer>(), file = "robot * 10%\n"
+  for fd, period in critical + flexible_ms.map(ms => ms * 1_000_000) {
+    timers.push(Timer { process: Task { id: 1, name: "robot" }, fd, schedule: Schedule { period } })
+    if fd < critical.size { file.add("robot fd:{fd} critical\n") }
+  }
+
+  propose(timers, tolerance_file.parse(file))
+}
+
+test "beside timers at any rate, a plan adds no wakeups, and its estimates count every tick" (
+  rates: Rates,
+  slow: SlowTimers,
+) {
+  set_time_limit(120s)
+  plan = plan_beside(rates.map(rate => rate.period()), slow.map(ms => Int(ms)))
+  kept = wakeups_of_every_tick(plan.proposals.map(each => Int(each.timer.schedule.period)))
+  followed = wakeups_of_every_tick(plan.proposals.map(each => {
+    if each.new_ms is some(ms) { ms * 1_000_000 } else { each.timer.schedule.period }
+  }))
+
+  expect followed <= kept
+  expect plan.estimate == Estimate { now: kept, together: kept, proposed: followed }
+}

@@ -46,6 +46,17 @@ pub spec fn moments_with_a_tick(periods: [Period], span: Int) -> Int {
   range_list(1, span + 1).count(moment => any_ticks_at(periods, moment))
 }
 
+// When timers that start together wake the processor, found by looking at each moment in 1..=span.
+// A wakeup handles all the ticks of the next 50 microseconds.
+pub spec fn wakeup_moments(periods: [Period], span: Int) -> [Int] {
+  decreases span
+
+  if span <= 0 { return [] }
+  earlier = wakeup_moments(periods, span - 1)
+  is_awake = earlier.last() is some(last) and span - last <= 50_000
+  if any_ticks_at(periods, span) and not is_awake { earlier + [span] } else { earlier }
+}
+
 // Tick number k of a timer is shared with the other period if k is a multiple of this.
 fn stride(period: Period, other: Period) -> Period { Period(other / other.gcd(period)) }
 
