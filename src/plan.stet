@@ -86,12 +86,14 @@ pub fn propose(timers: [Timer], rules: [Rule]) -> Plan {
     }
   }
 
-  // The estimates count every moment in an hour at which a timer ticks, and count it once.
+  // The estimates count every wakeup in an hour, and count it once.
   spec one_hour = 3600 * 1_000_000_000
   claim result.estimate.together
-    == ticks.moments_with_a_tick(timers.map(timer => timer.schedule.period), one_hour)
-  claim result.estimate.proposed
-    == ticks.moments_with_a_tick(result.proposals.map(proposal => proposal.period()), one_hour)
+    == ticks.wakeups_if_started_together(timers.map(timer => timer.schedule.period), one_hour)
+  claim result.estimate.proposed == ticks.wakeups_if_started_together(
+    result.proposals.map(proposal => proposal.period()),
+    one_hour,
+  )
 
   // Following the proposal never wakes the processor more often than starting together would.
   claim if timers.all(timer => timer.schedule.period > 50_000) {
@@ -116,7 +118,7 @@ pub fn propose(timers: [Timer], rules: [Rule]) -> Plan {
   })
 
   ticks.Wakeups { now, together } = ticks.wakeups(timers.map(timer => timer.schedule), ticks.hour)
-  proposed = ticks.wakeups_together(moved.map(proposal => proposal.period()), ticks.hour)
+  proposed = ticks.wakeups_from_one_start(moved.map(proposal => proposal.period()), ticks.hour)
   if proposed < together {
     Plan { proposals: moved, estimate: Estimate { now, together, proposed } }
   } else {

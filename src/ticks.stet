@@ -57,6 +57,15 @@ pub spec fn wakeup_moments(periods: [Period], span: Int) -> [Int] {
   if any_ticks_at(periods, span) and not is_awake { earlier + [span] } else { earlier }
 }
 
+// How many those are. Beside a timer of 50 microseconds or less, each moment with a tick counts.
+pub spec fn wakeups_if_started_together(periods: [Period], span: Int) -> Int {
+  if periods.all(period => period > 50_000) {
+    wakeup_moments(periods, span).size
+  } else {
+    moments_with_a_tick(periods, span)
+  }
+}
+
 // Tick number k of a timer is shared with the other period if k is a multiple of this.
 fn stride(period: Period, other: Period) -> Period { Period(other / other.gcd(period)) }
 
@@ -96,6 +105,45 @@ pub fn wakeups_together(periods: [Period], span: Nanos) -> Int {
   proof covered_adds_nothing(periods, counted, span)
   proof covered_adds_nothing(counted, periods, span)
   total
+}
+
+// Whether timers that start together may have ticks that share a wakeup without being at the very
+// same moment. That's ignored beside a timer so fast that the processor never rests.
+fn may_nearly_meet(periods: [Period]) -> Bool {
+  var common = 0
+  for period in periods { common = common.gcd(period) }
+  0 < common <= same_moment and periods.all(period => period > same_moment)
+}
+
+data Tick { at: Nanos, period: Period }
+
+fn Tick.is_before(self, other: Tick) -> Bool { @at < other.at }
+
+// Goes through the ticks in order, so it takes time in proportion to their number.
+fn count_tick_by_tick(periods: [Period], span: Nanos) -> Int {
+  var next = Heap.of(periods.map(period => Tick { at: period, period }), Tick.is_before)
+  var count = 0, awake_until = 0
+  while next.peek() is some(tick) and tick.at <= span {
+    if tick.at > awake_until {
+      count += 1
+      awake_until = tick.at + same_moment
+    }
+
+    next.replace_first(Tick { ..tick, at: tick.at + tick.period }, Tick.is_before)
+  }
+
+  count
+}
+
+// Counts the processor's wakeups within the span, if all the timers start together.
+pub fn wakeups_from_one_start(periods: [Period], span: Nanos) -> Int {
+  claim result == wakeups_if_started_together(periods, span)
+
+  if not may_nearly_meet(periods) { return wakeups_together(periods, span) }
+  distinct = Set.of(periods).keys()
+  beats =
+    distinct.filter(period => not distinct.any(other => other < period and period % other == 0))
+  count_tick_by_tick(beats, span)
 }
 
 // Counts the ticks that a timer shares with none of the others, which are each in step with it.
@@ -150,7 +198,7 @@ pub fn Schedule.wakeups_added_to(self, others: [Schedule], span: Nanos) -> Int {
 pub data Wakeups { now: Int, together: Int }
 
 pub fn wakeups(schedules: [Schedule], span: Nanos) -> Wakeups {
-  claim result.together == moments_together(schedules, span)
+  claim result.together == wakeups_if_started_together(schedules.map(each => each.period), span)
   claim result.together <= result.now <= schedules.sum(each => span / each.period)
   claim if are_in_step(schedules) { result.now == result.together }
 
@@ -164,7 +212,7 @@ pub fn wakeups(schedules: [Schedule], span: Nanos) -> Wakeups {
   }
 
   periods = schedules.map(schedule => schedule.period)
-  together = wakeups_together(periods, span)
+  together = wakeups_from_one_start(periods, span)
   proof at_most_all_ticks(schedules, span)
   proof covered_adds_nothing(sorted.map(each => each.period), periods, span)
 

@@ -32,6 +32,31 @@ test "wakeups together are the moments at which any timer ticks" (
   expect wakeups_together(periods.map(period => Period(period)), span) == moments
 }
 
+test "a wakeup handles the ticks of 50 microseconds, and no more" {
+  expect wakeups_from_one_start([1_000_000, 1_050_000], 1_500_000) == 1
+  expect wakeups_from_one_start([1_000_000, 1_050_001], 1_500_000) == 2
+  expect wakeups_from_one_start([1_000_000, 1_040_000, 1_080_000], 1_500_000) == 2
+}
+
+// These are in units of 10 microseconds, so that ticks often nearly meet.
+type NearPeriod = Int where 6 <= it <= 60
+
+test "wakeups from one start are the ticks that find the processor at rest" (
+  periods: List<NearPeriod>,
+  span: SmallSpan,
+) {
+  var count = 0, woke = -100
+  for moment in 1..=span {
+    if moment - woke > 5 and periods.any(period => moment % period == 0) {
+      count += 1
+      woke = moment
+    }
+  }
+
+  in_nanos = periods.map(period => Period(period * 10_000))
+  expect wakeups_from_one_start(in_nanos, span * 10_000) == count
+}
+
 test "only timers that are in step share wakeups" {
   second = 1_000_000_000
   expect wakeups([schedule(20_000, 0), schedule(10_000, 0)], second).now == 100
