@@ -11,7 +11,7 @@ pub const millisecond = 1_000_000
 pub const hour = 3_600_000_000_000
 
 // Ticks that are this close are handled in one wakeup. It's the slack that Linux gives a sleep.
-const same_moment = 50_000
+pub const same_moment = 50_000
 
 // The work of telling apart the ticks that staggered timers share may double with each of them.
 const max_staggered = 10
