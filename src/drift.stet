@@ -3,7 +3,7 @@
 import ./ticks { Nanos, Period, Schedule, hour, millisecond, same_moment }
 
 // Timers that part sooner than this only drift past each other.
-pub const minute = 60_000_000_000
+const minute = 60_000_000_000
 
 // So do those that share under one in this many of the slower one's ticks.
 const max_cycle_ticks = 100
@@ -55,6 +55,8 @@ pub fn cycles(period: Period, other: Period, lasting: Nanos) -> Cycles? {
   }
 }
 
+pub fn drifts(period: Period, other: Period) -> Bool { cycles(period, other, minute) is not none }
+
 // A timer shares the ticks on this schedule with another, after its tick number `from`, and up to
 // number `until`.
 pub data Stretch { shared: Schedule, from: Nanos, until: Nanos }
@@ -62,7 +64,7 @@ pub data Stretch { shared: Schedule, from: Nanos, until: Nanos }
 // When, in its first `count` ticks, a timer shares ticks with another that it drifts against. Only
 // the ticks that are nearest each other now are followed. It's none if the timers don't drift.
 pub fn stretch(timer: Schedule, other: Schedule, count: Nanos) -> Stretch? {
-  claim (result is none) == (cycles(timer.period, other.period, minute) is none)
+  claim (result is none) == not drifts(timer.period, other.period)
   claim if result is some(found) { found.from <= count and found.until <= count }
 
   Cycles { meeting, step } = try cycles(timer.period, other.period, minute)

@@ -26,7 +26,7 @@ pub spec fn most_ticks_in_step(thread: Thread, timers: [Timer]) -> Int {
 }
 
 pub spec fn all_in_step(timers: [Timer]) -> Bool {
-  ticks.are_in_step(timers.map(timer => timer.schedule))
+  ticks.keep_in_step(timers.map(timer => timer.schedule))
 }
 
 pub spec fn none_in_step(timers: [Timer]) -> Bool {
@@ -56,7 +56,7 @@ pub fn Match.unexplained(self) -> Int {
   // Timers explain no more wakeups than they have ticks.
   claim @thread.wakeups - result <= most_ticks(@thread, @timers)
 
-  // They explain just that many, unless some are in step and others aren't.
+  // They explain just that many, unless they drift, or some are in step and others aren't.
   claim if none_in_step(@timers) {
     result == max(@thread.wakeups - most_ticks(@thread, @timers), 0)
   }

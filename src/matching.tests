@@ -54,6 +54,17 @@ test "timers that tick together wake a thread once" {
   expect matched([1000, 500], [10, 20], in_step: true) == ["10ms", "20ms"]
 }
 
+test "timers whose ticks stay within 50 microseconds wake a thread once" {
+  (hz, slow_ms) = each((15, 200), (24, 125), (30, 100), (60, 50), (120, 25))
+  fast = Timer { ..timer(3, 1, 0), schedule: Schedule { period: (1_000_000_000 + hz / 2) / hz } }
+  sleeps_too = each(0, 70)
+  found = match_timers([thread(1, hz * 10 + sleeps_too)], [fast, timer(4, slow_ms, 0)])[0]
+  expect found.timers.size == 2
+
+  // Each timer may explain one stray wakeup.
+  expect 0 <= sleeps_too - found.unexplained() <= 2
+}
+
 test "wakeups beyond a thread's timers stay unexplained" {
   expect matched([800], [20]) == ["20ms +299"]
   expect matched([510], [20]) == ["20ms +9"]

@@ -214,14 +214,14 @@ fn Sample.add_threads(edit self, process: Task, first: Look, second: Look) {
   }
 }
 
-fn Sample.add_timers(edit self, process: Task, first: Look, second: Look) {
+fn Sample.add_timers(edit self, process: Task, began_micros: Size, first: Look, second: Look) {
   (some(before), some(after)) = (first.timers, second.timers) else {
     @hidden.push(process)
     return
   }
 
   for fd in Set.of(before.keys() + after.keys()) {
-    match timers.behavior(process, fd, before.get(fd), after.get(fd)) {
+    match timers.behavior(process, fd, began_micros, before.get(fd), after.get(fd)) {
       :steady(timer) => @timers.push(timer)
       :unsteady(reason) => @unsteady_timers.push(UnsteadyTimer { process, fd, reason })
       :unused => {}
@@ -230,6 +230,7 @@ fn Sample.add_timers(edit self, process: Task, first: Look, second: Look) {
 }
 
 pub fn take_sample(processes: [Task], length: Window) -> Sample {
+  began_micros = Clock.monotonic_micros()
   first_looks = processes.map(look_at)
   pause(length)
   second_looks = processes.map(look_at)
@@ -237,7 +238,7 @@ pub fn take_sample(processes: [Task], length: Window) -> Sample {
   var sample = Sample { processes: copy processes }
   for at, process in processes {
     sample.add_threads(process, first_looks[at], second_looks[at])
-    sample.add_timers(process, first_looks[at], second_looks[at])
+    sample.add_timers(process, began_micros, first_looks[at], second_looks[at])
   }
 
   sample

@@ -1,6 +1,8 @@
 // The arithmetic of periodic timers. Times are in nanoseconds, as the kernel keeps them.
 part proofs/ticks
 
+import ./drift
+
 pub type Nanos = Int where it >= 0
 pub type Period = Int where it >= 1
 
@@ -16,7 +18,7 @@ pub const same_moment = 50_000
 // The work of telling apart the ticks that staggered timers share may double with each of them.
 const max_staggered = 10
 
-// When a timer ticks: at `phase` on the monotonic clock, and every `period` from then on. The phase
+// When a timer ticks: `phase` after the sample began, and every `period` from then on. The phase
 // was measured, and may be off by `blur` either way.
 pub data Schedule { period: Period, phase: Nanos = 0, blur: Nanos = 0 }
 
@@ -179,6 +181,13 @@ pub spec fn are_in_step(schedules: [Schedule]) -> Bool {
   }
 }
 
+// Whether timers are all in step, and stay so.
+pub spec fn keep_in_step(schedules: [Schedule]) -> Bool {
+  are_in_step(schedules) and every one in schedules {
+    every other in schedules { not drift.drifts(one.period, other.period) }
+  }
+}
+
 pub spec fn moments_together(schedules: [Schedule], span: Int) -> Int {
   moments_with_a_tick(schedules.map(schedule => schedule.period), span)
 }
@@ -187,11 +196,46 @@ pub spec fn moments_together(schedules: [Schedule], span: Int) -> Int {
 pub fn Schedule.wakeups_added_to(self, others: [Schedule], span: Nanos) -> Int {
   claim 0 <= result <= span / @period
   claim if not others.any(other => @is_in_step_with(other)) { result == span / @period }
-  claim if are_in_step(others + [self]) {
+  claim if keep_in_step(others + [self]) {
     result == moments_together(others + [self], span) - moments_together(others, span)
   }
 
-  ticks_apart(@period, others.filter(other => @is_in_step_with(other)), span)
+  in_step = others.filter(other => @is_in_step_with(other))
+  steady = in_step.filter(other => not drift.drifts(@period, other.period))
+  if steady.size == in_step.size { return ticks_apart(@period, steady, span) }
+
+  // Count a part of the span at a time, in which no timer meets this one or parts from it.
+  count = span / @period
+  stretches = in_step.filter_map(other => drift.stretch(self, other, count))
+  var total = 0, done = 0
+  for end in (stretches.flat_map(each => [each.from, each.until]) + [count]).sorted() {
+    if end <= done { continue }
+    shared = stretches.filter(each => each.from <= done < each.until).map(each => each.shared)
+    total += ticks_apart(@period, copy steady + shared, (end - done) * @period)
+    done = end
+  }
+
+  total
+}
+
+// Estimates the wakeups that timers cause with the phases that they have.
+fn wakeups_as_phased(schedules: [Schedule], span: Nanos) -> Int {
+  claim result <= schedules.sum(each => span / each.period)
+  claim if keep_in_step(schedules) { result == moments_together(schedules, span) }
+
+  sorted = schedules.sorted_by(schedule => schedule.period)
+  var total = 0
+  for at, schedule in sorted {
+    invariant total <= sorted[..at].sum(each => span / each.period)
+    invariant if keep_in_step(schedules) { total == moments_together(sorted[..at], span) }
+
+    total += schedule.wakeups_added_to(sorted[..at], span)
+  }
+
+  spec periods = schedules.map(schedule => schedule.period)
+  proof covered_adds_nothing(sorted.map(each => each.period), periods, span)
+  proof covered_adds_nothing(periods, sorted.map(each => each.period), span)
+  total
 }
 
 // The wakeups that timers cause with the phases that they have, and if they all start together.
@@ -200,21 +244,19 @@ pub data Wakeups { now: Int, together: Int }
 pub fn wakeups(schedules: [Schedule], span: Nanos) -> Wakeups {
   claim result.together == wakeups_if_started_together(schedules.map(each => each.period), span)
   claim result.together <= result.now <= schedules.sum(each => span / each.period)
-  claim if are_in_step(schedules) { result.now == result.together }
-
-  sorted = schedules.sorted_by(schedule => schedule.period)
-  var total = 0
-  for at, schedule in sorted {
-    invariant total <= sorted[..at].sum(each => span / each.period)
-    invariant if are_in_step(schedules) { total == moments_together(sorted[..at], span) }
-
-    total += schedule.wakeups_added_to(sorted[..at], span)
-  }
+  claim if keep_in_step(schedules) { result.now == result.together }
 
   periods = schedules.map(schedule => schedule.period)
   together = wakeups_from_one_start(periods, span)
+  var total = wakeups_as_phased(schedules, span)
+
+  // The estimate misses the ticks of timers that only drift past each other. Those meet about as
+  // often whatever their phases, so starting together mustn't get the credit.
+  if may_nearly_meet(periods) {
+    total -= max(wakeups_as_phased(periods.map(period => Schedule { period }), span) - together, 0)
+  }
+
   proof at_most_all_ticks(schedules, span)
-  proof covered_adds_nothing(sorted.map(each => each.period), periods, span)
 
   // In the long run, no phases give fewer wakeups than starting together (Rogers' theorem). The
   // total only falls below that by rounding, or by ticks that nearly meet.

@@ -115,3 +115,59 @@ test "eleven staggered timers are counted exactly, and twelve may be counted too
     expect wakeups(staggered, 420 * millisecond).now == count * 21 + 20 - shared
   }
 }
+
+const hz_30 = 33_333_333
+const hz_60 = 16_666_667
+
+test "timers that are running share ticks from when they meet until they part" {
+  // The 30 Hz timer gains a microsecond on the other in 100 seconds.
+  (late_us, seconds_shared) = each((0, 3600), (-30, 2000), (-51, 0), (60, 2600), (7000, 0))
+  slow = schedule(100_000, 10_000)
+  fast = Schedule { period: hz_30, phase: (10_000 + late_us) * 1000 }
+  expect slow.wakeups_added_to([fast], hour) == (3600 - seconds_shared) * 10
+}
+
+test "a timer that shares ticks with two that drift has each tick taken away once" {
+  // The 100 ms timer parts from 60 Hz after 2,500 seconds. Half its ticks meet one of 200 ms.
+  others = [Schedule { period: hz_60 }, schedule(200_000, 100_000)]
+  expect schedule(100_000, 0).wakeups_added_to(others, hour) == 1100 * 5
+
+  // The 250 ms timer's even ticks meet the first of these, and its odd ticks the second.
+  halves = [Schedule { period: hz_30 }, Schedule { period: hz_30, phase: hz_60 }]
+  expect schedule(250_000, 0).wakeups_added_to(halves, hour) == 0
+}
+
+// Each of these is a whole number of ticks at 600 Hz, give or take the rounding.
+const robot_periods = [
+  hz_60,
+  hz_30,
+  41_666_667,
+  66_666_667,
+  20_000_000,
+  50_000_000,
+  100_000_000,
+  250_000_000,
+]
+
+type RobotPeriod = Int where 0 <= it < robot_periods.size
+type EarlyMicros = Int where 0 <= it <= 100
+
+test "the count for now is within 1% of a count of every tick, for two timers with any phases" (
+  timers: [(RobotPeriod, u8, EarlyMicros); 2],
+) {
+  set_time_limit(120s)
+  schedules = timers.map(((index, late_steps, early_us)) => Schedule {
+    period: robot_periods[index],
+    phase: (Int(late_steps) + 1) * 5_000_000 / 3 - early_us * 1000,
+  })
+
+  (one, other) = (schedules[0], schedules[1])
+  var count = hour / one.period
+  for tick in 0..hour / other.period {
+    gap = (other.phase + tick * other.period - one.phase).floor_mod(one.period)
+    if min(gap, one.period - gap) > 50_000 { count += 1 }
+  }
+
+  found = wakeups(schedules, hour)
+  expect (found.now - max(count, found.together)).abs() <= count / 100
+}

@@ -29,18 +29,25 @@ pub fn Reading.has_no_phase(self) -> Bool { @info.interval > 0 and @info.remaini
 
 fn Reading.is_in_use(self) -> Bool { @info.remaining > 0 or @info.has_unread_ticks }
 
-fn Reading.schedule(self, period: Period) -> Schedule? {
+fn Reading.schedule(self, period: Period, began_micros: Size) -> Schedule? {
   if @has_no_phase() { return none }
   middle = (i128(@from_micros) + @to_micros) * 500
   Schedule {
     period,
-    phase: Int((middle + @info.remaining) % period),
+    phase: Int((middle + @info.remaining - i128(began_micros) * 1000).floor_mod(period)),
     blur: (@to_micros - @from_micros) * 500,
   }
 }
 
-// A reading is none if the descriptor wasn't an open timer at that look.
-pub fn behavior(process: Task, fd: Size, first: Reading?, second: Reading?) -> Behavior {
+// A reading is none if the descriptor wasn't an open timer at that look. Phases are measured from
+// when the sample began, since that's the time from which timers drift.
+pub fn behavior(
+  process: Task,
+  fd: Size,
+  began_micros: Size,
+  first: Reading?,
+  second: Reading?,
+) -> Behavior {
   in_use = [first, second].filter_map(reading => reading).filter(reading => reading.is_in_use())
   if in_use.is_empty() { return :unused }
   if in_use.all(reading => reading.info.interval == 0) { return :unsteady(:one_shot) }
@@ -48,7 +55,7 @@ pub fn behavior(process: Task, fd: Size, first: Reading?, second: Reading?) -> B
   if before.info.interval != after.info.interval { return :unsteady(:changed) }
 
   period = before.info.interval
-  schedules = in_use.filter_map(reading => reading.schedule(period))
+  schedules = in_use.filter_map(reading => reading.schedule(period, began_micros))
   sharpest = schedules.min_by(schedule => schedule.blur) else return :unsteady(:unread)
 
   // A watchdog that keeps being put off has an interval too, but its phase moves.

@@ -13,7 +13,7 @@ fn seen(at_ms: Int, interval_ms: Int, remaining_ms: Int, unread: Bool = false) -
   }
 }
 
-fn between(first: Reading?, second: Reading?) -> Behavior { behavior(robot, 3, first, second) }
+fn between(first: Reading?, second: Reading?) -> Behavior { behavior(robot, 3, 0, first, second) }
 
 fn steady(period_ms: Int, phase_ms: Int, has_ticked: Bool = true) -> Behavior {
   schedule = Schedule { period: period_ms * ms, phase: phase_ms * ms }
@@ -25,6 +25,10 @@ test "a timer that keeps its interval and phase is steady" {
   expect between(seen(0, 30, 0, unread: true), seen(1000, 30, 27)) == steady(30, 7)
   expect between(seen(0, 9000, 5000), seen(1000, 9000, 4000))
     == steady(9000, 5000, has_ticked: false)
+}
+
+test "the phase is measured from when the sample began" {
+  expect behavior(robot, 3, 5_000_000, seen(5002, 30, 5), seen(6000, 30, 27)) == steady(30, 7)
 }
 
 test "the phase comes from the look that wasn't held up" {
