@@ -1,7 +1,8 @@
-// Searches for beats: a few periods such that each timer can tick at a multiple of one. A timer
-// that does so adds no wakeups to those of its beat. The search is a heuristic, and the plan keeps
-// to the tolerances whatever it returns.
-import ./ticks { Period, millisecond }
+// Searches for beats: a few periods such that each timer can tick at a multiple of one, or near
+// enough to share its ticks for the whole hour. A timer that does so adds no wakeups to those of
+// its beat. The search is a heuristic, and the plan keeps to the tolerances whatever it returns.
+import ./drift
+import ./ticks { Period, Schedule, millisecond }
 import ./tolerances { Ms }
 
 // These bound the search's time. It starts with the fastest timers, where most can be saved, and a
@@ -14,13 +15,16 @@ const max_searched_beats = 24
 // A timer that may keep its period, or take any whole one from `low` to `high`.
 pub data Flexible { period: Period, low: Ms, high: Ms }
 
-pub fn Flexible.is_on(self, beat: Period) -> Bool { @period % beat == 0 }
+pub fn Flexible.is_on(self, beat: Period) -> Bool {
+  @period % beat == 0 or drift.cycles(@period, beat, ticks.hour)?.meeting.ticks == 1
+}
 
-// The longest allowed period that is a multiple of the beat.
+// The longest allowed period that is on the beat.
 pub fn Flexible.longest_on(self, beat: Period) -> Ms? {
   claim if result is some(ms) { @low <= ms <= @high }
 
-  step_ms = beat / beat.gcd(millisecond)
+  step_ms =
+    drift.cycles(millisecond, beat, ticks.hour)?.meeting.ticks else (beat / beat.gcd(millisecond))
   ms = @high - @high % step_ms
   if ms >= @low { ms } else { none }
 }
@@ -54,14 +58,22 @@ fn completed(take beats: List<Period>, timers: [Flexible]) -> List<Period> {
   beats
 }
 
+// The wakeups in an hour that a beat adds to the others, if they all start together.
+fn added_wakeups(beat: Period, others: [Period]) -> Int {
+  // This gives the same answer, but the search asks so often that the shortcut matters.
+  if not others.any(other => drift.drifts(beat, other)) {
+    return ticks.unshared_ticks(beat, others, ticks.hour)
+  }
+
+  Schedule { period: beat }.wakeups_added_to(others.map(period => Schedule { period }), ticks.hour)
+}
+
 // The wakeups in an hour that the timers add to the beats, if they're completed in the simplest
 // way.
 fn simple_cost(beats: [Period], timers: [Flexible]) -> Int {
   added = completed([], timers)
   var total = 0
-  for at, beat in added {
-    total += ticks.unshared_ticks(beat, beats + added[..at], ticks.hour)
-  }
+  for at, beat in added { total += added_wakeups(beat, beats + added[..at]) }
 
   total
 }
@@ -75,7 +87,7 @@ fn best_choice(beats: [Period], fastest: Flexible, next: [Flexible], trials: Int
   trials_each = trials / choices.size
   var best = Choice { beat: fastest.period, cost: Int.max_value() }
   for beat in choices {
-    var cost = ticks.unshared_ticks(beat, beats, ticks.hour)
+    var cost = added_wakeups(beat, beats)
     if cost >= best.cost { continue }
     left = next.filter(timer => not timer.can_join(beat))
     cost += if left.first() is some(first) and first.choices().size <= trials_each {

@@ -170,3 +170,41 @@ test "beside timers at any rate, a plan adds no wakeups, and its estimates count
   expect followed <= kept
   expect plan.estimate == Estimate { now: kept, together: kept, proposed: followed }
 }
+
+fn periods_beside(critical: [Int], flexible_ms: [Int]) -> List<Ms?> {
+  plan_beside(critical, flexible_ms).proposals[critical.size..].map(each => each.new_ms)
+}
+
+test "timers move to whole milliseconds that share the ticks of a camera's rate" {
+  expect periods_beside([66_666_667], [190]) == [200]
+  expect periods_beside([41_666_667], [120, 470]) == [125, 500]
+  expect periods_beside([33_333_333], [105, 1150]) == [100, 1200]
+  expect periods_beside([16_666_667], [48]) == [50]
+  expect periods_beside([8_333_333], [26]) == [25]
+}
+
+test "a timer that shares all its ticks for the hour is left alone, while another moves" {
+  expect periods_beside([33_333_333], [190, 1100]) == [200, none]
+}
+
+test "a timer is slowed down if it can only drift past the critical one" {
+  expect periods_beside([each(33_333_000, 16_667_000)], [100]) == [110]
+  expect periods_beside([each(33_333_000, 16_667_000)], [1000]) == [1100]
+}
+
+type WholeHz = Int where 10 <= it <= 60
+type MediumMs = Int where 40 <= it <= 120
+
+test "beside a timer at any rate, a plan is within 1% of the best of all choices" (
+  hz: WholeHz,
+  ms: MediumMs,
+) {
+  set_time_limit(120s)
+  critical = (1_000_000_000 + hz / 2) / hz
+  var best = Int.max_value()
+  for choice in ms - ms / 10..=ms + ms / 10 {
+    best = min(best, ticks.wakeups_from_one_start([critical, choice * 1_000_000], ticks.hour))
+  }
+
+  expect plan_beside([critical], [ms]).estimate.proposed <= best + best / 100
+}
