@@ -34,6 +34,12 @@ pub fn cycles(period: Period, other: Period, lasting: Nanos) -> Cycles? {
   var step = Cycle { ticks: 0, other_ticks: 1, drift: -other }
   var meeting = Cycle { ticks: 1, other_ticks: 0, drift: period }
   loop {
+    invariant every each in [step, meeting] {
+      each.ticks >= 0 and each.drift == each.ticks * period - each.other_ticks * other
+    }
+
+    invariant (step.drift < 0 < meeting.drift) or (meeting.drift < 0 < step.drift)
+
     times = -(step.drift / meeting.drift)
     next = Cycle {
       ticks: step.ticks + times * meeting.ticks,

@@ -95,6 +95,14 @@ pub fn propose(timers: [Timer], rules: [Rule]) -> Plan {
     one_hour,
   )
 
+  // Among whole milliseconds, that's each moment at which a timer ticks.
+  claim if ticks.are_whole_ms(timers.map(timer => timer.schedule.period)) {
+    result.estimate.together
+        == ticks.moments_with_a_tick(timers.map(timer => timer.schedule.period), one_hour)
+      and result.estimate.proposed
+        == ticks.moments_with_a_tick(result.proposals.map(proposal => proposal.period()), one_hour)
+  }
+
   // Following the proposal never wakes the processor more often than starting together would.
   claim if timers.all(timer => timer.schedule.period > 50_000) {
     ticks.wakeup_moments(result.proposals.map(proposal => proposal.period()), one_hour).size

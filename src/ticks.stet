@@ -68,6 +68,10 @@ pub spec fn wakeups_if_started_together(periods: [Period], span: Int) -> Int {
   }
 }
 
+pub spec fn are_whole_ms(periods: [Period]) -> Bool {
+  periods.all(period => period % 1_000_000 == 0)
+}
+
 // Tick number k of a timer is shared with the other period if k is a multiple of this.
 fn stride(period: Period, other: Period) -> Period { Period(other / other.gcd(period)) }
 
@@ -109,12 +113,24 @@ pub fn wakeups_together(periods: [Period], span: Nanos) -> Int {
   total
 }
 
+// The longest time that divides all the periods, or 0 if there are none.
+fn common_step(periods: [Period]) -> Nanos {
+  claim periods.is_empty() or (result > 0 and every period in periods { period % result == 0 })
+
+  var common = 0
+  for at, period in periods {
+    invariant at == 0 or (common > 0 and every each in periods[..at] { each % common == 0 })
+
+    common = common.gcd(period)
+  }
+
+  common
+}
+
 // Whether timers that start together may have ticks that share a wakeup without being at the very
 // same moment. That's ignored beside a timer so fast that the processor never rests.
 fn may_nearly_meet(periods: [Period]) -> Bool {
-  var common = 0
-  for period in periods { common = common.gcd(period) }
-  0 < common <= same_moment and periods.all(period => period > same_moment)
+  common_step(periods) <= same_moment and periods.all(period => period > same_moment)
 }
 
 data Tick { at: Nanos, period: Period }
@@ -123,9 +139,27 @@ fn Tick.is_before(self, other: Tick) -> Bool { @at < other.at }
 
 // Goes through the ticks in order, so it takes time in proportion to their number.
 fn count_tick_by_tick(periods: [Period], span: Nanos) -> Int {
+  claim result == wakeup_moments(periods, span).size
+
   var next = Heap.of(periods.map(period => Tick { at: period, period }), Tick.is_before)
   var count = 0, awake_until = 0
+  spec var done = 0
   while next.peek() is some(tick) and tick.at <= span {
+    // The count is right up to the moment `done`, and the heap has each timer's next tick.
+    invariant 0 <= done <= span and done <= awake_until
+    invariant count == wakeup_moments(periods, done).size
+    invariant awake_until
+      == if wakeup_moments(periods, done).last() is some(last) { last + 50_000 } else { 0 }
+    invariant is_heap(next.items(), Tick.is_before)
+    invariant every each in next.items() { periods.has(each.period) and is_next(each, done) }
+    invariant every period in periods {
+      any each in next.items() { each.period == period }
+    }
+
+    prove every each in next.items() { tick.at <= each.at }
+    proof if tick.at > done { no_wakeup_before(periods, next.items(), done, tick.at - 1) }
+    prove any_ticks_at(periods, tick.at)
+    spec done = tick.at
     if tick.at > awake_until {
       count += 1
       awake_until = tick.at + same_moment
@@ -134,17 +168,33 @@ fn count_tick_by_tick(periods: [Period], span: Nanos) -> Int {
     next.replace_first(Tick { ..tick, at: tick.at + tick.period }, Tick.is_before)
   }
 
+  prove every each in next.items() { span < each.at }
+  proof no_wakeup_before(periods, next.items(), done, span)
   count
 }
 
 // Counts the processor's wakeups within the span, if all the timers start together.
 pub fn wakeups_from_one_start(periods: [Period], span: Nanos) -> Int {
   claim result == wakeups_if_started_together(periods, span)
+  claim result <= moments_with_a_tick(periods, span)
+  claim if are_whole_ms(periods) or not may_nearly_meet(periods) {
+    result == moments_with_a_tick(periods, span)
+  }
 
-  if not may_nearly_meet(periods) { return wakeups_together(periods, span) }
-  distinct = Set.of(periods).keys()
-  beats =
-    distinct.filter(period => not distinct.any(other => other < period and period % other == 0))
+  proof at_most_a_wakeup_each(periods, span)
+  proof if are_whole_ms(periods) { a_wakeup_each(periods, 1_000_000, span) }
+  if not may_nearly_meet(periods) {
+    proof if common_step(periods) > 50_000 { a_wakeup_each(periods, common_step(periods), span) }
+    return wakeups_together(periods, span)
+  }
+
+  // A period that's a multiple of another adds nothing but time.
+  var beats = List<Period>()
+  for period in periods.sorted() {
+    if not beats.any(beat => period % beat == 0) { beats.push(period) }
+  }
+
+  proof same_wakeups(periods, beats, span)
   count_tick_by_tick(beats, span)
 }
 
@@ -243,6 +293,10 @@ pub data Wakeups { now: Int, together: Int }
 
 pub fn wakeups(schedules: [Schedule], span: Nanos) -> Wakeups {
   claim result.together == wakeups_if_started_together(schedules.map(each => each.period), span)
+  claim if are_whole_ms(schedules.map(each => each.period)) {
+    result.together == moments_together(schedules, span)
+  }
+
   claim result.together <= result.now <= schedules.sum(each => span / each.period)
   claim if keep_in_step(schedules) { result.now == result.together }
 

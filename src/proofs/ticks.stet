@@ -112,3 +112,61 @@ proof fn adds_at_most_its_ticks(period: Period, others: [Period], span: Nanos) {
 
   if span > 0 { adds_at_most_its_ticks(period, others, span - 1) }
 }
+
+// Whether this is its timer's first tick that isn't yet counted, when the count has reached `done`.
+spec fn is_next(tick: Tick, done: Int) -> Bool {
+  tick.at >= 1 and tick.at % tick.period == 0 and tick.at - tick.period <= done <= tick.at
+}
+
+proof fn no_wakeup_before(periods: [Period], next: [Tick], done: Int, until: Int) {
+  require 0 <= done <= until
+  require every tick in next { is_next(tick, done) and until < tick.at }
+  require every period in periods {
+    any tick in next { tick.period == period }
+  }
+
+  decreases until
+  claim wakeup_moments(periods, until) == wakeup_moments(periods, done)
+
+  if done < until {
+    no_wakeup_before(periods, next, done, until - 1)
+    prove every tick in next { until % tick.period != 0 }
+    prove not any_ticks_at(periods, until)
+  }
+}
+
+proof fn at_most_a_wakeup_each(periods: [Period], span: Nanos) {
+  decreases span
+  claim wakeup_moments(periods, span).size <= moments_with_a_tick(periods, span)
+
+  if span > 0 {
+    at_most_a_wakeup_each(periods, span - 1)
+    one_more_moment(periods, span)
+  }
+}
+
+// If all ticks are on steps of over 50 microseconds, each moment with a tick is a wakeup.
+proof fn a_wakeup_each(periods: [Period], step: Int, span: Nanos) {
+  require step > 50_000, every period in periods { period % step == 0 }
+  decreases span
+  claim wakeup_moments(periods, span).size == moments_with_a_tick(periods, span)
+  claim if wakeup_moments(periods, span).last() is some(last) { last <= span and last % step == 0 }
+
+  if span > 0 {
+    a_wakeup_each(periods, step, span - 1)
+    one_more_moment(periods, span)
+    prove if any_ticks_at(periods, span) { span % step == 0 }
+  }
+}
+
+proof fn same_wakeups(periods: [Period], beats: [Period], span: Nanos) {
+  require every beat in beats { periods.has(beat) }
+  require every period in periods { any_ticks_at(beats, period) }
+  decreases span
+  claim wakeup_moments(periods, span) == wakeup_moments(beats, span)
+
+  if span > 0 {
+    same_wakeups(periods, beats, span - 1)
+    prove any_ticks_at(periods, span) == any_ticks_at(beats, span)
+  }
+}
