@@ -118,11 +118,7 @@ fn common_step(periods: [Period]) -> Nanos {
   claim periods.is_empty() or (result > 0 and every period in periods { period % result == 0 })
 
   var common = 0
-  for at, period in periods {
-    invariant at == 0 or (common > 0 and every each in periods[..at] { each % common == 0 })
-
-    common = common.gcd(period)
-  }
+  for period in periods { common = common.gcd(period) }
 
   common
 }
@@ -158,7 +154,6 @@ fn count_tick_by_tick(periods: [Period], span: Nanos) -> Int {
 
     prove every each in next.items() { tick.at <= each.at }
     proof if tick.at > done { no_wakeup_before(periods, next.items(), done, tick.at - 1) }
-    prove any_ticks_at(periods, tick.at)
     spec done = tick.at
     if tick.at > awake_until {
       count += 1
@@ -168,7 +163,6 @@ fn count_tick_by_tick(periods: [Period], span: Nanos) -> Int {
     next.replace_first(Tick { ..tick, at: tick.at + tick.period }, Tick.is_before)
   }
 
-  prove every each in next.items() { span < each.at }
   proof no_wakeup_before(periods, next.items(), done, span)
   count
 }

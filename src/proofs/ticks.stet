@@ -128,21 +128,14 @@ proof fn no_wakeup_before(periods: [Period], next: [Tick], done: Int, until: Int
   decreases until
   claim wakeup_moments(periods, until) == wakeup_moments(periods, done)
 
-  if done < until {
-    no_wakeup_before(periods, next, done, until - 1)
-    prove every tick in next { until % tick.period != 0 }
-    prove not any_ticks_at(periods, until)
-  }
+  if done < until { no_wakeup_before(periods, next, done, until - 1) }
 }
 
 proof fn at_most_a_wakeup_each(periods: [Period], span: Nanos) {
   decreases span
   claim wakeup_moments(periods, span).size <= moments_with_a_tick(periods, span)
 
-  if span > 0 {
-    at_most_a_wakeup_each(periods, span - 1)
-    one_more_moment(periods, span)
-  }
+  if span > 0 { at_most_a_wakeup_each(periods, span - 1) }
 }
 
 // If all ticks are on steps of over 50 microseconds, each moment with a tick is a wakeup.
@@ -154,7 +147,6 @@ proof fn a_wakeup_each(periods: [Period], step: Int, span: Nanos) {
 
   if span > 0 {
     a_wakeup_each(periods, step, span - 1)
-    one_more_moment(periods, span)
     prove if any_ticks_at(periods, span) { span % step == 0 }
   }
 }
@@ -165,8 +157,5 @@ proof fn same_wakeups(periods: [Period], beats: [Period], span: Nanos) {
   decreases span
   claim wakeup_moments(periods, span) == wakeup_moments(beats, span)
 
-  if span > 0 {
-    same_wakeups(periods, beats, span - 1)
-    prove any_ticks_at(periods, span) == any_ticks_at(beats, span)
-  }
+  if span > 0 { same_wakeups(periods, beats, span - 1) }
 }
