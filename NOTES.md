@@ -1,11 +1,15 @@
 # Notes
 
+## Open questions about the spec
+- **Are three ticks one wakeup, if each is within 50 microseconds of the next but the outer two aren't?** Taken as two: a wakeup handles the 50 microseconds from its first tick. It matters for rates that drift opposite ways, such as 30, 60 and 120 Hz together, where the other reading gives a few percent fewer.
+- **What if timers that drift would share more as they run now than if they were started together?** A 60 Hz timer that's 40 microseconds ahead of a 50 ms one stays with it for the whole hour, and would part after 2,500 seconds from a common start. Phases can hardly be read that finely, so the estimate for now is still never put below the one for starting together.
+
 ## Rules that must always hold
 1. Every period that I'm told to use is a whole number of milliseconds, within the tolerance that I stated for that timer.
 2. A timer that I marked critical, or gave no tolerance, is never changed.
 3. A constantly running thread is never called quiet, or ranked below a quiet one.
 4. No wakeup goes missing: each is put down to a timer of its own process, or listed separately as unexplained.
-5. Following the proposal never makes the timers wake the processor more often.
+5. Over the hour, following the proposal never wakes the processor more often than keeping my periods and starting them together, leaving aside ticks that are shared for less than a minute.
 6. Measuring changes nothing on the robot.
 
 ## Other rules that a user would notice
@@ -19,10 +23,13 @@
 - If a process's descriptors may not be read, its threads are still measured, and the report says that its timers were left out.
 - A timer that's unread, has no interval, or was set again during the sample is listed as left out, and isn't matched, changed or estimated. A stopped timer isn't listed.
 - A timer explains at most one wakeup for each whole period in the sample, and one more, so one stray wakeup for each timer can go unlisted. A thread may miss a tenth of its timers' ticks and still be matched.
-- Ticks within 50 microseconds of each other, plus the time that it took to read them, count as one moment, if they meet like that again and again. Timers that only drift past each other share next to no ticks.
+- Ticks that stay within 50 microseconds of each other are one wakeup, even if their periods don't divide exactly. That goes for the estimates, the proposal and the matching. For timers as they run now, the time that it took to read them is added to the 50.
+- Timers that drift apart during the hour share their ticks until they part. The hour begins with the sample, or when they're started together.
+- The two estimates for starting together also count ticks that meet only in passing, and the one for now takes those to be as many. The matching and the choice of periods count no drifting ticks as shared if the timers part within a minute, or meet at under one in 100 of the slower one's ticks.
+- Beside a timer of 50 microseconds or less, the estimates for starting together count every moment with a tick.
 - The estimate for the timers as they run now may be too high, and so may the saving, if a timer shares ticks with more than ten others that aren't all in step. It's never put below the estimate for starting them together.
 - Estimates are counted over an hour, so a timer that's slower than that adds nothing to them.
-- A proposed period may be shorter than the present one, if that lets it share ticks. A timer whose period already fits the proposal is left as it is, even if it could be slower.
+- A proposed period may be shorter than the present one, if that lets it share ticks, even with a timer that it drifts against. A timer whose period already fits the proposal is left as it is, even if it could be slower.
 - Timers that have the same period get the same proposal, within the strictest of their tolerances, since they may be descriptors of one timer. If one of them is critical or has no tolerance, none is changed.
 - A tolerance is measured from the period that the timer has now. After following a proposal, restate it, or the next proposal may move the period further.
 - A line of the tolerances that matches no periodic timer gets a warning in the report, and isn't an error.

@@ -62,11 +62,24 @@ proposed periods, started together      50.00     111,697    38%
 
 A thread is `NEVER SLEEPS` if it was running throughout, `BUSY` if it was awake for most of the time or woke and kept running, `quiet` if it slept throughout, and otherwise `wakes`.
 
+## Timers that drift
+Ticks within 50 microseconds of each other count as one wakeup, so a 100 ms timer adds nothing to one at 30 Hz (33.333333 ms). But such periods don't divide exactly, and the timers do drift apart in the end. From then on, each wakes the processor by itself. The estimates allow for that, but only cover the first hour.
+
+| Timers, started together | They part after |
+|-|-|
+| 30 Hz (33.333333 ms), and whole milliseconds such as 100 ms | 5,000 s, or 83 minutes |
+| 60 Hz (16.666667 ms), and whole milliseconds such as 50 ms | 2,500 s, or 42 minutes |
+| 30 Hz and 60 Hz | 1,667 s, or 28 minutes |
+
+A robot that waits for longer can start its timers together again before they part, say every 25 minutes, by setting the others to a coming tick of the critical one (`TFD_TIMER_ABSTIME`). Or it can avoid the drift: do the slow work at every third tick of the fast timer, or give the slow timer an exact multiple of its period, such as 99.999999 ms. The tool itself only proposes whole milliseconds.
+
+If some periods aren't whole milliseconds, the tool may go through every tick of the hour. That takes a second or two for timers that tick 10,000 times a second in all.
+
 ## What it can't see
 - Linux doesn't record what woke a thread, so a match is an inference from rates. A `?` marks threads that could be swapped. A longer sample tells rates apart better.
 - Sleep loops, poll timeouts, POSIX timers and descriptors that are set again for each tick have no interval to read. Their wakeups are listed as unexplained.
 - A timer that has two descriptors, after `dup` or `fork`, looks like two timers. So timers with the same period always get the same proposal, and the strictest of their tolerances holds. That only covers the processes that you sample, and the timers that aren't left out.
-- The estimate covers only the periodic timers, and counts ticks at the same moment as one wakeup. To get that saving, start all the timers, critical ones too, from one moment (`TFD_TIMER_ABSTIME`).
+- The estimate covers only the periodic timers, and counts ticks within 50 microseconds as one wakeup. To get that saving, start all the timers, critical ones too, from one moment (`TFD_TIMER_ABSTIME`).
 
 ## What's proved and what's tested
 The proofs run from the parsed tolerances and the parsed readings of /proc to the cells of the report's tables. Parsing comes before them and the layout of those cells after them, and both are only tested.
@@ -74,16 +87,16 @@ The proofs run from the parsed tolerances and the parsed readings of /proc to th
 Proved, for all inputs:
 - **Tolerances.** Each new period is a whole number of milliseconds, within the tolerance of every line that names its timer. A timer that a line calls critical, or that no line names, isn't changed. A line names just the timers that its process and timer words describe, with a long name cut as Linux cuts it. Timers with the same period get the same answer, so all of this holds for a second descriptor too.
 - **Running threads.** A thread that was running at either end of the sample, used CPU time or went to sleep during it isn't called quiet. One that was running at both ends, with no sleep between, is flagged as never sleeping. Each thread in a process's two looks is either measured or listed as unmeasured. Taking those looks for each process is only tested.
-- **Wakeups.** A descriptor goes to one thread at most, of its own process. A thread's timers explain at most one wakeup for each of their whole periods in the sample, and one more each. The rest of its wakeups are unexplained. If none of its timers are in step, they explain just that many, up to its count, and if all are, their shared ticks count once. Which thread gets a timer, if any does, is only tested, and so is the exact count for a mix.
-- **Estimates.** The two counts for timers that start together are exactly the moments in the first hour at which a timer ticks. The count for the timers as they run now is at most all their ticks, and equals the count for starting together if they're all in step. Otherwise its value is only tested, as is telling whether timers with different periods and phases are in step.
+- **Wakeups.** A descriptor goes to one thread at most, of its own process. A thread's timers explain at most one wakeup for each of their whole periods in the sample, and one more each. The rest of its wakeups are unexplained. If none of its timers are in step, they explain just that many, up to its count, and if all are and none drift, their shared ticks count once. Which thread gets a timer, if any does, is only tested, and so is the exact count for a mix, or for timers that drift.
+- **Estimates.** The two counts for timers that start together are exactly the wakeups in the first hour, where a wakeup handles the ticks of the next 50 microseconds. If all periods are whole milliseconds, or one is 50 microseconds or less, they're the moments at which a timer ticks. The count for the timers as they run now is at most all their ticks, and equals the count for starting together if they're all in step and none drift. Otherwise its value is only tested, as is telling whether timers with different periods and phases are in step, and whether they drift. Timers in whole milliseconds are proved never to count as drifting.
 - **The report.** What's printed has a row for every measured thread, with those that never sleep first and the quiet ones last. It has each proposed period beside its own timer, each matched timer beside its thread, and every thread that has unexplained wakeups with their count. The wakeups saved in an hour by the proposal are the count for now less the proposal's. It has a warning if a line names no periodic timer. The rates, the percentages, the TOLERANCE column, the headings, and how a name or a present period is spelled are only tested.
 
 Checked on every run:
-- New periods are only proposed if their count is lower than that of the present ones, started together. Otherwise all stay as they are. The count for now is never put below the one for starting together, so the saving is never negative. That starting together never adds wakeups in the long run is a known theorem, which is only tested here.
+- New periods are only proposed if their count is lower than that of the present ones, started together. Otherwise all stay as they are. As those counts are exact, following a proposal adds no wakeups to that hour. The count for now is never put below the one for starting together, so the saving is never negative. That starting together never adds wakeups in the long run is a known theorem for timers that don't drift, which is only tested here. For those that do, see NOTES.md.
 - The program can't write files, run programs or use the network. package.stet sets that limit.
 
 Only tested:
 - Reading /proc and the tolerances, and laying out the report, on a simulated machine and on real processes of up to 1,000 threads and 600 timers. For generated robots and tolerances, the printed periods and unexplained wakeups are checked against a separate model.
-- The count for now, against a count of every tick of up to eleven timers with any phases in whole milliseconds, and against a real process that follows a proposal. With more it may be too high (see NOTES.md).
+- The count for now, against a count of every tick of up to eleven timers with any phases in whole milliseconds, and against a real process that follows a proposal. With more it may be too high (see NOTES.md). For timers that drift, it's tested to within 1% for two with any phases, and by examples for more.
 - That sampling a real process wakes none of its threads, and takes no tick from its timer.
-- That the proposal is a good one. For three timers with a few milliseconds of tolerance it's compared with the best of all choices. With many timers the search is a heuristic, and may miss some savings.
+- That the proposal is a good one. For three timers with a few milliseconds of tolerance it's compared with the best of all choices, and so is one timer beside another at 10 to 60 Hz, to within 1%. With many timers the search is a heuristic, and may miss some savings.
