@@ -92,7 +92,7 @@ Proved, for all inputs:
 - **The report.** What's printed has a row for every measured thread, with those that never sleep first and the quiet ones last. It has each proposed period beside its own timer, each matched timer beside its thread, and every thread that has unexplained wakeups with their count. The wakeups saved in an hour by the proposal are the count for now less the proposal's. It has a warning if a line names no periodic timer. The rates, the percentages, the TOLERANCE column, the headings, and how a name or a present period is spelled are only tested.
 
 Checked on every run:
-- New periods are only proposed if their count is lower than that of the present ones, started together. Otherwise all stay as they are. As those counts are exact, following a proposal adds no wakeups to that hour. The count for now is never put below the one for starting together, so the saving is never negative. That starting together never adds wakeups in the long run is a known theorem for timers that don't drift, which is only tested here. For those that do, see NOTES.md.
+- New periods are only proposed if their count is lower than that of the present ones, started together. Otherwise all stay as they are. As those counts are exact, following a proposal adds no wakeups to that hour, if every timer is slower than 50 microseconds. The count for now is never put below the one for starting together, so the saving is never negative. That starting together never adds wakeups in the long run is a known theorem for timers that don't drift, which is only tested here. For those that do, see NOTES.md.
 - The program can't write files, run programs or use the network. package.stet sets that limit.
 
 Only tested:
