@@ -241,6 +241,17 @@ test "periods are proposed, with the wakeups that they save" with scenarios {
   })
 }
 
+test "a critical timer stays as it is when its descriptor is closed, and a copy goes on"
+    with scenarios {
+  with_robot(() => {
+    put_timer(3, 100, 5)
+    put_timer(4, 100, 5)
+    write_file("rules", "robot * 10%\nrobot fd:3 critical\n")
+    output = report_of("robot -t rules", () => scenarios.remove_file("/proc/100/task/100/fdinfo/3"))
+    expect rows(output, "Proposed periods") == ["robot[100] fd:4 100ms 90-110ms unchanged"]
+  })
+}
+
 test "tolerances that can't be read end the run with 2" with scenarios {
   with_robot(() => {
     expect run_command("robot -t rules")
