@@ -521,6 +521,49 @@ test "every printed period keeps to the lines of the file" (
   })
 }
 
+// What becomes of a descriptor during the sample.
+type Fate = stays | closes | opens | goes_unread | is_set_again
+type Descriptors = List<(FakePeriod, Fate, ToleranceWord?)> where 2 <= it.size <= 5
+
+fn put_descriptors(descriptors: Descriptors, is_first_look: Bool) {
+  for fd, (period, fate, _) in descriptors {
+    file = "/proc/100/task/100/fdinfo/{fd}"
+    remaining_ms = (if is_first_look { 0 } else { -10_000 }).floor_mod(period.ms) + 1
+    put_timer(fd, period.ms, remaining_ms)
+    match fate {
+      :stays => {}
+      :closes => if not is_first_look { scenarios.remove_file(file) }
+      :opens => if is_first_look { scenarios.remove_file(file) }
+      :goes_unread => write_file(
+        file,
+        "ticks: 1\nit_value: (0, 0)\nit_interval: {timespec(period.ms * 1_000_000)}\n",
+      )
+      :is_set_again => if is_first_look { put_timer(fd, 7, 1) }
+    }
+  }
+}
+
+test "a printed period keeps to the line of each descriptor that was seen with the old one" (
+  descriptors: Descriptors,
+) with scenarios {
+  lines = List.filled_by(descriptors.size, fd => descriptors[fd].2.map(tolerance => {
+    FakeLine { process: :by_name, timer: :fd(fd), tolerance }
+  }))
+
+  with_robot(() => {
+    put_descriptors(descriptors, is_first_look: true)
+    write_file("rules", lines.filter_map(line => line?.text()).join(""))
+    output = report_of("robot -t rules", () => put_descriptors(descriptors, is_first_look: false))
+    for fd, (period, _, _) in descriptors {
+      for row in rows(output, "Proposed periods") {
+        if row.words().get(2) != "{period.ms}ms" or row.ends_with(" unchanged") { continue }
+        change = (last_number(row) - period.ms).abs()
+        expect lines[fd] is some(line) and line.allows(change, period.ms)
+      }
+    }
+  })
+}
+
 test "every wakeup is printed as unexplained, or beside timers that ticked as often" (
   timers: FakeTimers,
   wakeups: [FakeWakeups; 3],
