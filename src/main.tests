@@ -252,6 +252,16 @@ test "a critical timer stays as it is when its descriptor is closed, and a copy 
   })
 }
 
+test "a descriptor that's left out only holds a timer to its own tolerance" with scenarios {
+  with_robot(() => {
+    put_timer(3, 100, 5)
+    put_timer(4, 100, 5)
+    write_file("rules", "robot * 10%\nrobot fd:3 5%\n")
+    output = report_of("robot -t rules", () => scenarios.remove_file("/proc/100/task/100/fdinfo/3"))
+    expect rows(output, "Proposed periods") == ["robot[100] fd:4 100ms 90-110ms 105ms"]
+  })
+}
+
 test "tolerances that can't be read end the run with 2" with scenarios {
   with_robot(() => {
     expect run_command("robot -t rules")

@@ -58,7 +58,8 @@ fn new_period(proposals: [Proposal], period: Period, chosen: [Period]) -> Ms? {
   chosen.filter_map(beat => timer.longest_on(beat)).max()
 }
 
-pub fn propose(timers: [Timer], rules: [Rule]) -> Plan {
+// The timers that are `left_out` get no proposal, but their tolerances hold for the others.
+pub fn propose(timers: [Timer], rules: [Rule], left_out: [Timer]) -> Plan {
   claim result.proposals.size == timers.size
   claim every at in 0..timers.size { result.proposals[at].timer == timers[at] }
   claim every proposal in result.proposals {
@@ -83,6 +84,15 @@ pub fn propose(timers: [Timer], rules: [Rule]) -> Plan {
   claim every one in result.proposals {
     every other in result.proposals {
       if one.timer.schedule.period == other.timer.schedule.period { one.new_ms == other.new_ms }
+    }
+  }
+
+  // The same goes for a descriptor that was left out.
+  claim every proposal in result.proposals {
+    every other in left_out {
+      if proposal.new_ms is some(ms) and other.schedule.period == proposal.timer.schedule.period {
+        tolerances.is_permitted(rules, other, ms)
+      }
     }
   }
 
@@ -117,12 +127,13 @@ pub fn propose(timers: [Timer], rules: [Rule]) -> Plan {
   }
 
   kept = timers.map(timer => Proposal { timer, limit: tolerances.limit(rules, timer) })
+  seen = kept + left_out.map(timer => Proposal { timer, limit: tolerances.limit(rules, timer) })
   periods = timers.map(timer => timer.schedule.period)
-  fixed = periods.filter(period => flexible(kept, period) is none)
-  chosen = beats.search(fixed, periods.filter_map(period => flexible(kept, period)))
+  fixed = periods.filter(period => flexible(seen, period) is none)
+  chosen = beats.search(fixed, periods.filter_map(period => flexible(seen, period)))
   moved = kept.map(proposal => Proposal {
     ..proposal,
-    new_ms: new_period(kept, proposal.timer.schedule.period, chosen),
+    new_ms: new_period(seen, proposal.timer.schedule.period, chosen),
   })
 
   ticks.Wakeups { now, together } = ticks.wakeups(timers.map(timer => timer.schedule), ticks.hour)

@@ -259,12 +259,16 @@ pub fn text(sample: Sample, length: Window, rules: [Rule]) -> Text {
   claim result.contains(
     unexplained_table(matching.match_timers(sample.threads, sample.timers)).text()
   )
-  claim result.contains(proposals_table(plan.propose(sample.timers, rules).proposals).text())
+  claim result.contains(
+    proposals_table(plan.propose(sample.timers, rules, sample.glimpsed).proposals).text()
+  )
   claim result.contains(unused_rules_warning(sample, rules))
-  claim result.contains(estimate_table(plan.propose(sample.timers, rules).estimate).text())
+  claim result.contains(
+    estimate_table(plan.propose(sample.timers, rules, sample.glimpsed).estimate).text()
+  )
 
   matches = matching.match_timers(sample.threads, sample.timers)
-  proposed = plan.propose(sample.timers, rules)
+  proposed = plan.propose(sample.timers, rules, sample.glimpsed)
   thread_count = sample.threads.size.with_noun("thread", "threads")
   process_count = sample.processes.size.with_noun("process", "processes")
   "Sampled {thread_count} of {process_count} for {length}.\n"

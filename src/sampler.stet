@@ -35,7 +35,8 @@ pub data Sample {
   unmeasured: List<Unmeasured> = [],
   timers: List<Timer> = [],
   unsteady_timers: List<UnsteadyTimer> = [],
-  hidden: List<Task> = [],  // the processes whose descriptors this user may not read
+  glimpsed: List<Timer> = [],  // what the unsteady ones were at each look
+  hidden: List<Task> = [],     // the processes whose descriptors this user may not read
 }
 
 // Lists the numbered entries of a folder in order. A folder that has gone has none.
@@ -223,7 +224,12 @@ fn Sample.add_timers(edit self, process: Task, began_micros: Size, first: Look, 
   for fd in Set.of(before.keys() + after.keys()) {
     match timers.behavior(process, fd, began_micros, before.get(fd), after.get(fd)) {
       :steady(timer) => @timers.push(timer)
-      :unsteady(reason) => @unsteady_timers.push(UnsteadyTimer { process, fd, reason })
+      :unsteady(reason) => {
+        @unsteady_timers.push(UnsteadyTimer { process, fd, reason })
+        @glimpsed.append(
+          [before.get(fd), after.get(fd)].filter_map(each => each?.timer(process, fd))
+        )
+      }
       :unused => {}
     }
   }

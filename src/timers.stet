@@ -66,3 +66,9 @@ pub fn behavior(
   has_ticked = before.info.remaining / 1000 <= after.to_micros - before.from_micros
   :steady(Timer { process, fd, schedule: sharpest, has_ticked })
 }
+
+// The timer that a descriptor was at one look, with no phase. It's none unless that was periodic.
+pub fn Reading.timer(self, process: Task, fd: Size) -> Timer? {
+  if not @is_in_use() { return none }
+  Timer { process, fd, schedule: Schedule { period: try Period.of(@info.interval) } }
+}
