@@ -169,6 +169,29 @@ test "steady timers are listed apart from the others" with scenarios {
   })
 }
 
+test "a timer whose first tick is hours away adds nothing to the estimate" with scenarios {
+  with_robot(() => {
+    put_timer(3, 10, 7_200_000)
+    put_timer(4, 1000, 5)
+    output = report_of("robot", () => put_timer(3, 10, 7_190_000))
+    expect estimates(output) == ["1.00", "1.00", "1.00"]
+    expect rows(output, "Timers that were left out")
+      == ["robot[100] fd:3 is waiting for a first tick that's more than a period away"]
+  })
+}
+
+test "a timer that begins to tick late in the sample doesn't explain a sleep loop" with scenarios {
+  with_robot(() => {
+    put_timer(3, 10, 9905)
+    output = report_of("robot", () => {
+      put(FakeThread { id: 100, name: "robot", sleeps: 1000 })
+      put_timer(3, 10, 5)
+    })
+
+    expect rows(output, "Wakeups that") == ["robot[100] robot[100] 100.00 1000"]
+  })
+}
+
 test "timers are matched to threads, and the other wakeups are listed separately" with scenarios {
   with_robot(() => {
     put(FakeThread { id: 101, name: "mic" })
