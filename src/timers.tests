@@ -57,3 +57,22 @@ test "the longest interval that Linux keeps doesn't overflow" {
   reading = Reading { info, from_micros: 1 << 53, to_micros: 1 << 53 }
   expect between(reading, reading) is :steady(_)
 }
+
+type PeriodMs = Int where 1 <= it <= 1500
+type FirstTickMs = Int where -3000 <= it <= 3000
+
+test "a timer is steady just if it has every tick of its schedule, whenever it begins" (
+  period_ms: PeriodMs,
+  first_tick_ms: FirstTickMs,
+) {
+  ticks_ms = List.filled_by(6001, count => first_tick_ms + count * period_ms)
+  looks = [0, 1000].map(at => {
+    next = ticks_ms.first_where(tick => tick > at) else panic("the ticks outlast the sample")
+    seen(at, period_ms, next - at)
+  })
+
+  phase_ms = first_tick_ms.floor_mod(period_ms)
+  due = List.filled_by(3000, at => at + 1).filter(at => at % period_ms == phase_ms)
+  has_every_tick = due.size == ticks_ms.count(tick => 0 < tick <= 3000)
+  expect (between(looks[0], looks[1]) is :steady(_)) == has_every_tick
+}
