@@ -21,7 +21,7 @@
 - A name means every process that has it. Linux keeps 15 bytes of a name, so only those are compared. On the command line, a thread's id means its whole process. In the tolerances it matches nothing, and gets the warning below.
 - An id or a name that matches no process ends the run, and the others aren't sampled.
 - If a process's descriptors may not be read, its threads are still measured, and the report says that its timers were left out.
-- A timer that's unread, has no interval, or was set again during the sample is listed as left out, and isn't matched, changed or estimated. A stopped timer isn't listed.
+- A timer that's unread, has no interval, or was set again during the sample is listed as left out, and isn't matched, changed or estimated. So is one whose next tick is more than a period away at either look, since it hasn't begun to tick. A stopped timer isn't listed.
 - A timer explains at most one wakeup for each whole period in the sample, and one more, so one stray wakeup for each timer can go unlisted. A thread may miss a tenth of its timers' ticks and still be matched.
 - Ticks that stay within 50 microseconds of each other are one wakeup, even if their periods don't divide exactly. That goes for the estimates, the proposal and the matching. For timers as they run now, the time that it took to read them is added to the 50.
 - Timers that drift apart during the hour share their ticks until they part. The hour begins with the sample, or when they're started together.

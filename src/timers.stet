@@ -18,6 +18,7 @@ pub data Timer {
 pub table Unsteady | description: Str {
   one_shot         | "has no interval, and is set again for each tick"
   unread           | "has expired, and won't tick again until it's read"
+  delayed          | "is waiting for a first tick that's more than a period away"
   changed          | "was started, stopped or set again during the sample"
 }
 
@@ -28,6 +29,9 @@ pub type Behavior = steady(Timer) | unsteady(Unsteady) | unused
 pub fn Reading.has_no_phase(self) -> Bool { @info.interval > 0 and @info.remaining == 0 }
 
 fn Reading.is_in_use(self) -> Bool { @info.remaining > 0 or @info.has_unread_ticks }
+
+// Once a periodic timer has begun to tick, its next tick is never more than a period away.
+fn Reading.is_delayed(self) -> Bool { @info.remaining > @info.interval }
 
 fn Reading.schedule(self, period: Period, began_micros: Size) -> Schedule? {
   if @has_no_phase() { return none }
@@ -53,6 +57,8 @@ pub fn behavior(
   if in_use.all(reading => reading.info.interval == 0) { return :unsteady(:one_shot) }
   [before, after] = in_use else return :unsteady(:changed)
   if before.info.interval != after.info.interval { return :unsteady(:changed) }
+  if before.is_delayed() and after.is_delayed() { return :unsteady(:delayed) }
+  if before.is_delayed() or after.is_delayed() { return :unsteady(:changed) }
 
   period = before.info.interval
   schedules = in_use.filter_map(reading => reading.schedule(period, began_micros))
