@@ -70,6 +70,13 @@ test "wakeups beyond a thread's timers stay unexplained" {
   expect matched([510], [20]) == ["20ms +9"]
 }
 
+test "a hundred timers that tick together don't hide a thread's other wakeups" {
+  // The timers tick ten times in the sample, or at most eleven.
+  timers = List.filled_by(100, fd => timer(fd, 1000, 0))
+  found = match_timers([thread(1, 110)], timers)[0]
+  expect found.timers.size == 100 and found.unexplained() == 99
+}
+
 test "a thread may miss a few ticks, but not most" {
   expect matched([460], [20]) == ["20ms"]
   expect matched([250], [20]) == ["+250"]
