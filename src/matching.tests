@@ -116,3 +116,22 @@ test "a timer explains no more wakeups than it has ticks, and only in one thread
     expect each.thread.wakeups - each.unexplained() <= most_ticks
   }
 }
+
+type Multiple = Int where 1 <= it <= 400
+
+test "timers that only tick with a faster one explain no wakeups of their own" (
+  period_ms: PeriodMs,
+  multiples: List<(Multiple, u8)>,
+  other_wakeups: Wakeups,
+) {
+  var timers: List<Timer> = [timer(0, period_ms, 0)]
+  for (multiple, late_ticks) in multiples {
+    timers.push(timer(timers.size, period_ms * multiple, period_ms * 1000 * late_ticks))
+  }
+
+  // A second thread wakes too often for any of them to explain much of it.
+  threads = [thread(1, 10_000 / period_ms + other_wakeups), thread(2, 100_000)]
+  found = match_timers(threads, timers)[0]
+  expect found.timers.size == timers.size
+  expect found.unexplained() == max(other_wakeups - 1, 0)
+}
