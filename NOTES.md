@@ -22,7 +22,7 @@
 - An id or a name that matches no process ends the run, and the others aren't sampled.
 - If a process's descriptors may not be read, its threads are still measured, and the report says that its timers were left out.
 - A timer that's unread, has no interval, or was set again during the sample is listed as left out, and isn't matched, changed or estimated. So is one whose next tick is more than a period away at either look, since it hasn't begun to tick. A stopped timer isn't listed.
-- A timer explains at most one wakeup for each whole period in the sample, and one more, so one stray wakeup for each timer can go unlisted. A thread may miss a tenth of its timers' ticks and still be matched.
+- A timer explains at most one wakeup for each whole period in the sample, and one more, so one stray wakeup for each timer can go unlisted. A timer that's in step with another of its thread's, at a multiple of its period, explains none of its own. A thread may miss a tenth of its timers' ticks and still be matched.
 - Ticks that stay within 50 microseconds of each other are one wakeup, even if their periods don't divide exactly. That goes for the estimates, the proposal and the matching. For timers as they run now, the time that it took to read them is added to the 50.
 - Timers that drift apart during the hour share their ticks until they part. The hour begins with the sample, or when they're started together.
 - The two estimates for starting together also count ticks that meet only in passing, and the one for now takes those to be as many. The matching and the choice of periods count no drifting ticks as shared if the timers part within a minute, or meet at under one in 100 of the slower one's ticks.

@@ -19,10 +19,19 @@ pub spec fn most_ticks(thread: Thread, timers: [Timer]) -> Int {
   timers.sum(timer => thread.window.micros() * 1000 / timer.schedule.period + 1)
 }
 
-// The same for timers that are all in step, whose shared ticks wake the thread once.
+// How many of the timers have a period that isn't a multiple of an earlier one's.
+pub spec fn beat_count(timers: [Timer]) -> Int {
+  decreases timers.size
+
+  last = timers.last() else return 0
+  rest = timers[..timers.size - 1]
+  beat_count(rest) + Int(rest.all(other => last.schedule.period % other.schedule.period != 0))
+}
+
+// The most ticks for timers that are all in step, whose shared ticks wake the thread once.
 pub spec fn most_ticks_in_step(thread: Thread, timers: [Timer]) -> Int {
   ticks.moments_together(timers.map(timer => timer.schedule), thread.window.micros() * 1000)
-    + timers.size
+    + beat_count(timers)
 }
 
 pub spec fn all_in_step(timers: [Timer]) -> Bool {
@@ -90,7 +99,8 @@ fn Match.expected_with(self, timer: Timer) -> Expected? {
 
   schedules = @timers.map(other => other.schedule)
   added = timer.schedule.wakeups_added_to(schedules, @thread.window.micros() * 1000)
-  Expected { least: @expected.least + added, most: @expected.most + added + 1 }
+  spare = if schedules.any(other => timer.schedule.follows(other)) { 0 } else { 1 }
+  Expected { least: @expected.least + added, most: @expected.most + added + spare }
 }
 
 fn Match.add(edit self, timer: Timer) {
@@ -116,7 +126,8 @@ fn Match.misfit_as_part(self, timer: Timer) -> (Int, Int)? {
   gain = @expected.gap(@thread) - gap
   agrees = expected.agrees_with(@thread)
   if agrees and gain >= 0 { return (0, -gain) }
-  if gain > 0 and expected.least - @thread.wakeups <= expected.least / max_miss { return (1, gap) }
+  is_near = expected.least - @thread.wakeups <= expected.least / max_miss
+  if @unexplained() > 0 and gain >= 0 and is_near { return (1, gap) }
   if agrees or expected.least == @expected.least { (2, -gain) } else { none }
 }
 

@@ -37,6 +37,11 @@ pub fn Schedule.is_in_step_with(self, other: Schedule) -> Bool {
   min(gap, step - gap) <= i128(same_moment) + @blur + other.blur
 }
 
+// Whether a timer only ticks when the other does, so that it adds no wakeups in any span of time.
+pub fn Schedule.follows(self, other: Schedule) -> Bool {
+  @period % other.period == 0 and @is_in_step_with(other)
+}
+
 // Whether a timer ticks at this moment, if they all started at 0.
 pub spec fn any_ticks_at(periods: [Period], moment: Int) -> Bool {
   periods.any(period => moment % period == 0)
