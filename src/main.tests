@@ -232,6 +232,16 @@ test "the estimate counts ticks at the same moment once" with scenarios {
   })
 }
 
+test "timers that start 45 microseconds apart wake the processor at every second one"
+    with scenarios {
+  with_robot(() => {
+    for fd in 0..20 { put_timer_in_nanos(fd, 100_000_000, 5_000_000 + fd * 45_000) }
+    output = report_of("robot", () => put(FakeThread { id: 100, name: "robot", sleeps: 1000 }))
+    expect estimates(output) == ["100.00", "10.00", "10.00"]
+    expect is_all_matched(output)
+  })
+}
+
 test "each timer gets its tolerance, and a line that matches none is pointed out" with scenarios {
   with_robot(() => {
     put_timer(3, 20, 5)
