@@ -135,3 +135,21 @@ test "timers that only tick with a faster one explain no wakeups of their own" (
   expect found.timers.size == timers.size
   expect found.unexplained() == max(other_wakeups - 1, 0)
 }
+
+type LateMicros = Int where 0 <= it <= 400
+type Run = List<LateMicros> where it.size > 0
+
+test "a run of ticks explains a wakeup for each 50 microseconds that have some" (late_us: Run) {
+  var count = 0, woke = -100
+  for moment in late_us.sorted() {
+    if moment - woke > 50 {
+      count += 1
+      woke = moment
+    }
+  }
+
+  // Each of those comes 100 times in the sample, or at most 101.
+  timers = List.filled_by(late_us.size, fd => timer(fd, 100, late_us[fd]))
+  found = match_timers([thread(1, count * 101 + 500)], timers)[0]
+  expect found.timers.size == timers.size and found.unexplained() == 500
+}

@@ -116,6 +116,22 @@ test "eleven staggered timers are counted exactly, and twelve may be counted too
   }
 }
 
+type LateMicros = Int where 0 <= it <= 400
+
+test "a wakeup handles 50 microseconds of a run of ticks, in whatever order the timers come" (
+  late_us: List<LateMicros>,
+) {
+  var count = 0, woke = -100
+  for moment in late_us.sorted() {
+    if moment - woke > 50 {
+      count += 1
+      woke = moment
+    }
+  }
+
+  expect wakeups(late_us.map(late => schedule(100_000, late)), hour).now == count * 36_000
+}
+
 const hz_30 = 33_333_333
 const hz_60 = 16_666_667
 
