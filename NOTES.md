@@ -27,7 +27,7 @@
 - Timers that drift apart during the hour share their ticks until they part. The hour begins with the sample, or when they're started together.
 - The two estimates for starting together also count ticks that meet only in passing, and the one for now takes those to be as many. The matching and the choice of periods count no drifting ticks as shared if the timers part within a minute, or meet at under one in 100 of the slower one's ticks.
 - Beside a timer of 50 microseconds or less, the estimates for starting together count every moment with a tick.
-- The estimate for the timers as they run now may be too high, and so may the saving, if a timer shares ticks with more than ten others that aren't all in step. It's never put below the estimate for starting them together.
+- The estimate for the timers as they run now may be too high, and so may the saving, if a timer shares ticks with more than ten others that aren't all in step. It may be too low if ticks fall just either side of a faster timer's, since both are taken to share that wakeup. It's never put below the estimate for starting them together.
 - Estimates are counted over an hour, so a timer that's slower than that adds nothing to them.
 - A proposed period may be shorter than the present one, if that lets it share ticks, even with a timer that it drifts against. A timer whose period already fits the proposal is left as it is, even if it could be slower.
 - Timers that have the same period get the same proposal, within the strictest of their tolerances, since they may be descriptors of one timer. If one of them is critical or has no tolerance, none is changed. A descriptor that's left out counts too, if it had that period at either look.

@@ -97,6 +97,6 @@ Checked on every run:
 
 Only tested:
 - Reading /proc and the tolerances, and laying out the report, on a simulated machine and on real processes of up to 1,000 threads and 600 timers. For generated robots and tolerances, the printed periods and unexplained wakeups are checked against a separate model.
-- The count for now, against a count of every tick of up to eleven timers with any phases in whole milliseconds, and against a real process that follows a proposal. With more it may be too high (see NOTES.md). For timers that drift, it's tested to within 1% for two with any phases, and by examples for more.
+- The count for now, against a count of every tick of up to eleven timers with any phases in whole milliseconds, and against a real process that follows a proposal. With more it may be too high (see NOTES.md). Ticks that are microseconds apart are tested for any run of timers with one period, where the count is exact. With mixed periods it may be too low. For timers that drift, it's tested to within 1% for two with any phases, and by examples for more.
 - That sampling a real process wakes none of its threads, and takes no tick from its timer.
 - That the proposal is a good one. For three timers with a few milliseconds of tolerance it's compared with the best of all choices, and so is one timer beside another at 10 to 60 Hz, to within 1%. With many timers the search is a heuristic, and may miss some savings.

@@ -1,7 +1,7 @@
 // Matches threads to the timers that wake them. Linux doesn't record what woke a thread, so this
 // compares each thread's wakeups with the ticks of the timers in its process.
 import ./threads { Thread }
-import ./ticks
+import ./ticks { Schedule }
 import ./timers { Timer }
 
 // A count agrees with some timers if it's within one part in this many of their ticks.
@@ -51,8 +51,10 @@ pub type Match {
   pub readonly thread: Thread,
   pub readonly timers: List<Timer> = [],
   pub readonly is_ambiguous: Bool = false,  // another thread's rate fits the same timers
+  leaders: List<Schedule> = [],  // of the timers that don't follow an earlier one of these
   expected: Expected = Expected {},
 }
+  claim ticks.are_leaders_of(@leaders, @timers.map(timer => timer.schedule))
   claim every timer in @timers { timer.process.id == @thread.process.id and timer.has_ticked }
   claim @expected.most <= most_ticks(@thread, @timers)
   claim if none_in_step(@timers) { @expected.most == most_ticks(@thread, @timers) }
@@ -91,23 +93,46 @@ fn margin(thread: Thread) -> Int { 1 + thread.wakeups / agreement }
 
 fn Expected.agrees_with(self, thread: Thread) -> Bool { @gap(thread) <= margin(thread) }
 
+fn Match.covers(self, timer: Timer) -> Bool {
+  @leaders.any(leader => timer.schedule.follows(leader))
+}
+
 // What to expect of this thread if the timer woke it too, or none if the timer can't have.
 fn Match.expected_with(self, timer: Timer) -> Expected? {
   if timer.process.id != @thread.process.id or @thread.wakeups == 0 or not timer.has_ticked {
     return none
   }
 
-  schedules = @timers.map(other => other.schedule)
-  added = timer.schedule.wakeups_added_to(schedules, @thread.window.micros() * 1000)
-  spare = if schedules.any(other => timer.schedule.follows(other)) { 0 } else { 1 }
-  Expected { least: @expected.least + added, most: @expected.most + added + spare }
+  if @covers(timer) { return @expected }
+
+  // A run of close ticks may keep a thread awake to its end, or wake it for each of the leaders.
+  span = @thread.window.micros() * 1000
+  least_added = timer.schedule.wakeups_added_to(@timers.map(other => other.schedule), span)
+  most_added = timer.schedule.wakeups_added_to(@leaders, span) + 1
+  Expected { least: @expected.least + least_added, most: @expected.most + most_added }
 }
 
 fn Match.add(edit self, timer: Timer) {
   claim @thread == old @thread and @timers == old @timers + [timer]
 
-  @expected = @expected_with(timer) else panic("only a timer that may wake this thread is added")
+  expected = @expected_with(timer) else panic("only a timer that may wake this thread is added")
+  proof ticks.leaders_stand_for_all(
+    @leaders,
+    @timers.map(each => each.schedule),
+    timer.schedule,
+    @thread.window.micros() * 1000,
+  )
+  spec schedules = @timers.map(each => each.schedule)
+  prove (@timers + [timer]).map(each => each.schedule) == schedules + [timer.schedule]
+  prove if all_in_step(@timers + [timer]) { all_in_step(@timers) }
+  prove if all_in_step(@timers + [timer]) {
+    beat_count(@timers + [timer]) == beat_count(@timers) + Int(not @covers(timer))
+  }
+
+  if not @covers(timer) { @leaders.push(timer.schedule) }
+  @expected = expected
   @timers.push(timer)
+  prove ticks.are_leaders_of(@leaders, schedules + [timer.schedule])
 }
 
 // How badly the timer fits as all that wakes a thread. It's none if it doesn't fit at all.
@@ -186,8 +211,7 @@ fn Match.take_group(edit self, edit timers: List<Timer>) {
 
   if not trial.expected.agrees_with(@thread) { return }
   timers.retain(timer => not trial.timers.has(timer))
-  @timers = trial.timers
-  @expected = trial.expected
+  self = trial
 }
 
 fn Match.could_swap_with(self, other: Match) -> Bool {
@@ -208,7 +232,7 @@ pub fn match_timers(threads: [Thread], timers: [Timer]) -> List<Match> {
 
   // The simplest explanations go first: one timer, then several, then timers and something else.
   var matches = threads.map(thread => Match { thread })
-  fastest_first = timers.sorted_by(timer => timer.schedule.period)
+  fastest_first = timers.sorted_by(timer => (timer.schedule.period, timer.schedule.phase))
   var left = give_to_best(edit matches, fastest_first, (each, timer) => each.misfit_alone(timer))
 
   // A thread with few wakeups has the fewest groups to choose from.

@@ -241,6 +241,12 @@ pub spec fn moments_together(schedules: [Schedule], span: Int) -> Int {
   moments_with_a_tick(schedules.map(schedule => schedule.period), span)
 }
 
+// Whether the leaders are some of the timers, and each timer's period is a multiple of a leader's.
+pub spec fn are_leaders_of(leaders: [Schedule], schedules: [Schedule]) -> Bool {
+  leaders.all(leader => schedules.has(leader))
+    and every schedule in schedules { leaders.any(leader => schedule.period % leader.period == 0) }
+}
+
 // Estimates how many wakeups a timer adds, within the span, to those that the others cause.
 pub fn Schedule.wakeups_added_to(self, others: [Schedule], span: Nanos) -> Int {
   claim 0 <= result <= span / @period
@@ -272,18 +278,21 @@ fn wakeups_as_phased(schedules: [Schedule], span: Nanos) -> Int {
   claim result <= schedules.sum(each => span / each.period)
   claim if keep_in_step(schedules) { result == moments_together(schedules, span) }
 
-  sorted = schedules.sorted_by(schedule => schedule.period)
-  var total = 0
+  // A timer that follows another has no wakeups for later ones to share, so it's left out.
+  sorted = schedules.sorted_by(schedule => (schedule.period, schedule.phase))
+  var leaders = List<Schedule>(), total = 0
   for at, schedule in sorted {
     invariant total <= sorted[..at].sum(each => span / each.period)
-    invariant if keep_in_step(schedules) { total == moments_together(sorted[..at], span) }
+    invariant are_leaders_of(leaders, sorted[..at])
+    invariant if keep_in_step(schedules) { total == moments_together(leaders, span) }
 
-    total += schedule.wakeups_added_to(sorted[..at], span)
+    if leaders.any(leader => schedule.follows(leader)) { continue }
+    prove if keep_in_step(schedules) { keep_in_step(leaders + [schedule]) }
+    total += schedule.wakeups_added_to(leaders, span)
+    leaders.push(schedule)
   }
 
-  spec periods = schedules.map(schedule => schedule.period)
-  proof covered_adds_nothing(sorted.map(each => each.period), periods, span)
-  proof covered_adds_nothing(periods, sorted.map(each => each.period), span)
+  proof leaders_have_every_tick(leaders, schedules, span)
   total
 }
 

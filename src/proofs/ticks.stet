@@ -86,12 +86,50 @@ proof fn added_moments(period: Period, others: [Period], strides: [Period], span
 }
 
 // Timers add no wakeups to others, if each one that ticks within the span is on a beat of theirs.
-proof fn covered_adds_nothing(periods: [Period], beats: [Period], span: Nanos) {
+proof fn covered_adds_nothing(periods: [Period], beats: [Period], span: Int) {
   require every period in periods { period > span or any_ticks_at(beats, period) }
   decreases span
   claim moments_with_a_tick(periods, span) <= moments_with_a_tick(beats, span)
 
   if span > 0 { covered_adds_nothing(periods, beats, span - 1) }
+}
+
+proof fn leaders_have_every_tick(leaders: [Schedule], schedules: [Schedule], span: Int) {
+  require are_leaders_of(leaders, schedules)
+  claim moments_together(leaders, span) == moments_together(schedules, span)
+
+  covered_adds_nothing(leaders.map(each => each.period), schedules.map(each => each.period), span)
+  covered_adds_nothing(schedules.map(each => each.period), leaders.map(each => each.period), span)
+}
+
+// Among timers that keep in step, one more adds to their leaders just what it adds to them all.
+pub proof fn leaders_stand_for_all(
+  leaders: [Schedule],
+  schedules: [Schedule],
+  next: Schedule,
+  span: Int,
+) {
+  require are_leaders_of(leaders, schedules)
+  claim if keep_in_step(schedules + [next]) {
+    keep_in_step(leaders + [next])
+      and leaders.any(leader => next.follows(leader))
+        == schedules.any(each => next.period % each.period == 0)
+  }
+
+  claim moments_together(leaders, span) == moments_together(schedules, span)
+  claim moments_together(schedules + [next], span)
+    == if leaders.any(leader => next.follows(leader)) {
+      moments_together(leaders, span)
+    } else {
+      moments_together(leaders + [next], span)
+    }
+
+  leaders_have_every_tick(leaders, schedules, span)
+  if leaders.any(leader => next.follows(leader)) {
+    leaders_have_every_tick(leaders, schedules + [next], span)
+  } else {
+    leaders_have_every_tick(leaders + [next], schedules + [next], span)
+  }
 }
 
 proof fn at_most_all_ticks(schedules: [Schedule], span: Nanos) {
