@@ -154,6 +154,17 @@ test "threads that come, go or reuse an id are listed as unmeasured" with scenar
   })
 }
 
+test "a robot that crashes during the sample doesn't get an all-clear" with scenarios {
+  with_robot(() => {
+    output =
+      report_of("robot", () => put(FakeThread { id: 100, name: "robot", state: "Z", sleeps: 9000 }))
+    expect not output.contains("No wakeups are unexplained")
+    expect output.contains(
+      "\nThe wakeups of the threads that couldn't be measured aren't counted.\n"
+    )
+  })
+}
+
 test "steady timers are listed apart from the others" with scenarios {
   with_robot(() => {
     write_file("/proc/100/task/100/fdinfo/0", "pos:\t0\n")
