@@ -165,6 +165,28 @@ test "a robot that crashes during the sample doesn't get an all-clear" with scen
   })
 }
 
+type Life = throughout | starts | ends
+type Lives = List<(Life, Bool)> where it.size <= 4
+
+test "the all-clear is given just if no thread could have woken without a timer" (lives: Lives)
+    with scenarios {
+  with_robot(() => {
+    for at, (life, _) in lives {
+      if life is not :starts { put(FakeThread { id: 101 + at, name: "t" }) }
+    }
+
+    output = report_of("robot", () => {
+      for at, (life, wakes) in lives {
+        state = if life is :ends { "Z" } else { "S" }
+        put(FakeThread { id: 101 + at, name: "t", state, sleeps: Int(wakes) })
+      }
+    })
+
+    expect output.contains("No wakeups are unexplained")
+      == lives.all(((life, wakes)) => life is :throughout and not wakes)
+  })
+}
+
 test "steady timers are listed apart from the others" with scenarios {
   with_robot(() => {
     write_file("/proc/100/task/100/fdinfo/0", "pos:\t0\n")
