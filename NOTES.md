@@ -17,7 +17,7 @@
 - A period that stays as it is isn't "proposed". A 16.667 ms timer that is critical, or has no whole millisecond within its tolerance, is shown as unchanged and isn't rounded.
 - The wakeups saved are the processor's: timers that fire at the same moment count once, even in different threads. Each of those threads still has to run.
 - Following the proposal is taking all its periods, and starting all the timers from one moment. Rule 5 doesn't hold for the periods alone, since one may be shorter than before.
-- The tool looks twice, at the start and the end. A thread that was there only once is listed as unmeasured and isn't ranked, and one that lived only in between isn't seen.
+- The tool looks twice, at the start and the end. A thread that was there only once is listed as unmeasured and isn't ranked, and the report then says that its wakeups aren't counted, and never that none are unexplained. One that lived only in between isn't seen.
 - A name means every process that has it. Linux keeps 15 bytes of a name, so only those are compared. On the command line, a thread's id means its whole process. In the tolerances it matches nothing, and gets the warning below.
 - An id or a name that matches no process ends the run, and the others aren't sampled.
 - If a process's descriptors may not be read, its threads are still measured, and the report says that its timers were left out.

@@ -154,8 +154,15 @@ fn unexplained_table(matches: [Match]) -> Table {
   }
 }
 
-fn all_explained_note(matches: [Match]) -> Text {
-  claim result.is_empty() == matches.any(found => found.unexplained() > 0)
+fn unexplained_note(matches: [Match], unmeasured: [sampler.Unmeasured]) -> Text {
+  claim (result == "\nNo wakeups are unexplained.\n")
+    == (unmeasured.is_empty() and matches.all(found => found.unexplained() == 0))
+  claim result.is_empty()
+    == (unmeasured.is_empty() and matches.any(found => found.unexplained() > 0))
+
+  if not unmeasured.is_empty() {
+    return "\nThe wakeups of the threads that couldn't be measured aren't counted.\n"
+  }
 
   if matches.any(found => found.unexplained() > 0) { "" } else { "\nNo wakeups are unexplained.\n" }
 }
@@ -278,7 +285,7 @@ pub fn text(sample: Sample, length: Window, rules: [Rule]) -> Text {
     + ambiguity_note(matches)
     + left_out_table(sample).text()
     + unexplained_table(matches).text()
-    + all_explained_note(matches)
+    + unexplained_note(matches, sample.unmeasured)
     + proposals_table(proposed.proposals).text()
     + unused_rules_warning(sample, rules)
     + estimate_table(proposed.estimate).text()
