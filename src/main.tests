@@ -391,6 +391,18 @@ test "a sample that can't be taken ends with 1, and a wrong command line with 2"
   })
 }
 
+test "a process that has ended isn't sampled, though its parent hasn't collected it"
+    with scenarios {
+  with_robot(() => {
+    put(FakeThread { process: 200, id: 200, name: "mapper", state: "Z" })
+    target = each("200", "mapper")
+    expect run_command(target) == CommandResult {
+      exit_code: 1,
+      stderr: "wakes: no running process has the id or name {target}\n",
+    }
+  })
+}
+
 test "a line that gives a thread's id for the process is pointed out" with scenarios {
   with_robot(() => {
     put(FakeThread { id: 101, name: "mic" })
