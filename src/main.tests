@@ -403,6 +403,23 @@ test "a process that has ended isn't sampled, though its parent hasn't collected
   })
 }
 
+test "a process is sampled just if one of its threads is alive" with scenarios {
+  with_robot(() => {
+    // Two processes have this name, and each has two threads.
+    var live = Set<Int>()
+    for id in [200, 201, 300, 301] {
+      state = each("S", "Z")
+      put(FakeThread { process: id - id % 100, id, name: "mapper", state })
+      if state == "S" { live.add(id - id % 100) }
+    }
+
+    by_name = run_command("mapper")
+    expect by_name.exit_code == if live.is_empty() { 1 } else { 0 }
+    expect live.is_empty() or by_name.stdout.contains(" of {live.size} process")
+    expect run_command("200").exit_code == if live.has(200) { 0 } else { 1 }
+  })
+}
+
 test "a line that gives a thread's id for the process is pointed out" with scenarios {
   with_robot(() => {
     put(FakeThread { id: 101, name: "mic" })
