@@ -19,7 +19,7 @@
 - Following the proposal is taking all its periods, and starting all the timers from one moment. Rule 5 doesn't hold for the periods alone, since one may be shorter than before.
 - The tool looks twice, at the start and the end. A thread that was there only once is listed as unmeasured and isn't ranked, and the report then says that its wakeups aren't counted, and never that none are unexplained. One that lived only in between isn't seen.
 - A name means every process that has it. Linux keeps 15 bytes of a name, so only those are compared. On the command line, a thread's id means its whole process. In the tolerances it matches nothing, and gets the warning below.
-- An id or a name that matches no process ends the run, and the others aren't sampled.
+- An id or a name that matches no process ends the run, and the others aren't sampled. A process whose threads have all ended is no match, though Linux still lists it.
 - If a process's descriptors may not be read, its threads are still measured, and the report says that its timers were left out.
 - A timer that's unread, has no interval, or was set again during the sample is listed as left out, and isn't matched, changed or estimated. So is one whose next tick is more than a period away at either look, since it hasn't begun to tick. A stopped timer isn't listed.
 - A timer explains at most one wakeup for each whole period in the sample, and one more, so one stray wakeup for each timer can go unlisted. A timer that's in step with another of its thread's, at a multiple of its period, explains none of its own. A thread may miss a tenth of its timers' ticks and still be matched.

@@ -92,6 +92,11 @@ fn processes_called(name: Str) -> List<Task> {
   found
 }
 
+// A process that has ended stays in /proc until its parent collects it.
+fn has_live_thread(process: Task) -> Bool {
+  ids_in("/proc/{process.id}/task").any(id => read_thread(process, id) is not none)
+}
+
 // Finds the processes that the targets name, each once. A target is an id or a name.
 pub fn find_processes(targets: [Text]) -> List<Task> {
   var found = Map<Size, Task>()
@@ -103,8 +108,9 @@ pub fn find_processes(targets: [Text]) -> List<Task> {
       processes_called(target)
     }
 
-    if processes.is_empty() { fail Problem.no_process(target) }
-    for process in processes { found[process.id] = process }
+    running = processes.filter(has_live_thread)
+    if running.is_empty() { fail Problem.no_process(target) }
+    for process in running { found[process.id] = process }
   }
 
   found.values()
