@@ -82,10 +82,11 @@ If some periods aren't whole milliseconds, the tool may go through every tick of
 - The estimate covers only the periodic timers, and counts ticks within 50 microseconds as one wakeup. To get that saving, start all the timers, critical ones too, from one moment (`TFD_TIMER_ABSTIME`).
 
 ## What's proved and what's tested
-The proofs run from the parsed tolerances and the parsed readings of /proc to the cells of the report's tables. Parsing comes before them and the layout of those cells after them, and both are only tested.
+The proofs run from the parsed tolerances and the parsed readings of /proc to the cells of the report's tables. Parsing comes before them and the layout of those cells after them, and both are only tested. So is collecting a process's timers, and telling which are steady.
 
 Proved, for all inputs:
 - **Tolerances.** Each new period is a whole number of milliseconds, within the tolerance of every line that names its timer. A timer that a line calls critical, or that no line names, isn't changed. A line names just the timers that its process and timer words describe, with a long name cut as Linux cuts it. Timers with the same period get the same answer, so all of this holds for a second descriptor too. It also holds for the descriptors that were left out, though collecting those is only tested.
+- **Timers.** A timer that's found steady has the process, the descriptor and the period that were read at both looks, and its next tick was at most a period away.
 - **Running threads.** A thread that was running at either end of the sample, used CPU time or went to sleep during it isn't called quiet. One that was running at both ends, with no sleep between, is flagged as never sleeping. Each thread in a process's two looks is either measured or listed as unmeasured. Taking those looks for each process is only tested.
 - **Wakeups.** A descriptor goes to one thread at most, of its own process. A thread's timers explain at most one wakeup for each of their whole periods in the sample, and one more each. The rest of its wakeups are unexplained. If none of its timers are in step, they explain just that many, up to its count, and if all are and none drift, their shared ticks count once, and a period that's a multiple of one matched before it adds nothing. Which thread gets a timer, if any does, is only tested, and so is the exact count for a mix, or for timers that drift.
 - **Estimates.** The two counts for timers that start together are exactly the wakeups in the first hour, where a wakeup handles the ticks of the next 50 microseconds. If all periods are whole milliseconds, or one is 50 microseconds or less, they're the moments at which a timer ticks. The count for the timers as they run now is at most all their ticks, and equals the count for starting together if they're all in step and none drift. Otherwise its value is only tested, as is telling whether timers with different periods and phases are in step, and whether they drift. Timers in whole milliseconds are proved never to count as drifting.

@@ -52,6 +52,14 @@ pub fn behavior(
   first: Reading?,
   second: Reading?,
 ) -> Behavior {
+  // A steady timer is this descriptor's, and had its period and had begun to tick at both looks.
+  claim if result is :steady(timer) {
+    timer.process == process and timer.fd == fd and every look in [first, second] {
+      look is some(reading)
+        and reading.info.remaining <= reading.info.interval == timer.schedule.period
+    }
+  }
+
   in_use = [first, second].filter_map(reading => reading).filter(reading => reading.is_in_use())
   if in_use.is_empty() { return :unused }
   if in_use.all(reading => reading.info.interval == 0) { return :unsteady(:one_shot) }
@@ -64,7 +72,8 @@ pub fn behavior(
   schedules = in_use.filter_map(reading => reading.schedule(period, began_micros))
   sharpest = schedules.min_by(schedule => schedule.blur) else return :unsteady(:unread)
 
-  // A watchdog that keeps being put off has an interval too, but its phase moves.
+  // A watchdog that keeps being put off has an interval too, but its phase moves. That isn't seen
+  // if it has moved by whole periods (see NOTES.md).
   if not schedules.all(schedule => schedule.is_in_step_with(sharpest)) {
     return :unsteady(:changed)
   }
