@@ -1,6 +1,9 @@
 # Notes
 
 ## Open questions about the spec
+- **Should a `critical` line that matches no timer stop the proposal?** Today it only gets a warning. If a parent's timer is critical, and only its forked child is sampled, the child's copy of the descriptor can get a new period under a looser line. So can a timer whose critical line has a typo. The alternative is to propose nothing until that line is mended, which would stop one file from serving several runs.
+- **May the tool look more than twice?** Two looks miss two things. A watchdog that's put off at a round rate, such as a 500 ms one every 100 ms, has the same phase after a round sample, so it passes for a steady timer though it never ticks. And work that's done by a series of short threads is neither counted nor flagged, even if it fills a processor. Looks in between would catch most of both, but would wake the robot during the sample.
+- **Should a thread that starts during the sample be measured from its start?** Today it's listed as unmeasured, even if it spins. Its counters begin at 0, so it could be ranked, but its rate would cover a shorter time than the others', and its start-up work.
 - **Are three ticks one wakeup, if each is within 50 microseconds of the next but the outer two aren't?** Taken as two: a wakeup handles the 50 microseconds from its first tick. It matters for rates that drift opposite ways, such as 30, 60 and 120 Hz together, where the other reading gives a few percent fewer.
 - **What if timers that drift would share more as they run now than if they were started together?** A 60 Hz timer that's 40 microseconds ahead of a 50 ms one stays with it for the whole hour, and would part after 2,500 seconds from a common start. Phases can hardly be read that finely, so the estimate for now is still never put below the one for starting together.
 
@@ -21,7 +24,7 @@
 - A name means every process that has it. Linux keeps 15 bytes of a name, so only those are compared. On the command line, a thread's id means its whole process. In the tolerances it matches nothing, and gets the warning below.
 - An id or a name that matches no process ends the run, and the others aren't sampled. A process whose threads have all ended is no match, though Linux still lists it.
 - If a process's descriptors may not be read, its threads are still measured, and the report says that its timers were left out.
-- A timer that's unread, has no interval, or was set again during the sample is listed as left out, and isn't matched, changed or estimated. So is one whose next tick is more than a period away at either look, since it hasn't begun to tick. A stopped timer isn't listed.
+- A timer that's unread, has no interval, or was set again during the sample is listed as left out, and isn't matched, changed or estimated. So is one whose next tick is more than a period away at either look, since it hasn't begun to tick. A stopped timer isn't listed. Setting a timer again isn't noticed if that moves it by whole periods.
 - A timer explains at most one wakeup for each whole period in the sample, and one more, so one stray wakeup for each timer can go unlisted. A timer that's in step with another of its thread's, at a multiple of its period, explains none of its own. A thread may miss a tenth of its timers' ticks and still be matched.
 - Ticks that stay within 50 microseconds of each other are one wakeup, even if their periods don't divide exactly. That goes for the estimates, the proposal and the matching. For timers as they run now, the time that it took to read them is added to the 50.
 - Timers that drift apart during the hour share their ticks until they part. The hour begins with the sample, or when they're started together.

@@ -76,8 +76,9 @@ A robot that waits for longer can start its timers together again before they pa
 If some periods aren't whole milliseconds, the tool may go through every tick of the hour. That takes a second or two for timers that tick 10,000 times a second in all.
 
 ## What it can't see
-- Linux doesn't record what woke a thread, so a match is an inference from rates. A `?` marks threads that could be swapped. A longer sample tells rates apart better.
+- Linux doesn't record what woke a thread, so a match is an inference from rates. A `?` marks threads that could be swapped. A timer that explains only part of a thread's wakeups is a guess even without one. A longer sample tells rates apart better.
 - Sleep loops, poll timeouts, POSIX timers and descriptors that are set again for each tick have no interval to read. Their wakeups are listed as unexplained.
+- A watchdog that's always put off before it ticks can pass for a periodic timer, if the sample is a whole number of its periods. A length such as `--for 10.37s` usually shows it up.
 - A timer that has two descriptors, after `dup` or `fork`, looks like two timers. So timers with the same period always get the same proposal, and the strictest of their tolerances holds. That includes the tolerances of descriptors that are left out. It only covers the processes that you sample, and whose descriptors you may read.
 - The estimate covers only the periodic timers, and counts ticks within 50 microseconds as one wakeup. To get that saving, start all the timers, critical ones too, from one moment (`TFD_TIMER_ABSTIME`).
 
