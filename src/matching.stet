@@ -51,7 +51,7 @@ pub type Match {
   pub readonly thread: Thread,
   pub readonly timers: List<Timer> = [],
   pub readonly is_ambiguous: Bool = false,  // another thread's rate fits the same timers
-  leaders: List<Schedule> = [],  // of the timers that don't follow an earlier one of these
+  leaders: List<Schedule> = [],             // the timers that don't just follow an earlier leader
   expected: Expected = Expected {},
 }
   claim ticks.are_leaders_of(@leaders, @timers.map(timer => timer.schedule))
@@ -116,6 +116,8 @@ fn Match.add(edit self, timer: Timer) {
   claim @thread == old @thread and @timers == old @timers + [timer]
 
   expected = @expected_with(timer) else panic("only a timer that may wake this thread is added")
+
+  // The count was made against the leaders, and the claims are about all the timers.
   proof ticks.leaders_stand_for_all(
     @leaders,
     @timers.map(each => each.schedule),

@@ -157,7 +157,6 @@ fn count_tick_by_tick(periods: [Period], span: Nanos) -> Int {
       any each in next.items() { each.period == period }
     }
 
-    prove every each in next.items() { tick.at <= each.at }
     proof if tick.at > done { no_wakeup_before(periods, next.items(), done, tick.at - 1) }
     spec done = tick.at
     if tick.at > awake_until {

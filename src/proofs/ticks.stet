@@ -124,7 +124,6 @@ pub proof fn leaders_stand_for_all(
       moments_together(leaders + [next], span)
     }
 
-  leaders_have_every_tick(leaders, schedules, span)
   if leaders.any(leader => next.follows(leader)) {
     leaders_have_every_tick(leaders, schedules + [next], span)
   } else {
