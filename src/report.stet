@@ -278,7 +278,7 @@ pub fn text(sample: Sample, length: Window, rules: [Rule]) -> Text {
   proposed = plan.propose(sample.timers, rules, sample.glimpsed)
   thread_count = sample.threads.size.with_noun("thread", "threads")
   process_count = sample.processes.size.with_noun("process", "processes")
-  "Sampled {thread_count} of {process_count} for {length}.\n"
+  findings = "Sampled {thread_count} of {process_count} for {length}.\n"
     + threads_table(sample.threads).text()
     + unmeasured_table(sample.unmeasured).text()
     + timers_table(sample.timers, matches).text()
@@ -286,7 +286,9 @@ pub fn text(sample: Sample, length: Window, rules: [Rule]) -> Text {
     + left_out_table(sample).text()
     + unexplained_table(matches).text()
     + unexplained_note(matches, sample.unmeasured)
-    + proposals_table(proposed.proposals).text()
+  advice = proposals_table(proposed.proposals).text()
     + unused_rules_warning(sample, rules)
     + estimate_table(proposed.estimate).text()
+  prove advice.contains(estimate_table(proposed.estimate).text())
+  findings + advice
 }
