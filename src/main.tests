@@ -31,9 +31,10 @@ fn put_timer(fd: Int, interval_ms: Int, remaining_ms: Int, thread: Int = 100) {
   put_timer_in_nanos(fd, interval_ms * 1_000_000, remaining_ms * 1_000_000, thread)
 }
 
+// A process's threads have the ids from its own to the next hundred.
 fn put_timer_in_nanos(fd: Int, interval: Int, remaining: Int, thread: Int = 100) {
   write_file(
-    "/proc/100/task/{thread}/fdinfo/{fd}",
+    "/proc/{thread - thread % 100}/task/{thread}/fdinfo/{fd}",
     "ticks: 0\nit_value: {timespec(remaining)}\nit_interval: {timespec(interval)}\n",
   )
 }
@@ -49,13 +50,13 @@ fn with_robot(scene: fn()) {
   })
 }
 
-// Runs a command that has to succeed, calls `meanwhile` between its two looks, and returns its
-// report.
-fn report_of(arguments: Str, meanwhile: fn()) -> Text {
+// Runs a command that has to print a report, calls `meanwhile` between its two looks, and returns
+// the report.
+fn report_of(arguments: Str, meanwhile: fn(), exit_code: Int = 0) -> Text {
   command = start_command(arguments)
   wait(1s)
   meanwhile()
-  expect command.wait_for_exit(1m) == 0 and command.stderr() == ""
+  expect command.wait_for_exit(1m) == exit_code and command.stderr() == ""
   command.stdout()
 }
 
@@ -325,6 +326,49 @@ test "a descriptor that's left out only holds a timer to its own tolerance" with
     write_file("rules", "robot * 10%\nrobot fd:3 5%\n")
     output = report_of("robot -t rules", () => scenarios.remove_file("/proc/100/task/100/fdinfo/3"))
     expect rows(output, "Proposed periods") == ["robot[100] fd:4 100ms 90-110ms 105ms"]
+  })
+}
+
+const no_proposal = "\nNo periods are proposed, since these critical lines match no timer: "
+
+// Samples for 3.7 seconds, while motor[100] and its child helper[200] share timers of 20 and 37 ms.
+fn report_of_motor(targets: Str, second_line: Str, exit_code: Int) -> Text {
+  for (id, name) in [(100, "motor"), (200, "helper")] {
+    put(FakeThread { process: id, id, name })
+    put_timer(3, 20, 5, thread: id)
+    put_timer(4, 37, 5, thread: id)
+  }
+
+  write_file("rules", "* * 10%\n{second_line}\n")
+  report_of("{targets} -t rules --for 3.7s", () => {}, exit_code)
+}
+
+test "a slip in a critical line stops the proposal" with scenarios {
+  with_robot(() => {
+    output = report_of_motor("motor", "motr 37ms critical", exit_code: 2)
+    expect proposed(output) == ["=", "="]
+    expect output.contains("unchanged\n{no_proposal}2\n")
+    expect estimates(output) == ["75.68", "75.68", "75.68"]
+  })
+}
+
+test "a slip in any other line only gets a warning" with scenarios {
+  with_robot(() => {
+    output = report_of_motor("motor", "motr 37ms 5%", exit_code: 0)
+    expect proposed(output) == ["=", "40ms"]
+    expect output.contains("\nWarning: these lines of the tolerances match no periodic timer: 2\n")
+    expect not output.contains(no_proposal)
+  })
+}
+
+test "a forked child gets no proposal without the parent that a critical line names"
+    with scenarios {
+  with_robot(() => {
+    alone = report_of_motor("helper", "motor 37ms critical", exit_code: 2)
+    expect proposed(alone) == ["=", "="] and alone.contains("{no_proposal}2\n")
+
+    both = report_of_motor("motor helper", "motor 37ms critical", exit_code: 0)
+    expect proposed(both) == ["22ms", "=", "22ms", "="]
   })
 }
 

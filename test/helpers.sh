@@ -7,13 +7,14 @@ fi
 
 cc -O1 -pthread -o robot "$(dirname "$0")/robot.c"
 
-# Starts the robot with these threads, in place of any earlier one, and sets $robot to its id.
+# Starts the robot with these threads, in place of any earlier one, and sets $robot to its id and
+# $child to that of any child.
 start_robot() {
   stop_robot
   mkfifo ready
   ./robot "$@" > ready &
   robot=$!
-  read -r _ < ready
+  read -r _ child < ready
   rm ready
 
   # Give the threads time to settle into their loops.

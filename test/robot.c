@@ -6,21 +6,25 @@
 //   NAME:aligned=MS,…  the same, but in step with all other aligned timers
 //   NAME:twice=MS      waits for a timer that has a second descriptor
 //   NAME:unread=MS     starts a timer, and never reads it
+//   NAME:fork          forks a child with this name, which keeps the descriptors
 //
-// It prints "ready" once they have all started, and ends by itself after two minutes.
+// It prints "ready" and any child's id once they have all started, and ends by itself after two minutes.
 #define _GNU_SOURCE
 #include <pthread.h>
+#include <signal.h>
 #include <stdatomic.h>
 #include <stdio.h>
 #include <stdlib.h>
 #include <string.h>
 #include <sys/epoll.h>
+#include <sys/prctl.h>
 #include <sys/timerfd.h>
 #include <unistd.h>
 
 static pthread_barrier_t started;
 static long long start_ns;
 static atomic_int timer_count;
+static char *child_name;
 
 static struct timespec from_ns(long long ns) {
   return (struct timespec){ns / 1000000000, ns % 1000000000};
@@ -43,17 +47,19 @@ static int start_timers(char *periods, int is_aligned, int has_twin) {
 
 static void *run(void *argument) {
   char *job = argument;
-  pthread_setname_np(pthread_self(), strsep(&job, ":"));
+  char *name = strsep(&job, ":");
+  pthread_setname_np(pthread_self(), name);
   char *kind = strsep(&job, "=");
   int is_aligned = strcmp(kind, "aligned") == 0, is_unread = strcmp(kind, "unread") == 0;
   int has_twin = strcmp(kind, "twice") == 0;
   int has_timers = is_aligned || is_unread || has_twin || strcmp(kind, "timers") == 0;
   int watcher = has_timers ? start_timers(job, is_aligned, has_twin) : -1;
+  if (strcmp(kind, "fork") == 0) child_name = name;
 
   pthread_barrier_wait(&started);
   if (strcmp(kind, "spin") == 0) for (;;) {}
   if (strcmp(kind, "sleep") == 0) for (;;) usleep(atoi(job) * 1000);
-  if (is_unread) for (;;) pause();
+  if (is_unread || !has_timers) for (;;) pause();
   for (;;) {
     struct epoll_event event;
     unsigned long long ticks;
@@ -73,7 +79,14 @@ int main(int count, char **arguments) {
   }
 
   pthread_barrier_wait(&started);
-  puts("ready");
-  fflush(stdout);
+  pid_t child = child_name ? fork() : -1;
+  if (child == 0) {
+    prctl(PR_SET_NAME, child_name);
+    prctl(PR_SET_PDEATHSIG, SIGKILL);
+  } else {
+    printf("ready %d\n", child);
+    fflush(stdout);
+  }
+
   sleep(120);
 }
