@@ -713,6 +713,45 @@ test "a printed period keeps to the line of each descriptor that was seen with t
   })
 }
 
+type FewLines = List<FakeLine> where it.size <= 3
+
+test "the proposal is withheld just if a critical line names no descriptor that's listed" (
+  descriptors: Descriptors,
+  lines: FewLines,
+  has_one_shot: Bool,
+) with scenarios {
+  // A descriptor that has no interval is named by a star or by its number, but by no period.
+  one_shot = descriptors.size
+  var unmatched = List<Text>()
+  for at, line in lines {
+    names_one = (has_one_shot
+        and line.process.names_robot
+        and line.timer is :fd(fd)
+        and fd == one_shot)
+      or List.filled_by(descriptors.size, fd => fd).any(fd => line.names(fd, descriptors[fd].0))
+    if line.tolerance is :critical and not names_one { unmatched.push("{at + 2}") }
+  }
+
+  with_robot(() => {
+    put_descriptors(descriptors, is_first_look: true)
+    if has_one_shot { put_timer(one_shot, 0, 5) }
+    write_file("rules", "* * 20%\n" + lines.map(line => line.text()).join(""))
+    output = report_of(
+      "robot -t rules",
+      () => put_descriptors(descriptors, is_first_look: false),
+      exit_code: if unmatched.is_empty() { 0 } else { 2 },
+    )
+
+    if unmatched.is_empty() {
+      expect not output.contains(no_proposal)
+    } else {
+      expect output.contains("{no_proposal}{unmatched.join(", ")}\n")
+      expect proposed(output).all(period => period == "=")
+      expect estimates(output).get(2) == estimates(output).get(1)
+    }
+  })
+}
+
 test "every wakeup is printed as unexplained, or beside timers that ticked as often" (
   timers: FakeTimers,
   wakeups: [FakeWakeups; 3],
