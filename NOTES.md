@@ -1,7 +1,6 @@
 # Notes
 
 ## Open questions about the spec
-- **Should a `critical` line that matches no timer stop the proposal?** Today it only gets a warning. If a parent's timer is critical, and only its forked child is sampled, the child's copy of the descriptor can get a new period under a looser line. So can a timer whose critical line has a typo. The alternative is to propose nothing until that line is mended, which would stop one file from serving several runs.
 - **May the tool look more than twice?** Two looks miss two things. A watchdog that's put off at a round rate, such as a 500 ms one every 100 ms, has the same phase after a round sample, so it passes for a steady timer though it never ticks. And work that's done by a series of short threads is neither counted nor flagged, even if it fills a processor. Looks in between would catch most of both, but would wake the robot during the sample.
 - **Should a thread that starts during the sample be measured from its start?** Today it's listed as unmeasured, even if it spins. Its counters begin at 0, so it could be ranked, but its rate would cover a shorter time than the others', and its start-up work.
 - **Are three ticks one wakeup, if each is within 50 microseconds of the next but the outer two aren't?** Taken as two: a wakeup handles the 50 microseconds from its first tick. It matters for rates that drift opposite ways, such as 30, 60 and 120 Hz together, where the other reading gives a few percent fewer.
@@ -14,6 +13,7 @@
 4. No wakeup goes missing: each is put down to a timer of its own process, or listed separately as unexplained.
 5. Over the hour, following the proposal never wakes the processor more often than keeping my periods and starting them together, leaving aside ticks that are shared for less than a minute.
 6. Measuring changes nothing on the robot.
+7. I'm never given a new period while one of my `critical` lines names no timer.
 
 ## Other rules that a user would notice
 - Tolerances come from a file, since Linux keeps none for a timer descriptor. A timer that the file doesn't mention is never changed.
@@ -35,4 +35,5 @@
 - A proposed period may be shorter than the present one, if that lets it share ticks, even with a timer that it drifts against. A timer whose period already fits the proposal is left as it is, even if it could be slower.
 - Timers that have the same period get the same proposal, within the strictest of their tolerances, since they may be descriptors of one timer. If one of them is critical or has no tolerance, none is changed. A descriptor that's left out counts too, if it had that period at either look.
 - A tolerance is measured from the period that the timer has now. After following a proposal, restate it, or the next proposal may move the period further.
-- A line of the tolerances that matches no periodic timer gets a warning in the report, and isn't an error.
+- A line of the tolerances that matches no periodic timer gets a warning in the report. That includes a `critical` line that also stops the proposal. Any other isn't an error.
+- A `critical` line names a timer that's left out by its descriptor, by `*`, or by a period that it had at a look. It names none in a process whose descriptors may not be read, so there it stops the proposal.

@@ -19,6 +19,8 @@ The tolerances say how far each period may move, either way. A timer that has no
 
 A process is a name, an id or `*`. A timer is its present period, a descriptor such as `fd:5`, or `*`. A tolerance is a time (`us`, `ms` or `s`), a percentage or `critical`. If several lines name a timer, the strictest wins.
 
+If a `critical` line names no timer in the sample, periodic or left out, no periods are proposed. The line may have a slip in it, or be about a process that shares its timers with one that you sampled. The report is still printed, with the numbers of those lines, and the exit code is 2. For a run on fewer processes, take those lines out.
+
 To try it without a robot, save those lines as tolerances.txt and start the tests' stand-in:
 
     cc -pthread -o out/listener test/robot.c
@@ -87,6 +89,7 @@ The proofs run from the parsed tolerances and the parsed readings of /proc to th
 
 Proved, for all inputs:
 - **Tolerances.** Each new period is a whole number of milliseconds, within the tolerance of every line that names its timer. A timer that a line calls critical, or that no line names, isn't changed. A line names just the timers that its process and timer words describe, with a long name cut as Linux cuts it. Timers with the same period get the same answer, so all of this holds for a second descriptor too. It also holds for the descriptors that were left out, though collecting those is only tested.
+- **Critical lines.** While a `critical` line names no timer in the sample, periodic or left out, no period is changed and the third estimate equals the second. Just then, the report says that nothing is proposed, and the run that printed it gives the exit code 2. The line numbers in that message are only tested.
 - **Timers.** A timer that's found steady has the process, the descriptor and the period that were read at both looks, and its next tick was at most a period away.
 - **Running threads.** A thread that was running at either end of the sample, used CPU time or went to sleep during it isn't called quiet. One that was running at both ends, with no sleep between, is flagged as never sleeping. Each thread in a process's two looks is either measured or listed as unmeasured. Taking those looks for each process is only tested.
 - **Wakeups.** A descriptor goes to one thread at most, of its own process. A thread's timers explain at most one wakeup for each of their whole periods in the sample, and one more each. The rest of its wakeups are unexplained. If none of its timers are in step, they explain just that many, up to its count, and if all are and none drift, their shared ticks count once, and a period that's a multiple of one matched before it adds nothing. Which thread gets a timer, if any does, is only tested, and so is the exact count for a mix, or for timers that drift.

@@ -1,6 +1,7 @@
 import cli
 import io
 import system
+import ./plan
 import ./report
 import ./sampler
 import ./tolerance_file
@@ -36,16 +37,20 @@ fn read_rules(options: Options) -> List<Rule> {
   tolerance_file.parse(io.read_text(file.path()))
 }
 
-fn run(options: Options, rules: [Rule]) {
+// Prints the report, and returns the exit code.
+fn run(options: Options, rules: [Rule]) -> u8 {
   claim if succeeds {
     any sampler.take_sample(_, _) returned sample {
       io.printed() == report.text(sample, options.length, rules).bytes
+        and result
+          == if rules.any(rule => plan.is_unmatched_critical(rule, sample)) { 2 } else { 0 }
     }
   }
 
   processes = sampler.find_processes(options.targets)
   sample = sampler.take_sample(processes, options.length)
   io.write_stdout(report.text(sample, options.length, rules))
+  if plan.unmatched_critical(sample, rules).is_empty() { 0 } else { 2 }
 }
 
 fn main() -> u8 {
@@ -64,11 +69,9 @@ fn main() -> u8 {
   }
 
   run(options, rules) catch e {
-    return match e {
+    match e {
       sampler.Problem(problem) => complain(1, problem.text())
       io.Error(failure) => complain(1, failure.unquoted())
     }
   }
-
-  0
 }

@@ -282,7 +282,7 @@ test "each timer gets its tolerance, and a line that matches none is pointed out
     put_timer(4, 50, 7)
     put_timer(5, 100, 9)
     write_file("rules", "robot 20ms critical\nrobot fd:4 10%\nrobto 100ms critical\n")
-    output = report_of("robot -t rules", () => {})
+    output = report_of("robot -t rules", () => {}, exit_code: 2)
     expect rows(output, "Proposed periods") == [
       "robot[100] fd:3 20ms critical unchanged",
       "robot[100] fd:4 50ms 45-55ms unchanged",
@@ -400,6 +400,10 @@ test "the report says when it may not read a process's timers" with scenarios {
     main_host().edit_disk(disk => { disk.denied = ["/proc/100/task/100/fdinfo"] })
     expect rows(report_of("robot", () => {}), "Timers that were left out")
       == ["robot[100] any access is denied, so run this as the process's user or as root"]
+
+    // Nobody can tell whether the timer that this line is about is there.
+    write_file("rules", "robot 20ms critical\n")
+    expect report_of("robot -t rules", () => {}, exit_code: 2).contains("{no_proposal}1\n")
   })
 }
 
@@ -469,7 +473,7 @@ test "a line that gives a thread's id for the process is pointed out" with scena
     put(FakeThread { id: 101, name: "mic" })
     put_timer(3, 20, 5)
     write_file("rules", "101 * critical\n")
-    expect report_of("101 -t rules", () => {})
+    expect report_of("101 -t rules", () => {}, exit_code: 2)
       .contains("\nWarning: these lines of the tolerances match no periodic timer: 1\n")
   })
 }
@@ -646,10 +650,13 @@ test "every printed period keeps to the lines of the file" (
 ) with scenarios {
   wide = FakeLine { process: :star, timer: :star, tolerance: :percent(120) }
   stated = if has_wide_line { lines + [wide] } else { lines }
+  fds = List.filled_by(timers.size, fd => fd)
+  critical = lines.filter(line => line.tolerance is :critical)
+  exit_code = if critical.all(line => fds.any(fd => line.names(fd, timers[fd].0))) { 0 } else { 2 }
   with_robot(() => {
     put_timers(timers, 0)
     write_file("rules", stated.map(line => line.text()).join(""))
-    output = report_of("robot -t rules", () => put_timers(timers, 10_000))
+    output = report_of("robot -t rules", () => put_timers(timers, 10_000), exit_code)
     printed = rows(output, "Proposed periods")
     expect printed.size == timers.size
     for fd, (period, _) in timers {

@@ -1,5 +1,6 @@
 // Proposes a period for each timer, and estimates what that saves.
 import ./beats { Flexible }
+import ./sampler { Sample }
 import ./ticks { Period, millisecond }
 import ./timers { Timer }
 import ./tolerances { Limit, Ms, Rule }
@@ -58,10 +59,35 @@ fn new_period(proposals: [Proposal], period: Period, chosen: [Period]) -> Ms? {
   chosen.filter_map(beat => timer.longest_on(beat)).max()
 }
 
-// The timers that are `left_out` get no proposal, but their tolerances hold for the others.
-pub fn propose(timers: [Timer], rules: [Rule], left_out: [Timer]) -> Plan {
-  claim result.proposals.size == timers.size
-  claim every at in 0..timers.size { result.proposals[at].timer == timers[at] }
+// Whether a line says `critical`, but names no timer in the sample, periodic or left out.
+pub spec fn is_unmatched_critical(rule: Rule, sample: Sample) -> Bool {
+  rule.tolerance is :critical
+    and not sample.timers.any(timer => tolerances.names(rule, timer))
+    and not sample.glimpsed.any(timer => tolerances.names(rule, timer))
+    and not sample.unsteady_timers.any(timer => {
+      tolerances.names_descriptor(rule, timer.process, timer.fd, none)
+    })
+}
+
+// Such a line may be meant for any of the timers: it may have a slip in it, or name a process that
+// wasn't sampled and that shares its descriptors with one that was.
+pub fn unmatched_critical(sample: Sample, rules: [Rule]) -> List<Rule> {
+  claim result == rules.filter(rule => is_unmatched_critical(rule, sample))
+
+  rules.filter(rule => {
+    rule.tolerance is :critical
+      and not sample.timers.any(timer => rule.applies_to(timer))
+      and not sample.glimpsed.any(timer => rule.applies_to(timer))
+      and not sample.unsteady_timers.any(timer => {
+        rule.applies_to_descriptor(timer.process, timer.fd, none)
+      })
+  })
+}
+
+// The timers that were left out get no proposal, but their tolerances hold for the others.
+pub fn propose(sample: Sample, rules: [Rule]) -> Plan {
+  claim result.proposals.size == sample.timers.size
+  claim every at in 0..sample.timers.size { result.proposals[at].timer == sample.timers[at] }
   claim every proposal in result.proposals {
     proposal.limit == tolerances.limit(rules, proposal.timer)
   }
@@ -80,6 +106,12 @@ pub fn propose(timers: [Timer], rules: [Rule], left_out: [Timer]) -> Plan {
     }
   }
 
+  // Nothing is changed while a critical line names no timer.
+  claim if rules.any(rule => is_unmatched_critical(rule, sample)) {
+    result.proposals.all(proposal => proposal.new_ms is none)
+      and result.estimate.proposed == result.estimate.together
+  }
+
   // Two descriptors of one timer get one answer, so the claims above hold for the lines of both.
   claim every one in result.proposals {
     every other in result.proposals {
@@ -89,7 +121,7 @@ pub fn propose(timers: [Timer], rules: [Rule], left_out: [Timer]) -> Plan {
 
   // The same goes for a descriptor that was left out.
   claim every proposal in result.proposals {
-    every other in left_out {
+    every other in sample.glimpsed {
       if proposal.new_ms is some(ms) and other.schedule.period == proposal.timer.schedule.period {
         tolerances.is_permitted(rules, other, ms)
       }
@@ -98,37 +130,41 @@ pub fn propose(timers: [Timer], rules: [Rule], left_out: [Timer]) -> Plan {
 
   // The estimates count every wakeup in an hour, and count it once.
   spec one_hour = 3600 * 1_000_000_000
-  claim result.estimate.together
-    == ticks.wakeups_if_started_together(timers.map(timer => timer.schedule.period), one_hour)
+  claim result.estimate.together == ticks.wakeups_if_started_together(
+    sample.timers.map(timer => timer.schedule.period),
+    one_hour,
+  )
   claim result.estimate.proposed == ticks.wakeups_if_started_together(
     result.proposals.map(proposal => proposal.period()),
     one_hour,
   )
 
   // Among whole milliseconds, that's each moment at which a timer ticks.
-  claim if ticks.are_whole_ms(timers.map(timer => timer.schedule.period)) {
+  claim if ticks.are_whole_ms(sample.timers.map(timer => timer.schedule.period)) {
     result.estimate.together
-        == ticks.moments_with_a_tick(timers.map(timer => timer.schedule.period), one_hour)
+        == ticks.moments_with_a_tick(sample.timers.map(timer => timer.schedule.period), one_hour)
       and result.estimate.proposed
         == ticks.moments_with_a_tick(result.proposals.map(proposal => proposal.period()), one_hour)
   }
 
   // Following the proposal never wakes the processor more often than starting together would.
-  claim if timers.all(timer => timer.schedule.period > 50_000) {
+  claim if sample.timers.all(timer => timer.schedule.period > 50_000) {
     ticks.wakeup_moments(result.proposals.map(proposal => proposal.period()), one_hour).size
-      <= ticks.wakeup_moments(timers.map(timer => timer.schedule.period), one_hour).size
+      <= ticks.wakeup_moments(sample.timers.map(timer => timer.schedule.period), one_hour).size
   }
 
   // The saving is against the timers as they run now. It's never negative, and a change adds to it.
-  claim result.estimate.now == ticks.wakeups(timers.map(timer => timer.schedule), one_hour).now
+  claim result.estimate.now
+    == ticks.wakeups(sample.timers.map(timer => timer.schedule), one_hour).now
   claim result.estimate.proposed <= result.estimate.together <= result.estimate.now
   claim if result.proposals.any(proposal => proposal.new_ms is not none) {
     result.estimate.proposed < result.estimate.together
   }
 
-  kept = timers.map(timer => Proposal { timer, limit: tolerances.limit(rules, timer) })
-  seen = kept + left_out.map(timer => Proposal { timer, limit: tolerances.limit(rules, timer) })
-  periods = timers.map(timer => timer.schedule.period)
+  kept = sample.timers.map(timer => Proposal { timer, limit: tolerances.limit(rules, timer) })
+  seen =
+    kept + sample.glimpsed.map(timer => Proposal { timer, limit: tolerances.limit(rules, timer) })
+  periods = sample.timers.map(timer => timer.schedule.period)
   fixed = periods.filter(period => flexible(seen, period) is none)
   chosen = beats.search(fixed, periods.filter_map(period => flexible(seen, period)))
   moved = kept.map(proposal => Proposal {
@@ -136,9 +172,10 @@ pub fn propose(timers: [Timer], rules: [Rule], left_out: [Timer]) -> Plan {
     new_ms: new_period(seen, proposal.timer.schedule.period, chosen),
   })
 
-  ticks.Wakeups { now, together } = ticks.wakeups(timers.map(timer => timer.schedule), ticks.hour)
+  ticks.Wakeups { now, together } =
+    ticks.wakeups(sample.timers.map(timer => timer.schedule), ticks.hour)
   proposed = ticks.wakeups_from_one_start(moved.map(proposal => proposal.period()), ticks.hour)
-  if proposed < together {
+  if proposed < together and unmatched_critical(sample, rules).is_empty() {
     Plan { proposals: moved, estimate: Estimate { now, together, proposed } }
   } else {
     Plan { proposals: kept, estimate: Estimate { now, together, proposed: together } }

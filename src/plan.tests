@@ -11,7 +11,7 @@ fn plan_for(stated: [(Int, Text)]) -> Plan {
     if not tolerance.is_empty() { file.add("robot fd:{fd} {tolerance}\n") }
   }
 
-  propose(timers, tolerance_file.parse(file), [])
+  propose(Sample { processes: [], timers }, tolerance_file.parse(file))
 }
 
 fn new_periods(stated: [(Int, Text)]) -> List<Ms?> {
@@ -77,7 +77,7 @@ test "no period or tolerance is too large or too small" (
   })
 
   rule = Rule { line: 1, processes: :any_process, timers: :any_timer, tolerance: :time(slack) }
-  estimate = propose(timers, [rule], []).estimate
+  estimate = propose(Sample { processes: [], timers }, [rule]).estimate
   expect 0 <= estimate.proposed <= estimate.now
 }
 
@@ -153,7 +153,7 @@ fn plan_beside(critical: [Int], flexible_ms: [Int]) -> Plan {
     if fd < critical.size { file.add("robot fd:{fd} critical\n") }
   }
 
-  propose(timers, tolerance_file.parse(file), [])
+  propose(Sample { processes: [], timers }, tolerance_file.parse(file))
 }
 
 test "beside timers at any rate, a plan adds no wakeups, and its estimates count every tick" (

@@ -217,15 +217,24 @@ fn proposals_table(proposals: [Proposal]) -> Table {
   }
 }
 
-// A slip in a line that says `critical` would leave its timer to a looser line, so this is shown.
+fn line_numbers(rules: [Rule]) -> Text { rules.map(rule => "{rule.line}").join(", ") }
+
+fn no_proposal_note(sample: Sample, rules: [Rule]) -> Text {
+  claim result.is_empty() == not rules.any(rule => plan.is_unmatched_critical(rule, sample))
+
+  unmatched = plan.unmatched_critical(sample, rules)
+  if unmatched.is_empty() { return "" }
+  "\nNo periods are proposed, since these critical lines match no timer: {line_numbers(unmatched)}\n"
+}
+
+// A slip in a line would leave its timer to a looser line, so this is shown.
 fn unused_rules_warning(sample: Sample, rules: [Rule]) -> Text {
   claim result.is_empty()
     == every rule in rules { sample.timers.any(timer => tolerances.names(rule, timer)) }
 
   unused = rules.filter(rule => not sample.timers.any(timer => rule.applies_to(timer)))
   if unused.is_empty() { return "" }
-  lines = unused.map(rule => "{rule.line}").join(", ")
-  "\nWarning: these lines of the tolerances match no periodic timer: {lines}\n"
+  "\nWarning: these lines of the tolerances match no periodic timer: {line_numbers(unused)}\n"
 }
 
 fn estimate_row(name: Str, wakeups: Int, now: Int) -> Row {
@@ -266,16 +275,13 @@ pub fn text(sample: Sample, length: Window, rules: [Rule]) -> Text {
   claim result.contains(
     unexplained_table(matching.match_timers(sample.threads, sample.timers)).text()
   )
-  claim result.contains(
-    proposals_table(plan.propose(sample.timers, rules, sample.glimpsed).proposals).text()
-  )
+  claim result.contains(proposals_table(plan.propose(sample, rules).proposals).text())
+  claim result.contains(no_proposal_note(sample, rules))
   claim result.contains(unused_rules_warning(sample, rules))
-  claim result.contains(
-    estimate_table(plan.propose(sample.timers, rules, sample.glimpsed).estimate).text()
-  )
+  claim result.contains(estimate_table(plan.propose(sample, rules).estimate).text())
 
   matches = matching.match_timers(sample.threads, sample.timers)
-  proposed = plan.propose(sample.timers, rules, sample.glimpsed)
+  proposed = plan.propose(sample, rules)
   thread_count = sample.threads.size.with_noun("thread", "threads")
   process_count = sample.processes.size.with_noun("process", "processes")
   findings = "Sampled {thread_count} of {process_count} for {length}.\n"
@@ -287,6 +293,7 @@ pub fn text(sample: Sample, length: Window, rules: [Rule]) -> Text {
     + unexplained_table(matches).text()
     + unexplained_note(matches, sample.unmeasured)
   advice = proposals_table(proposed.proposals).text()
+    + no_proposal_note(sample, rules)
     + unused_rules_warning(sample, rules)
     + estimate_table(proposed.estimate).text()
   prove advice.contains(estimate_table(proposed.estimate).text())

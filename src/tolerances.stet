@@ -1,5 +1,5 @@
 // What the user has stated about how far each timer's period may move.
-import ./threads
+import ./threads { Task }
 import ./ticks { Nanos, Period, millisecond }
 import ./timers { Timer }
 
@@ -14,34 +14,44 @@ pub type Tolerance = critical | time(Nanos) | percent(millionths: Nanos)
 
 pub data Rule { line: Int, processes: Processes, timers: Timers, tolerance: Tolerance }
 
-// Whether a line names a timer, as README.md defines it. The claims use this and the code uses
-// `applies_to`. They're kept apart so that a slip in either one fails the proof.
-pub spec fn names(rule: Rule, timer: Timer) -> Bool {
-  process = timer.process
+// Whether a line names a descriptor, as README.md defines it. The period is none if it has no
+// interval. The claims use this and the code uses `applies_to_descriptor`. They're kept apart so
+// that a slip in either one fails the proof.
+pub spec fn names_descriptor(rule: Rule, process: Task, fd: Size, period: Period?) -> Bool {
   names_process = rule.processes is :any_process
     or rule.processes == :with_id(process.id)
     or rule.processes == :called(process.name)
     or (rule.processes is :called(name) and threads.is_cut_from(process.name, name))
   names_timer = rule.timers is :any_timer
-    or rule.timers == :with_fd(timer.fd)
-    or rule.timers == :with_period(timer.schedule.period)
+    or rule.timers == :with_fd(fd)
+    or (period is some(interval) and rule.timers == :with_period(interval))
   names_process and names_timer
+}
+
+pub spec fn names(rule: Rule, timer: Timer) -> Bool {
+  names_descriptor(rule, timer.process, timer.fd, timer.schedule.period)
+}
+
+pub fn Rule.applies_to_descriptor(self, process: Task, fd: Size, period: Period?) -> Bool {
+  claim result == names_descriptor(self, process, fd, period)
+
+  has_process = match @processes {
+    :any_process => true
+    :with_id(id) => process.id == id
+    :called(name) => process.is_called(name)
+  }
+
+  has_process and match @timers {
+    :any_timer => true
+    :with_fd(named) => fd == named
+    :with_period(named) => period == named
+  }
 }
 
 pub fn Rule.applies_to(self, timer: Timer) -> Bool {
   claim result == names(self, timer)
 
-  has_process = match @processes {
-    :any_process => true
-    :with_id(id) => timer.process.id == id
-    :called(name) => timer.process.is_called(name)
-  }
-
-  has_process and match @timers {
-    :any_timer => true
-    :with_fd(fd) => timer.fd == fd
-    :with_period(period) => timer.schedule.period == period
-  }
+  @applies_to_descriptor(timer.process, timer.fd, timer.schedule.period)
 }
 
 pub spec fn is_within(tolerance: Tolerance, period: Int, ms: Int) -> Bool {
