@@ -9,20 +9,30 @@ data FakeThread {
   state: Text = "S",
   sleeps: Int = 0,
   cpu_ticks: Int = 0,
+  extra_micros: Int = 0,  // CPU time beyond those hundredths of a second
   queued_ms: Int = 0,
   started: Int = 500,
 }
 
+fn FakeThread.stat(self) -> Text {
+  "{@id} ({@name}) {@state} 1 1 1 0 -1 0 0 0 0 0 {@cpu_ticks} 0 0 0 20 0 1 0 {@started} 0\n"
+}
+
 fn put(thread: FakeThread) {
-  stat = "{thread.id} ({thread.name}) {thread.state} 1 1 1 0 -1 0 0 0 0 0 {thread.cpu_ticks} 0 0 0 20 0 1 0 {thread.started} 0\n"
   status =
     "State:\t{thread.state}\nTgid:\t{thread.process}\nvoluntary_ctxt_switches:\t{thread.sleeps}\n"
   folder = "/proc/{thread.process}/task/{thread.id}"
-  write_file("{folder}/stat", stat)
+  cpu_micros = thread.cpu_ticks * 10_000 + thread.extra_micros
+  write_file("{folder}/stat", thread.stat())
   write_file("{folder}/status", status)
-  write_file("{folder}/schedstat", "0 {thread.queued_ms * 1_000_000} 0\n")
+  write_file("{folder}/schedstat", "{cpu_micros * 1000} {thread.queued_ms * 1_000_000} 0\n")
   write_file("/proc/{thread.id}/status", status)
-  if thread.id == thread.process { write_file("/proc/{thread.id}/stat", stat) }
+  if thread.id == thread.process { write_file("/proc/{thread.id}/stat", thread.stat()) }
+}
+
+// Sets the CPU time of all the threads that robot[100] has ever had.
+fn put_process_cpu(cpu_ticks: Int) {
+  write_file("/proc/100/stat", FakeThread { id: 100, name: "robot", cpu_ticks }.stat())
 }
 
 // Gives robot[100] a timer. The tests sample for a whole number of its periods, so that it looks
@@ -185,6 +195,35 @@ test "the all-clear is given just if no thread could have woken without a timer"
 
     expect output.contains("No wakeups are unexplained")
       == lives.all(((life, wakes)) => life is :throughout and not wakes)
+  })
+}
+
+const uncounted = "\nThe wakeups of the threads that couldn't be measured aren't counted.\n"
+
+test "a series of short threads is ranked, though neither look saw one" with scenarios {
+  with_robot(() => {
+    (cpu_ticks, cells) = each((297, "99% BUSY"), (60, "20% wakes"))
+    output = report_of("robot --for 3s", () => {
+      put(FakeThread { id: 100, name: "robot", sleeps: 30 })
+      put_process_cpu(cpu_ticks)
+    })
+
+    expect rows(output, "Threads, most")
+      == ["robot[100] (unmeasured) - {cells}", "robot[100] robot[100] 10.00 0% wakes"]
+    expect output.contains(uncounted)
+  })
+}
+
+test "a thread that starts during the sample and spins is ranked as unmeasured" with scenarios {
+  with_robot(() => {
+    output = report_of("robot --for 3s", () => {
+      put(FakeThread { id: 101, name: "late", state: "R", cpu_ticks: 200, started: 600 })
+      put_process_cpu(200)
+    })
+
+    expect rows(output, "Threads, most")
+      == ["robot[100] (unmeasured) - 67% BUSY", "robot[100] robot[100] 0.00 0% quiet"]
+    expect rows(output, "Threads that") == ["robot[100] late[101] started during the sample"]
   })
 }
 

@@ -1,6 +1,8 @@
 // A stand-in for a robot's software. Each argument starts a thread:
 //
 //   NAME:spin          never sleeps
+//   NAME:late=MS       starts a thread that never sleeps, this long after it gets SIGUSR1
+//   NAME:series=MS     runs one thread after another that spins for 20 ms, and rests between them
 //   NAME:sleep=MS      sleeps in a loop, with no timer descriptor
 //   NAME:timers=MS,…   waits for these timers, each started at a different moment
 //   NAME:aligned=MS,…  the same, but in step with all other aligned timers
@@ -25,6 +27,7 @@ static pthread_barrier_t started;
 static long long start_ns;
 static atomic_int timer_count;
 static char *child_name;
+static sigset_t go;
 
 static struct timespec from_ns(long long ns) {
   return (struct timespec){ns / 1000000000, ns % 1000000000};
@@ -45,6 +48,23 @@ static int start_timers(char *periods, int is_aligned, int has_twin) {
   return watcher;
 }
 
+static long long now_ns(void) {
+  struct timespec now;
+  clock_gettime(CLOCK_MONOTONIC, &now);
+  return now.tv_sec * 1000000000LL + now.tv_nsec;
+}
+
+static void *spin(void *ms) {
+  for (long long end = now_ns() + (long)ms * 1000000; now_ns() < end;) {}
+  return NULL;
+}
+
+static void spin_in_new_thread(long ms) {
+  pthread_t thread;
+  if (pthread_create(&thread, NULL, spin, (void *)ms) != 0) abort();
+  pthread_join(thread, NULL);
+}
+
 static void *run(void *argument) {
   char *job = argument;
   char *name = strsep(&job, ":");
@@ -58,6 +78,12 @@ static void *run(void *argument) {
 
   pthread_barrier_wait(&started);
   if (strcmp(kind, "spin") == 0) for (;;) {}
+  if (strcmp(kind, "late") == 0) {
+    sigwait(&go, &(int){0});
+    usleep(atoi(job) * 1000);
+    spin_in_new_thread(120000);
+  }
+  if (strcmp(kind, "series") == 0) for (;; usleep(atoi(job) * 1000)) spin_in_new_thread(20);
   if (strcmp(kind, "sleep") == 0) for (;;) usleep(atoi(job) * 1000);
   if (is_unread || !has_timers) for (;;) pause();
   for (;;) {
@@ -68,9 +94,10 @@ static void *run(void *argument) {
 }
 
 int main(int count, char **arguments) {
-  struct timespec now;
-  clock_gettime(CLOCK_MONOTONIC, &now);
-  start_ns = now.tv_sec * 1000000000LL + now.tv_nsec;
+  start_ns = now_ns();
+  sigemptyset(&go);
+  sigaddset(&go, SIGUSR1);
+  pthread_sigmask(SIG_BLOCK, &go, NULL);
 
   pthread_barrier_init(&started, NULL, count);
   for (int i = 1; i < count; i++) {
