@@ -227,6 +227,72 @@ test "a thread that starts during the sample and spins is ranked as unmeasured" 
   })
 }
 
+// Some threads that do alike. With no life, they start and end between the looks.
+data Crew { life: Life?, size: CrewSize, cpu_micros_each: CrewMicros, spins: Bool }
+
+type CrewSize = Int where 1 <= it <= 15
+type CrewMicros = Int where 0 <= it <= 2_000_000
+type Crews = List<Crew> where it.size <= 3
+
+fn Crew.cpu_micros(self) -> Int { @size * @cpu_micros_each }
+
+test "the ranking shows the CPU time of the threads that didn't last, and only theirs" (
+  crews: Crews,
+  is_short: Bool,
+) with scenarios {
+  seconds = if is_short { 1 } else { 3 }
+  with_robot(() => {
+    for at, crew in crews {
+      if crew.life is not some(:throughout | :ends) { continue }
+      state = if crew.spins { "R" } else { "S" }
+      for id in 0..crew.size { put(FakeThread { id: 101 + at * 20 + id, name: "t", state }) }
+    }
+
+    output = report_of("robot --for {seconds}s", () => {
+      put_process_cpu(crews.sum(crew => crew.cpu_micros()) / 10_000)
+      for at, crew in crews {
+        life = crew.life else continue
+        for id in 0..crew.size {
+          put(FakeThread {
+            id: 101 + at * 20 + id,
+            name: "t",
+            state: if life is :ends { "Z" } else if crew.spins { "R" } else { "S" },
+            sleeps: Int(not crew.spins),
+            cpu_ticks: crew.cpu_micros_each / 10_000,
+            extra_micros: crew.cpu_micros_each % 10_000,
+          })
+        }
+      }
+    })
+
+    // The process's own time is cut to a hundredth of a second.
+    most = crews.filter(crew => crew.life != :throughout).sum(crew => crew.cpu_micros())
+    least = most - 10_000
+    window = seconds * 1_000_000
+    limit = max(window / 20, 100_000)
+    ranking = rows(output, "Threads, most")
+    at = ranking.find_where(row => row.contains("(unmeasured)")) else {
+      expect least < limit
+      return
+    }
+
+    [_, _, "-", share, state] = ranking[at].words().list() else panic("a wrong row: {ranking[at]}")
+    percent = share.trim_suffix("%").to_int() else panic("a wrong share: {share}")
+    expect most >= limit and output.contains(uncounted)
+    expect least * 100 / window <= percent <= most * 100 / window + 1
+    expect if state == "BUSY" {
+      most * 2 > window
+    } else {
+      state == "wakes" and least * 2 <= window
+    }
+
+    for other, row in ranking {
+      is_above = row.ends_with("NEVER SLEEPS") or (row.ends_with("BUSY") and state == "wakes")
+      expect (other < at) == is_above
+    }
+  })
+}
+
 test "steady timers are listed apart from the others" with scenarios {
   with_robot(() => {
     write_file("/proc/100/task/100/fdinfo/0", "pos:\t0\n")
