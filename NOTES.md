@@ -1,8 +1,8 @@
 # Notes
 
 ## Open questions about the spec
-- **May the tool look more than twice?** Two looks miss two things. A watchdog that's put off at a round rate, such as a 500 ms one every 100 ms, has the same phase after a round sample, so it passes for a steady timer though it never ticks. And work that's done by a series of short threads is neither counted nor flagged, even if it fills a processor. Looks in between would catch most of both, but would wake the robot during the sample.
-- **Should a thread that starts during the sample be measured from its start?** Today it's listed as unmeasured, even if it spins. Its counters begin at 0, so it could be ranked, but its rate would cover a shorter time than the others', and its start-up work.
+- **On a kernel without `schedstat`, should CPU time that may only be rounding be ranked?** There a thread's time is only known to 20 ms, so the rounding of many threads looks like the work of short ones. Rule 8 and "a process whose threads all last never gets this row" can't both be sure then. Taken as: if neither look saw an unmeasured thread, the time has to be more than 20 ms for each thread that ran, and 20 more.
+- **May the tool look more than twice?** A watchdog that's put off at a round rate, such as a 500 ms one every 100 ms, has the same phase after a round sample, so it passes for a steady timer though it never ticks. Looks in between would catch most of them, but would wake the robot during the sample.
 - **Are three ticks one wakeup, if each is within 50 microseconds of the next but the outer two aren't?** Taken as two: a wakeup handles the 50 microseconds from its first tick. It matters for rates that drift opposite ways, such as 30, 60 and 120 Hz together, where the other reading gives a few percent fewer.
 - **What if timers that drift would share more as they run now than if they were started together?** A 60 Hz timer that's 40 microseconds ahead of a 50 ms one stays with it for the whole hour, and would part after 2,500 seconds from a common start. Phases can hardly be read that finely, so the estimate for now is still never put below the one for starting together.
 
@@ -14,13 +14,15 @@
 5. Over the hour, following the proposal never wakes the processor more often than keeping my periods and starting them together, leaving aside ticks that are shared for less than a minute.
 6. Measuring changes nothing on the robot.
 7. I'm never given a new period while one of my `critical` lines names no timer.
+8. CPU time that reaches 5% of a processor and 0.1 seconds is never hidden because its threads were unmeasured.
 
 ## Other rules that a user would notice
 - Tolerances come from a file, since Linux keeps none for a timer descriptor. A timer that the file doesn't mention is never changed.
 - A period that stays as it is isn't "proposed". A 16.667 ms timer that is critical, or has no whole millisecond within its tolerance, is shown as unchanged and isn't rounded.
 - The wakeups saved are the processor's: timers that fire at the same moment count once, even in different threads. Each of those threads still has to run.
 - Following the proposal is taking all its periods, and starting all the timers from one moment. Rule 5 doesn't hold for the periods alone, since one may be shorter than before.
-- The tool looks twice, at the start and the end. A thread that was there only once is listed as unmeasured and isn't ranked, and the report then says that its wakeups aren't counted, and never that none are unexplained. One that lived only in between isn't seen.
+- The tool looks twice, at the start and the end. A thread that was there only once is listed as unmeasured and isn't ranked, and the report then says that its wakeups aren't counted, and never that none are unexplained. One that lived only in between isn't listed, and only its CPU time is seen.
+- Each process has its own `(unmeasured)` row, and among those of one state the one with the most CPU time comes first. They don't count as threads in the report's first line.
 - A name means every process that has it. Linux keeps 15 bytes of a name, so only those are compared. On the command line, a thread's id means its whole process. In the tolerances it matches nothing, and gets the warning below.
 - An id or a name that matches no process ends the run, and the others aren't sampled. A process whose threads have all ended is no match, though Linux still lists it.
 - If a process's descriptors may not be read, its threads are still measured, and the report says that its timers were left out.

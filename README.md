@@ -64,6 +64,8 @@ proposed periods, started together      50.00     111,697    38%
 
 A thread is `NEVER SLEEPS` if it was running throughout, `BUSY` if it was awake for most of the time or woke and kept running, `quiet` if it slept throughout, and otherwise `wakes`.
 
+A thread that starts or ends during the sample can't be measured, and isn't ranked by itself. But if a process used at least 5% of one processor and 0.1 seconds outside its measured threads, that time gets a row whose thread is `(unmeasured)`. It's `BUSY` above 50% and otherwise `wakes`, and ranks above the measured threads of its state. Its wakeups aren't counted, and the report says so.
+
 ## Timers that drift
 Ticks within 50 microseconds of each other count as one wakeup, so a 100 ms timer adds nothing to one at 30 Hz (33.333333 ms). But such periods don't divide exactly, and the timers do drift apart in the end. From then on, each wakes the processor by itself. The estimates allow for that, but only cover the first hour.
 
@@ -81,6 +83,7 @@ If some periods aren't whole milliseconds, the tool may go through every tick of
 - Linux doesn't record what woke a thread, so a match is an inference from rates. A `?` marks threads that could be swapped. A timer that explains only part of a thread's wakeups is a guess even without one. A longer sample tells rates apart better.
 - Sleep loops, poll timeouts, POSIX timers and descriptors that are set again for each tick have no interval to read. Their wakeups are listed as unexplained.
 - A watchdog that's always put off before it ticks can pass for a periodic timer, if the sample is a whole number of its periods. A length such as `--for 10.37s` usually shows it up.
+- Linux gives a process's CPU time to within 20 ms, so an `(unmeasured)` row is no finer. It also loses what the measured threads use in the moment between their readings and the process's.
 - A timer that has two descriptors, after `dup` or `fork`, looks like two timers. So timers with the same period always get the same proposal, and the strictest of their tolerances holds. That includes the tolerances of descriptors that are left out. It only covers the processes that you sample, and whose descriptors you may read.
 - The estimate covers only the periodic timers, and counts ticks within 50 microseconds as one wakeup. To get that saving, start all the timers, critical ones too, from one moment (`TFD_TIMER_ABSTIME`).
 
@@ -92,9 +95,10 @@ Proved, for all inputs:
 - **Critical lines.** While a `critical` line names no timer in the sample, periodic or left out, no period is changed and the third estimate equals the second. Just then, the report says that nothing is proposed, and the run that printed it gives the exit code 2. The line numbers in that message are only tested.
 - **Timers.** A timer that's found steady has the process, the descriptor and the period that were read at both looks, and its next tick was at most a period away.
 - **Running threads.** A thread that was running at either end of the sample, used CPU time or went to sleep during it isn't called quiet. One that was running at both ends, with no sleep between, is flagged as never sleeping. Each thread in a process's two looks is either measured or listed as unmeasured. Taking those looks for each process is only tested.
+- **Unmeasured time.** The time in an `(unmeasured)` row is the process's, less that of the measured threads, and reaches both limits. Time that does so always gets the row, if a look saw an unmeasured thread or the kernel gives each thread's exact time. Reading those times and collecting them for each process is only tested, and so is that a process whose threads all last gets no row.
 - **Wakeups.** A descriptor goes to one thread at most, of its own process. A thread's timers explain at most one wakeup for each of their whole periods in the sample, and one more each. The rest of its wakeups are unexplained. If none of its timers are in step, they explain just that many, up to its count, and if all are and none drift, their shared ticks count once, and a period that's a multiple of one matched before it adds nothing. Which thread gets a timer, if any does, is only tested, and so is the exact count for a mix, or for timers that drift.
 - **Estimates.** The two counts for timers that start together are exactly the wakeups in the first hour, where a wakeup handles the ticks of the next 50 microseconds. If all periods are whole milliseconds, or one is 50 microseconds or less, they're the moments at which a timer ticks. The count for the timers as they run now is at most all their ticks, and equals the count for starting together if they're all in step and none drift. Otherwise its value is only tested, as is telling whether timers with different periods and phases are in step, and whether they drift. Timers in whole milliseconds are proved never to count as drifting.
-- **The report.** What's printed has a row for every measured thread, with those that never sleep first and the quiet ones last. It has each proposed period beside its own timer, each matched timer beside its thread, and every thread that has unexplained wakeups with their count. The wakeups saved in an hour by the proposal are the count for now less the proposal's. It has a warning if a line names no periodic timer. The rates, the percentages, the TOLERANCE column, the headings, and how a name or a present period is spelled are only tested.
+- **The report.** What's printed has a row for every measured thread and for the unmeasured time that was found, with those that never sleep first and the quiet ones last. It has each proposed period beside its own timer, each matched timer beside its thread, and every thread that has unexplained wakeups with their count. The wakeups saved in an hour by the proposal are the count for now less the proposal's. It has a warning if a line names no periodic timer. The rates, the percentages, the TOLERANCE column, the headings, and how a name or a present period is spelled are only tested.
 
 Checked on every run:
 - New periods are only proposed if their count is lower than that of the present ones, started together. Otherwise all stay as they are. As those counts are exact, following a proposal adds no wakeups to that hour, if every timer is slower than 50 microseconds. The count for now is never put below the one for starting together, so the saving is never negative. That starting together never adds wakeups in the long run is a known theorem for timers that don't drift, which is only tested here. For those that do, see NOTES.md.

@@ -64,7 +64,7 @@ fn with_robot(scene: fn()) {
 // the report.
 fn report_of(arguments: Str, meanwhile: fn(), exit_code: Int = 0) -> Text {
   command = start_command(arguments)
-  wait(1s)
+  wait(500ms)
   meanwhile()
   expect command.wait_for_exit(1m) == exit_code and command.stderr() == ""
   command.stdout()
@@ -225,6 +225,49 @@ test "a thread that starts during the sample and spins is ranked as unmeasured" 
       == ["robot[100] (unmeasured) - 67% BUSY", "robot[100] robot[100] 0.00 0% quiet"]
     expect rows(output, "Threads that") == ["robot[100] late[101] started during the sample"]
   })
+}
+
+test "unmeasured time needs 5% and 0.1 seconds to be ranked, and over 50% to be busy"
+    with scenarios {
+  with_robot(() => {
+    (seconds, cpu_ticks, cells) = each(
+      (10, 49, ""),
+      (10, 50, "5% wakes"),
+      (10, 500, "50% wakes"),
+      (10, 501, "50% BUSY"),
+      (1, 9, ""),
+      (1, 10, "10% wakes"),
+    )
+
+    output = report_of("robot --for {seconds}s", () => put_process_cpu(cpu_ticks))
+    expect rows(output, "Threads")[0]
+      == "robot[100] "
+        + if cells == "" { "robot[100] 0.00 0% quiet" } else { "(unmeasured) - {cells}" }
+    expect output.contains("No wakeups are unexplained") == (cells == "")
+  })
+}
+
+test "the rounding of many threads' time isn't ranked, even on a kernel without schedstat"
+    with scenarios {
+  with_robot(() => {
+    kernel = each("exact", "zeros", "missing")
+    unmeasured_ticks = each(0, 100)
+    put_crowd(kernel, sleeps: 1, cpu_micros: 100)
+    output = report_of("robot --for 3s", () => {
+      put_crowd(kernel, sleeps: 31, cpu_micros: 9100)
+      put_process_cpu(27 + unmeasured_ticks)
+    })
+
+    expect output.contains("(unmeasured)") == (unmeasured_ticks > 0)
+  })
+}
+
+fn put_crowd(kernel: Str, sleeps: Int, cpu_micros: Int) {
+  for id in 101..=130 {
+    put(FakeThread { id, name: "t", sleeps, extra_micros: cpu_micros })
+    if kernel == "zeros" { write_file("/proc/100/task/{id}/schedstat", "0 0 0\n") }
+    if kernel == "missing" { scenarios.remove_file("/proc/100/task/{id}/schedstat") }
+  }
 }
 
 // Some threads that do alike. With no life, they start and end between the looks.

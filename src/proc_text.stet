@@ -7,10 +7,18 @@ pub const max_name_bytes = 15
 // The files give CPU time in hundredths of a second, whatever the kernel's own tick is.
 const clock_tick = 10ms
 
+// A stat file cuts the user and the system time to that, so their sum may be this much too low.
+pub const stat_rounding = clock_tick * 2
+
 pub data Stat {
   name: Text,
   cpu: Duration,
   started: Size,  // in clock ticks since boot
+}
+
+pub data Schedstat {
+  cpu: Duration,
+  queued: Duration,  // how long the thread has been ready to run without getting a processor
 }
 
 pub type State = running | asleep | dead
@@ -68,10 +76,11 @@ pub fn status(text: [u8]) -> Status? {
   }
 }
 
-// Returns how long a thread has been ready to run without getting a processor.
-pub fn time_queued(schedstat: [u8]) -> Duration? {
-  nanos = try (try schedstat.words().get(1)).parse_digits(10)
-  1us * (nanos / 1000)
+pub fn schedstat(text: [u8]) -> Schedstat? {
+  words = text.words().list()
+  cpu_nanos = try (try words.get(0)).parse_digits(10)
+  queued_nanos = try (try words.get(1)).parse_digits(10)
+  Schedstat { cpu: 1us * (cpu_nanos / 1000), queued: 1us * (queued_nanos / 1000) }
 }
 
 // Reads "(seconds, nanoseconds)".

@@ -18,7 +18,7 @@ test "status gives the voluntary switches, and not the others" {
   expect status(text.replace("S (sleeping)", "Z (zombie)"))?.state == :dead
 }
 
-expect time_queued("64101020 8606000 148\n") == 8606us
+expect schedstat("64101020 8606000 148\n") == Schedstat { cpu: 64_101us, queued: 8606us }
 
 test "fdinfo gives a timer's interval, up to the longest that Linux keeps" {
   other = "pos:\t0\nflags:\t02\nmnt_id:\t21\nino:\t1041\n"
@@ -33,12 +33,12 @@ test "fdinfo gives a timer's interval, up to the longest that Linux keeps" {
 
 test "text in another form is refused" {
   text = each("", "1 (a) S 2 3", "State:\tR\nTgid:\t7\nvoluntary_ctxt_switches:\t-1\n")
-  expect stat(text) is none and status(text) is none and time_queued(text) is none
+  expect stat(text) is none and status(text) is none and schedstat(text) is none
 }
 
 test "no bytes make a parser panic" (text: List<u8>) {
   _ = stat(text)
   _ = status(text)
-  _ = time_queued(text)
+  _ = schedstat(text)
   _ = timer(text)
 }

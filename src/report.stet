@@ -3,7 +3,7 @@ import unicode
 import ./matching { Match }
 import ./plan { Estimate, Proposal }
 import ./sampler { Sample }
-import ./threads { Task, Thread, Window }
+import ./threads { Entry, Task, Window }
 import ./ticks
 import ./timers { Timer }
 import ./tolerances { Limit, Rule }
@@ -26,23 +26,49 @@ fn Table.text(self) -> Text {
   "\n{@title}\n" + unicode.format_table([@header] + @rows, @aligned)
 }
 
-fn thread_row(thread: Thread) -> Row {
-  claim result.size == 5 and result[0] == label(thread.process) and result[1] == label(thread.task)
-  claim (result[4] == "quiet") == (thread.activity is :quiet)
-  claim (result[4] == "NEVER SLEEPS") == (thread.activity is :never_sleeps)
-
-  cpu_percent = 100.0 * thread.cpu.float_seconds() / thread.window.float_seconds()
-  [
-    label(thread.process),
-    label(thread.task),
-    per_second(thread.wakeups, thread.window),
-    "{cpu_percent.to_fixed(0)}%",
-    thread.activity.label,
-  ]
+fn cpu_share(cpu: Duration, window: Duration) -> Text {
+  "{(100.0 * cpu.float_seconds() / window.float_seconds()).to_fixed(0)}%"
 }
 
-fn threads_table(measured: [Thread]) -> Table {
-  claim is_permutation(result.rows, measured.map(thread_row))
+fn ranking_row(entry: Entry) -> Row {
+  claim result.size == 5 and match entry {
+    :measured(thread) => result[0] == label(thread.process) and result[1] == label(thread.task)
+    :unmeasured(rest) => result[0] == label(rest.process)
+      and result[1] == "(unmeasured)"
+      and result[4] == if rest.cpu.micros() * 2 > rest.window.micros() { "BUSY" } else { "wakes" }
+  }
+
+  claim (result[4] == "quiet") == (entry.activity() is :quiet)
+  claim (result[4] == "NEVER SLEEPS") == (entry.activity() is :never_sleeps)
+
+  state = entry.activity().label
+  match entry {
+    :measured(thread) => [
+      label(thread.process),
+      label(thread.task),
+      per_second(thread.wakeups, thread.window),
+      cpu_share(thread.cpu, thread.window),
+      state,
+    ]
+    :unmeasured(rest) => [
+      label(rest.process),
+      "(unmeasured)",
+      "-",
+      cpu_share(rest.cpu, rest.window),
+      state,
+    ]
+  }
+}
+
+fn entries(sample: Sample) -> List<Entry> {
+  sample.threads.map(thread => Entry.measured(thread))
+    + sample.remainders.map(rest => Entry.unmeasured(rest))
+}
+
+fn threads_table(sample: Sample) -> Table {
+  claim is_permutation(result.rows, entries(sample).map(ranking_row))
+  claim every thread in sample.threads { result.rows.has(ranking_row(:measured(thread))) }
+  claim every rest in sample.remainders { result.rows.has(ranking_row(:unmeasured(rest))) }
 
   // Only quiet threads are printed below a quiet one, and those that never sleep come first.
   claim every low in 0..result.rows.size {
@@ -56,7 +82,7 @@ fn threads_table(measured: [Thread]) -> Table {
   Table {
     title: "Threads, most restless first",
     header: ["PROCESS", "THREAD", "WAKEUPS/S", "CPU", "STATE"],
-    rows: threads.ranked(measured).map(thread_row),
+    rows: threads.ranked(entries(sample)).map(ranking_row),
     aligned: [:left, :left, :right, :right],
   }
 }
@@ -154,13 +180,13 @@ fn unexplained_table(matches: [Match]) -> Table {
   }
 }
 
-fn unexplained_note(matches: [Match], unmeasured: [sampler.Unmeasured]) -> Text {
+fn unexplained_note(matches: [Match], sample: Sample) -> Text {
+  spec is_all_measured = sample.unmeasured.is_empty() and sample.remainders.is_empty()
   claim (result == "\nNo wakeups are unexplained.\n")
-    == (unmeasured.is_empty() and matches.all(found => found.unexplained() == 0))
-  claim result.is_empty()
-    == (unmeasured.is_empty() and matches.any(found => found.unexplained() > 0))
+    == (is_all_measured and matches.all(found => found.unexplained() == 0))
+  claim result.is_empty() == (is_all_measured and matches.any(found => found.unexplained() > 0))
 
-  if not unmeasured.is_empty() {
+  if not sample.unmeasured.is_empty() or not sample.remainders.is_empty() {
     return "\nThe wakeups of the threads that couldn't be measured aren't counted.\n"
   }
 
@@ -267,7 +293,7 @@ fn estimate_table(estimate: Estimate) -> Table {
 
 pub fn text(sample: Sample, length: Window, rules: [Rule]) -> Text {
   // The report has each table that a rule relies on, made from the whole sample and all the lines.
-  claim result.contains(threads_table(sample.threads).text())
+  claim result.contains(threads_table(sample).text())
   claim result.contains(unmeasured_table(sample.unmeasured).text())
   claim result.contains(
     timers_table(sample.timers, matching.match_timers(sample.threads, sample.timers)).text()
@@ -285,13 +311,13 @@ pub fn text(sample: Sample, length: Window, rules: [Rule]) -> Text {
   thread_count = sample.threads.size.with_noun("thread", "threads")
   process_count = sample.processes.size.with_noun("process", "processes")
   findings = "Sampled {thread_count} of {process_count} for {length}.\n"
-    + threads_table(sample.threads).text()
+    + threads_table(sample).text()
     + unmeasured_table(sample.unmeasured).text()
     + timers_table(sample.timers, matches).text()
     + ambiguity_note(matches)
     + left_out_table(sample).text()
     + unexplained_table(matches).text()
-    + unexplained_note(matches, sample.unmeasured)
+    + unexplained_note(matches, sample)
   advice = proposals_table(proposed.proposals).text()
     + no_proposal_note(sample, rules)
     + unused_rules_warning(sample, rules)

@@ -3,7 +3,7 @@
 import io
 import tasks
 import ./proc_text
-import ./threads { Reading, Task, Thread, Window }
+import ./threads { CpuTimes, Reading, Remainder, Task, Thread, Window }
 import ./timers { Timer }
 
 // A timer that's caught between a tick and its reader is read again, this often and this far apart.
@@ -33,6 +33,7 @@ pub data Sample {
   processes: List<Task>,
   threads: List<Thread> = [],
   unmeasured: List<Unmeasured> = [],
+  remainders: List<Remainder> = [],
   timers: List<Timer> = [],
   unsteady_timers: List<UnsteadyTimer> = [],
   glimpsed: List<Timer> = [],  // what the unsteady ones were at each look
@@ -69,9 +70,9 @@ fn read_status(folder: Path) -> proc_text.Status? {
 }
 
 // A kernel may be built without this file. Then only CPU time shows that a thread was awake.
-fn read_time_queued(folder: Path) -> Duration {
-  text = read_if_there("{folder}/schedstat") else return 0s
-  proc_text.time_queued(text) else fail Problem.unknown_format("{folder}/schedstat")
+fn read_schedstat(folder: Path) -> proc_text.Schedstat? {
+  text = try read_if_there("{folder}/schedstat")
+  proc_text.schedstat(text) else fail Problem.unknown_format("{folder}/schedstat")
 }
 
 // /proc also answers to the id of any thread, and this returns that thread's process.
@@ -118,7 +119,7 @@ pub fn find_processes(targets: [Text]) -> List<Task> {
 
 fn read_thread(process: Task, id: Size) -> Reading? {
   folder: Path = "/proc/{process.id}/task/{id}"
-  queued = read_time_queued(folder)
+  queued = read_schedstat(folder)?.queued else 0s
   stat = try read_stat(folder)
   status = try read_status(folder)
   if status.state is :dead { return none }
@@ -131,6 +132,32 @@ fn read_thread(process: Task, id: Size) -> Reading? {
     cpu: stat.cpu,
     queued,
   }
+}
+
+fn read_exact_cpu(process: Task, readings: [Reading]) -> Map<Size, Duration> {
+  var times = Map<Size, Duration>()
+  for reading in readings {
+    // A kernel that doesn't keep these numbers may also write zeros.
+    schedstat = read_schedstat("/proc/{process.id}/task/{reading.task.id}") else continue
+    if schedstat.cpu > 0s { times[reading.task.id] = schedstat.cpu }
+  }
+
+  times
+}
+
+// An end of the sample.
+type End = first | last
+
+// The threads go on running while they're read. So the process is read inside their readings, where
+// it can't gain any time of theirs, and next to the busiest, so that it loses little of its own.
+fn read_cpu_times(process: Task, readings: [Reading], end: End) -> CpuTimes? {
+  busiest_last = readings.sorted_by(reading => (reading.is_running, reading.cpu.micros()))
+  var times = Map<Size, Duration>()
+  if end is :first { times = read_exact_cpu(process, busiest_last) }
+  stat = try read_stat("/proc/{process.id}")
+  at = Clock.monotonic()
+  if end is :last { times = read_exact_cpu(process, busiest_last.reversed()) }
+  CpuTimes { at, process: stat, threads: times }
 }
 
 fn pause(length: Duration) {
@@ -162,24 +189,30 @@ fn read_timers(fdinfo: Path) -> Map<Size, timers.Reading> {
   readings
 }
 
-// One look at a process. Its timers are none if this user may not read them.
-data Look { threads: Map<Size, Reading>, timers: Map<Size, timers.Reading>? }
+// One look at a process.
+data Look {
+  threads: Map<Size, Reading>,
+  cpu: CpuTimes?,                      // none if the process has gone
+  timers: Map<Size, timers.Reading>?,  // none if this user may not read them
+}
 
-fn look_at(process: Task) -> Look {
+fn look_at(process: Task, end: End) -> Look {
   var readings = Map<Size, Reading>()
   for id in ids_in("/proc/{process.id}/task") {
     if read_thread(process, id) is some(reading) { readings[id] = reading }
   }
 
+  cpu = read_cpu_times(process, readings.values(), end)
+
   // The process's own fdinfo is empty once its main thread has ended, so this asks a live thread.
-  live = readings.keys().first() else return Look { threads: readings, timers: Map() }
+  live = readings.keys().first() else return Look { threads: readings, cpu, timers: Map() }
   timer_readings: Map<Size, timers.Reading>? = read_timers(
     "/proc/{process.id}/task/{live}/fdinfo"
   ) catch io.Error { reason: :denied, .. } {
     none
   }
 
-  Look { threads: readings, timers: timer_readings }
+  Look { threads: readings, cpu, timers: timer_readings }
 }
 
 spec fn Sample.lists(self, task: Task) -> Bool {
@@ -221,6 +254,17 @@ fn Sample.add_threads(edit self, process: Task, first: Look, second: Look) {
   }
 }
 
+// This comes after the process's threads have been added.
+fn Sample.add_remainder(edit self, process: Task, first: Look, second: Look) {
+  (some(before), some(after)) = (first.cpu, second.cpu) else return
+  if after.process.started != before.process.started { return }
+  measured = @threads.filter(thread => thread.process == process)
+  has_unmeasured = @unmeasured.any(thread => thread.process == process)
+  if threads.remainder(process, before, after, measured, has_unmeasured) is some(remainder) {
+    @remainders.push(remainder)
+  }
+}
+
 fn Sample.add_timers(edit self, process: Task, began_micros: Size, first: Look, second: Look) {
   (some(before), some(after)) = (first.timers, second.timers) else {
     @hidden.push(process)
@@ -243,13 +287,14 @@ fn Sample.add_timers(edit self, process: Task, began_micros: Size, first: Look, 
 
 pub fn take_sample(processes: [Task], length: Window) -> Sample {
   began_micros = Clock.monotonic_micros()
-  first_looks = processes.map(look_at)
+  first_looks = processes.map(process => look_at(process, :first))
   pause(length)
-  second_looks = processes.map(look_at)
+  second_looks = processes.map(process => look_at(process, :last))
 
   var sample = Sample { processes: copy processes }
   for at, process in processes {
     sample.add_threads(process, first_looks[at], second_looks[at])
+    sample.add_remainder(process, first_looks[at], second_looks[at])
     sample.add_timers(process, began_micros, first_looks[at], second_looks[at])
   }
 

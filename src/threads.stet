@@ -103,17 +103,89 @@ pub fn measure(process: Task, before: Reading, after: Reading) -> Thread? {
   }
 }
 
-// Puts the most restless threads first.
-pub fn ranked(threads: [Thread]) -> List<Thread> {
-  claim is_permutation(result, threads)
+// The CPU time that a process has used, with that of the threads that have ended, and the exact
+// time of each thread whose kernel tells it.
+pub data CpuTimes { at: MonotonicTime, process: proc_text.Stat, threads: Map<Size, Duration> }
+
+// The CPU time that a process used outside its measured threads.
+pub data Remainder { process: Task, window: Window, cpu: Duration }
+
+fn exact_cpu(thread: Thread, before: CpuTimes, after: CpuTimes) -> Duration? {
+  (try after.threads.get(thread.task.id)) - (try before.threads.get(thread.task.id))
+}
+
+// Returns none if there's too little to rank. `has_unmeasured` says that a look saw such a thread.
+pub fn remainder(
+  process: Task,
+  before: CpuTimes,
+  after: CpuTimes,
+  measured: [Thread],
+  has_unmeasured: Bool,
+) -> Remainder? {
+  require before.at < after.at
+  spec left = (after.process.cpu - before.process.cpu).micros()
+    - measured.sum(thread => (exact_cpu(thread, before, after) else thread.cpu).micros())
+  spec reaches_limits = left >= 100_000 and left * 100 >= (after.at - before.at).micros() * 5
+  claim if result is some(found) {
+    reaches_limits
+      and found.process == process
+      and found.window == after.at - before.at
+      and found.cpu.micros() == left
+  }
+
+  // Such time is never hidden, unless it may only be the rounding of the measured threads' own.
+  claim if reaches_limits and result is none {
+    not has_unmeasured and measured.any(thread => exact_cpu(thread, before, after) is none)
+  }
+
+  window = after.at - before.at
+  measured_micros =
+    measured.sum(thread => (exact_cpu(thread, before, after) else thread.cpu).micros())
+  cpu = after.process.cpu - before.process.cpu - 1us * measured_micros
+  if cpu < 100ms or cpu * 20 < window { return none }
+
+  rounded = measured.count(thread => {
+    thread.activity is not :quiet and exact_cpu(thread, before, after) is none
+  })
+
+  if not has_unmeasured and cpu <= proc_text.stat_rounding * (rounded + 1) { return none }
+  Remainder { process, window, cpu }
+}
+
+// What the ranking has a row for.
+pub type Entry = measured(Thread) | unmeasured(Remainder)
+
+pub fn Entry.activity(self) -> Activity {
+  match self {
+    :measured(thread) => thread.activity
+    :unmeasured(rest) => if rest.cpu * 2 > rest.window { :busy } else { :wakes }
+  }
+}
+
+// Puts the most restless first.
+pub fn ranked(entries: [Entry]) -> List<Entry> {
+  claim is_permutation(result, entries)
 
   // Only quiet threads rank below a quiet one, and those that never sleep rank above all others.
   claim every low in 0..result.size {
     every high in 0..low {
-      (result[high].activity is not :quiet or result[low].activity is :quiet)
-        and (result[low].activity is not :never_sleeps or result[high].activity is :never_sleeps)
+      (result[high].activity() is not :quiet or result[low].activity() is :quiet)
+        and (result[low].activity() is not :never_sleeps
+          or result[high].activity() is :never_sleeps)
     }
   }
 
-  threads.sorted_by(thread => (Int(thread.activity), -thread.wakeups))
+  // Unmeasured time ranks above the measured threads of its state.
+  claim every low in 0..result.size {
+    every high in 0..low {
+      if result[low] is :unmeasured(_) and result[high] is :measured(_) {
+        Int(result[high].activity()) < Int(result[low].activity())
+      }
+    }
+  }
+
+  entries.sorted_by(entry => match entry {
+    :unmeasured(rest) => (Int(entry.activity()), 0, -rest.cpu.micros())
+    :measured(thread) => (Int(entry.activity()), 1, -thread.wakeups)
+  })
 }

@@ -48,14 +48,14 @@ static int start_timers(char *periods, int is_aligned, int has_twin) {
   return watcher;
 }
 
-static long long now_ns(void) {
+static long long now_ns(clockid_t clock) {
   struct timespec now;
-  clock_gettime(CLOCK_MONOTONIC, &now);
+  clock_gettime(clock, &now);
   return now.tv_sec * 1000000000LL + now.tv_nsec;
 }
 
 static void *spin(void *ms) {
-  for (long long end = now_ns() + (long)ms * 1000000; now_ns() < end;) {}
+  while (now_ns(CLOCK_THREAD_CPUTIME_ID) < (long)ms * 1000000) {}
   return NULL;
 }
 
@@ -94,7 +94,7 @@ static void *run(void *argument) {
 }
 
 int main(int count, char **arguments) {
-  start_ns = now_ns();
+  start_ns = now_ns(CLOCK_MONOTONIC);
   sigemptyset(&go);
   sigaddset(&go, SIGUSR1);
   pthread_sigmask(SIG_BLOCK, &go, NULL);

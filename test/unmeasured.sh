@@ -45,3 +45,8 @@ start_robot vision:spin $(seq -f 'sleeper%g:sleep=100' 1000)
 "$PROGRAM" "$robot" --for 3s > out
 sed -n 5p out | grep -q 'vision.*NEVER SLEEPS'
 if grep unmeasured out; then exit 1; fi
+
+# The threads that last don't hide a little work by others, though they take a while to read.
+start_robot vision:spin worker:series=130 $(seq -f 'sleeper%g:sleep=100' 1000) mapper:spin
+"$PROGRAM" "$robot" --for 3s > out
+expect_row Threads '\(unmeasured\) +- +(1[0-4]|[5-9])% +wakes'
