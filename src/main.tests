@@ -1,6 +1,7 @@
 // These tests run the real main on a simulated machine, and play the kernel by writing /proc.
-import sim
+import sim { Sim }
 import server/scenarios { CommandResult, main_host, run_command, start_command, wait, write_file }
+import ./proc_text
 
 data FakeThread {
   process: Int = 100,
@@ -35,18 +36,18 @@ fn put_process_cpu(cpu_ticks: Int) {
   write_file("/proc/100/stat", FakeThread { id: 100, name: "robot", cpu_ticks }.stat())
 }
 
-// Gives robot[100] a timer. The tests sample for a whole number of its periods, so that it looks
-// the same both times.
+// Gives robot[100] a timer, which runs while a sample is taken.
 fn put_timer(fd: Int, interval_ms: Int, remaining_ms: Int, thread: Int = 100) {
   put_timer_in_nanos(fd, interval_ms * 1_000_000, remaining_ms * 1_000_000, thread)
 }
 
 // A process's threads have the ids from its own to the next hundred.
 fn put_timer_in_nanos(fd: Int, interval: Int, remaining: Int, thread: Int = 100) {
-  write_file(
-    "/proc/{thread - thread % 100}/task/{thread}/fdinfo/{fd}",
-    "ticks: 0\nit_value: {timespec(remaining)}\nit_interval: {timespec(interval)}\n",
-  )
+  write_file("/proc/{thread - thread % 100}/task/{thread}/fdinfo/{fd}", fdinfo(interval, remaining))
+}
+
+fn fdinfo(interval: Int, remaining: Int) -> Text {
+  "ticks: 0\nit_value: {timespec(remaining)}\nit_interval: {timespec(interval)}\n"
 }
 
 fn timespec(nanos: Int) -> Text { "({nanos / 1_000_000_000}, {nanos % 1_000_000_000})" }
@@ -60,14 +61,45 @@ fn with_robot(scene: fn()) {
   })
 }
 
-// Runs a command that has to print a report, calls `meanwhile` between its two looks, and returns
-// the report.
-fn report_of(arguments: Str, meanwhile: fn(), exit_code: Int = 0) -> Text {
+// Makes each periodic timer that's running look as it will this much later.
+fn advance_timers(ms: Int) {
+  main_host().edit_disk(disk => {
+    for path in disk.files.keys().filter(path => path.contains("/fdinfo/")) {
+      timer = proc_text.timer(disk.files[path]) else continue
+      if timer.interval == 0 or timer.remaining == 0 { continue }
+      left = timer.remaining - ms * 1_000_000
+      remaining = if left > 0 { left } else { timer.interval - (-left) % timer.interval }
+      disk.write_file(path, fdinfo(timer.interval, remaining))
+    }
+  })
+}
+
+// Runs a command that has to print a report, and returns the report. Just before the command wakes,
+// this brings the timers up to date and calls `update` with the milliseconds since it began.
+fn report_with(arguments: Str, update: fn(Int), exit_code: Int = 0) -> Text {
   command = start_command(arguments)
-  wait(500ms)
-  meanwhile()
-  expect command.wait_for_exit(1m) == exit_code and command.stderr() == ""
+  var now_ms = 0
+  loop {
+    wait(1ms)  // This lets the command finish its look.
+    if command.exit_code() is not none { break }
+    asleep_ms = Sim.time_to_alarm(0)
+    now_ms += 1 + asleep_ms
+    advance_timers(1 + asleep_ms)
+    update(now_ms)
+    wait(1ms * asleep_ms)
+  }
+
+  expect command.exit_code() == exit_code and command.stderr() == ""
   command.stdout()
+}
+
+// The same, but it calls `meanwhile` once, between the first look and the next.
+fn report_of(arguments: Str, meanwhile: fn(), exit_code: Int = 0) -> Text {
+  var is_due = true
+  report_with(arguments, now_ms => {
+    // A look that reads a timer again lasts a few milliseconds.
+    if now_ms > 10 and replace(edit is_due, false) { meanwhile() }
+  }, exit_code)
 }
 
 // Returns the rows below a section's title and header, with single spaces between their words.
@@ -355,7 +387,7 @@ test "a timer whose first tick is hours away adds nothing to the estimate" with 
   with_robot(() => {
     put_timer(3, 10, 7_200_000)
     put_timer(4, 1000, 5)
-    output = report_of("robot", () => put_timer(3, 10, 7_190_000))
+    output = report_of("robot", () => {})
     expect estimates(output) == ["1.00", "1.00", "1.00"]
     expect rows(output, "Timers that were left out")
       == ["robot[100] fd:3 is waiting for a first tick that's more than a period away"]
@@ -365,11 +397,7 @@ test "a timer whose first tick is hours away adds nothing to the estimate" with 
 test "a timer that begins to tick late in the sample doesn't explain a sleep loop" with scenarios {
   with_robot(() => {
     put_timer(3, 10, 9905)
-    output = report_of("robot", () => {
-      put(FakeThread { id: 100, name: "robot", sleeps: 1000 })
-      put_timer(3, 10, 5)
-    })
-
+    output = report_of("robot", () => put(FakeThread { id: 100, name: "robot", sleeps: 1000 }))
     expect rows(output, "Wakeups that") == ["robot[100] robot[100] 100.00 1000"]
   })
 }
@@ -387,7 +415,6 @@ test "timers are matched to threads, and the other wakeups are listed separately
       put(FakeThread { id: 101, name: "mic", sleeps: 500 })
       put(FakeThread { id: 102, name: "radio", sleeps: 20 })
       put(FakeThread { id: 103, name: "worker", sleeps: 20 })
-      put_timer(5, 60_000, 40_000)
     })
 
     expect rows(output, "Periodic timers") == [
@@ -626,23 +653,16 @@ test "a line that gives a thread's id for the process is pointed out" with scena
   })
 }
 
-// Makes each timer look as it would this many nanoseconds after the first was started.
-fn put_started_timers(periods: [Int], second_is_late_by: Int, now: Int) {
-  for fd, period in periods {
-    start = if fd == 1 { second_is_late_by } else { 0 }
-    put_timer_in_nanos(fd, period, period - (now - start).floor_mod(period))
-  }
-}
-
 // Samples a robot whose one thread reads all the timers, which start just before the sample. The
 // first is critical, and the rest have the tolerance.
 fn report_of_loop(periods: [Int], sleeps: Int, late_ms: Int = 0, tolerance: Str = "10%") -> Text {
-  put_started_timers(periods, late_ms * 1_000_000, 12_000_000)
+  for fd, period in periods {
+    age = 12_000_000 - if fd == 1 { late_ms * 1_000_000 } else { 0 }
+    put_timer_in_nanos(fd, period, period - age.floor_mod(period))
+  }
+
   write_file("rules", "robot fd:0 critical\nrobot * {tolerance}\n")
-  report_of("robot -t rules", () => {
-    put(FakeThread { id: 100, name: "robot", sleeps })
-    put_started_timers(periods, late_ms * 1_000_000, 10_012_000_000)
-  })
+  report_of("robot -t rules", () => put(FakeThread { id: 100, name: "robot", sleeps }))
 }
 
 fn proposed(output: Str) -> List<Text> {
@@ -780,11 +800,8 @@ fn FakeLine.allows(self, change_ms: Int, period_ms: Int) -> Bool {
   }
 }
 
-// Makes each timer look as it would at this time. The first ticks of all are after 0.
-fn put_timers(timers: FakeTimers, now_ms: Int) {
-  for fd, (period, phase_ms) in timers {
-    put_timer(fd, period.ms, (phase_ms - now_ms).floor_mod(period.ms) + 1)
-  }
+fn put_timers(timers: FakeTimers) {
+  for fd, (period, phase_ms) in timers { put_timer(fd, period.ms, phase_ms % period.ms + 1) }
 }
 
 fn last_number(row: Str) -> Int {
@@ -802,9 +819,9 @@ test "every printed period keeps to the lines of the file" (
   critical = lines.filter(line => line.tolerance is :critical)
   exit_code = if critical.all(line => fds.any(fd => line.names(fd, timers[fd].0))) { 0 } else { 2 }
   with_robot(() => {
-    put_timers(timers, 0)
+    put_timers(timers)
     write_file("rules", stated.map(line => line.text()).join(""))
-    output = report_of("robot -t rules", () => put_timers(timers, 10_000), exit_code)
+    output = report_of("robot -t rules", () => {}, exit_code)
     printed = rows(output, "Proposed periods")
     expect printed.size == timers.size
     for fd, (period, _) in timers {
@@ -832,8 +849,7 @@ type Descriptors = List<(FakePeriod, Fate, ToleranceWord?)> where 2 <= it.size <
 fn put_descriptors(descriptors: Descriptors, is_first_look: Bool) {
   for fd, (period, fate, _) in descriptors {
     file = "/proc/100/task/100/fdinfo/{fd}"
-    remaining_ms = (if is_first_look { 0 } else { -10_000 }).floor_mod(period.ms) + 1
-    put_timer(fd, period.ms, remaining_ms)
+    if is_first_look or fate is not :stays { put_timer(fd, period.ms, 1) }
     match fate {
       :stays => {}
       :closes => if not is_first_look { scenarios.remove_file(file) }
@@ -912,10 +928,9 @@ test "every wakeup is printed as unexplained, or beside timers that ticked as of
   wakeups: [FakeWakeups; 3],
 ) with scenarios {
   with_robot(() => {
-    put_timers(timers, 0)
+    put_timers(timers)
     for at in 0..3 { put(FakeThread { id: 101 + at, name: "t" }) }
     output = report_of("robot", () => {
-      put_timers(timers, 10_000)
       for at, sleeps in wakeups { put(FakeThread { id: 101 + at, name: "t", sleeps }) }
     })
 
