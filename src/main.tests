@@ -383,6 +383,31 @@ test "steady timers are listed apart from the others" with scenarios {
   })
 }
 
+// Makes a descriptor look like a watchdog that was last put off this long ago.
+fn put_watchdog(fd: Int, interval_ms: Int, age_ms: Int) {
+  put_timer(fd, interval_ms, interval_ms - age_ms)
+}
+
+const set_again = "was started, stopped or set again during the sample"
+
+test "a watchdog that's put off at each tick of another timer is left out" with scenarios {
+  with_robot(() => {
+    length = each("3s", "10s", "2.37s")
+    is_critical = each(false, true)
+    write_file("rules", if is_critical { "* * 10%\n* 500ms critical\n" } else { "* * 10%\n" })
+    put_timer(3, 100, 70)
+    put_watchdog(4, 500, 30)
+    output = report_with(
+      "robot -t rules --for {length}",
+      now_ms => put_watchdog(4, 500, (now_ms + 30) % 100),
+    )
+    expect rows(output, "Timers that were left out") == ["robot[100] fd:4 {set_again}"]
+    expect rows(output, "Proposed periods") == ["robot[100] fd:3 100ms 90-110ms 110ms"]
+    expect estimates(output) == ["10.00", "10.00", "9.09"]
+    expect output.contains("match no periodic timer: 2\n") == is_critical
+  })
+}
+
 test "a timer whose first tick is hours away adds nothing to the estimate" with scenarios {
   with_robot(() => {
     put_timer(3, 10, 7_200_000)

@@ -7,6 +7,7 @@
 //   NAME:timers=MS,…   waits for these timers, each started at a different moment
 //   NAME:aligned=MS,…  the same, but in step with all other aligned timers
 //   NAME:twice=MS      waits for a timer that has a second descriptor
+//   NAME:watchdog=MS   waits for a timer, and at each tick puts off another that's five times as slow
 //   NAME:unread=MS     starts a timer, and never reads it
 //   NAME:fork          forks a child with this name, which keeps the descriptors
 //
@@ -72,7 +73,9 @@ static void *run(void *argument) {
   char *kind = strsep(&job, "=");
   int is_aligned = strcmp(kind, "aligned") == 0, is_unread = strcmp(kind, "unread") == 0;
   int has_twin = strcmp(kind, "twice") == 0;
-  int has_timers = is_aligned || is_unread || has_twin || strcmp(kind, "timers") == 0;
+  int watchdog = strcmp(kind, "watchdog") == 0 ? timerfd_create(CLOCK_MONOTONIC, 0) : -1;
+  struct timespec patience = from_ns(watchdog < 0 ? 0 : atoi(job) * 5000000LL);
+  int has_timers = is_aligned || is_unread || has_twin || watchdog >= 0 || strcmp(kind, "timers") == 0;
   int watcher = has_timers ? start_timers(job, is_aligned, has_twin) : -1;
   if (strcmp(kind, "fork") == 0) child_name = name;
 
@@ -90,6 +93,7 @@ static void *run(void *argument) {
     struct epoll_event event;
     unsigned long long ticks;
     if (epoll_wait(watcher, &event, 1, -1) != 1 || read(event.data.fd, &ticks, 8) != 8) abort();
+    if (watchdog >= 0) timerfd_settime(watchdog, 0, &(struct itimerspec){patience, patience}, NULL);
   }
 }
 
