@@ -408,6 +408,35 @@ test "a watchdog that's put off at each tick of another timer is left out" with 
   })
 }
 
+// Round numbers are the hard case, since they bring a watchdog back to the same phase.
+type Tens = Int where 1 <= it <= 30
+type Patience = Int where 2 <= it <= 10
+type Intervals = Int where 4 <= it <= 60
+type SteadyTimers = List<(FakePeriod, u8)> where it.size <= 3
+
+test "any watchdog that's put off twice in its interval is left out, and steady timers aren't" (
+  every_tens_of_ms: Tens,
+  patience: Patience,
+  intervals: Intervals,
+  age_ms: u16,
+  steady: SteadyTimers,
+) with scenarios {
+  every_ms = every_tens_of_ms * 10
+  interval_ms = every_ms * patience
+  length_ms = interval_ms * intervals
+  with_robot(() => {
+    for fd, (period, phase_ms) in steady { put_timer(fd, period.ms, phase_ms % period.ms + 1) }
+
+    put_watchdog(3, interval_ms, age_ms % every_ms)
+    output = report_with("robot --for {length_ms}ms", now_ms => {
+      put_watchdog(3, interval_ms, (now_ms + age_ms) % every_ms)
+    })
+
+    expect rows(output, "Timers that were left out") == ["robot[100] fd:3 {set_again}"]
+    expect rows(output, "Periodic timers").size == steady.size
+  })
+}
+
 test "a timer whose first tick is hours away adds nothing to the estimate" with scenarios {
   with_robot(() => {
     put_timer(3, 10, 7_200_000)
