@@ -2,7 +2,6 @@
 
 ## Open questions about the spec
 - **On a kernel without `schedstat`, should CPU time that may only be rounding be ranked?** There a thread's time is only known to 20 ms, so the rounding of many threads looks like the work of short ones. Rule 8 and "a process whose threads all last never gets this row" can't both be sure then. Taken as: if neither look saw an unmeasured thread, the time has to be more than 20 ms for each thread that ran, and 20 more.
-- **May the tool look more than twice?** A watchdog that's put off at a round rate, such as a 500 ms one every 100 ms, has the same phase after a round sample, so it passes for a steady timer though it never ticks. Looks in between would catch most of them, but would wake the robot during the sample.
 - **Are three ticks one wakeup, if each is within 50 microseconds of the next but the outer two aren't?** Taken as two: a wakeup handles the 50 microseconds from its first tick. It matters for rates that drift opposite ways, such as 30, 60 and 120 Hz together, where the other reading gives a few percent fewer.
 - **What if timers that drift would share more as they run now than if they were started together?** A 60 Hz timer that's 40 microseconds ahead of a 50 ms one stays with it for the whole hour, and would part after 2,500 seconds from a common start. Phases can hardly be read that finely, so the estimate for now is still never put below the one for starting together.
 
@@ -12,7 +11,7 @@
 3. A constantly running thread is never called quiet, or ranked below a quiet one.
 4. No wakeup goes missing: each is put down to a timer of its own process, or listed separately as unexplained.
 5. Over the hour, following the proposal never wakes the processor more often than keeping my periods and starting them together, leaving aside ticks that are shared for less than a minute.
-6. Measuring changes nothing on the robot.
+6. Measuring changes nothing on the robot, and wakes none of its threads.
 7. I'm never given a new period while one of my `critical` lines names no timer.
 8. CPU time that reaches 5% of a processor and 0.1 seconds is never hidden because its threads were unmeasured.
 
@@ -21,12 +20,12 @@
 - A period that stays as it is isn't "proposed". A 16.667 ms timer that is critical, or has no whole millisecond within its tolerance, is shown as unchanged and isn't rounded.
 - The wakeups saved are the processor's: timers that fire at the same moment count once, even in different threads. Each of those threads still has to run.
 - Following the proposal is taking all its periods, and starting all the timers from one moment. Rule 5 doesn't hold for the periods alone, since one may be shorter than before.
-- The tool looks twice, at the start and the end. A thread that was there only once is listed as unmeasured and isn't ranked, and the report then says that its wakeups aren't counted, and never that none are unexplained. One that lived only in between isn't listed, and only its CPU time is seen.
+- The tool looks at the threads twice, at the start and the end. A thread that was there only once is listed as unmeasured and isn't ranked, and the report then says that its wakeups aren't counted, and never that none are unexplained. One that lived only in between isn't listed, and only its CPU time is seen.
 - Each process has its own `(unmeasured)` row, and among those of one state the one with the most CPU time comes first. They don't count as threads in the report's first line.
 - A name means every process that has it. Linux keeps 15 bytes of a name, so only those are compared. On the command line, a thread's id means its whole process. In the tolerances it matches nothing, and gets the warning below.
 - An id or a name that matches no process ends the run, and the others aren't sampled. A process whose threads have all ended is no match, though Linux still lists it.
 - If a process's descriptors may not be read, its threads are still measured, and the report says that its timers were left out.
-- A timer that's unread, has no interval, or was set again during the sample is listed as left out, and isn't matched, changed or estimated. So is one whose next tick is more than a period away at either look, since it hasn't begun to tick. A stopped timer isn't listed. Setting a timer again isn't noticed if that moves it by whole periods.
+- A timer that's unread, has no interval, or was set again during the sample is listed as left out, and isn't matched, changed or estimated. So is one whose next tick is more than a period away at any look, since it hasn't begun to tick. A timer that's stopped at every look isn't listed, and one that's in use at only some is left out. It's unread if it is at both ends of the sample.
 - A timer explains at most one wakeup for each whole period in the sample, and one more, so one stray wakeup for each timer can go unlisted. A timer that's in step with another of its thread's, at a multiple of its period, explains none of its own. A thread may miss a tenth of its timers' ticks and still be matched.
 - Ticks that stay within 50 microseconds of each other are one wakeup, even if their periods don't divide exactly. That goes for the estimates, the proposal and the matching. For timers as they run now, the time that it took to read them is added to the 50.
 - Timers that drift apart during the hour share their ticks until they part. The hour begins with the sample, or when they're started together.
@@ -35,7 +34,7 @@
 - The estimate for the timers as they run now may be too high, and so may the saving, if a timer shares ticks with more than ten others that aren't all in step. It may be too low if ticks fall just either side of a faster timer's, since both are taken to share that wakeup. It's never put below the estimate for starting them together.
 - Estimates are counted over an hour, so a timer that's slower than that adds nothing to them.
 - A proposed period may be shorter than the present one, if that lets it share ticks, even with a timer that it drifts against. A timer whose period already fits the proposal is left as it is, even if it could be slower.
-- Timers that have the same period get the same proposal, within the strictest of their tolerances, since they may be descriptors of one timer. If one of them is critical or has no tolerance, none is changed. A descriptor that's left out counts too, if it had that period at either look.
+- Timers that have the same period get the same proposal, within the strictest of their tolerances, since they may be descriptors of one timer. If one of them is critical or has no tolerance, none is changed. A descriptor that's left out counts too, if it had that period at any look.
 - A tolerance is measured from the period that the timer has now. After following a proposal, restate it, or the next proposal may move the period further.
 - A line of the tolerances that matches no periodic timer gets a warning in the report. That includes a `critical` line that also stops the proposal. Any other isn't an error.
 - A `critical` line names a timer that's left out by its descriptor, by `*`, or by a period that it had at a look. It names none in a process whose descriptors may not be read, so there it stops the proposal.

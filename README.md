@@ -82,7 +82,7 @@ If some periods aren't whole milliseconds, the tool may go through every tick of
 ## What it can't see
 - Linux doesn't record what woke a thread, so a match is an inference from rates. A `?` marks threads that could be swapped. A timer that explains only part of a thread's wakeups is a guess even without one. A longer sample tells rates apart better.
 - Sleep loops, poll timeouts, POSIX timers and descriptors that are set again for each tick have no interval to read. Their wakeups are listed as unexplained.
-- A watchdog that's always put off before it ticks can pass for a periodic timer, if the sample is a whole number of its periods. A length such as `--for 10.37s` usually shows it up.
+- The tool looks at the timers six times: at both ends of the sample, and once in each quarter. It leaves out a timer that any look shows to have been set again, but one that has moved by whole periods at every look passes for periodic. The four moments are chosen to fall late in the timers' periods, where a watchdog never gets. That catches one that's put off at least twice in its interval, if the sample is four intervals or longer, and has at most four timers. Otherwise it's a matter of chance. Among hundreds of timers, about one in 16 is missed if it's put off twice in its interval, and one in 600 if five times. A sample of another length gives another chance.
 - Linux gives a process's CPU time to within 20 ms, so an `(unmeasured)` row is no finer. It also loses what the measured threads use in the moment between their readings and the process's.
 - A timer that has two descriptors, after `dup` or `fork`, looks like two timers. So timers with the same period always get the same proposal, and the strictest of their tolerances holds. That includes the tolerances of descriptors that are left out. It only covers the processes that you sample, and whose descriptors you may read.
 - The estimate covers only the periodic timers, and counts ticks within 50 microseconds as one wakeup. To get that saving, start all the timers, critical ones too, from one moment (`TFD_TIMER_ABSTIME`).
@@ -93,7 +93,7 @@ The proofs run from the parsed tolerances and the parsed readings of /proc to th
 Proved, for all inputs:
 - **Tolerances.** Each new period is a whole number of milliseconds, within the tolerance of every line that names its timer. A timer that a line calls critical, or that no line names, isn't changed. A line names just the timers that its process and timer words describe, with a long name cut as Linux cuts it. Timers with the same period get the same answer, so all of this holds for a second descriptor too. It also holds for the descriptors that were left out, though collecting those is only tested.
 - **Critical lines.** While a `critical` line names no timer in the sample, periodic or left out, no period is changed and the third estimate equals the second. Just then, the report says that nothing is proposed, and the run that printed it gives the exit code 2. The line numbers in that message are only tested.
-- **Timers.** A timer that's found steady has the process, the descriptor and the period that were read at both looks, and its next tick was at most a period away.
+- **Timers.** A timer that's found steady has the process, the descriptor and the period that were read at every look, and its next tick was at most a period away. Each look that could read its phase found it in step. When to look, and so which watchdogs are caught, is only tested.
 - **Running threads.** A thread that was running at either end of the sample, used CPU time or went to sleep during it isn't called quiet. One that was running at both ends, with no sleep between, is flagged as never sleeping. Each thread in a process's two looks is either measured or listed as unmeasured. Taking those looks for each process is only tested.
 - **Unmeasured time.** The time in an `(unmeasured)` row is the process's, less that of the measured threads, and reaches both limits. Time that does so always gets the row, if a look saw an unmeasured thread or the kernel gives each thread's exact time. Reading those times and collecting them for each process is only tested, and so is that a process whose threads all last gets no row.
 - **Wakeups.** A descriptor goes to one thread at most, of its own process. A thread's timers explain at most one wakeup for each of their whole periods in the sample, and one more each. The rest of its wakeups are unexplained. If none of its timers are in step, they explain just that many, up to its count, and if all are and none drift, their shared ticks count once, and a period that's a multiple of one matched before it adds nothing. Which thread gets a timer, if any does, is only tested, and so is the exact count for a mix, or for timers that drift.

@@ -1,5 +1,6 @@
 // These tests run the real main on a simulated machine, and play the kernel by writing /proc.
 import sim { Sim }
+import tasks
 import server/scenarios { CommandResult, main_host, run_command, start_command, wait, write_file }
 import ./proc_text
 
@@ -79,12 +80,15 @@ fn advance_timers(ms: Int) {
 fn report_with(arguments: Str, update: fn(Int), exit_code: Int = 0) -> Text {
   command = start_command(arguments)
   var now_ms = 0
-  loop {
-    wait(1ms)  // This lets the command finish its look.
-    if command.exit_code() is not none { break }
+  while command.exit_code() is none {
     asleep_ms = Sim.time_to_alarm(0)
-    now_ms += 1 + asleep_ms
-    advance_timers(1 + asleep_ms)
+    if not (0 < asleep_ms < 3_600_000) {
+      _ = tasks.sleep(0s)  // The command is still looking.
+      continue
+    }
+
+    now_ms += asleep_ms
+    advance_timers(asleep_ms)
     update(now_ms)
     wait(1ms * asleep_ms)
   }
@@ -434,6 +438,26 @@ test "any watchdog that's put off twice in its interval is left out, and steady 
 
     expect rows(output, "Timers that were left out") == ["robot[100] fd:3 {set_again}"]
     expect rows(output, "Periodic timers").size == steady.size
+  })
+}
+
+test "a fast timer stays listed if a look only ever finds it as it ticks" with scenarios {
+  with_robot(() => {
+    put_timer(3, 1, 1)
+    unread_at = each(1, 2, 3, 4)
+    var reads = 0
+    output = report_with("robot", _ => {
+      reads += 1
+      put_timer(3, 1, if reads <= 4 { 0 } else { 1 })
+      if reads == unread_at {
+        write_file(
+          "/proc/100/task/100/fdinfo/3",
+          fdinfo(1_000_000, 0).replace("ticks: 0", "ticks: 1"),
+        )
+      }
+    })
+
+    expect rows(output, "Periodic timers") == ["robot[100] fd:3 1ms none at this rate"]
   })
 }
 

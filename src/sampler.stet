@@ -1,5 +1,5 @@
-// Looks at the robot's processes in /proc, sleeps, and looks again. It does nothing in between, so
-// that it adds no wakeups of its own.
+// Looks at the robot's processes in /proc at both ends of the sample, and at their timers four
+// times in between. It sleeps for the rest, so that it adds few wakeups of its own.
 import io
 import tasks
 import ./proc_text
@@ -93,9 +93,11 @@ fn processes_called(name: Str) -> List<Task> {
   found
 }
 
-// A process that has ended stays in /proc until its parent collects it.
-fn has_live_thread(process: Task) -> Bool {
-  ids_in("/proc/{process.id}/task").any(id => read_thread(process, id) is not none)
+// A process that has ended stays in /proc until its parent collects it, but has no live thread. The
+// main thread comes first, as the least likely to end while it's being read.
+fn live_thread(process: Task) -> Size? {
+  if read_thread(process, process.id) is not none { return process.id }
+  ids_in("/proc/{process.id}/task").first_where(id => read_thread(process, id) is not none)
 }
 
 // Finds the processes that the targets name, each once. A target is an id or a name.
@@ -109,7 +111,7 @@ pub fn find_processes(targets: [Text]) -> List<Task> {
       processes_called(target)
     }
 
-    running = processes.filter(has_live_thread)
+    running = processes.filter(process => live_thread(process) is not none)
     if running.is_empty() { fail Problem.no_process(target) }
     for process in running { found[process.id] = process }
   }
@@ -164,6 +166,8 @@ fn pause(length: Duration) {
   if tasks.sleep(length) is not :woke { fail Problem.interrupted }
 }
 
+fn pause_until(micros: Int) { pause(1us * max(micros - Clock.monotonic_micros(), 0)) }
+
 // Returns none if the descriptor is closed, or isn't a timer.
 fn read_timer(fdinfo: Path, fd: Size) -> timers.Reading? {
   from_micros = Clock.monotonic_micros()
@@ -180,7 +184,9 @@ fn read_timers(fdinfo: Path) -> Map<Size, timers.Reading> {
     if wanted.is_empty() { break }
     if round > 0 { pause(reread_delay) }
     for fd in wanted {
-      if read_timer(fdinfo, fd) is some(reading) { readings[fd] = reading }
+      // A timer looks stopped for an instant as it ticks, so that doesn't replace what was read.
+      reading = read_timer(fdinfo, fd) else continue
+      if round == 0 or reading.is_in_use() { readings[fd] = reading }
     }
 
     wanted.retain(fd => readings.get(fd) is some(reading) and reading.has_no_phase())
@@ -189,12 +195,19 @@ fn read_timers(fdinfo: Path) -> Map<Size, timers.Reading> {
   readings
 }
 
-// One look at a process.
-data Look {
-  threads: Map<Size, Reading>,
-  cpu: CpuTimes?,                      // none if the process has gone
-  timers: Map<Size, timers.Reading>?,  // none if this user may not read them
+// One look at a process's timers. It's none if this user may not read them.
+type TimerLook = Map<Size, timers.Reading>?
+
+fn look_at_timers(process: Task) -> TimerLook {
+  // The process's own fdinfo is empty once its main thread has ended, so this asks a live thread.
+  live = live_thread(process) else return Map<Size, timers.Reading>()
+  read_timers("/proc/{process.id}/task/{live}/fdinfo") catch io.Error { reason: :denied, .. } {
+    none
+  }
 }
+
+// One look at all of a process. Its CPU times are none if it has gone.
+data Look { threads: Map<Size, Reading>, cpu: CpuTimes?, timers: TimerLook }
 
 fn look_at(process: Task, end: End) -> Look {
   var readings = Map<Size, Reading>()
@@ -203,16 +216,7 @@ fn look_at(process: Task, end: End) -> Look {
   }
 
   cpu = read_cpu_times(process, readings.values(), end)
-
-  // The process's own fdinfo is empty once its main thread has ended, so this asks a live thread.
-  live = readings.keys().first() else return Look { threads: readings, cpu, timers: Map() }
-  timer_readings: Map<Size, timers.Reading>? = read_timers(
-    "/proc/{process.id}/task/{live}/fdinfo"
-  ) catch io.Error { reason: :denied, .. } {
-    none
-  }
-
-  Look { threads: readings, cpu, timers: timer_readings }
+  Look { threads: readings, cpu, timers: look_at_timers(process) }
 }
 
 spec fn Sample.lists(self, task: Task) -> Bool {
@@ -265,20 +269,19 @@ fn Sample.add_remainder(edit self, process: Task, first: Look, second: Look) {
   }
 }
 
-fn Sample.add_timers(edit self, process: Task, began_micros: Size, first: Look, second: Look) {
-  (some(before), some(after)) = (first.timers, second.timers) else {
+fn Sample.add_timers(edit self, process: Task, began_micros: Size, looks: [TimerLook]) {
+  if looks.any(look => look is none) {
     @hidden.push(process)
     return
   }
 
-  for fd in Set.of(before.keys() + after.keys()) {
-    match timers.behavior(process, fd, began_micros, before.get(fd), after.get(fd)) {
+  for fd in Set.of(looks.filter_map(look => look?.keys()).flat_map(fds => fds)) {
+    readings = looks.map(look => look?.get(fd))
+    match timers.behavior(process, fd, began_micros, readings) {
       :steady(timer) => @timers.push(timer)
       :unsteady(reason) => {
         @unsteady_timers.push(UnsteadyTimer { process, fd, reason })
-        @glimpsed.append(
-          [before.get(fd), after.get(fd)].filter_map(each => each?.timer(process, fd))
-        )
+        @glimpsed.extend(Set.of(readings.filter_map(each => each?.timer(process, fd))).keys())
       }
       :unused => {}
     }
@@ -288,14 +291,24 @@ fn Sample.add_timers(edit self, process: Task, began_micros: Size, first: Look, 
 pub fn take_sample(processes: [Task], length: Window) -> Sample {
   began_micros = Clock.monotonic_micros()
   first_looks = processes.map(process => look_at(process, :first))
-  pause(length)
-  second_looks = processes.map(process => look_at(process, :last))
+  from_micros = Clock.monotonic_micros()
+  first_timers = first_looks.filter_map(look => look.timers?.values()).flat_map(each => each)
+  var looks_between = List<List<TimerLook>>()
+  for moment in timers.moments_to_look(first_timers, from_micros, length) {
+    pause_until(moment)
+    looks_between.push(processes.map(look_at_timers))
+  }
+
+  pause_until(from_micros + length.micros())
+  last_looks = processes.map(process => look_at(process, :last))
 
   var sample = Sample { processes: copy processes }
   for at, process in processes {
-    sample.add_threads(process, first_looks[at], second_looks[at])
-    sample.add_remainder(process, first_looks[at], second_looks[at])
-    sample.add_timers(process, began_micros, first_looks[at], second_looks[at])
+    sample.add_threads(process, first_looks[at], last_looks[at])
+    sample.add_remainder(process, first_looks[at], last_looks[at])
+    between = looks_between.map(looks => looks[at])
+    timer_looks = [first_looks[at].timers] + between + [last_looks[at].timers]
+    sample.add_timers(process, began_micros, timer_looks)
   }
 
   sample

@@ -1,7 +1,13 @@
-// Works out what a timer descriptor did between two looks at it.
+// Works out what a timer descriptor did between the looks at it, and when to look.
+import random
 import ./proc_text { TimerInfo }
-import ./threads { Task }
+import ./threads { Task, Window }
 import ./ticks { Period, Schedule }
+
+// The timers are looked at this many times between the ends of the sample, each time at the best of
+// this many moments.
+const looks_between = 4
+const moments_tried = 100
 
 // A descriptor's state at some moment between two readings of the monotonic clock.
 pub data Reading { info: TimerInfo, from_micros: Size, to_micros: Size }
@@ -28,7 +34,7 @@ pub type Behavior = steady(Timer) | unsteady(Unsteady) | unused
 // no time remaining, and so no phase.
 pub fn Reading.has_no_phase(self) -> Bool { @info.interval > 0 and @info.remaining == 0 }
 
-fn Reading.is_in_use(self) -> Bool { @info.remaining > 0 or @info.has_unread_ticks }
+pub fn Reading.is_in_use(self) -> Bool { @info.remaining > 0 or @info.has_unread_ticks }
 
 // Once a periodic timer has begun to tick, its next tick is never more than a period away.
 fn Reading.is_delayed(self) -> Bool { @info.remaining > @info.interval }
@@ -43,37 +49,73 @@ fn Reading.schedule(self, period: Period, began_micros: Size) -> Schedule? {
   }
 }
 
-// A reading is none if the descriptor wasn't an open timer at that look. Phases are measured from
-// when the sample began, since that's the time from which timers drift.
-pub fn behavior(
-  process: Task,
-  fd: Size,
-  began_micros: Size,
-  first: Reading?,
-  second: Reading?,
-) -> Behavior {
-  // A steady timer is this descriptor's, and had its period and had begun to tick at both looks.
+// Whether a timer that keeps to this reading will then be late in its period. The very end doesn't
+// count, since a look that's held up would miss it.
+fn Reading.is_late_at(self, micros: Int) -> Bool {
+  period = i128(@info.interval)
+  age = (i128(micros - @to_micros) * 1000 - @info.remaining).floor_mod(period)
+  period * 6 <= age * 10 <= period * 9
+}
+
+// Chooses a moment in each quarter of the sample for another look. A watchdog that's put off twice
+// in its interval never gets late in its period. So each moment is one when many timers should be
+// late that weren't at the earlier ones. They're drawn at random, to keep to no timer's beat.
+pub fn moments_to_look(first: [Reading], from_micros: Size, length: Window) -> List<Int> {
+  claim result.size <= 4
+
+  var unchecked = first.filter(reading => reading.info.interval > 0 and reading.info.remaining > 0)
+  var rng = random.new(0), moments = List<Int>()
+  part = length.micros() / looks_between
+  for at in 0..looks_between {
+    tried = List.filled_by(moments_tried, _ => from_micros + at * part + rng.below(part + 1))
+    best = tried.max_by(moment => unchecked.count(reading => reading.is_late_at(moment)))
+      else panic("some moments are tried")
+    unchecked.retain(reading => not reading.is_late_at(best))
+    moments.push(best)
+  }
+
+  moments
+}
+
+// There's a reading for each look, in order. It's none if the descriptor wasn't an open timer then.
+// Phases are measured from when the sample began, since that's the time from which timers drift.
+pub fn behavior(process: Task, fd: Size, began_micros: Size, looks: [Reading?]) -> Behavior {
+  // A steady timer is this descriptor's, and had its period and had begun to tick at every look.
   claim if result is :steady(timer) {
-    timer.process == process and timer.fd == fd and every look in [first, second] {
+    timer.process == process and timer.fd == fd and every look in looks {
       look is some(reading)
         and reading.info.remaining <= reading.info.interval == timer.schedule.period
     }
   }
 
-  in_use = [first, second].filter_map(reading => reading).filter(reading => reading.is_in_use())
-  if in_use.is_empty() { return :unused }
-  if in_use.all(reading => reading.info.interval == 0) { return :unsteady(:one_shot) }
-  [before, after] = in_use else return :unsteady(:changed)
-  if before.info.interval != after.info.interval { return :unsteady(:changed) }
-  if before.is_delayed() and after.is_delayed() { return :unsteady(:delayed) }
-  if before.is_delayed() or after.is_delayed() { return :unsteady(:changed) }
+  // No look found it out of step with the schedule that it's given.
+  claim if result is :steady(timer) {
+    every look in looks {
+      if look?.schedule(timer.schedule.period, began_micros) is some(seen) {
+        seen.is_in_step_with(timer.schedule)
+      }
+    }
+  }
 
+  in_use = looks.filter_map(look => look).filter(reading => reading.is_in_use())
+  (some(before), some(after)) = (in_use.first(), in_use.last()) else return :unused
+  if in_use.all(reading => reading.info.interval == 0) { return :unsteady(:one_shot) }
   period = before.info.interval
+  if not looks.all(
+    look => look is some(seen) and seen.is_in_use() and seen.info.interval == period
+  ) {
+    return :unsteady(:changed)
+  }
+
+  if in_use.all(reading => reading.is_delayed()) { return :unsteady(:delayed) }
+  if in_use.any(reading => reading.is_delayed()) { return :unsteady(:changed) }
+  if before.has_no_phase() and after.has_no_phase() { return :unsteady(:unread) }
+
   schedules = in_use.filter_map(reading => reading.schedule(period, began_micros))
-  sharpest = schedules.min_by(schedule => schedule.blur) else return :unsteady(:unread)
+  sharpest = schedules.min_by(schedule => schedule.blur) else panic("one end has a phase")
 
   // A watchdog that keeps being put off has an interval too, but its phase moves. That isn't seen
-  // if it has moved by whole periods (see NOTES.md).
+  // if it has moved by whole periods at every look (see README.md).
   if not schedules.all(schedule => schedule.is_in_step_with(sharpest)) {
     return :unsteady(:changed)
   }

@@ -13,7 +13,7 @@ fn seen(at_ms: Int, interval_ms: Int, remaining_ms: Int, unread: Bool = false) -
   }
 }
 
-fn between(first: Reading?, second: Reading?) -> Behavior { behavior(robot, 3, 0, first, second) }
+fn between(first: Reading?, second: Reading?) -> Behavior { behavior(robot, 3, 0, [first, second]) }
 
 fn steady(period_ms: Int, phase_ms: Int, has_ticked: Bool = true) -> Behavior {
   schedule = Schedule { period: period_ms * ms, phase: phase_ms * ms }
@@ -28,7 +28,7 @@ test "a timer that keeps its interval and phase is steady" {
 }
 
 test "the phase is measured from when the sample began" {
-  expect behavior(robot, 3, 5_000_000, seen(5002, 30, 5), seen(6000, 30, 27)) == steady(30, 7)
+  expect behavior(robot, 3, 5_000_000, [seen(5002, 30, 5), seen(6000, 30, 27)]) == steady(30, 7)
 }
 
 test "the phase comes from the look that wasn't held up" {
@@ -45,6 +45,27 @@ test "other timers are told apart" {
   second: Reading? = each(none, seen(1000, 30, 0), seen(1000, 40, 7), seen(1000, 30, 20))
   expect between(seen(0, 30, 7), second) == :unsteady(:changed)
   expect between(none, seen(1000, 30, 27)) == :unsteady(:changed)
+}
+
+test "a look in between can show that a timer was set again" {
+  middle: Reading? =
+    each(none, seen(500, 0, 0), seen(500, 40, 17), seen(500, 30, 20), seen(500, 30, 47))
+  expect behavior(robot, 3, 0, [seen(0, 30, 7), middle, seen(1000, 30, 27)]) == :unsteady(:changed)
+}
+
+test "a timer stays steady if a look in between finds it in step, or just after a tick" {
+  middle = each(seen(500, 30, 17), seen(517, 30, 0, unread: true))
+  expect behavior(robot, 3, 0, [seen(0, 30, 7), middle, seen(1000, 30, 27)]) == steady(30, 7)
+}
+
+test "there's a look in each quarter of any sample, whatever the timers are" (
+  first: List<Reading>,
+  length: Window,
+) {
+  moments = moments_to_look(first, 7, length)
+  quarter = length.micros() / 4
+  expect moments.size == 4
+  for at, moment in moments { expect at * quarter <= moment - 7 <= (at + 1) * quarter }
 }
 
 test "the longest interval that Linux keeps doesn't overflow" {
