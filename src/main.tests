@@ -288,13 +288,16 @@ test "the rounding of many threads' time isn't ranked, even on a kernel without 
   with_robot(() => {
     kernel = each("exact", "zeros", "missing")
     unmeasured_ticks = each(0, 100)
-    put_crowd(kernel, sleeps: 1, cpu_micros: 100)
+    put_crowd(kernel, sleeps: 1, cpu_micros: each(0, 100))
     output = report_of("robot --for 3s", () => {
       put_crowd(kernel, sleeps: 31, cpu_micros: 9100)
       put_process_cpu(27 + unmeasured_ticks)
     })
 
     expect output.contains("(unmeasured)") == (unmeasured_ticks > 0)
+    expect kernel != "exact"
+      or unmeasured_ticks == 0
+      or rows(output, "Threads")[0].contains(" 33% ")
   })
 }
 

@@ -139,9 +139,8 @@ fn read_thread(process: Task, id: Size) -> Reading? {
 fn read_exact_cpu(process: Task, readings: [Reading]) -> Map<Size, Duration> {
   var times = Map<Size, Duration>()
   for reading in readings {
-    // A kernel that doesn't keep these numbers may also write zeros.
     schedstat = read_schedstat("/proc/{process.id}/task/{reading.task.id}") else continue
-    if schedstat.cpu > 0s { times[reading.task.id] = schedstat.cpu }
+    times[reading.task.id] = schedstat.cpu
   }
 
   times

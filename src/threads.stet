@@ -110,8 +110,10 @@ pub data CpuTimes { at: MonotonicTime, process: proc_text.Stat, threads: Map<Siz
 // The CPU time that a process used outside its measured threads.
 pub data Remainder { process: Task, window: Window, cpu: Duration }
 
+// A kernel that doesn't keep exact times either has none or writes zeros.
 fn exact_cpu(thread: Thread, before: CpuTimes, after: CpuTimes) -> Duration? {
-  (try after.threads.get(thread.task.id)) - (try before.threads.get(thread.task.id))
+  total = try after.threads.get(thread.task.id)
+  if total == 0s { none } else { total - try before.threads.get(thread.task.id) }
 }
 
 // Returns none if there's too little to rank. `has_unmeasured` says that a look saw such a thread.
