@@ -83,7 +83,7 @@ If some periods aren't whole milliseconds, the tool may go through every tick of
 - Linux doesn't record what woke a thread, so a match is an inference from rates. A `?` marks threads that could be swapped. A timer that explains only part of a thread's wakeups is a guess even without one. A longer sample tells rates apart better.
 - Sleep loops, poll timeouts, POSIX timers and descriptors that are set again for each tick have no interval to read. Their wakeups are listed as unexplained.
 - The tool looks at the timers six times: at both ends of the sample, and once in each quarter. It leaves out a timer that any look shows to have been set again, but one that has moved by whole periods at every look passes for periodic. The four moments are chosen to fall late in the timers' periods, where a watchdog never gets. That catches one that's put off at least twice in its interval, if the sample is four intervals or longer, and has at most four timers. Otherwise it's a matter of chance. Among hundreds of timers, about one in 16 is missed if it's put off twice in its interval, and one in 600 if five times. A sample of another length gives another chance.
-- Linux gives a process's CPU time to within 20 ms, so an `(unmeasured)` row is no finer. It also loses what the measured threads use in the moment between their readings and the process's.
+- Linux gives a process's CPU time to within 20 ms, so an `(unmeasured)` row is no finer. It also loses what the measured threads use in the moment between their readings and the process's. Linux forgets a process that has ended and been collected, so for one of those the row has only the time that it had used at the last look that found it.
 - A timer that has two descriptors, after `dup` or `fork`, looks like two timers. So timers with the same period always get the same proposal, and the strictest of their tolerances holds. That includes the tolerances of descriptors that are left out. It only covers the processes that you sample, and whose descriptors you may read.
 - The estimate covers only the periodic timers, and counts ticks within 50 microseconds as one wakeup. To get that saving, start all the timers, critical ones too, from one moment (`TFD_TIMER_ABSTIME`).
 

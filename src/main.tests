@@ -263,6 +263,28 @@ test "a thread that starts during the sample and spins is ranked as unmeasured" 
   })
 }
 
+test "a process that spins and ends during the sample is ranked by what was last seen of it"
+    with scenarios {
+  with_robot(() => {
+    is_id_reused = each(false, true)
+    var seen_ms = 0
+    output = report_with("robot", now_ms => {
+      if now_ms < 10_000 {
+        seen_ms = now_ms
+        put_process_cpu(now_ms / 10)
+      } else if is_id_reused {
+        put(FakeThread { id: 100, name: "other", started: 900, cpu_ticks: 7 })
+      } else {
+        for file in ["stat", "task/100/stat"] { scenarios.remove_file("/proc/100/{file}") }
+      }
+    })
+
+    [row] = rows(output, "Threads, most") else panic("there should be one row in {output}")
+    share = (F64(seen_ms / 10) / 10.0).to_fixed(0)
+    expect seen_ms >= 7500 and row == "robot[100] (unmeasured) - {share}% BUSY"
+  })
+}
+
 test "unmeasured time needs 5% and 0.1 seconds to be ranked, and over 50% to be busy"
     with scenarios {
   with_robot(() => {

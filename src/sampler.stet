@@ -205,8 +205,13 @@ fn look_at_timers(process: Task) -> TimerLook {
   }
 }
 
-// One look at all of a process. Its CPU times are none if it has gone.
-data Look { threads: Map<Size, Reading>, cpu: CpuTimes?, timers: TimerLook }
+// One look at a process. Its CPU times are none if it has gone.
+data Look { threads: Map<Size, Reading> = Map(), cpu: CpuTimes?, timers: TimerLook }
+
+// A look between the ends leaves out the threads. The CPU time is in case the process doesn't last.
+fn glance_at(process: Task) -> Look {
+  Look { timers: look_at_timers(process), cpu: read_cpu_times(process, [], :last) }
+}
 
 fn look_at(process: Task, end: End) -> Look {
   var readings = Map<Size, Reading>()
@@ -258,9 +263,20 @@ fn Sample.add_threads(edit self, process: Task, first: Look, second: Look) {
 }
 
 // This comes after the process's threads have been added.
-fn Sample.add_remainder(edit self, process: Task, first: Look, second: Look) {
-  (some(before), some(after)) = (first.cpu, second.cpu) else return
-  if after.process.started != before.process.started { return }
+fn Sample.add_remainder(edit self, process: Task, looks: [Look], length: Window) {
+  before = looks[0].cpu else return
+  seen =
+    looks.filter_map(look => look.cpu).filter(cpu => cpu.process.started == before.process.started)
+  latest = seen.last() else panic("the first look saw the process")
+
+  // Linux forgets a process that has ended. What it was last seen to have used stands for the
+  // sample.
+  after = if seen.size == looks.size {
+    latest
+  } else {
+    CpuTimes { ..latest, at: before.at + length }
+  }
+
   measured = @threads.filter(thread => thread.process == process)
   has_unmeasured = @unmeasured.any(thread => thread.process == process)
   if threads.remainder(process, before, after, measured, has_unmeasured) is some(remainder) {
@@ -268,14 +284,14 @@ fn Sample.add_remainder(edit self, process: Task, first: Look, second: Look) {
   }
 }
 
-fn Sample.add_timers(edit self, process: Task, began_micros: Size, looks: [TimerLook]) {
-  if looks.any(look => look is none) {
+fn Sample.add_timers(edit self, process: Task, began_micros: Size, looks: [Look]) {
+  if looks.any(look => look.timers is none) {
     @hidden.push(process)
     return
   }
 
-  for fd in Set.of(looks.filter_map(look => look?.keys()).flat_map(fds => fds)) {
-    readings = looks.map(look => look?.get(fd))
+  for fd in Set.of(looks.filter_map(look => look.timers?.keys()).flat_map(fds => fds)) {
+    readings = looks.map(look => look.timers?.get(fd))
     match timers.behavior(process, fd, began_micros, readings) {
       :steady(timer) => @timers.push(timer)
       :unsteady(reason) => {
@@ -292,10 +308,10 @@ pub fn take_sample(processes: [Task], length: Window) -> Sample {
   first_looks = processes.map(process => look_at(process, :first))
   from_micros = Clock.monotonic_micros()
   first_timers = first_looks.filter_map(look => look.timers?.values()).flat_map(each => each)
-  var looks_between = List<List<TimerLook>>()
+  var looks_between = List<List<Look>>()
   for moment in timers.moments_to_look(first_timers, from_micros, length) {
     pause_until(moment)
-    looks_between.push(processes.map(look_at_timers))
+    looks_between.push(processes.map(glance_at))
   }
 
   pause_until(from_micros + length.micros())
@@ -303,11 +319,10 @@ pub fn take_sample(processes: [Task], length: Window) -> Sample {
 
   var sample = Sample { processes: copy processes }
   for at, process in processes {
+    looks = [first_looks[at]] + looks_between.map(each => each[at]) + [last_looks[at]]
     sample.add_threads(process, first_looks[at], last_looks[at])
-    sample.add_remainder(process, first_looks[at], last_looks[at])
-    between = looks_between.map(looks => looks[at])
-    timer_looks = [first_looks[at].timers] + between + [last_looks[at].timers]
-    sample.add_timers(process, began_micros, timer_looks)
+    sample.add_remainder(process, looks, length)
+    sample.add_timers(process, began_micros, looks)
   }
 
   sample
