@@ -554,6 +554,26 @@ test "timers that start 45 microseconds apart wake the processor at every second
   })
 }
 
+test "thirty staggered timers share the ticks that meet" with scenarios {
+  with_robot(() => {
+    for start_ms in 0..15 {
+      put_timer(start_ms, 20, start_ms + 1)
+      put_timer(15 + start_ms, 21, start_ms + 1)
+    }
+
+    expect estimates(report_of("robot", () => {})) == ["928.57", "95.24", "95.24"]
+  })
+}
+
+test "a tick just before a faster timer's and one just after it aren't one wakeup" with scenarios {
+  with_robot(() => {
+    put_timer_in_nanos(3, 100_000_000, 5_000_000)
+    put_timer_in_nanos(4, 50_000_000, 5_045_000)
+    put_timer_in_nanos(5, 100_000_000, 5_090_000)
+    expect estimates(report_of("robot", () => {})) == ["30.00", "20.00", "20.00"]
+  })
+}
+
 test "each timer gets its tolerance, and a line that matches none is pointed out" with scenarios {
   with_robot(() => {
     put_timer(3, 20, 5)

@@ -5,7 +5,7 @@
 //   NAME:series=MS     runs one thread after another that spins for 20 ms, and rests between them
 //   NAME:sleep=MS      sleeps in a loop, with no timer descriptor
 //   NAME:timers=MS,…   waits for these timers, each started at a different moment
-//   NAME:aligned=MS,…  the same, but in step with all other aligned timers
+//   NAME:aligned=MS,…  the same, but in step with all other aligned timers, or with MS+MS that much later
 //   NAME:twice=MS      waits for a timer that has a second descriptor
 //   NAME:watchdog=MS   waits for a timer, and at each tick puts off another that's five times as slow
 //   NAME:unread=MS     starts a timer, and never reads it
@@ -38,8 +38,9 @@ static struct timespec from_ns(long long ns) {
 static int start_timers(char *periods, int is_aligned, int has_twin) {
   int watcher = epoll_create1(0);
   while (periods) {
-    long long period = atof(strsep(&periods, ",")) * 1e6 + 0.5;
-    long long offset = is_aligned ? 0 : ++timer_count * 2330000LL;
+    char *late;
+    long long period = strtod(strsep(&periods, ","), &late) * 1e6 + 0.5;
+    long long offset = is_aligned ? atof(late) * 1e6 + 0.5 : ++timer_count * 2330000LL;
     struct itimerspec setting = {from_ns(period), from_ns(start_ns + offset % period)};
     int timer = timerfd_create(CLOCK_MONOTONIC, 0);
     if (timerfd_settime(timer, TFD_TIMER_ABSTIME, &setting, NULL) != 0) abort();
