@@ -187,3 +187,58 @@ test "the count for now is within 1% of a count of every tick, for two timers wi
   found = wakeups(schedules, hour)
   expect (found.now - max(count, found.together)).abs() <= count / 100
 }
+
+// Counts wakeups from a list of every tick in the span.
+fn wakeups_of_every_tick(schedules: [Schedule], span: Int) -> Int {
+  var moments = List<Int>()
+  for each in schedules {
+    var moment = each.phase % each.period
+    while moment <= span {
+      if moment > 0 { moments.push(moment) }
+      moment += each.period
+    }
+  }
+
+  var count = 0, woke = -50_001
+  for moment in moments.sorted() {
+    if moment - woke > 50_000 {
+      count += 1
+      woke = moment
+    }
+  }
+
+  count
+}
+
+// Timers with one period, that were started at even steps of microseconds or of milliseconds.
+data Bank { period: BankPeriod, size: BankSize, first_us: u16, step: u8, is_close: Bool, blur: u16 }
+
+type BankPeriod = rate(RobotPeriod) | whole_ms(SmallPeriod) | other(OddPeriod)
+type OddPeriod = Int where 1_000_000 <= it <= 30_000_000_000
+type BankSize = Int where 1 <= it <= 20
+type Banks = List<Bank> where it.size <= 5
+
+fn Bank.schedules(self) -> List<Schedule> {
+  period = match @period {
+    :rate(index) => robot_periods[index]
+    :whole_ms(ms) => ms * millisecond
+    :other(nanos) => nanos
+  }
+
+  step = Int(@step) * if @is_close { 1000 } else { millisecond }
+  List.filled_by(@size, at => Schedule {
+    period,
+    phase: Int(@first_us) * 1000 + at * step,
+    blur: @blur,
+  })
+}
+
+test "the count for now is within 1% of a count of every tick, for any timers and phases" (
+  banks: Banks,
+) {
+  span = 10_000 * millisecond
+  schedules = banks.flat_map(bank => bank.schedules())
+  found = wakeups(schedules, span)
+  count = max(wakeups_of_every_tick(schedules, span), found.together)
+  expect (found.now - count).abs() <= count / 100
+}
