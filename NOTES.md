@@ -2,8 +2,7 @@
 
 ## Open questions about the spec
 - **On a kernel without `schedstat`, should CPU time that may only be rounding be ranked?** There a thread's time is only known to 20 ms, so the rounding of many threads looks like the work of short ones. Rule 8 and "a process whose threads all last never gets this row" can't both be sure then. Taken as: if neither look saw an unmeasured thread, the time has to be more than 20 ms for each thread that ran, and 20 more.
-- **Are three ticks one wakeup, if each is within 50 microseconds of the next but the outer two aren't?** Taken as two: a wakeup handles the 50 microseconds from its first tick. It matters for rates that drift opposite ways, such as 30, 60 and 120 Hz together, where the other reading gives a few percent fewer.
-- **What if timers that drift would share more as they run now than if they were started together?** A 60 Hz timer that's 40 microseconds ahead of a 50 ms one stays with it for the whole hour, and would part after 2,500 seconds from a common start. Phases can hardly be read that finely, so the estimate for now is still never put below the one for starting together.
+- **Should a slow timer's one extra tick count as a saving?** A 7 minute timer ticks 8 times in the hour from a common start, and 8 or 9 times as it runs now. The estimate for now has to be within 1% of that hour's ticks, so it may be 9, and starting together then seems to save one wakeup. Such a difference, of at most one for each timer, is only dropped where it's within the 1%.
 
 ## Rules that must always hold
 1. Every period that I'm told to use is a whole number of milliseconds, within the tolerance that I stated for that timer.
@@ -27,12 +26,13 @@
 - If a process's descriptors may not be read, its threads are still measured, and the report says that its timers were left out.
 - A timer that's unread, has no interval, or was set again during the sample is listed as left out, and isn't matched, changed or estimated. So is one whose next tick is more than a period away at any look, since it hasn't begun to tick. A timer that's stopped at every look isn't listed, and one that's in use at only some is left out. It's unread if it is at both ends of the sample.
 - A timer explains at most one wakeup for each whole period in the sample, and one more, so one stray wakeup for each timer can go unlisted. A timer that's in step with another of its thread's, at a multiple of its period, explains none of its own. A thread may miss a tenth of its timers' ticks and still be matched.
-- Ticks that stay within 50 microseconds of each other are one wakeup, even if their periods don't divide exactly. That goes for the estimates, the proposal and the matching. For timers as they run now, the time that it took to read them is added to the 50.
+- A wakeup handles the 50 microseconds from its first tick. So three ticks are two wakeups if each is within 50 microseconds of the next, but the outer two aren't.
+- Ticks that stay within 50 microseconds of each other are one wakeup, even if their periods don't divide exactly. That goes for the estimates, the proposal and the matching. The matching adds the time that it took to read the timers to the 50, and the estimate for now doesn't.
 - Timers that drift apart during the hour share their ticks until they part. The hour begins with the sample, or when they're started together.
-- The two estimates for starting together also count ticks that meet only in passing, and the one for now takes those to be as many. The matching and the choice of periods count no drifting ticks as shared if the timers part within a minute, or meet at under one in 100 of the slower one's ticks.
-- Beside a timer of 50 microseconds or less, the estimates for starting together count every moment with a tick.
-- The estimate for the timers as they run now may be too high, and so may the saving, if a timer shares ticks with more than ten others that aren't all in step. It may be too low if ticks fall just either side of a faster timer's, since both are taken to share that wakeup. It's never put below the estimate for starting them together.
-- Estimates are counted over an hour, so a timer that's slower than that adds nothing to them.
+- The estimates also count ticks that meet only in passing. The matching and the choice of periods count no drifting ticks as shared if the timers part within a minute, or meet at under one in 100 of the slower one's ticks.
+- Beside a timer of 50 microseconds or less, the estimates for starting together count every moment with a tick, and the one for now may be far off.
+- The estimate for now is never put below the one for starting together, even if timers that drift would share more as they run now.
+- Estimates are counted over an hour, so a timer that's slower than that adds nothing to them, or one wakeup to the one for now.
 - A proposed period may be shorter than the present one, if that lets it share ticks, even with a timer that it drifts against. A timer whose period already fits the proposal is left as it is, even if it could be slower.
 - Timers that have the same period get the same proposal, within the strictest of their tolerances, since they may be descriptors of one timer. If one of them is critical or has no tolerance, none is changed. A descriptor that's left out counts too, if it had that period at any look.
 - A tolerance is measured from the period that the timer has now. After following a proposal, restate it, or the next proposal may move the period further.

@@ -77,7 +77,7 @@ Ticks within 50 microseconds of each other count as one wakeup, so a 100 ms time
 
 A robot that waits for longer can start its timers together again before they part, say every 25 minutes, by setting the others to a coming tick of the critical one (`TFD_TIMER_ABSTIME`). Or it can avoid the drift: do the slow work at every third tick of the fast timer, or give the slow timer an exact multiple of its period, such as 99.999999 ms. The tool itself only proposes whole milliseconds.
 
-If some periods aren't whole milliseconds, the tool may go through every tick of the hour. That takes a second or two for timers that tick 10,000 times a second in all.
+For the timers as they run now, the tool goes through every tick of the hour. If some periods aren't whole milliseconds, it may do so for the other two estimates too. Each takes about half a second for timers that tick 10,000 times a second in all, and longer in proportion.
 
 ## What it can't see
 - Linux doesn't record what woke a thread, so a match is an inference from rates. A `?` marks threads that could be swapped. A timer that explains only part of a thread's wakeups is a guess even without one. A longer sample tells rates apart better.
@@ -85,6 +85,7 @@ If some periods aren't whole milliseconds, the tool may go through every tick of
 - The tool looks at the timers six times: at both ends of the sample, and once in each quarter. It leaves out a timer that any look shows to have been set again, but one that has moved by whole periods at every look passes for periodic. The four moments are chosen to fall late in the timers' periods, where a watchdog never gets. That catches one that's put off at least twice in its interval, if the sample is four intervals or longer, and has at most four timers. Otherwise it's a matter of chance. Among hundreds of timers, about one in 16 is missed if it's put off twice in its interval, and one in 600 if five times. A sample of another length gives another chance.
 - Linux gives a process's CPU time to within 20 ms, so an `(unmeasured)` row is no finer. It also loses what the measured threads use in the moment between their readings and the process's. Linux forgets a process that has ended and been collected, so for one of those the row has only the time that it had used at the last look that found it.
 - A timer that has two descriptors, after `dup` or `fork`, looks like two timers. So timers with the same period always get the same proposal, and the strictest of their tolerances holds. That includes the tolerances of descriptors that are left out. It only covers the processes that you sample, and whose descriptors you may read.
+- A timer's phase is read to within a few microseconds, so two ticks that are very nearly 50 microseconds apart may count as one wakeup or as two. Beside a timer of 50 microseconds or less, the estimates may be far off.
 - The estimate covers only the periodic timers, and counts ticks within 50 microseconds as one wakeup. To get that saving, start all the timers, critical ones too, from one moment (`TFD_TIMER_ABSTIME`).
 
 ## What's proved and what's tested
@@ -97,7 +98,7 @@ Proved, for all inputs:
 - **Running threads.** A thread that was running at either end of the sample, used CPU time or went to sleep during it isn't called quiet. One that was running at both ends, with no sleep between, is flagged as never sleeping. Each thread in a process's two looks is either measured or listed as unmeasured. Taking those looks for each process is only tested.
 - **Unmeasured time.** The time in an `(unmeasured)` row is the process's, less that of the measured threads, and reaches both limits. Time that does so always gets the row, if a look saw an unmeasured thread or the kernel gives each thread's exact time. Reading those times and collecting them for each process is only tested, and so is that a process whose threads all last gets no row.
 - **Wakeups.** A descriptor goes to one thread at most, of its own process. A thread's timers explain at most one wakeup for each of their whole periods in the sample, and one more each. The rest of its wakeups are unexplained. If none of its timers are in step, they explain just that many, up to its count, and if all are and none drift, their shared ticks count once, and a period that's a multiple of one matched before it adds nothing. Which thread gets a timer, if any does, is only tested, and so is the exact count for a mix, or for timers that drift.
-- **Estimates.** The two counts for timers that start together are exactly the wakeups in the first hour, where a wakeup handles the ticks of the next 50 microseconds. If all periods are whole milliseconds, or one is 50 microseconds or less, they're the moments at which a timer ticks. The count for the timers as they run now is at most all their ticks, and equals the count for starting together if they're all in step and none drift. Otherwise its value is only tested, as is telling whether timers with different periods and phases are in step, and whether they drift. Timers in whole milliseconds are proved never to count as drifting.
+- **Estimates.** The two counts for timers that start together are exactly the wakeups in the first hour, where a wakeup handles the ticks of the next 50 microseconds. If all periods are whole milliseconds, or one is 50 microseconds or less, they're the moments at which a timer ticks. The count for the timers as they run now is exactly the wakeups in that hour too, with the phases that they were given, if all are slower than 50 microseconds. The count for starting together takes its place just if that's higher, or is within both 1% and one wakeup for each timer. Beside a faster timer, it's only proved to be at most all their ticks, and to equal the count for starting together if they're all in step and none drift. Working out a phase from a reading is only tested, as is telling whether timers with different periods and phases are in step, and whether they drift. Timers in whole milliseconds are proved never to count as drifting.
 - **The report.** What's printed has a row for every measured thread and for the unmeasured time that was found, with those that never sleep first and the quiet ones last. It has each proposed period beside its own timer, each matched timer beside its thread, and every thread that has unexplained wakeups with their count. The wakeups saved in an hour by the proposal are the count for now less the proposal's. It has a warning if a line names no periodic timer. The rates, the percentages, the TOLERANCE column, the headings, and how a name or a present period is spelled are only tested.
 
 Checked on every run:
@@ -106,6 +107,6 @@ Checked on every run:
 
 Only tested:
 - Reading /proc and the tolerances, and laying out the report, on a simulated machine and on real processes of up to 1,000 threads and 600 timers. For generated robots and tolerances, the printed periods and unexplained wakeups are checked against a separate model.
-- The count for now, against a count of every tick of up to eleven timers with any phases in whole milliseconds, and against a real process that follows a proposal. With more it may be too high (see NOTES.md). Ticks that are microseconds apart are tested for any run of timers with one period, where the count is exact. With mixed periods it may be too low. For timers that drift, it's tested to within 1% for two with any phases, and by examples for more.
+- That the count for now is right for real timers: with known phases, including ticks that are 45 microseconds apart, and for a process that follows a proposal.
 - That sampling a real process wakes none of its threads, and takes no tick from its timer.
 - That the proposal is a good one. For three timers with a few milliseconds of tolerance it's compared with the best of all choices, and so is one timer beside another at 10 to 60 Hz, to within 1%. With many timers the search is a heuristic, and may miss some savings.

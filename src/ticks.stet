@@ -1,6 +1,7 @@
 // The arithmetic of periodic timers. Times are in nanoseconds, as the kernel keeps them.
 part proofs/ticks
 
+import sorted/numbers
 import ./drift
 
 pub type Nanos = Int where it >= 0
@@ -17,6 +18,9 @@ pub const same_moment = 50_000
 
 // The work of telling apart the ticks that staggered timers share may double with each of them.
 const max_staggered = 10
+
+// Ticks are put in order this much of the time at once, so that they fit in the processor's cache.
+const batch = 1_000_000_000
 
 // When a timer ticks: `phase` after the sample began, and every `period` from then on. The phase
 // was measured, and may be off by `blur` either way.
@@ -53,8 +57,23 @@ pub spec fn moments_with_a_tick(periods: [Period], span: Int) -> Int {
   range_list(1, span + 1).count(moment => any_ticks_at(periods, moment))
 }
 
-// When timers that start together wake the processor, found by looking at each moment in 1..=span.
-// A wakeup handles all the ticks of the next 50 microseconds.
+// Whether a timer ticks at this moment, with the phase that it has.
+pub spec fn has_tick_at(schedules: [Schedule], moment: Int) -> Bool {
+  schedules.any(each => (moment - each.phase) % each.period == 0)
+}
+
+// When timers wake the processor, found by looking at each moment in 1..=span. A wakeup handles all
+// the ticks of the next 50 microseconds.
+pub spec fn wakeups_at(schedules: [Schedule], span: Int) -> [Int] {
+  decreases span
+
+  if span <= 0 { return [] }
+  earlier = wakeups_at(schedules, span - 1)
+  is_awake = earlier.last() is some(last) and span - last <= 50_000
+  if has_tick_at(schedules, span) and not is_awake { earlier + [span] } else { earlier }
+}
+
+// The same, for timers that start together.
 pub spec fn wakeup_moments(periods: [Period], span: Int) -> [Int] {
   decreases span
 
@@ -134,40 +153,40 @@ fn may_nearly_meet(periods: [Period]) -> Bool {
   common_step(periods) <= same_moment and periods.all(period => period > same_moment)
 }
 
-data Tick { at: Nanos, period: Period }
-
-fn Tick.is_before(self, other: Tick) -> Bool { @at < other.at }
-
-// Goes through the ticks in order, so it takes time in proportion to their number.
-fn count_tick_by_tick(periods: [Period], span: Nanos) -> Int {
-  claim result == wakeup_moments(periods, span).size
-
-  var next = Heap.of(periods.map(period => Tick { at: period, period }), Tick.is_before)
-  var count = 0, awake_until = 0
-  spec var done = 0
-  while next.peek() is some(tick) and tick.at <= span {
-    // The count is right up to the moment `done`, and the heap has each timer's next tick.
-    invariant 0 <= done <= span and done <= awake_until
-    invariant count == wakeup_moments(periods, done).size
-    invariant awake_until
-      == if wakeup_moments(periods, done).last() is some(last) { last + 50_000 } else { 0 }
-    invariant is_heap(next.items(), Tick.is_before)
-    invariant every each in next.items() { periods.has(each.period) and is_next(each, done) }
-    invariant every period in periods {
-      any each in next.items() { each.period == period }
+// Lists the ticks that come up to `length` after `start`, in order, by how long after it they come.
+fn ticks_after(schedules: [Schedule], start: Nanos, length: u32) -> List<u32> {
+  var ticks = List<u32>()
+  for each in schedules {
+    var at = each.period - (start - each.phase).floor_mod(each.period)
+    if at > length { continue }
+    ticks.push(u32(at))
+    while each.period <= length - at {
+      at += each.period
+      ticks.push(u32(at))
     }
-
-    proof if tick.at > done { no_wakeup_before(periods, next.items(), done, tick.at - 1) }
-    spec done = tick.at
-    if tick.at > awake_until {
-      count += 1
-      awake_until = tick.at + same_moment
-    }
-
-    next.replace_first(Tick { ..tick, at: tick.at + tick.period }, Tick.is_before)
   }
 
-  proof no_wakeup_before(periods, next.items(), done, span)
+  numbers.sort_u32s(edit ticks)
+  ticks
+}
+
+// Goes through the ticks in order, so it takes time in proportion to their number.
+fn count_tick_by_tick(schedules: [Schedule], span: Nanos) -> Int {
+  claim result == wakeups_at(schedules, span).size
+
+  var count = 0, awake_until = 0, done = 0
+  while done < span {
+    length = u32(min(batch, span - done))
+    for at in ticks_after(schedules, done, length) {
+      if done + at > awake_until {
+        count += 1
+        awake_until = done + at + same_moment
+      }
+    }
+
+    done += length
+  }
+
   count
 }
 
@@ -193,7 +212,7 @@ pub fn wakeups_from_one_start(periods: [Period], span: Nanos) -> Int {
   }
 
   proof same_wakeups(periods, beats, span)
-  count_tick_by_tick(beats, span)
+  count_tick_by_tick(beats.map(period => Schedule { period }), span)
 }
 
 // Counts the ticks that a timer shares with none of the others, which are each in step with it.
@@ -272,7 +291,8 @@ pub fn Schedule.wakeups_added_to(self, others: [Schedule], span: Nanos) -> Int {
   total
 }
 
-// Estimates the wakeups that timers cause with the phases that they have.
+// Estimates the wakeups that timers cause with the phases that they have. It's only for use beside
+// a timer so fast that the processor never rests, whose ticks are too many to go through.
 fn wakeups_as_phased(schedules: [Schedule], span: Nanos) -> Int {
   claim result <= schedules.sum(each => span / each.period)
   claim if keep_in_step(schedules) { result == moments_together(schedules, span) }
@@ -304,24 +324,31 @@ pub fn wakeups(schedules: [Schedule], span: Nanos) -> Wakeups {
     result.together == moments_together(schedules, span)
   }
 
-  claim result.together <= result.now <= schedules.sum(each => span / each.period)
-  claim if keep_in_step(schedules) { result.now == result.together }
+  claim result.together <= result.now
 
-  periods = schedules.map(schedule => schedule.period)
-  together = wakeups_from_one_start(periods, span)
-  var total = wakeups_as_phased(schedules, span)
-
-  // The estimate misses the ticks of timers that only drift past each other. Those meet about as
-  // often whatever their phases, so starting together mustn't get the credit.
-  if may_nearly_meet(periods) {
-    total -= max(wakeups_as_phased(periods.map(period => Schedule { period }), span) - together, 0)
+  // The count for now is that of every tick, or else that for starting together, if that's more or
+  // is within both 1% and a tick for each timer.
+  claim if schedules.all(each => each.period > 50_000) {
+    count = wakeups_at(schedules, span).size
+    gain = count - result.together
+    result.now
+      == if gain <= schedules.size and gain * 100 <= count { result.together } else { count }
+  } else {
+    result.now <= schedules.sum(each => span / each.period)
+      and if keep_in_step(schedules) { result.now == result.together }
   }
 
-  proof at_most_all_ticks(schedules, span)
+  together = wakeups_from_one_start(schedules.map(schedule => schedule.period), span)
+  if schedules.any(schedule => schedule.period <= same_moment) {
+    proof at_most_all_ticks(schedules, span)
+    return Wakeups { now: max(wakeups_as_phased(schedules, span), together), together }
+  }
 
-  // In the long run, no phases give fewer wakeups than starting together (Rogers' theorem). The
-  // total only falls below that by rounding, or by ticks that nearly meet.
-  Wakeups { now: max(total, together), together }
+  // A timer may tick once more or less, depending on where the span begins, and that's no saving.
+  // The count may also be lower than `together`, if timers that drift stay close for longer.
+  count = count_tick_by_tick(schedules, span)
+  is_saving = count - together > min(schedules.size, count / 100)
+  Wakeups { now: if is_saving { count } else { together }, together }
 }
 
 pub fn period_text(period: Period) -> Text {

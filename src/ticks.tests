@@ -67,9 +67,11 @@ test "only timers that are in step share wakeups" {
 
 test "starting timers together never adds wakeups" (timers: List<(SmallPeriod, SmallSpan)>) {
   schedules = timers.map(((period_ms, phase_us)) => schedule(period_ms * 1000, phase_us * 20))
-  together = wakeups_together(schedules.map(each => each.period), hour)
-  expect together <= wakeups(schedules, hour).now <= schedules.sum(each => hour / each.period)
-  expect wakeups(schedules.map(each => Schedule { period: each.period }), hour).now == together
+  minute = hour / 60
+  together = wakeups_together(schedules.map(each => each.period), minute)
+  all_ticks = schedules.sum(each => minute.ceil_div(each.period))
+  expect together <= wakeups(schedules, minute).now <= all_ticks
+  expect wakeups(schedules.map(each => Schedule { period: each.period }), minute).now == together
 }
 
 test "a tick is shared whichever of two staggered timers it meets" {
@@ -99,21 +101,28 @@ fn moments_in_cycle(timers: [Phased]) -> Int {
 }
 
 test "wakeups are the moments at which any timer ticks, whatever its phase" (timers: List<Phased>) {
-  estimate = wakeups(schedules_in_cycle(timers), cycle_ms * millisecond).now
+  estimate = wakeups(schedules_in_cycle(timers), 100 * cycle_ms * millisecond).now
   moments = moments_in_cycle(timers)
-  expect if timers.size <= 11 { estimate == moments } else { estimate >= moments }
+  expect estimate == 100 * moments
 
   // Rule 5 relies on this, and here no estimate is involved.
   expect moments_in_cycle(timers.map(((index, _)) => (index, u8(0)))) <= moments
 }
 
-test "eleven staggered timers are counted exactly, and twelve may be counted too high" {
+test "any number of staggered timers is counted exactly" {
   // The 21 ms timer meets each 20 ms timer once in 20 ticks.
-  for count in [10, 11] {
-    staggered = List.filled_by(count, at => schedule(20_000, at * 1000)) + [schedule(21_000, 0)]
-    shared = if count == 10 { 10 } else { 1 }
-    expect wakeups(staggered, 420 * millisecond).now == count * 21 + 20 - shared
-  }
+  count = each(1..=20)
+  staggered = List.filled_by(count, at => schedule(20_000, at * 1000)) + [schedule(21_000, 0)]
+  expect wakeups(staggered, 420 * millisecond).now == count * 21 + 20 - count
+}
+
+test "where the hour begins gives no saving to timers that are in step" (phase_us: u16) {
+  found = wakeups([schedule(37_000, phase_us), schedule(20_000, phase_us)], hour)
+  expect found.now == found.together
+}
+
+test "beside a timer of 50 microseconds, the count for now is only estimated" {
+  expect wakeups([schedule(50, 0), schedule(1000, 20)], hour).now == 20_000 * 3600
 }
 
 type LateMicros = Int where 0 <= it <= 400
@@ -129,7 +138,8 @@ test "a wakeup handles 50 microseconds of a run of ticks, in whatever order the 
     }
   }
 
-  expect wakeups(late_us.map(late => schedule(100_000, late)), hour).now == count * 36_000
+  // The run starts a millisecond in, so that the ends of the hour don't cut it in two.
+  expect wakeups(late_us.map(late => schedule(100_000, 1000 + late)), hour).now == count * 36_000
 }
 
 const hz_30 = 33_333_333

@@ -150,24 +150,6 @@ proof fn adds_at_most_its_ticks(period: Period, others: [Period], span: Nanos) {
   if span > 0 { adds_at_most_its_ticks(period, others, span - 1) }
 }
 
-// Whether this is its timer's first tick that isn't yet counted, when the count has reached `done`.
-spec fn is_next(tick: Tick, done: Int) -> Bool {
-  tick.at >= 1 and tick.at % tick.period == 0 and tick.at - tick.period <= done <= tick.at
-}
-
-proof fn no_wakeup_before(periods: [Period], next: [Tick], done: Int, until: Int) {
-  require 0 <= done <= until
-  require every tick in next { is_next(tick, done) and until < tick.at }
-  require every period in periods {
-    any tick in next { tick.period == period }
-  }
-
-  decreases until
-  claim wakeup_moments(periods, until) == wakeup_moments(periods, done)
-
-  if done < until { no_wakeup_before(periods, next, done, until - 1) }
-}
-
 proof fn at_most_a_wakeup_each(periods: [Period], span: Nanos) {
   decreases span
   claim wakeup_moments(periods, span).size <= moments_with_a_tick(periods, span)
