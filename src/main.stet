@@ -59,6 +59,8 @@ fn main() -> u8 {
     any read_rules(_) returned stated { given == stated }
   }
 
+  claim every run(_, _) returned exit_code { result == exit_code }
+
   options = cli.read<Options>("wakes") catch e { return cli.report(e) }
   rules = read_rules(options) catch e {
     return match e {

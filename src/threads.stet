@@ -141,10 +141,10 @@ pub fn remainder(
   }
 
   window = after.at - before.at
-  measured_micros =
-    measured.sum(thread => (exact_cpu(thread, before, after) else thread.cpu).micros())
-  cpu = after.process.cpu - before.process.cpu - 1us * measured_micros
-  if cpu < 100ms or cpu * 20 < window { return none }
+  micros = (after.process.cpu - before.process.cpu).micros()
+    - measured.sum(thread => (exact_cpu(thread, before, after) else thread.cpu).micros())
+  if micros < max(100_000, window.micros().ceil_div(20)) { return none }
+  cpu = Duration.checked_from_micros(micros) else panic("no sample has that much CPU time")
 
   rounded = measured.count(thread => {
     thread.activity is not :quiet and exact_cpu(thread, before, after) is none
@@ -160,7 +160,7 @@ pub type Entry = measured(Thread) | unmeasured(Remainder)
 pub fn Entry.activity(self) -> Activity {
   match self {
     :measured(thread) => thread.activity
-    :unmeasured(rest) => if rest.cpu * 2 > rest.window { :busy } else { :wakes }
+    :unmeasured(rest) => if rest.cpu > rest.window / 2 { :busy } else { :wakes }
   }
 }
 

@@ -58,8 +58,12 @@ pub spec fn moments_with_a_tick(periods: [Period], span: Int) -> Int {
 }
 
 // Whether a timer ticks at this moment, with the phase that it has.
+pub spec fn ticks_at(schedule: Schedule, moment: Int) -> Bool {
+  (moment - schedule.phase) % schedule.period == 0
+}
+
 pub spec fn has_tick_at(schedules: [Schedule], moment: Int) -> Bool {
-  schedules.any(each => (moment - each.phase) % each.period == 0)
+  schedules.any(each => ticks_at(each, moment))
 }
 
 // When timers wake the processor, found by looking at each moment in 1..=span. A wakeup handles all
@@ -153,17 +157,45 @@ fn may_nearly_meet(periods: [Period]) -> Bool {
   common_step(periods) <= same_moment and periods.all(period => period > same_moment)
 }
 
-// Lists the ticks that come up to `length` after `start`, in order, by how long after it they come.
-fn ticks_after(schedules: [Schedule], start: Nanos, length: u32) -> List<u32> {
-  var ticks = List<u32>()
-  for each in schedules {
-    var at = each.period - (start - each.phase).floor_mod(each.period)
-    if at > length { continue }
-    ticks.push(u32(at))
-    while each.period <= length - at {
-      at += each.period
-      ticks.push(u32(at))
+// Lists a timer's ticks that come up to `length` after `start`, by how long after it they come.
+fn Schedule.add_ticks(self, edit ticks: List<u32>, start: Nanos, length: u32) {
+  claim every at: u32 {
+    ticks.has(at) == ((old ticks).has(at) or (1 <= at <= length and ticks_at(self, start + at)))
+  }
+
+  var next = @period - (start - @phase).floor_mod(@period)
+  proof first_tick(self, start, next)
+  if next > length { return }
+  loop {
+    invariant 1 <= next <= length and ticks_at(self, start + next)
+    invariant every at: u32 {
+      ticks.has(at) == ((old ticks).has(at) or (1 <= at < next and ticks_at(self, start + at)))
     }
+
+    proof next_tick(self, start, next)
+    ticks.push(u32(next))
+    if @period > length - next { return }
+    next += @period
+  }
+}
+
+// The same for all the timers, in order.
+fn ticks_after(schedules: [Schedule], start: Nanos, length: u32) -> List<u32> {
+  claim every at: u32 {
+    result.has(at) == (1 <= at <= length and has_tick_at(schedules, start + at))
+  }
+
+  claim every later in 0..result.size {
+    every earlier in 0..later { result[earlier] <= result[later] }
+  }
+
+  var ticks = List<u32>()
+  for done, schedule in schedules {
+    invariant every at: u32 {
+      ticks.has(at) == (1 <= at <= length and has_tick_at(schedules[..done], start + at))
+    }
+
+    schedule.add_ticks(edit ticks, start, length)
   }
 
   numbers.sort_u32s(edit ticks)
@@ -174,17 +206,30 @@ fn ticks_after(schedules: [Schedule], start: Nanos, length: u32) -> List<u32> {
 fn count_tick_by_tick(schedules: [Schedule], span: Nanos) -> Int {
   claim result == wakeups_at(schedules, span).size
 
-  var count = 0, awake_until = 0, done = 0
-  while done < span {
-    length = u32(min(batch, span - done))
-    for at in ticks_after(schedules, done, length) {
-      if done + at > awake_until {
+  var count = 0, awake_until = 0, start = 0
+  while start < span {
+    invariant 0 <= start <= span and is_counted(schedules, start, count, awake_until)
+
+    length = u32(min(batch, span - start))
+    ticks = ticks_after(schedules, start, length)
+    spec var done = 0
+    for index, at in ticks {
+      // The count is right up to the last tick that was taken.
+      invariant done == if index == 0 { 0 } else { Int(ticks[index - 1]) }
+      invariant 0 <= done <= length and is_counted(schedules, start + done, count, awake_until)
+      invariant index == 0 or start + done <= awake_until
+
+      prove ticks.has(at)
+      proof if at > done { no_wakeup_between(schedules, ticks, start, done, at - 1) }
+      spec done = Int(at)
+      if start + at > awake_until {
         count += 1
-        awake_until = done + at + same_moment
+        awake_until = start + at + same_moment
       }
     }
 
-    done += length
+    proof no_wakeup_between(schedules, ticks, start, done, length)
+    start += length
   }
 
   count
@@ -212,7 +257,9 @@ pub fn wakeups_from_one_start(periods: [Period], span: Nanos) -> Int {
   }
 
   proof same_wakeups(periods, beats, span)
-  count_tick_by_tick(beats.map(period => Schedule { period }), span)
+  schedules = beats.map(period => Schedule { period })
+  proof started_together(beats, schedules, span)
+  count_tick_by_tick(schedules, span)
 }
 
 // Counts the ticks that a timer shares with none of the others, which are each in step with it.
