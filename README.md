@@ -77,7 +77,7 @@ Ticks within 50 microseconds of each other count as one wakeup, so a 100 ms time
 
 A robot that waits for longer can start its timers together again before they part, say every 25 minutes, by setting the others to a coming tick of the critical one (`TFD_TIMER_ABSTIME`). Or it can avoid the drift: do the slow work at every third tick of the fast timer, or give the slow timer an exact multiple of its period, such as 99.999999 ms. The tool itself only proposes whole milliseconds.
 
-For the timers as they run now, the tool goes through every tick of the hour. If some periods aren't whole milliseconds, it may do so for the other two estimates too. Each takes about half a second for timers that tick 10,000 times a second in all, and longer in proportion.
+For the timers as they run now, the tool goes through every tick of the hour. If some periods aren't whole milliseconds, it may do so for the other two estimates too. Each takes about half a second for timers that tick 10,000 times a second in all, and longer in proportion. Matching grows with the square of a thread's timers. It's under a second for 1,000, but takes about nine for 5,000 on one thread, if their periods all differ and aren't whole milliseconds.
 
 ## What it can't see
 - Linux doesn't record what woke a thread, so a match is an inference from rates. A `?` marks threads that could be swapped. A timer that explains only part of a thread's wakeups is a guess even without one. A longer sample tells rates apart better.
@@ -93,7 +93,7 @@ The proofs run from the parsed tolerances and the parsed readings of /proc to th
 
 Proved, for all inputs:
 - **Tolerances.** Each new period is a whole number of milliseconds, within the tolerance of every line that names its timer. A timer that a line calls critical, or that no line names, isn't changed. A line names just the timers that its process and timer words describe, with a long name cut as Linux cuts it. Timers with the same period get the same answer, so all of this holds for a second descriptor too. It also holds for the descriptors that were left out, though collecting those is only tested.
-- **Critical lines.** While a `critical` line names no timer in the sample, periodic or left out, no period is changed and the third estimate equals the second. Just then, the report says that nothing is proposed, and the run that printed it gives the exit code 2. The line numbers in that message are only tested.
+- **Critical lines.** While a `critical` line names no timer in the sample, periodic or left out, no period is changed and the third estimate equals the second. Just then, the report says that nothing is proposed, and the exit code after it is 2. The line numbers in that message are only tested.
 - **Timers.** A timer that's found steady has the process, the descriptor and the period that were read at every look, and its next tick was at most a period away. Each look that could read its phase found it in step. When to look, and so which watchdogs are caught, is only tested.
 - **Running threads.** A thread that was running at either end of the sample, used CPU time or went to sleep during it isn't called quiet. One that was running at both ends, with no sleep between, is flagged as never sleeping. Each thread in a process's two looks is either measured or listed as unmeasured. Taking those looks for each process is only tested.
 - **Unmeasured time.** The time in an `(unmeasured)` row is the process's, less that of the measured threads, and reaches both limits. Time that does so always gets the row, if a look saw an unmeasured thread or the kernel gives each thread's exact time. Reading those times and collecting them for each process is only tested, and so is that a process whose threads all last gets no row.
@@ -106,7 +106,7 @@ Checked on every run:
 - The program can't write files, run programs or use the network. package.stet sets that limit.
 
 Only tested:
-- Reading /proc and the tolerances, and laying out the report, on a simulated machine and on real processes of up to 1,000 threads and 600 timers. For generated robots and tolerances, the printed periods and unexplained wakeups are checked against a separate model.
+- Reading /proc and the tolerances, and laying out the report, on a simulated machine and on real processes of about 1,000 threads and as many timers. For generated robots and tolerances, the printed periods and unexplained wakeups are checked against a separate model.
 - That the count for now is right for real timers: with known phases, including ticks that are 45 microseconds apart, and for a process that follows a proposal.
 - That sampling a real process wakes none of its threads, and takes no tick from its timer.
 - That the proposal is a good one. For three timers with a few milliseconds of tolerance it's compared with the best of all choices, and so is one timer beside another at 10 to 60 Hz, to within 1%. With many timers the search is a heuristic, and may miss some savings.

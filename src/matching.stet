@@ -107,15 +107,22 @@ fn Match.expected_with(self, timer: Timer) -> Expected? {
 
   // A run of close ticks may keep a thread awake to its end, or wake it for each of the leaders.
   span = @thread.window.micros() * 1000
-  least_added = timer.schedule.wakeups_added_to(@timers.map(other => other.schedule), span)
-  most_added = timer.schedule.wakeups_added_to(@leaders, span) + 1
-  Expected { least: @expected.least + least_added, most: @expected.most + most_added }
+  schedules = @timers.map(other => other.schedule)
+  added = timer.schedule.wakeups_added_to(@leaders, span)
+
+  // With thousands of timers, these counts take most of the report's time, so none is made twice.
+  least_added = if schedules == @leaders {
+    added
+  } else {
+    timer.schedule.wakeups_added_to(schedules, span)
+  }
+
+  Expected { least: @expected.least + least_added, most: @expected.most + added + 1 }
 }
 
-fn Match.add(edit self, timer: Timer) {
+fn Match.add(edit self, timer: Timer, expected: Expected) {
+  proved require @expected_with(timer) == expected
   claim @thread == old @thread and @timers == old @timers + [timer]
-
-  expected = @expected_with(timer) else panic("only a timer that may wake this thread is added")
 
   // The count was made against the leaders, and the claims are about all the timers.
   proof ticks.leaders_stand_for_all(
@@ -185,7 +192,13 @@ fn give_to_best(
       if best is not some((best_score, _)) or score < best_score { best = (score, at) }
     }
 
-    if best is some((_, at)) { matches[at].add(timer) } else { left.push(timer) }
+    if best is some((_, at)) {
+      expected =
+        matches[at].expected_with(timer) else panic("a timer that fits may wake the thread")
+      matches[at].add(timer, expected)
+    } else {
+      left.push(timer)
+    }
   }
 
   left
@@ -207,7 +220,7 @@ fn Match.take_group(edit self, edit timers: List<Timer>) {
     expected = trial.expected_with(timer) else continue
     if trial.expected.gap(@thread) == 0 { break }
     if trial.expected.least < expected.least <= @thread.wakeups + margin(@thread) {
-      trial.add(timer)
+      trial.add(timer, expected)
     }
   }
 
