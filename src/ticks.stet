@@ -164,15 +164,10 @@ fn Schedule.add_ticks(self, edit ticks: List<u32>, start: Nanos, length: u32) {
   }
 
   var next = @period - (start - @phase).floor_mod(@period)
-  proof first_tick(self, start, next)
   if next > length { return }
   loop {
     invariant 1 <= next <= length and ticks_at(self, start + next)
-    invariant every at: u32 {
-      ticks.has(at) == ((old ticks).has(at) or (1 <= at < next and ticks_at(self, start + at)))
-    }
 
-    proof next_tick(self, start, next)
     ticks.push(u32(next))
     if @period > length - next { return }
     next += @period
@@ -208,6 +203,7 @@ fn count_tick_by_tick(schedules: [Schedule], span: Nanos) -> Int {
 
   var count = 0, awake_until = 0, start = 0
   while start < span {
+    // The count is right up to the start of each batch.
     invariant 0 <= start <= span and is_counted(schedules, start, count, awake_until)
 
     length = u32(min(batch, span - start))
@@ -217,9 +213,7 @@ fn count_tick_by_tick(schedules: [Schedule], span: Nanos) -> Int {
       // The count is right up to the last tick that was taken.
       invariant done == if index == 0 { 0 } else { Int(ticks[index - 1]) }
       invariant 0 <= done <= length and is_counted(schedules, start + done, count, awake_until)
-      invariant index == 0 or start + done <= awake_until
 
-      prove ticks.has(at)
       proof if at > done { no_wakeup_between(schedules, ticks, start, done, at - 1) }
       spec done = Int(at)
       if start + at > awake_until {

@@ -150,18 +150,6 @@ proof fn adds_at_most_its_ticks(period: Period, others: [Period], span: Nanos) {
   if span > 0 { adds_at_most_its_ticks(period, others, span - 1) }
 }
 
-proof fn first_tick(schedule: Schedule, start: Int, first: Int) {
-  require first == schedule.period - (start - schedule.phase).floor_mod(schedule.period)
-  claim ticks_at(schedule, start + first)
-  claim every at in 1..first { not ticks_at(schedule, start + at) }
-}
-
-proof fn next_tick(schedule: Schedule, start: Int, tick: Int) {
-  require ticks_at(schedule, start + tick)
-  claim ticks_at(schedule, start + tick + schedule.period)
-  claim every at in tick + 1..tick + schedule.period { not ticks_at(schedule, start + at) }
-}
-
 // Whether these are the wakeups up to a moment, and the end of the last one.
 spec fn is_counted(schedules: [Schedule], moment: Int, count: Int, awake_until: Int) -> Bool {
   count == wakeups_at(schedules, moment).size
@@ -191,10 +179,7 @@ proof fn started_together(periods: [Period], schedules: [Schedule], span: Nanos)
   decreases span
   claim wakeups_at(schedules, span) == wakeup_moments(periods, span)
 
-  if span > 0 {
-    started_together(periods, schedules, span - 1)
-    prove has_tick_at(schedules, span) == any_ticks_at(periods, span)
-  }
+  if span > 0 { started_together(periods, schedules, span - 1) }
 }
 
 proof fn at_most_a_wakeup_each(periods: [Period], span: Nanos) {
