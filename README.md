@@ -94,9 +94,9 @@ The proofs run from the parsed tolerances and the parsed readings of /proc to th
 Proved, for all inputs:
 - **Tolerances.** Each new period is a whole number of milliseconds, within the tolerance of every line that names its timer. A timer that a line calls critical, or that no line names, isn't changed. A line names just the timers that its process and timer words describe, with a long name cut as Linux cuts it. Timers with the same period get the same answer, so all of this holds for a second descriptor too. It also holds for the descriptors that were left out, though collecting those is only tested.
 - **Critical lines.** While a `critical` line names no timer in the sample, periodic or left out, no period is changed and the third estimate equals the second. Just then, the report says that nothing is proposed, and the exit code after it is 2. The line numbers in that message are only tested.
-- **Timers.** A timer that's found steady has the process, the descriptor and the period that were read at every look, and its next tick was at most a period away. Each look that could read its phase found it in step. When to look, and so which watchdogs are caught, is only tested.
+- **Timers.** A timer that's found steady has the process, the descriptor and the period that were read at every look, and its next tick was at most a period away. Each look that could read its phase found it in step, though working out those phases is only tested. When to look, and so which watchdogs are caught, is only tested.
 - **Running threads.** A thread that was running at either end of the sample, used CPU time or went to sleep during it isn't called quiet. One that was running at both ends, with no sleep between, is flagged as never sleeping. Each thread in a process's two looks is either measured or listed as unmeasured. Taking those looks for each process is only tested.
-- **Unmeasured time.** The time in an `(unmeasured)` row is the process's, less that of the measured threads, and reaches both limits. Time that does so always gets the row, if a look saw an unmeasured thread or the kernel gives each thread's exact time. Reading those times and collecting them for each process is only tested, and so is that a process whose threads all last gets no row.
+- **Unmeasured time.** The time in an `(unmeasured)` row is the process's, less that of the measured threads, and reaches both limits. Time that does so always gets the row, if a look saw an unmeasured thread or each measured thread's exact time was read. Reading those times and collecting them for each process is only tested, and so is that a process whose threads all last gets no row.
 - **Wakeups.** A descriptor goes to one thread at most, of its own process. A thread's timers explain at most one wakeup for each of their whole periods in the sample, and one more each. The rest of its wakeups are unexplained. If none of its timers are in step, they explain just that many, up to its count, and if all are and none drift, their shared ticks count once, and a period that's a multiple of one matched before it adds nothing. Which thread gets a timer, if any does, is only tested, and so is the exact count for a mix, or for timers that drift.
 - **Estimates.** The two counts for timers that start together are exactly the wakeups in the first hour, where a wakeup handles the ticks of the next 50 microseconds. If all periods are whole milliseconds, or one is 50 microseconds or less, they're the moments at which a timer ticks. The count for the timers as they run now is exactly the wakeups in that hour too, with the phases that they were given, if all are slower than 50 microseconds. The count for starting together takes its place just if that's higher, or is within both 1% and one wakeup for each timer. Beside a faster timer, it's only proved to be at most all their ticks, and to equal the count for starting together if they're all in step and none drift. Working out a phase from a reading is only tested, as is telling whether timers with different periods and phases are in step, and whether they drift. Timers in whole milliseconds are proved never to count as drifting.
 - **The report.** What's printed has a row for every measured thread and for the unmeasured time that was found, with those that never sleep first and the quiet ones last. It has each proposed period beside its own timer, each matched timer beside its thread, and every thread that has unexplained wakeups with their count. The wakeups saved in an hour by the proposal are the count for now less the proposal's. It has a warning if a line names no periodic timer. The rates, the percentages, the TOLERANCE column, the headings, and how a name or a present period is spelled are only tested.

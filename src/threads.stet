@@ -112,6 +112,11 @@ pub data Remainder { process: Task, window: Window, cpu: Duration }
 
 // A kernel that doesn't keep exact times either has none or writes zeros.
 fn exact_cpu(thread: Thread, before: CpuTimes, after: CpuTimes) -> Duration? {
+  claim match (before.threads.get(thread.task.id), after.threads.get(thread.task.id)) {
+    (some(start), some(end)) if end != 0s => result == end - start
+    else => result is none
+  }
+
   total = try after.threads.get(thread.task.id)
   if total == 0s { none } else { total - try before.threads.get(thread.task.id) }
 }
