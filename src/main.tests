@@ -544,6 +544,30 @@ test "the estimate counts ticks at the same moment once" with scenarios {
   })
 }
 
+fn not_included(rate: Str) -> Text {
+  "\nNot included: {rate} wakeups a second that no timer explains.\n"
+}
+
+test "the wakeups that the estimates leave out are added up below them" with scenarios {
+  with_robot(() => {
+    (has_timer, has_others) = (each(false, true), each(false, true))
+    if has_timer { put_timer(3, 20, 5) }
+    put(FakeThread { id: 101, name: "mic" })
+    put(FakeThread { process: 200, id: 200, name: "radio" })
+    output = report_of("robot radio --for 3s", () => {
+      put(FakeThread { id: 101, name: "mic", sleeps: 150 })
+      if has_others {
+        put(FakeThread { id: 100, name: "robot", sleeps: 1 })
+        put(FakeThread { process: 200, id: 200, name: "radio", sleeps: 43 })
+      }
+    })
+
+    // The rates are added before they're rounded, and with no timer there are no estimates.
+    expect output.ends_with("0%\n" + not_included("14.67")) == (has_timer and has_others)
+    expect output.contains("Not included") == (has_timer and has_others)
+  })
+}
+
 test "timers that start 45 microseconds apart wake the processor at every second one"
     with scenarios {
   with_robot(() => {

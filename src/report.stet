@@ -291,6 +291,14 @@ fn estimate_table(estimate: Estimate) -> Table {
   }
 }
 
+fn not_included_note(estimate: Estimate, matches: [Match]) -> Text {
+  claim result.is_empty() == (estimate.now == 0 or matches.all(found => found.unexplained() == 0))
+
+  if estimate.now == 0 or matches.all(found => found.unexplained() == 0) { return "" }
+  rate = matches.sum(found => F64(found.unexplained()) / found.thread.window.float_seconds())
+  "\nNot included: {rate.to_fixed(2)} wakeups a second that no timer explains.\n"
+}
+
 pub fn text(sample: Sample, length: Window, rules: [Rule]) -> Text {
   // The report has each table that a rule relies on, made from the whole sample and all the lines.
   claim result.contains(threads_table(sample).text())
@@ -322,6 +330,7 @@ pub fn text(sample: Sample, length: Window, rules: [Rule]) -> Text {
     + no_proposal_note(sample, rules)
     + unused_rules_warning(sample, rules)
     + estimate_table(proposed.estimate).text()
+    + not_included_note(proposed.estimate, matches)
   prove advice.contains(estimate_table(proposed.estimate).text())
   findings + advice
 }
