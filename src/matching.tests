@@ -15,7 +15,7 @@ fn thread(id: Int, wakeups: Int, process: Int = 1) -> Thread {
 fn timer(fd: Int, period_ms: Int, phase_us: Int, process: Int = 1) -> Timer {
   Timer {
     process: Task { id: process, name: "robot" },
-    fd,
+    source: :descriptor(fd),
     schedule: Schedule { period: period_ms * 1_000_000, phase: phase_us * 1000 },
   }
 }
@@ -108,9 +108,10 @@ test "a timer explains no more wakeups than it has ticks, and only in one thread
   for each in match_timers(threads, timers) {
     var most_ticks = 0
     for used_timer in each.timers {
-      expect used_timer.process.id == each.thread.process.id and not used.has(used_timer.fd)
-      used.add(used_timer.fd)
-      most_ticks += 10_000 / periods[used_timer.fd].1 + 1
+      fd = timers.find(used_timer) else panic("a timer was made up")
+      expect used_timer.process.id == each.thread.process.id and not used.has(fd)
+      used.add(fd)
+      most_ticks += 10_000 / periods[fd].1 + 1
     }
 
     expect each.thread.wakeups - each.unexplained() <= most_ticks

@@ -65,7 +65,7 @@ pub spec fn is_unmatched_critical(rule: Rule, sample: Sample) -> Bool {
     and not sample.timers.any(timer => tolerances.names(rule, timer))
     and not sample.glimpsed.any(timer => tolerances.names(rule, timer))
     and not sample.unsteady_timers.any(timer => {
-      tolerances.names_descriptor(rule, timer.process, timer.fd, none)
+      tolerances.names_source(rule, timer.process, timer.source, none)
     })
 }
 
@@ -79,7 +79,7 @@ pub fn unmatched_critical(sample: Sample, rules: [Rule]) -> List<Rule> {
       and not sample.timers.any(timer => rule.applies_to(timer))
       and not sample.glimpsed.any(timer => rule.applies_to(timer))
       and not sample.unsteady_timers.any(timer => {
-        rule.applies_to_descriptor(timer.process, timer.fd, none)
+        rule.applies_to_source(timer.process, timer.source, none)
       })
   })
 }

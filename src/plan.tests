@@ -7,7 +7,7 @@ fn plan_for(stated: [(Int, Text)]) -> Plan {
   var timers = List<Timer>(), file = ""
   for fd, (micros, tolerance) in stated {
     schedule = Schedule { period: micros * 1000, phase: fd * 170_000 }
-    timers.push(Timer { process: Task { id: 1, name: "robot" }, fd, schedule })
+    timers.push(Timer { process: Task { id: 1, name: "robot" }, source: :descriptor(fd), schedule })
     if not tolerance.is_empty() { file.add("robot fd:{fd} {tolerance}\n") }
   }
 
@@ -72,7 +72,7 @@ test "no period or tolerance is too large or too small" (
 ) {
   timers = [period, other].map(each => Timer {
     process: Task { id: 1, name: "a" },
-    fd: 3,
+    source: :descriptor(3),
     schedule: Schedule { period: each },
   })
 
@@ -149,7 +149,12 @@ fn Rate.period(self) -> Period {
 fn plan_beside(critical: [Int], flexible_ms: [Int]) -> Plan {
   var timers = List<Timer>(), file = "robot * 10%\n"
   for fd, period in critical + flexible_ms.map(ms => ms * 1_000_000) {
-    timers.push(Timer { process: Task { id: 1, name: "robot" }, fd, schedule: Schedule { period } })
+    timers.push(Timer {
+      process: Task { id: 1, name: "robot" },
+      source: :descriptor(fd),
+      schedule: Schedule { period },
+    })
+
     if fd < critical.size { file.add("robot fd:{fd} critical\n") }
   }
 

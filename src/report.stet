@@ -5,10 +5,16 @@ import ./plan { Estimate, Proposal }
 import ./sampler { Sample }
 import ./threads { Entry, Task, Window }
 import ./ticks
-import ./timers { Timer }
+import ./timers { Source, Timer }
 import ./tolerances { Limit, Rule }
 
 fn label(task: Task) -> Text { "{task.name}[{task.id}]" }
+
+fn timer_label(source: Source) -> Text {
+  match source {
+    :descriptor(fd) => "fd:{fd}"
+  }
+}
 
 fn per_second(count: Int, window: Duration) -> Text {
   (F64(count) / window.float_seconds()).to_fixed(2)
@@ -117,7 +123,7 @@ fn ambiguity_note(matches: [Match]) -> Text {
 spec fn is_row_of(row: Row, timer: Timer) -> Bool {
   row.size > 3
     and row[0] == label(timer.process)
-    and row[1] == "fd:{timer.fd}"
+    and row[1] == timer_label(timer.source)
     and row[2] == ticks.period_text(timer.schedule.period)
 }
 
@@ -146,7 +152,7 @@ fn timers_table(sampled: [Timer], matches: [Match]) -> Table {
     header: ["PROCESS", "TIMER", "PERIOD", "MATCHING THREAD"],
     rows: sampled.map(timer => [
       label(timer.process),
-      "fd:{timer.fd}",
+      timer_label(timer.source),
       ticks.period_text(timer.schedule.period),
       matching_thread(timer, matches),
     ]),
@@ -196,7 +202,7 @@ fn unexplained_note(matches: [Match], sample: Sample) -> Text {
 fn left_out_table(sample: Sample) -> Table {
   var rows = List<Row>()
   for timer in sample.unsteady_timers {
-    rows.push([label(timer.process), "fd:{timer.fd}", timer.reason.description])
+    rows.push([label(timer.process), timer_label(timer.source), timer.reason.description])
   }
 
   for process in sample.hidden {
@@ -234,7 +240,7 @@ fn proposals_table(proposals: [Proposal]) -> Table {
     header: ["PROCESS", "TIMER", "PERIOD", "TOLERANCE", "PROPOSED"],
     rows: proposals.map(proposal => [
       label(proposal.timer.process),
-      "fd:{proposal.timer.fd}",
+      timer_label(proposal.timer.source),
       ticks.period_text(proposal.timer.schedule.period),
       limit_text(proposal.limit),
       if proposal.new_ms is some(ms) { "{ms}ms" } else { "unchanged" },

@@ -27,7 +27,7 @@ pub data Unmeasured { process: Task, task: Task, change: Change }
 
 pub type Change = started | ended
 
-pub data UnsteadyTimer { process: Task, fd: Size, reason: timers.Unsteady }
+pub data UnsteadyTimer { process: Task, source: timers.Source, reason: timers.Unsteady }
 
 pub data Sample {
   processes: List<Task>,
@@ -295,7 +295,7 @@ fn Sample.add_timers(edit self, process: Task, began_micros: Size, looks: [Look]
     match timers.behavior(process, fd, began_micros, readings) {
       :steady(timer) => @timers.push(timer)
       :unsteady(reason) => {
-        @unsteady_timers.push(UnsteadyTimer { process, fd, reason })
+        @unsteady_timers.push(UnsteadyTimer { process, source: :descriptor(fd), reason })
         @glimpsed.extend(Set.of(readings.filter_map(each => each?.timer(process, fd))).keys())
       }
       :unused => {}

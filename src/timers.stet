@@ -12,10 +12,13 @@ const moments_tried = 100
 // A descriptor's state at some moment between two readings of the monotonic clock.
 pub data Reading { info: TimerInfo, from_micros: Size, to_micros: Size }
 
+// What tells a timer from the others of its process.
+pub type Source = | descriptor(Size)
+
 // A periodic timer that kept to one schedule through the sample.
 pub data Timer {
   process: Task,
-  fd: Size,
+  source: Source,
   schedule: Schedule,
   has_ticked: Bool = true,  // false if it's so slow that the sample fell between its ticks
 }
@@ -82,7 +85,7 @@ pub fn moments_to_look(first: [Reading], from_micros: Size, length: Window) -> L
 pub fn behavior(process: Task, fd: Size, began_micros: Size, looks: [Reading?]) -> Behavior {
   // A steady timer is this descriptor's, and had its period and had begun to tick at every look.
   claim if result is :steady(timer) {
-    timer.process == process and timer.fd == fd and every look in looks {
+    timer.process == process and timer.source == :descriptor(fd) and every look in looks {
       look is some(reading)
         and reading.info.remaining <= reading.info.interval == timer.schedule.period
     }
@@ -121,11 +124,12 @@ pub fn behavior(process: Task, fd: Size, began_micros: Size, looks: [Reading?]) 
   }
 
   has_ticked = before.info.remaining / 1000 <= after.to_micros - before.from_micros
-  :steady(Timer { process, fd, schedule: sharpest, has_ticked })
+  :steady(Timer { process, source: :descriptor(fd), schedule: sharpest, has_ticked })
 }
 
 // The timer that a descriptor was at one look, with no phase. It's none unless that was periodic.
 pub fn Reading.timer(self, process: Task, fd: Size) -> Timer? {
   if not @is_in_use() { return none }
-  Timer { process, fd, schedule: Schedule { period: try Period.of(@info.interval) } }
+  schedule = Schedule { period: try Period.of(@info.interval) }
+  Timer { process, source: :descriptor(fd), schedule }
 }

@@ -17,7 +17,7 @@ fn between(first: Reading?, second: Reading?) -> Behavior { behavior(robot, 3, 0
 
 fn steady(period_ms: Int, phase_ms: Int, has_ticked: Bool = true) -> Behavior {
   schedule = Schedule { period: period_ms * ms, phase: phase_ms * ms }
-  :steady(Timer { process: robot, fd: 3, schedule, has_ticked })
+  :steady(Timer { process: robot, source: :descriptor(3), schedule, has_ticked })
 }
 
 test "a timer that keeps its interval and phase is steady" {

@@ -1,7 +1,7 @@
 // What the user has stated about how far each timer's period may move.
 import ./threads { Task }
 import ./ticks { Nanos, Period, millisecond }
-import ./timers { Timer }
+import ./timers { Source, Timer }
 
 // The longest whole period that Linux can keep.
 pub const max_ms = 9_223_372_036_854
@@ -14,26 +14,26 @@ pub type Tolerance = critical | time(Nanos) | percent(millionths: Nanos)
 
 pub data Rule { line: Int, processes: Processes, timers: Timers, tolerance: Tolerance }
 
-// Whether a line names a descriptor, as README.md defines it. The period is none if it has no
-// interval. The claims use this and the code uses `applies_to_descriptor`. They're kept apart so
+// Whether a line names a timer, as README.md defines it. The period is none if it has no
+// interval. The claims use this and the code uses `applies_to_source`. They're kept apart so
 // that a slip in either one fails the proof.
-pub spec fn names_descriptor(rule: Rule, process: Task, fd: Size, period: Period?) -> Bool {
+pub spec fn names_source(rule: Rule, process: Task, source: Source, period: Period?) -> Bool {
   names_process = rule.processes is :any_process
     or rule.processes == :with_id(process.id)
     or rule.processes == :called(process.name)
     or (rule.processes is :called(name) and threads.is_cut_from(process.name, name))
   names_timer = rule.timers is :any_timer
-    or rule.timers == :with_fd(fd)
+    or (rule.timers is :with_fd(fd) and source == :descriptor(fd))
     or (period is some(interval) and rule.timers == :with_period(interval))
   names_process and names_timer
 }
 
 pub spec fn names(rule: Rule, timer: Timer) -> Bool {
-  names_descriptor(rule, timer.process, timer.fd, timer.schedule.period)
+  names_source(rule, timer.process, timer.source, timer.schedule.period)
 }
 
-pub fn Rule.applies_to_descriptor(self, process: Task, fd: Size, period: Period?) -> Bool {
-  claim result == names_descriptor(self, process, fd, period)
+pub fn Rule.applies_to_source(self, process: Task, source: Source, period: Period?) -> Bool {
+  claim result == names_source(self, process, source, period)
 
   has_process = match @processes {
     :any_process => true
@@ -43,7 +43,7 @@ pub fn Rule.applies_to_descriptor(self, process: Task, fd: Size, period: Period?
 
   has_process and match @timers {
     :any_timer => true
-    :with_fd(named) => fd == named
+    :with_fd(named) => source == :descriptor(named)
     :with_period(named) => period == named
   }
 }
@@ -51,7 +51,7 @@ pub fn Rule.applies_to_descriptor(self, process: Task, fd: Size, period: Period?
 pub fn Rule.applies_to(self, timer: Timer) -> Bool {
   claim result == names(self, timer)
 
-  @applies_to_descriptor(timer.process, timer.fd, timer.schedule.period)
+  @applies_to_source(timer.process, timer.source, timer.schedule.period)
 }
 
 pub spec fn is_within(tolerance: Tolerance, period: Int, ms: Int) -> Bool {

@@ -5,7 +5,11 @@ import ./tolerance_file
 // The limit that a file sets for descriptor 5 of the process thermal-camera-[42].
 fn limit_in(file: Str, period: Period = 20_000_000) -> Limit {
   process = Task { id: 42, name: "thermal-camera-" }
-  limit(tolerance_file.parse(file), Timer { process, fd: 5, schedule: Schedule { period } })
+  limit(tolerance_file.parse(file), Timer {
+    process,
+    source: :descriptor(5),
+    schedule: Schedule { period },
+  })
 }
 
 test "a line applies to the timers that it names, and to no others" {
@@ -35,7 +39,7 @@ test "a huge tolerance allows neither 0 ms nor more than Linux can keep" {
 test "a long name is cut between characters, and nothing shorter or different matches it" {
   // Byte 15 of the whole name is the first half of an é.
   process = Task { id: 42, name: "capteur-de-fum" }
-  timer = Timer { process, fd: 5, schedule: Schedule { period: 20_000_000 } }
+  timer = Timer { process, source: :descriptor(5), schedule: Schedule { period: 20_000_000 } }
   expect limit(tolerance_file.parse("capteur-de-fumée * critical"), timer) == :critical
 
   other = each("capteur-de-fu", "capteur-de-fumer", "Capteur-de-fum")
