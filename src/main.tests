@@ -706,6 +706,17 @@ test "tolerances that can't be read end the run with 2" with scenarios {
   })
 }
 
+test "a loop that's written wrongly ends the run before any sample" with scenarios {
+  with_robot(() => {
+    timer = each("loop:dsp", "loop:@50ms", "loop:dsp@50", "loop:dsp@500us")
+    write_file("rules", "* * 10%\nrobot {timer} 20%\n")
+    began = Clock.monotonic()
+    refused = run_command("robot -t rules")
+    expect refused.exit_code == 2 and refused.stdout == "" and Clock.monotonic() - began < 1s
+    expect refused.stderr.starts_with("wakes: line 2 of the tolerances: the timer has to be ")
+  })
+}
+
 test "timers are found after the main thread has ended" with scenarios {
   with_robot(() => {
     put(FakeThread { id: 100, name: "robot", state: "Z" })

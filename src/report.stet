@@ -13,6 +13,7 @@ fn label(task: Task) -> Text { "{task.name}[{task.id}]" }
 fn timer_label(source: Source) -> Text {
   match source {
     :descriptor(fd) => "fd:{fd}"
+    :loop_in(thread, _) => "loop:{label(thread)}"
   }
 }
 

@@ -12,10 +12,11 @@ const moments_tried = 100
 // A descriptor's state at some moment between two readings of the monotonic clock.
 pub data Reading { info: TimerInfo, from_micros: Size, to_micros: Size }
 
-// What tells a timer from the others of its process.
-pub type Source = | descriptor(Size)
+// A timer is a descriptor, or a thread's loop that the tolerances declare. A loop's `drivers` are
+// the left-out descriptors of its process, since it may be waiting for any of them.
+pub type Source = descriptor(Size) | loop_in(thread: Task, drivers: List<Size>)
 
-// A periodic timer that kept to one schedule through the sample.
+// A periodic timer that kept to one schedule through the sample. A loop's has no phase.
 pub data Timer {
   process: Task,
   source: Source,

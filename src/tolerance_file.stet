@@ -1,10 +1,10 @@
 // Parses a file of tolerances, which has a line such as "listener 20ms 10%" for each rule.
-import ./ticks { Millis, Nanos, Period }
+import ./ticks { Millis, Nanos, Period, millisecond }
 import ./tolerances { Processes, Rule, Timers, Tolerance }
 
 pub table Mistake | message: Str {
   too_few_words   | "expected a process, a timer and a tolerance"
-  bad_timer       | "the timer has to be a period such as 20ms, a descriptor such as fd:5, or *"
+  bad_timer       | "the timer has to be a period such as 20ms, a descriptor such as fd:5, a loop of 1ms or more such as loop:dsp@50ms, or *"
   bad_tolerance   | "the tolerance has to be a time such as 5ms, a share such as 10%, or critical"
 }
 
@@ -22,15 +22,25 @@ fn nanos(word: Str) -> Nanos? {
   Nanos.of((try Seconds.read(try word.strip_suffix("s"))).units)
 }
 
+fn task_id(word: Str) -> Size? { Size.of(try word.parse_digits(10)) }
+
 fn processes(name: Str) -> Processes {
   if name == "*" { return :any_process }
-  if name.parse_digits(10) is some(number) and Size.of(number) is some(id) { return :with_id(id) }
-  :called(name)
+  if task_id(name) is some(id) { :with_id(id) } else { :called(name) }
+}
+
+// Reads THREAD@PERIOD. A thread's name may have an @ of its own.
+fn loops(text: Str) -> Timers? {
+  (name, time) = text.cut_last('@')
+  period = try nanos(try time)
+  if name.is_empty() or period < millisecond { return none }
+  :loops(if task_id(name) is some(id) { :with_id(id) } else { :called(name) }, period)
 }
 
 fn timers(word: Str) -> Timers? {
   if word == "*" { return :any_timer }
   if word.strip_prefix("fd:") is some(fd) { return :with_fd(try Size.of(try fd.parse_digits(10))) }
+  if word.strip_prefix("loop:") is some(declared) { return loops(declared) }
   :with_period(try Period.of(try nanos(word)))
 }
 

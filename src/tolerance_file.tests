@@ -28,6 +28,16 @@ test "a mistake is refused with its line" {
   expect parse("a * {word}") fails BadLine { line: 1, mistake: :bad_tolerance }
 }
 
+test "a loop is a thread's id or name, and a period of at least 1 ms" {
+  expect parse("audio loop:dsp@50ms 20%")[0].timers == :loops(:called("dsp"), 50_000_000)
+  expect parse("audio loop:6632@1000us 20%")[0].timers == :loops(:with_id(6632), 1_000_000)
+  expect parse("audio loop:io@2:a@1.5s 20%")[0].timers == :loops(:called("io@2:a"), 1_500_000_000)
+
+  rest =
+    each("", "@", "dsp", "50ms", "dsp@", "@50ms", "dsp@50", "dsp@0.999999ms", "dsp@-5ms", "a@*")
+  expect parse("a loop:{rest} 5ms") fails BadLine { line: 1, mistake: :bad_timer }
+}
+
 test "no text makes the parser panic" (text: Text) {
   _ = parse(text) catch _ { [] }
 }

@@ -9,10 +9,17 @@ pub const max_ms = 9_223_372_036_854
 pub type Ms = Int where 1 <= it <= max_ms
 
 pub type Processes = any_process | with_id(Size) | called(Text)
-pub type Timers = any_timer | with_fd(Size) | with_period(Period)
+pub type Threads = with_id(Size) | called(Text)
+pub type Timers = any_timer | with_fd(Size) | with_period(Period) | loops(Threads, Period)
 pub type Tolerance = critical | time(Nanos) | percent(millionths: Nanos)
 
 pub data Rule { line: Int, processes: Processes, timers: Timers, tolerance: Tolerance }
+
+spec fn names_thread(named: Threads, thread: Task) -> Bool {
+  named == :with_id(thread.id)
+    or named == :called(thread.name)
+    or (named is :called(name) and threads.is_cut_from(thread.name, name))
+}
 
 // Whether a line names a timer, as README.md defines it. The period is none if it has no
 // interval. The claims use this and the code uses `applies_to_source`. They're kept apart so
@@ -25,7 +32,12 @@ pub spec fn names_source(rule: Rule, process: Task, source: Source, period: Peri
   names_timer = rule.timers is :any_timer
     or (rule.timers is :with_fd(fd) and source == :descriptor(fd))
     or (period is some(interval) and rule.timers == :with_period(interval))
-  names_process and names_timer
+  names_loop = source is :loop_in(thread, drivers)
+    and ((rule.timers is :with_fd(driver) and drivers.has(driver))
+      or (rule.timers is :loops(named, stated)
+        and period == stated
+        and names_thread(named, thread)))
+  names_process and (names_timer or names_loop)
 }
 
 pub spec fn names(rule: Rule, timer: Timer) -> Bool {
@@ -43,8 +55,15 @@ pub fn Rule.applies_to_source(self, process: Task, source: Source, period: Perio
 
   has_process and match @timers {
     :any_timer => true
-    :with_fd(named) => source == :descriptor(named)
+    :with_fd(named) => match source {
+      :descriptor(fd) => fd == named
+      :loop_in(_, drivers) => drivers.has(named)
+    }
     :with_period(named) => period == named
+    :loops(named, stated) => period == stated and source is :loop_in(thread, _) and match named {
+      :with_id(id) => thread.id == id
+      :called(name) => thread.is_called(name)
+    }
   }
 }
 

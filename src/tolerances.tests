@@ -45,3 +45,31 @@ test "a long name is cut between characters, and nothing shorter or different ma
   other = each("capteur-de-fu", "capteur-de-fumer", "Capteur-de-fum")
   expect limit(tolerance_file.parse("{other} * critical"), timer) == :unstated
 }
+
+// The same for the 20 ms loop of its thread frame-converter[43], with descriptor 7 left out.
+fn loop_limit_in(file: Str) -> Limit {
+  limit(tolerance_file.parse(file), Timer {
+    process: Task { id: 42, name: "thermal-camera-" },
+    source: :loop_in(Task { id: 43, name: "frame-converter" }, [7]),
+    schedule: Schedule { period: 20_000_000 },
+  })
+}
+
+test "a loop is named by its thread and period, a star, its period or a left-out descriptor" {
+  timer = each(
+    "loop:43@20ms",
+    "loop:frame-converter@0.02s",
+    "loop:frame-converter-2@20ms",
+    "*",
+    "20ms",
+    "fd:7",
+  )
+  expect loop_limit_in("42 {timer} 10%") == :between(18, 22)
+  expect loop_limit_in("43 {timer} 10%") == :unstated
+}
+
+test "a loop's line names no other loop, and no descriptor" {
+  other = each("loop:42@20ms", "loop:frame@20ms", "loop:*@20ms", "loop:43@40ms", "fd:5", "fd:43")
+  expect loop_limit_in("* {other} 10%") == :unstated
+  expect limit_in("* loop:{each("42", "5", "thermal-camera-")}@20ms 10%") == :unstated
+}
