@@ -40,15 +40,16 @@ fn read_rules(options: Options) -> List<Rule> {
 // Prints the report, and returns the exit code.
 fn run(options: Options, rules: [Rule]) -> u8 {
   claim if succeeds {
-    any sampler.take_sample(_, _) returned sample {
-      io.printed() == report.text(sample, options.length, rules).bytes
+    any sampler.take_sample(_, _, given) returned sample {
+      given == rules
+        and io.printed() == report.text(sample, options.length, rules).bytes
         and result
           == if rules.any(rule => plan.is_unmatched_critical(rule, sample)) { 2 } else { 0 }
     }
   }
 
   processes = sampler.find_processes(options.targets)
-  sample = sampler.take_sample(processes, options.length)
+  sample = sampler.take_sample(processes, options.length, rules)
   io.write_stdout(report.text(sample, options.length, rules))
   if plan.unmatched_critical(sample, rules).is_empty() { 0 } else { 2 }
 }

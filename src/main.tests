@@ -1110,3 +1110,199 @@ test "every wakeup is printed as unexplained, or beside timers that ticked as of
     }
   })
 }
+
+// Samples process 100 for 10 seconds. Its threads have ids from 101, and sleep this often in that
+// time.
+fn report_of_threads(
+  process: Str,
+  sleepers: [(Text, Int)],
+  lines: [Text],
+  exit_code: Int = 0,
+) -> Text {
+  put(FakeThread { id: 100, name: process })
+  for at, (name, _) in sleepers { put(FakeThread { id: 101 + at, name }) }
+
+  write_file("rules", lines.join("\n"))
+  report_of("100 -t rules", () => {
+    for at, (name, sleeps) in sleepers { put(FakeThread { id: 101 + at, name, sleeps }) }
+  }, exit_code)
+}
+
+// The thread mic reads a 20 ms descriptor, and dsp polls with a 50 ms timeout.
+fn report_of_audio(lines: [Text], exit_code: Int = 0) -> Text {
+  put_timer(3, 20, 5)
+  report_of_threads("audio", [("mic", 500), ("dsp", 199)], lines, exit_code)
+}
+
+const warning = "\nWarning: these lines of the tolerances match no periodic timer: "
+
+test "a loop gets a proposal once it's declared, and the strictest line wins" with scenarios {
+  with_robot(() => {
+    undeclared = report_of_audio(["audio 20ms critical"])
+    expect estimates(undeclared) == ["50.00", "50.00", "50.00"]
+    expect undeclared.ends_with(not_included("19.90"))
+
+    output = report_of_audio(["audio 20ms critical", "audio loop:dsp@50ms 20%"])
+    expect rows(output, "Periodic timers")
+      == ["audio[100] fd:3 20ms mic[101]", "audio[100] loop:dsp[102] 50ms dsp[102]"]
+    expect rows(output, "Proposed periods")[1] == "audio[100] loop:dsp[102] 50ms 40-60ms 60ms"
+    expect estimates(output)[1..] == ["60.00", "50.00"]
+    expect rows(output, "Threads") == rows(undeclared, "Threads")
+
+    strict = report_of_audio(["audio 20ms critical", "audio loop:dsp@50ms 20%", "* * 5%"])
+    expect rows(strict, "Proposed periods") == [
+      "audio[100] fd:3 20ms critical unchanged",
+      "audio[100] loop:dsp[102] 50ms 48-52ms unchanged",
+    ]
+  })
+}
+
+test "a line that names a left-out descriptor names every loop of its process" with scenarios {
+  with_robot(() => {
+    put_timer(3, 0, 5)
+    sleepers: List<(Text, Int)> = [("link", 400), ("beacon", 143), ("gauge", 40)]
+    lines: List<Text> =
+      ["link@25ms", "beacon@70ms", "gauge@250ms"].map(each => "radio loop:{each} 10%")
+    output = report_of_threads("radio", sleepers, lines)
+    expect rows(output, "Timers that were left out")
+      == ["radio[100] fd:3 has no interval, and is set again for each tick"]
+    expect proposed(output) == ["=", "75ms", "="]
+    expect estimates(output)[1..] == ["51.43", "40.00"]
+
+    held = report_of_threads("radio", sleepers, lines + ["radio fd:3 critical"])
+    expect rows(held, "Proposed periods") == [
+      "radio[100] loop:link[101] 25ms critical unchanged",
+      "radio[100] loop:beacon[102] 70ms critical unchanged",
+      "radio[100] loop:gauge[103] 250ms critical unchanged",
+    ]
+    expect estimates(held)[2] == "51.43" and not held.contains(warning)
+  })
+}
+
+test "a steady descriptor's line names no loop, and nor does another process's" with scenarios {
+  with_robot(() => {
+    put(FakeThread { process: 200, id: 200, name: "other" })
+    put_timer(3, 0, 5, thread: 200)
+    put_timer(3, 20, 5)
+    write_file("rules", "* fd:3 critical\nrobot loop:robot@50ms 20%\n")
+    output = report_of("other robot -t rules", () => put(FakeThread {
+      id: 100,
+      name: "robot",
+      sleeps: 700,
+    }))
+
+    expect proposed(output) == ["=", "60ms"]
+  })
+}
+
+test "a loop and a descriptor with one period move as one" with scenarios {
+  with_robot(() => {
+    (tolerance, period, third) = each(("critical", "=", "20.00"), ("10%", "55ms", "18.18"))
+    put_timer(3, 50, 5)
+    output =
+      report_of_threads("two", [("a", 200), ("b", 200)], ["* * 10%", "two loop:a@50ms {tolerance}"])
+    expect proposed(output) == [period, period]
+    expect estimates(output)[1..] == ["20.00", third]
+  })
+}
+
+test "loops that the sample doesn't bear out are left out" with scenarios {
+  with_robot(() => {
+    put(FakeThread { id: 104, name: "vision", state: "R" })
+    put_timer(3, 20, 5)
+    output = report_of_threads(
+      "audio",
+      [("mic", 500), ("dsp", 100), ("log", 2)],
+      [
+        "audio 20ms critical",
+        "audio loop:dsp@50ms 20%",
+        "audio loop:vision@40ms critical",
+        "audio loop:log@4s 10%",
+      ],
+    )
+
+    expect rows(output, "Timers that were left out") == [
+      "audio[100] loop:dsp[102] its thread wakes too seldom",
+      "audio[100] loop:log[103] needs a longer sample",
+      "audio[100] loop:vision[104] its thread wakes too seldom",
+    ]
+    expect output.contains("{warning}2, 3, 4\n")
+    expect rows(output, "Threads")[0] == "audio[100] vision[104] 0.00 0% NEVER SLEEPS"
+    expect rows(output, "Wakeups that")
+      == ["audio[100] dsp[102] 10.00 100", "audio[100] log[103] 0.20 2"]
+    expect proposed(output) == ["="] and estimates(output) == ["50.00", "50.00", "50.00"]
+    expect output.ends_with("0%\n" + not_included("10.20"))
+  })
+}
+
+test "a loop that's left out still holds the timers with its period to its tolerance"
+    with scenarios {
+  with_robot(() => {
+    (tolerance, period) = each(("critical", "="), ("5%", "21ms"))
+    output = report_of_audio(["* * 10%", "audio loop:dsp@20ms {tolerance}"])
+    expect proposed(output) == [period]
+  })
+}
+
+test "a thread may have several loops, and one that's declared twice is one" with scenarios {
+  with_robot(() => {
+    output = report_of_threads(
+      "nav",
+      [("exec", 500)],
+      ["nav loop:exec@100ms 10%", "nav loop:exec@20ms 10%", "nav loop:101@20ms 10%"],
+    )
+    expect rows(output, "Proposed periods") == [
+      "nav[100] loop:exec[101] 20ms 18-22ms 22ms",
+      "nav[100] loop:exec[101] 100ms 90-110ms 110ms",
+    ]
+    expect estimates(output)[1..] == ["50.00", "45.45"]
+  })
+}
+
+test "a line whose thread wasn't measured names no timer" with scenarios {
+  with_robot(() => {
+    stopped = report_of_audio(["* * 10%", "audio loop:dps@50ms critical"], exit_code: 2)
+    expect proposed(stopped) == ["="] and stopped.contains("{no_proposal}2\n")
+
+    warned = report_of_audio(["* * 10%", "audio loop:dps@50ms 5%"])
+    expect proposed(warned) == ["22ms"] and warned.contains("{warning}2\n")
+    expect not warned.contains(no_proposal)
+
+    write_file("rules", "audio loop:late@50ms critical\n")
+    late = report_of(
+      "100 -t rules",
+      () => put(FakeThread { id: 103, name: "late", sleeps: 200 }),
+      exit_code: 2,
+    )
+    expect not late.contains("loop:")
+  })
+}
+
+test "loops follow their process's descriptors, even if those may not be read" with scenarios {
+  with_robot(() => {
+    for process in [100, 200, 300] {
+      for id in process..process + 4 { put(FakeThread { process, id, name: "t" }) }
+      put_timer(3, 20, 5, thread: process)
+      put_timer(4, 0, 5, thread: process)
+    }
+
+    main_host().edit_disk(disk => { disk.denied = ["/proc/200/task/200/fdinfo"] })
+    write_file("rules", "* loop:t@50ms 10%\n")
+    output = report_of("300 200 100 -t rules", () => {
+      for id in [103, 101, 100, 203, 201, 200, 303, 301, 300] {
+        put(FakeThread { process: id - id % 100, id, name: "t", sleeps: 200 })
+      }
+    })
+
+    periodic = "fd:3 loop:t[300] loop:t[301] loop:t[303] loop:t[200] loop:t[201] loop:t[203] "
+      + "fd:3 loop:t[100] loop:t[101] loop:t[103]"
+    expect timer_names(output, "Periodic timers") == periodic
+    expect timer_names(output, "Proposed periods") == periodic
+    expect timer_names(output, "Timers that were left out")
+      == "fd:4 loop:t[302] fd:4 loop:t[102] any loop:t[202]"
+  })
+}
+
+fn timer_names(output: Str, title: Str) -> Text {
+  rows(output, title).filter_map(row => "{try row.words().get(1)}").join(" ")
+}

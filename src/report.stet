@@ -109,6 +109,10 @@ fn unmeasured_table(unmeasured: [sampler.Unmeasured]) -> Table {
   }
 }
 
+fn matches_in(sample: Sample) -> List<Match> {
+  matching.match_timers(sample.threads, sample.descriptors())
+}
+
 fn matched_label(found: Match) -> Text {
   claim result.starts_with(label(found.thread.task))
 
@@ -120,7 +124,7 @@ fn ambiguity_note(matches: [Match]) -> Text {
   "? Another thread of the process wakes at about the same rate, and the timer may be either one's.\n"
 }
 
-// Whether a row begins with this timer's process, descriptor and present period.
+// Whether a row begins with this timer's process, name and present period.
 spec fn is_row_of(row: Row, timer: Timer) -> Bool {
   row.size > 3
     and row[0] == label(timer.process)
@@ -129,12 +133,15 @@ spec fn is_row_of(row: Row, timer: Timer) -> Bool {
 }
 
 fn matching_thread(timer: Timer, matches: [Match]) -> Text {
-  claim if matches.any(found => found.timers.has(timer)) {
+  claim if timer.source is :loop_in(thread, _) {
+    result == label(thread)
+  } else if matches.any(found => found.timers.has(timer)) {
     any found in matches { found.timers.has(timer) and result == matched_label(found) }
   } else {
     result.starts_with("none")
   }
 
+  if timer.source is :loop_in(thread, _) { return label(thread) }
   if matches.first_where(found => found.timers.has(timer)) is some(found) {
     return matched_label(found)
   }
@@ -200,18 +207,21 @@ fn unexplained_note(matches: [Match], sample: Sample) -> Text {
   if matches.any(found => found.unexplained() > 0) { "" } else { "\nNo wakeups are unexplained.\n" }
 }
 
-fn left_out_table(sample: Sample) -> Table {
-  var rows = List<Row>()
-  for timer in sample.unsteady_timers {
-    rows.push([label(timer.process), timer_label(timer.source), timer.reason.description])
-  }
+fn left_out_row(timer: sampler.UnsteadyTimer) -> Row {
+  [label(timer.process), timer_label(timer.source), timer.reason.description]
+}
 
+fn left_out_table(sample: Sample) -> Table {
+  var rows =
+    sample.unsteady_timers.filter(timer => not sample.hidden.has(timer.process)).map(left_out_row)
   for process in sample.hidden {
     rows.push([
       label(process),
       "any",
       "access is denied, so run this as the process's user or as root",
     ])
+
+    rows.append(sample.unsteady_timers.filter(timer => timer.process == process).map(left_out_row))
   }
 
   Table { title: "Timers that were left out", header: ["PROCESS", "TIMER", "WHY"], rows }
@@ -310,18 +320,14 @@ pub fn text(sample: Sample, length: Window, rules: [Rule]) -> Text {
   // The report has each table that a rule relies on, made from the whole sample and all the lines.
   claim result.contains(threads_table(sample).text())
   claim result.contains(unmeasured_table(sample.unmeasured).text())
-  claim result.contains(
-    timers_table(sample.timers, matching.match_timers(sample.threads, sample.timers)).text()
-  )
-  claim result.contains(
-    unexplained_table(matching.match_timers(sample.threads, sample.timers)).text()
-  )
+  claim result.contains(timers_table(sample.timers, matches_in(sample)).text())
+  claim result.contains(unexplained_table(matches_in(sample)).text())
   claim result.contains(proposals_table(plan.propose(sample, rules).proposals).text())
   claim result.contains(no_proposal_note(sample, rules))
   claim result.contains(unused_rules_warning(sample, rules))
   claim result.contains(estimate_table(plan.propose(sample, rules).estimate).text())
 
-  matches = matching.match_timers(sample.threads, sample.timers)
+  matches = matches_in(sample)
   proposed = plan.propose(sample, rules)
   thread_count = sample.threads.size.with_noun("thread", "threads")
   process_count = sample.processes.size.with_noun("process", "processes")

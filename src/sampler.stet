@@ -2,9 +2,12 @@
 // times in between. It sleeps for the rest, so that it adds few wakeups of its own.
 import io
 import tasks
+import ./loops
 import ./proc_text
 import ./threads { CpuTimes, Reading, Remainder, Task, Thread, Window }
-import ./timers { Timer }
+import ./ticks { Schedule }
+import ./timers { Source, Timer }
+import ./tolerances { Rule }
 
 // A timer that's caught between a tick and its reader is read again, this often and this far apart.
 const max_rereads = 3
@@ -27,7 +30,7 @@ pub data Unmeasured { process: Task, task: Task, change: Change }
 
 pub type Change = started | ended
 
-pub data UnsteadyTimer { process: Task, source: timers.Source, reason: timers.Unsteady }
+pub data UnsteadyTimer { process: Task, source: Source, reason: timers.Unsteady }
 
 pub data Sample {
   processes: List<Task>,
@@ -36,8 +39,13 @@ pub data Sample {
   remainders: List<Remainder> = [],
   timers: List<Timer> = [],
   unsteady_timers: List<UnsteadyTimer> = [],
-  glimpsed: List<Timer> = [],  // what the unsteady ones were at each look
+  glimpsed: List<Timer> = [],  // what the unsteady ones were at each look, or were declared to be
   hidden: List<Task> = [],     // the processes whose descriptors this user may not read
+}
+
+// The periodic timers that aren't loops.
+pub fn Sample.descriptors(self) -> List<Timer> {
+  @timers.filter(timer => timer.source is :descriptor(_))
 }
 
 // Lists the numbered entries of a folder in order. A folder that has gone has none.
@@ -303,7 +311,34 @@ fn Sample.add_timers(edit self, process: Task, began_micros: Size, looks: [Look]
   }
 }
 
-pub fn take_sample(processes: [Task], length: Window) -> Sample {
+// A loop that's left out is kept as a left-out descriptor is, so that its tolerances still hold.
+fn Sample.add_loops_of(edit self, thread: Thread, drivers: [Size], rules: [Rule]) {
+  periods = loops.declared(thread, rules)
+  refusal = loops.refusal(thread, periods)
+  for period in periods {
+    source = Source.loop_in(thread.task, copy drivers)
+    timer = Timer { process: thread.process, source, schedule: Schedule { period } }
+    if refusal is some(reason) {
+      @unsteady_timers.push(UnsteadyTimer { process: thread.process, source, reason })
+      @glimpsed.push(timer)
+    } else {
+      @timers.push(timer)
+    }
+  }
+}
+
+// This comes after the process's threads and descriptors have been added.
+fn Sample.add_loops(edit self, process: Task, rules: [Rule]) {
+  drivers = @unsteady_timers.filter_map(timer => {
+    if timer.process == process and timer.source is :descriptor(fd) { fd } else { none }
+  })
+
+  for thread in @threads.filter(thread => thread.process == process) {
+    @add_loops_of(thread, drivers, rules)
+  }
+}
+
+pub fn take_sample(processes: [Task], length: Window, rules: [Rule]) -> Sample {
   began_micros = Clock.monotonic_micros()
   first_looks = processes.map(process => look_at(process, :first))
   from_micros = Clock.monotonic_micros()
@@ -323,6 +358,7 @@ pub fn take_sample(processes: [Task], length: Window) -> Sample {
     sample.add_threads(process, first_looks[at], last_looks[at])
     sample.add_remainder(process, looks, length)
     sample.add_timers(process, began_micros, looks)
+    sample.add_loops(process, rules)
   }
 
   sample

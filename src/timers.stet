@@ -30,6 +30,8 @@ pub table Unsteady | description: Str {
   unread           | "has expired, and won't tick again until it's read"
   delayed          | "is waiting for a first tick that's more than a period away"
   changed          | "was started, stopped or set again during the sample"
+  short_sample     | "needs a longer sample"
+  too_seldom       | "its thread wakes too seldom"
 }
 
 pub type Behavior = steady(Timer) | unsteady(Unsteady) | unused

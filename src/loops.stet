@@ -1,0 +1,44 @@
+// Loops that have no periodic descriptor. /proc doesn't show them, so the tolerances declare them,
+// and all that can be checked is whether their thread wakes often enough.
+import ./threads { Thread }
+import ./ticks { Period }
+import ./timers { Source, Unsteady }
+import ./tolerances { Rule }
+
+// A sample has to be long enough for a thread's loops to wake it this many times.
+const min_wakeups = 5
+
+pub spec fn is_declared(thread: Thread, period: Period, rules: [Rule]) -> Bool {
+  rules.any(rule => {
+    rule.timers is :loops(_, _)
+      and tolerances.names_source(rule, thread.process, :loop_in(thread.task, []), period)
+  })
+}
+
+// The periods of a thread's loops, each once, from the shortest.
+pub fn declared(thread: Thread, rules: [Rule]) -> List<Period> {
+  claim every period: Period { result.has(period) == is_declared(thread, period, rules) }
+  claim every at in 1..result.size { result[at - 1] < result[at] }
+
+  source = Source.loop_in(thread.task, [])
+  var periods = List<Period>()
+  for rule in rules {
+    if rule.timers is :loops(_, period) and rule.applies_to_source(thread.process, source, period) {
+      periods.push_unique(period)
+    }
+  }
+
+  periods.sorted()
+}
+
+// Why a thread's loops are all left out, or none if the sample bears them out.
+pub fn refusal(thread: Thread, periods: [Period]) -> Unsteady? {
+  spec due = ticks.wakeups_if_started_together(periods, thread.window.micros() * 1000)
+  claim (result == :short_sample) == (due < 5)
+  claim (result == :too_seldom) == (due >= 5 and (thread.wakeups + 1) * 10 <= due * 9)
+  claim (result is none) == (due >= 5 and (thread.wakeups + 1) * 10 > due * 9)
+
+  count = ticks.wakeups_from_one_start(periods, thread.window.micros() * 1000)
+  if count < min_wakeups { return :short_sample }
+  if thread.wakeups < count * 9 / 10 { :too_seldom } else { none }
+}
