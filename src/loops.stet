@@ -1,8 +1,9 @@
 // Loops that have no periodic descriptor. /proc doesn't show them, so the tolerances declare them,
 // and all that can be checked is whether their thread wakes often enough.
+import ./matching
 import ./threads { Thread }
 import ./ticks { Period }
-import ./timers { Source, Unsteady }
+import ./timers { Source, Timer, Unsteady }
 import ./tolerances { Rule }
 
 // A sample has to be long enough for a thread's loops to wake it this many times.
@@ -41,4 +42,31 @@ pub fn refusal(thread: Thread, periods: [Period]) -> Unsteady? {
   count = ticks.wakeups_from_one_start(periods, thread.window.micros() * 1000)
   if count < min_wakeups { return :short_sample }
   if thread.wakeups < count * 9 / 10 { :too_seldom } else { none }
+}
+
+// A thread's own loops, among the periodic timers.
+pub fn in_thread(thread: Thread, timers: [Timer]) -> List<Timer> {
+  claim every timer: Timer {
+    result.count_of(timer)
+      == if timer.process == thread.process
+          and timer.source is :loop_in(task, _)
+          and task == thread.task {
+            timers.count_of(timer)
+          } else {
+            0
+          }
+  }
+
+  timers.filter(timer => {
+    timer.source is :loop_in(task, _) and task == thread.task and timer.process == thread.process
+  })
+}
+
+// How many of a thread's wakeups are put down to its loops. Their phases are unknown, so each may
+// have ticks of its own.
+pub fn explained(thread: Thread, timers: [Timer]) -> Size {
+  claim result == min(thread.wakeups, matching.most_ticks(thread, in_thread(thread, timers)))
+
+  span = thread.window.micros() * 1000
+  min(thread.wakeups, in_thread(thread, timers).sum(timer => span / timer.schedule.period + 1))
 }

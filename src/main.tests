@@ -1148,6 +1148,7 @@ test "a loop gets a proposal once it's declared, and the strictest line wins" wi
     expect rows(output, "Proposed periods")[1] == "audio[100] loop:dsp[102] 50ms 40-60ms 60ms"
     expect estimates(output)[1..] == ["60.00", "50.00"]
     expect rows(output, "Threads") == rows(undeclared, "Threads")
+    expect output.contains("\nNo wakeups are unexplained.\n")
 
     strict = report_of_audio(["audio 20ms critical", "audio loop:dsp@50ms 20%", "* * 5%"])
     expect rows(strict, "Proposed periods") == [
@@ -1201,6 +1202,9 @@ test "a loop and a descriptor with one period move as one" with scenarios {
     put_timer(3, 50, 5)
     output =
       report_of_threads("two", [("a", 200), ("b", 200)], ["* * 10%", "two loop:a@50ms {tolerance}"])
+    expect rows(output, "Periodic timers")
+      == ["two[100] fd:3 50ms b[102]", "two[100] loop:a[101] 50ms a[101]"]
+    expect output.contains("\nNo wakeups are unexplained.\n")
     expect proposed(output) == [period, period]
     expect estimates(output)[1..] == ["20.00", third]
   })
@@ -1256,6 +1260,25 @@ test "a thread may have several loops, and one that's declared twice is one" wit
       "nav[100] loop:exec[101] 100ms 90-110ms 110ms",
     ]
     expect estimates(output)[1..] == ["50.00", "45.45"]
+  })
+}
+
+test "a loop explains a wakeup for each whole period, and one more" with scenarios {
+  with_robot(() => {
+    output = report_of_threads("nav", [("imu", 1000)], ["nav loop:imu@100ms 10%"])
+    expect rows(output, "Wakeups that") == ["nav[100] imu[101] 89.90 899"]
+    expect proposed(output) == ["110ms"] and estimates(output) == ["10.00", "10.00", "9.09"]
+    expect output.ends_with(not_included("89.90"))
+  })
+}
+
+test "descriptors are matched, and marked, by the wakeups that loops leave" with scenarios {
+  with_robot(() => {
+    put_timer(3, 20, 5)
+    output = report_of_threads("nav", [("a", 700), ("b", 500)], ["nav loop:a@50ms 10%"])
+    expect rows(output, "Periodic timers")[..2]
+      == ["nav[100] fd:3 20ms b[102] ?", "nav[100] loop:a[101] 50ms a[101]"]
+    expect rows(output, "Wakeups that") == ["nav[100] a[101] ? 49.90 499"]
   })
 }
 

@@ -1,9 +1,10 @@
 // Words the findings as plain text.
 import unicode
+import ./loops
 import ./matching { Match }
 import ./plan { Estimate, Proposal }
 import ./sampler { Sample }
-import ./threads { Entry, Task, Window }
+import ./threads { Entry, Task, Thread, Window }
 import ./ticks
 import ./timers { Source, Timer }
 import ./tolerances { Limit, Rule }
@@ -109,8 +110,26 @@ fn unmeasured_table(unmeasured: [sampler.Unmeasured]) -> Table {
   }
 }
 
+// Loops go first, so each match's thread has only the wakeups that its loops leave.
 fn matches_in(sample: Sample) -> List<Match> {
-  matching.match_timers(sample.threads, sample.descriptors())
+  claim result.size == sample.threads.size
+  claim every at, thread in sample.threads {
+    result[at].thread == Thread { ..thread, wakeups: result[at].thread.wakeups }
+      and result[at].thread.wakeups + loops.explained(thread, sample.timers) == thread.wakeups
+  }
+
+  // Only descriptors explain the rest, each in one thread at most.
+  claim every timer: Timer {
+    matching.times_given(result, timer)
+      <= if timer.source is :descriptor(_) { sample.timers.count_of(timer) } else { 0 }
+  }
+
+  remaining = sample.threads.map(thread => Thread {
+    ..thread,
+    wakeups: thread.wakeups - loops.explained(thread, sample.timers),
+  })
+
+  matching.match_timers(remaining, sample.descriptors())
 }
 
 fn matched_label(found: Match) -> Text {
