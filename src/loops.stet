@@ -70,3 +70,17 @@ pub fn explained(thread: Thread, timers: [Timer]) -> Size {
   span = thread.window.micros() * 1000
   min(thread.wakeups, in_thread(thread, timers).sum(timer => span / timer.schedule.period + 1))
 }
+
+// The wakeups that a thread's loops cause in an hour as they run now, at the rate that was
+// measured, but no faster than they're said to tick.
+pub fn wakeups_in_an_hour(thread: Thread, timers: [Timer]) -> Int {
+  claim result == min(
+    explained(thread, timers) * 3600 * 1_000_000 / thread.window.micros(),
+    in_thread(thread, timers).sum(timer => 3600 * 1_000_000_000 / timer.schedule.period),
+  )
+  claim if in_thread(thread, timers).is_empty() { result == 0 }
+
+  measured = i128(explained(thread, timers)) * (ticks.hour / 1000) / thread.window.micros()
+  stated = in_thread(thread, timers).sum(timer => ticks.hour / timer.schedule.period)
+  Int(min(measured, stated))
+}

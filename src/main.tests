@@ -1136,17 +1136,21 @@ fn report_of_audio(lines: [Text], exit_code: Int = 0) -> Text {
 
 const warning = "\nWarning: these lines of the tolerances match no periodic timer: "
 
+const about_loops = "\nLoops count as sharing no ticks now. "
+  + "To share them, a loop has to wait for absolute times from the common start.\n"
+
 test "a loop gets a proposal once it's declared, and the strictest line wins" with scenarios {
   with_robot(() => {
     undeclared = report_of_audio(["audio 20ms critical"])
     expect estimates(undeclared) == ["50.00", "50.00", "50.00"]
-    expect undeclared.ends_with(not_included("19.90"))
+    expect undeclared.ends_with("0%\n" + not_included("19.90"))
 
     output = report_of_audio(["audio 20ms critical", "audio loop:dsp@50ms 20%"])
     expect rows(output, "Periodic timers")
       == ["audio[100] fd:3 20ms mic[101]", "audio[100] loop:dsp[102] 50ms dsp[102]"]
     expect rows(output, "Proposed periods")[1] == "audio[100] loop:dsp[102] 50ms 40-60ms 60ms"
-    expect estimates(output)[1..] == ["60.00", "50.00"]
+    expect estimates(output) == ["69.90", "60.00", "50.00"]
+    expect output.ends_with("%\n" + about_loops)
     expect rows(output, "Threads") == rows(undeclared, "Threads")
     expect output.contains("\nNo wakeups are unexplained.\n")
 
@@ -1168,7 +1172,7 @@ test "a line that names a left-out descriptor names every loop of its process" w
     expect rows(output, "Timers that were left out")
       == ["radio[100] fd:3 has no interval, and is set again for each tick"]
     expect proposed(output) == ["=", "75ms", "="]
-    expect estimates(output)[1..] == ["51.43", "40.00"]
+    expect estimates(output) == ["58.29", "51.43", "40.00"]
 
     held = report_of_threads("radio", sleepers, lines + ["radio fd:3 critical"])
     expect rows(held, "Proposed periods") == [
@@ -1206,7 +1210,7 @@ test "a loop and a descriptor with one period move as one" with scenarios {
       == ["two[100] fd:3 50ms b[102]", "two[100] loop:a[101] 50ms a[101]"]
     expect output.contains("\nNo wakeups are unexplained.\n")
     expect proposed(output) == [period, period]
-    expect estimates(output)[1..] == ["20.00", third]
+    expect estimates(output) == ["40.00", "20.00", third]
   })
 }
 
@@ -1259,7 +1263,7 @@ test "a thread may have several loops, and one that's declared twice is one" wit
       "nav[100] loop:exec[101] 20ms 18-22ms 22ms",
       "nav[100] loop:exec[101] 100ms 90-110ms 110ms",
     ]
-    expect estimates(output)[1..] == ["50.00", "45.45"]
+    expect estimates(output) == ["50.00", "50.00", "45.45"]
   })
 }
 
@@ -1268,7 +1272,7 @@ test "a loop explains a wakeup for each whole period, and one more" with scenari
     output = report_of_threads("nav", [("imu", 1000)], ["nav loop:imu@100ms 10%"])
     expect rows(output, "Wakeups that") == ["nav[100] imu[101] 89.90 899"]
     expect proposed(output) == ["110ms"] and estimates(output) == ["10.00", "10.00", "9.09"]
-    expect output.ends_with(not_included("89.90"))
+    expect output.ends_with(about_loops + not_included("89.90"))
   })
 }
 
@@ -1279,6 +1283,31 @@ test "descriptors are matched, and marked, by the wakeups that loops leave" with
     expect rows(output, "Periodic timers")[..2]
       == ["nav[100] fd:3 20ms b[102] ?", "nav[100] loop:a[101] 50ms a[101]"]
     expect rows(output, "Wakeups that") == ["nav[100] a[101] ? 49.90 499"]
+  })
+}
+
+test "loops count now at their measured rate, between starting together and their stated rates"
+    with scenarios {
+  with_robot(() => {
+    (sleeps, now) = each((450, "50.00"), (550, "55.00"), (602, "60.00"), (900, "60.00"))
+    output = report_of_threads(
+      "nav",
+      [("exec", sleeps)],
+      ["nav loop:exec@20ms 0ms", "nav loop:exec@100ms 0ms"],
+    )
+    expect estimates(output) == [now, "50.00", "50.00"]
+  })
+}
+
+test "a loop that's slower than an hour gives no estimates, and no lines below them"
+    with scenarios {
+  with_robot(() => {
+    write_file("rules", "robot loop:robot@3601s 0ms\n")
+    command = start_command("robot -t rules --for 6h")
+    wait(1s)
+    put(FakeThread { id: 100, name: "robot", sleeps: 50 })
+    wait(7h)
+    expect command.exit_code() == 0 and command.stdout().ends_with(" unchanged\n")
   })
 }
 

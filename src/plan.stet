@@ -1,5 +1,6 @@
 // Proposes a period for each timer, and estimates what that saves.
 import ./beats { Flexible }
+import ./loops
 import ./sampler { Sample }
 import ./ticks { Period, millisecond }
 import ./timers { Timer }
@@ -84,6 +85,37 @@ pub fn unmatched_critical(sample: Sample, rules: [Rule]) -> List<Rule> {
   })
 }
 
+// A loop's phase can't be read, so as the timers run now it counts as sharing no ticks.
+fn present_wakeups(sample: Sample) -> ticks.Wakeups {
+  spec one_hour = 3600 * 1_000_000_000
+  claim result.together == ticks.wakeups_if_started_together(
+    sample.timers.map(timer => timer.schedule.period),
+    one_hour,
+  )
+  claim if ticks.are_whole_ms(sample.timers.map(timer => timer.schedule.period)) {
+    result.together
+      == ticks.moments_with_a_tick(sample.timers.map(timer => timer.schedule.period), one_hour)
+  }
+
+  claim result.now == max(
+    ticks.wakeups(sample.descriptors().map(timer => timer.schedule), one_hour).now
+      + sample.threads.sum(thread => loops.wakeups_in_an_hour(thread, sample.timers)),
+    result.together,
+  )
+
+  descriptors = ticks.wakeups(sample.descriptors().map(timer => timer.schedule), ticks.hour)
+  looping = sample.threads.sum(thread => loops.wakeups_in_an_hour(thread, sample.timers))
+
+  // This count can take seconds, so it isn't made twice for the same timers.
+  together = if sample.has_loops() {
+    ticks.wakeups_from_one_start(sample.timers.map(timer => timer.schedule.period), ticks.hour)
+  } else {
+    descriptors.together
+  }
+
+  ticks.Wakeups { now: max(descriptors.now + looping, together), together }
+}
+
 // The timers that were left out get no proposal, but their tolerances hold for the others.
 pub fn propose(sample: Sample, rules: [Rule]) -> Plan {
   claim result.proposals.size == sample.timers.size
@@ -154,8 +186,11 @@ pub fn propose(sample: Sample, rules: [Rule]) -> Plan {
   }
 
   // The saving is against the timers as they run now. It's never negative, and a change adds to it.
-  claim result.estimate.now
-    == ticks.wakeups(sample.timers.map(timer => timer.schedule), one_hour).now
+  claim result.estimate.now == max(
+    ticks.wakeups(sample.descriptors().map(timer => timer.schedule), one_hour).now
+      + sample.threads.sum(thread => loops.wakeups_in_an_hour(thread, sample.timers)),
+    result.estimate.together,
+  )
   claim result.estimate.proposed <= result.estimate.together <= result.estimate.now
   claim if result.proposals.any(proposal => proposal.new_ms is not none) {
     result.estimate.proposed < result.estimate.together
@@ -172,8 +207,7 @@ pub fn propose(sample: Sample, rules: [Rule]) -> Plan {
     new_ms: new_period(seen, proposal.timer.schedule.period, chosen),
   })
 
-  ticks.Wakeups { now, together } =
-    ticks.wakeups(sample.timers.map(timer => timer.schedule), ticks.hour)
+  ticks.Wakeups { now, together } = present_wakeups(sample)
   proposed = ticks.wakeups_from_one_start(moved.map(proposal => proposal.period()), ticks.hour)
   if proposed < together and unmatched_critical(sample, rules).is_empty() {
     Plan { proposals: moved, estimate: Estimate { now, together, proposed } }

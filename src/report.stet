@@ -327,6 +327,12 @@ fn estimate_table(estimate: Estimate) -> Table {
   }
 }
 
+fn loops_note(estimate: Estimate, sample: Sample) -> Text {
+  if estimate.now == 0 or not sample.has_loops() { return "" }
+  "\nLoops count as sharing no ticks now. "
+    + "To share them, a loop has to wait for absolute times from the common start.\n"
+}
+
 fn not_included_note(estimate: Estimate, matches: [Match]) -> Text {
   claim result.is_empty() == (estimate.now == 0 or matches.all(found => found.unexplained() == 0))
 
@@ -362,6 +368,7 @@ pub fn text(sample: Sample, length: Window, rules: [Rule]) -> Text {
     + no_proposal_note(sample, rules)
     + unused_rules_warning(sample, rules)
     + estimate_table(proposed.estimate).text()
+    + loops_note(proposed.estimate, sample)
     + not_included_note(proposed.estimate, matches)
   prove advice.contains(estimate_table(proposed.estimate).text())
   findings + advice

@@ -48,6 +48,8 @@ pub fn Sample.descriptors(self) -> List<Timer> {
   @timers.filter(timer => timer.source is :descriptor(_))
 }
 
+pub fn Sample.has_loops(self) -> Bool { @timers.any(timer => timer.source is :loop_in(_, _)) }
+
 // Lists the numbered entries of a folder in order. A folder that has gone has none.
 fn ids_in(folder: Path) -> List<Size> {
   names = io.list_names(folder) catch e {
