@@ -3,6 +3,7 @@ import sim { Sim }
 import tasks
 import server/scenarios { CommandResult, main_host, run_command, start_command, wait, write_file }
 import ./proc_text
+import ./ticks { Period }
 
 data FakeThread {
   process: Int = 100,
@@ -930,6 +931,14 @@ data FakeLine { process: ProcessWord, timer: TimerWord, tolerance: ToleranceWord
 type FakeTimers = List<(FakePeriod, u8)> where 1 <= it.size <= 5
 type FakeWakeups = Int where 0 <= it <= 1000
 
+fn ToleranceWord.text(self) -> Text {
+  match self {
+    :critical => "critical"
+    :ms(ms) => "{ms}ms"
+    :percent(percent) => "{percent}%"
+  }
+}
+
 fn FakeLine.text(self) -> Text {
   timer: Text = match @timer {
     :star => "*"
@@ -937,21 +946,15 @@ fn FakeLine.text(self) -> Text {
     :period(period) => "{period.ms}ms"
   }
 
-  tolerance: Text = match @tolerance {
-    :critical => "critical"
-    :ms(ms) => "{ms}ms"
-    :percent(percent) => "{percent}%"
-  }
-
-  "{@process.word} {timer} {tolerance}\n"
+  "{@process.word} {timer} {@tolerance.text()}\n"
 }
 
 fn FakeLine.names(self, fd: Fd, period: FakePeriod) -> Bool {
   @process.names_robot and (@timer is :star or @timer == :fd(fd) or @timer == :period(period))
 }
 
-fn FakeLine.allows(self, change_ms: Int, period_ms: Int) -> Bool {
-  match @tolerance {
+fn ToleranceWord.allows(self, change_ms: Int, period_ms: Int) -> Bool {
+  match self {
     :critical => false
     :ms(ms) => change_ms <= ms
     :percent(percent) => change_ms * 100 <= period_ms * percent
@@ -991,7 +994,8 @@ test "every printed period keeps to the lines of the file" (
       for twin, (twin_period, _) in timers {
         if twin_period != period { continue }
         naming = stated.filter(line => line.names(twin, period))
-        expect not naming.is_empty() and naming.all(line => line.allows(change, period.ms))
+        expect not naming.is_empty()
+          and naming.all(line => line.tolerance.allows(change, period.ms))
       }
     }
 
@@ -1036,7 +1040,7 @@ test "a printed period keeps to the line of each descriptor that was seen with t
       for row in rows(output, "Proposed periods") {
         if row.words().get(2) != "{period.ms}ms" or row.ends_with(" unchanged") { continue }
         change = (last_number(row) - period.ms).abs()
-        expect lines[fd] is some(line) and line.allows(change, period.ms)
+        expect lines[fd] is some(line) and line.tolerance.allows(change, period.ms)
       }
     }
   })
@@ -1357,4 +1361,106 @@ test "loops follow their process's descriptors, even if those may not be read" w
 
 fn timer_names(output: Str, title: Str) -> Text {
   rows(output, title).filter_map(row => "{try row.words().get(1)}").join(" ")
+}
+
+type FakeThreadAt = Int where 0 <= it <= 2
+data FakeLoop { thread: FakeThreadAt, is_by_id: Bool, period: FakePeriod, tolerance: ToleranceWord }
+type FakeLoops = List<FakeLoop> where it.size <= 4
+
+fn FakeLoop.text(self) -> Text {
+  thread = if @is_by_id { "{101 + @thread}" } else { "t{@thread}" }
+  "robot loop:{thread}@{@period.ms}ms {@tolerance.text()}\n"
+}
+
+// The periods that are declared in a thread, from the shortest.
+fn periods_in(loops: FakeLoops, thread: Int) -> List<Int> {
+  Set.of(loops.filter(each => each.thread == thread).map(each => each.period.ms)).keys().sorted()
+}
+
+fn is_borne_out(periods_ms: [Int], wakeups: Int) -> Bool {
+  due = List.filled_by(10_000, ms => ms + 1).count(ms => periods_ms.any(each => ms % each == 0))
+  due >= 5 and wakeups >= due * 9 / 10
+}
+
+// Samples robot[100], whose threads t0 to t2 sleep this often.
+fn report_of_three(wakeups: [FakeWakeups; 3], lines: [Text]) -> Text {
+  report_of_threads("robot", List.filled_by(3, at => ("t{at}", Int(wakeups[at]))), lines)
+}
+
+test "loops explain wakeups and add to the estimates just if their thread bears them out" (
+  loops: FakeLoops,
+  wakeups: [FakeWakeups; 3],
+) with scenarios {
+  var accepted = List<Text>(), left_out = List<Text>(), all_ms = List<Int>()
+  var unexplained = List<Int>(), hourly = 0
+  for at, count in wakeups {
+    var periods = periods_in(loops, at)
+    if is_borne_out(periods, count) {
+      accepted.extend(
+        periods.map(ms => "robot[100] loop:t{at}[{101 + at}] {ms}ms t{at}[{101 + at}]")
+      )
+    } else {
+      left_out.extend(periods.map(_ => "loop:t{at}[{101 + at}]"))
+      periods.clear()
+    }
+
+    explained = min(count, periods.sum(ms => 10_000 / ms + 1))
+    unexplained.push(count - explained)
+    hourly += min(explained * 360, periods.sum(ms => 3_600_000 / ms))
+    all_ms.extend(periods)
+  }
+
+  together = ticks.wakeups_together(all_ms.map(ms => Period(ms)), 3_600_000)
+  with_robot(() => {
+    output = report_of_three(wakeups, loops.map(each => each.text()))
+    expect rows(output, "Periodic timers") == accepted
+    expect rows(output, "Proposed periods").size == accepted.size
+    expect timer_names(output, "Timers that were left out") == left_out.join(" ")
+    for at, count in unexplained {
+      listed = rows(output, "Wakeups that").filter(row => row.contains(" t{at}["))
+      expect listed.sum(row => last_number(row)) == count
+    }
+
+    if accepted.is_empty() {
+      expect estimates(output).is_empty() and not output.contains("Loops count")
+      expect not output.contains("Not included")
+      return
+    }
+
+    expect estimates(output)[..2]
+      == [max(hourly, together), together].map(count => (F64(count) / 3600.0).to_fixed(2))
+    rate = (F64(unexplained.sum()) / 10.0).to_fixed(2)
+    expect output.ends_with(about_loops + if rate == "0.00" { "" } else { not_included(rate) })
+  })
+}
+
+test "a printed period keeps to every line that names a loop with the old one" (
+  loops: FakeLoops,
+  wakeups: [FakeWakeups; 3],
+  steady: FakePeriod,
+  of_steady: ToleranceWord,
+  of_one_shot: ToleranceWord?,
+  of_period: (FakePeriod, u8)?,
+) with scenarios {
+  var lines = loops.map(each => each.text()) + ["robot fd:3 {of_steady.text()}"]
+  if of_one_shot is some(tolerance) { lines.push("robot fd:4 {tolerance.text()}") }
+  if of_period is some((period, ms)) { lines.push("robot {period.ms}ms {ms}ms") }
+  with_robot(() => {
+    put_timer(3, steady.ms, 1)
+    put_timer(4, 0, 1)
+    printed = rows(report_of_three(wakeups, lines), "Proposed periods")
+    for period in FakePeriod.all {
+      answers = Set.of(printed.filter(row => row.words().get(2) == "{period.ms}ms").map(row => {
+        if row.ends_with(" unchanged") { period.ms } else { last_number(row) }
+      }))
+
+      expect answers.size <= 1
+      new_ms = answers.keys().first_where(ms => ms != period.ms) else continue
+      var stated = loops.filter(each => each.period == period).map(each => each.tolerance)
+      if not stated.is_empty() and of_one_shot is some(tolerance) { stated.push(tolerance) }
+      if steady == period { stated.push(of_steady) }
+      if of_period is some((named, ms)) and named == period { stated.push(:ms(ms)) }
+      expect stated.all(tolerance => tolerance.allows((new_ms - period.ms).abs(), period.ms))
+    }
+  })
 }
