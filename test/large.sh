@@ -1,5 +1,6 @@
 #!/bin/sh
-# Samples a real process with 1,000 threads and 600 timers, and checks every proposed period.
+# Samples a real process with 1,000 threads and 600 timers, and checks every proposed period. Then it
+# does so again with a loop declared in each of the 598 threads that only sleep.
 set -eu
 . "$(dirname "$0")/helpers.sh"
 
@@ -13,11 +14,21 @@ timeout 60 "$PROGRAM" "$robot" --for 2s --tolerances tolerances > out
 expect_row Sampled '^Sampled 1,000 threads of 1 process'
 expect_row Proposed ' 370ms +critical +unchanged'
 
-sed -n '/^Proposed/,/^$/p' out | awk '
-  $2 ~ /^fd:/ { timers++ }
-  $2 ~ /^fd:/ && $5 != "unchanged" {
-    changed++
-    change = $5 - $3
-    if ($5 !~ /^[0-9]+ms$/ || change * 50 > $3 + 0 || -change * 50 > $3 + 0) { print "bad: " $0; bad++ }
-  }
-  END { print timers " timers, " changed " changed"; exit !(timers == 600 && changed > 0 && !bad) }'
+# Checks the periods of the timers whose names start with $1, of which there are $2.
+check_periods() {
+  sed -n '/^Proposed/,/^$/p' out | awk -v kind="^$1" -v count="$2" '
+    $2 ~ kind { timers++ }
+    $2 ~ kind && $5 != "unchanged" {
+      changed++
+      change = $5 - $3
+      if ($5 !~ /^[0-9]+ms$/ || change * 50 > $3 + 0 || -change * 50 > $3 + 0) { print "bad: " $0; bad++ }
+    }
+    END { print timers " timers, " changed " changed"; exit !(timers == count && changed > 0 && !bad) }'
+}
+
+check_periods fd: 600
+
+for i in $(seq 598); do echo "robot loop:sleeper$i@$((1000 + i))ms 10%"; done >> tolerances
+timeout 60 "$PROGRAM" "$robot" --for 8s --tolerances tolerances > out
+check_periods fd: 600
+check_periods loop: 598

@@ -4,6 +4,10 @@
 //   NAME:late=MS       starts a thread that never sleeps, this long after it gets SIGUSR1
 //   NAME:series=MS     runs one thread after another that spins for 20 ms, and rests between them
 //   NAME:sleep=MS      sleeps in a loop, with no timer descriptor
+//   NAME:poll=MS       polls nothing, with this timeout
+//   NAME:posix=MS      waits for a POSIX timer, which only one thread may do
+//   NAME:rearm=MS      sets a descriptor that has no interval for each tick
+//   NAME:absolute=MS,… sleeps until each multiple of these after the start
 //   NAME:timers=MS,…   waits for these timers, each started at a different moment
 //   NAME:aligned=MS,…  the same, but in step with all other aligned timers, or with MS+MS that much later
 //   NAME:twice=MS      waits for a timer that has a second descriptor
@@ -13,6 +17,7 @@
 //
 // It prints "ready" and any child's id once they have all started, and ends by itself after two minutes.
 #define _GNU_SOURCE
+#include <poll.h>
 #include <pthread.h>
 #include <signal.h>
 #include <stdatomic.h>
@@ -22,13 +27,14 @@
 #include <sys/epoll.h>
 #include <sys/prctl.h>
 #include <sys/timerfd.h>
+#include <time.h>
 #include <unistd.h>
 
 static pthread_barrier_t started;
 static long long start_ns;
 static atomic_int timer_count;
 static char *child_name;
-static sigset_t go;
+static sigset_t go, alarms;
 
 static struct timespec from_ns(long long ns) {
   return (struct timespec){ns / 1000000000, ns % 1000000000};
@@ -67,6 +73,34 @@ static void spin_in_new_thread(long ms) {
   pthread_join(thread, NULL);
 }
 
+static void wait_for_posix_timer(long long period) {
+  timer_t timer;
+  if (timer_create(CLOCK_MONOTONIC, NULL, &timer) != 0) abort();
+  timer_settime(timer, 0, &(struct itimerspec){from_ns(period), from_ns(period)}, NULL);
+  for (;;) sigwait(&alarms, &(int){0});
+}
+
+static void set_for_each_tick(long long period) {
+  int timer = timerfd_create(CLOCK_MONOTONIC, 0);
+  for (long long next = now_ns(CLOCK_MONOTONIC) + period;; next += period) {
+    timerfd_settime(timer, TFD_TIMER_ABSTIME, &(struct itimerspec){.it_value = from_ns(next)}, NULL);
+    if (read(timer, &(unsigned long long){0}, 8) != 8) abort();
+  }
+}
+
+static void sleep_until_multiples(char *periods) {
+  for (long long done_ms = 0;;) {
+    long long next_ms = -1;
+    for (char *rest = periods; *rest; rest += *rest == ',') {
+      long long ms = strtol(rest, &rest, 10), due_ms = (done_ms / ms + 1) * ms;
+      if (next_ms < 0 || due_ms < next_ms) next_ms = due_ms;
+    }
+    struct timespec next = from_ns(start_ns + next_ms * 1000000);
+    clock_nanosleep(CLOCK_MONOTONIC, TIMER_ABSTIME, &next, NULL);
+    done_ms = next_ms;
+  }
+}
+
 static void *run(void *argument) {
   char *job = argument;
   char *name = strsep(&job, ":");
@@ -89,6 +123,10 @@ static void *run(void *argument) {
   }
   if (strcmp(kind, "series") == 0) for (;; usleep(atoi(job) * 1000)) spin_in_new_thread(20);
   if (strcmp(kind, "sleep") == 0) for (;;) usleep(atoi(job) * 1000);
+  if (strcmp(kind, "poll") == 0) for (;;) poll(NULL, 0, atoi(job));
+  if (strcmp(kind, "posix") == 0) wait_for_posix_timer(atoi(job) * 1000000LL);
+  if (strcmp(kind, "rearm") == 0) set_for_each_tick(atoi(job) * 1000000LL);
+  if (strcmp(kind, "absolute") == 0) sleep_until_multiples(job);
   if (is_unread || !has_timers) for (;;) pause();
   for (;;) {
     struct epoll_event event;
@@ -103,6 +141,9 @@ int main(int count, char **arguments) {
   sigemptyset(&go);
   sigaddset(&go, SIGUSR1);
   pthread_sigmask(SIG_BLOCK, &go, NULL);
+  sigemptyset(&alarms);
+  sigaddset(&alarms, SIGALRM);
+  pthread_sigmask(SIG_BLOCK, &alarms, NULL);
 
   pthread_barrier_init(&started, NULL, count);
   for (int i = 1; i < count; i++) {
