@@ -2,7 +2,7 @@
 // and all that can be checked is whether their thread wakes often enough.
 import ./matching
 import ./threads { Thread }
-import ./ticks { Period }
+import ./ticks { Period, Schedule }
 import ./timers { Source, Timer, Unsteady }
 import ./tolerances { Rule }
 
@@ -24,6 +24,8 @@ pub fn declared(thread: Thread, rules: [Rule]) -> List<Period> {
   source = Source.loop_in(thread.task, [])
   var periods = List<Period>()
   for rule in rules {
+    invariant every period: Period { periods.count_of(period) <= 1 }
+
     if rule.timers is :loops(_, period) and rule.applies_to_source(thread.process, source, period) {
       periods.push_unique(period)
     }
@@ -32,12 +34,34 @@ pub fn declared(thread: Thread, rules: [Rule]) -> List<Period> {
   periods.sorted()
 }
 
+pub fn as_timers(thread: Thread, drivers: [Size], periods: [Period]) -> List<Timer> {
+  claim result.size == periods.size
+  claim every at, timer in result {
+    timer.process == thread.process
+      and timer.schedule.period == periods[at]
+      and timer.source is :loop_in(task, left_out)
+      and task == thread.task
+      and left_out == drivers
+  }
+
+  source = Source.loop_in(thread.task, copy drivers)
+  periods.map(period => Timer { process: thread.process, source, schedule: Schedule { period } })
+}
+
+// Whether a thread woke for nine tenths of its loops' wakeups, rounded down, of at least five.
+pub spec fn bears_out(thread: Thread, periods: [Period]) -> Bool {
+  due = ticks.wakeups_if_started_together(periods, thread.window.micros() * 1000)
+  due >= 5 and (thread.wakeups + 1) * 10 > due * 9
+}
+
 // Why a thread's loops are all left out, or none if the sample bears them out.
 pub fn refusal(thread: Thread, periods: [Period]) -> Unsteady? {
   spec due = ticks.wakeups_if_started_together(periods, thread.window.micros() * 1000)
-  claim (result == :short_sample) == (due < 5)
-  claim (result == :too_seldom) == (due >= 5 and (thread.wakeups + 1) * 10 <= due * 9)
-  claim (result is none) == (due >= 5 and (thread.wakeups + 1) * 10 > due * 9)
+  claim (result is none) == bears_out(thread, periods)
+  claim result is none or result == if due < 5 { :short_sample } else { :too_seldom }
+
+  // A thread that never sleeps is never taken for a loop that could be slowed down.
+  claim if result is none { thread.wakeups >= 4 }
 
   count = ticks.wakeups_from_one_start(periods, thread.window.micros() * 1000)
   if count < min_wakeups { return :short_sample }

@@ -328,6 +328,9 @@ fn estimate_table(estimate: Estimate) -> Table {
 }
 
 fn loops_note(estimate: Estimate, sample: Sample) -> Text {
+  claim result.is_empty()
+    == (estimate.now == 0 or sample.timers.all(timer => timer.source is :descriptor(_)))
+
   if estimate.now == 0 or not sample.has_loops() { return "" }
   "\nLoops count as sharing no ticks now. "
     + "To share them, a loop has to wait for absolute times from the common start.\n"
@@ -351,6 +354,10 @@ pub fn text(sample: Sample, length: Window, rules: [Rule]) -> Text {
   claim result.contains(no_proposal_note(sample, rules))
   claim result.contains(unused_rules_warning(sample, rules))
   claim result.contains(estimate_table(plan.propose(sample, rules).estimate).text())
+  claim result.ends_with(
+    loops_note(plan.propose(sample, rules).estimate, sample)
+      + not_included_note(plan.propose(sample, rules).estimate, matches_in(sample))
+  )
 
   matches = matches_in(sample)
   proposed = plan.propose(sample, rules)

@@ -5,7 +5,6 @@ import tasks
 import ./loops
 import ./proc_text
 import ./threads { CpuTimes, Reading, Remainder, Task, Thread, Window }
-import ./ticks { Schedule }
 import ./timers { Source, Timer }
 import ./tolerances { Rule }
 
@@ -315,17 +314,27 @@ fn Sample.add_timers(edit self, process: Task, began_micros: Size, looks: [Look]
 
 // A loop that's left out is kept as a left-out descriptor is, so that its tolerances still hold.
 fn Sample.add_loops_of(edit self, thread: Thread, drivers: [Size], rules: [Rule]) {
+  // The loops become periodic timers just if the sample bears them out, and none is dropped.
+  claim if loops.bears_out(thread, loops.declared(thread, rules)) {
+    @timers == old @timers + loops.as_timers(thread, drivers, loops.declared(thread, rules))
+      and @glimpsed == old @glimpsed
+  } else {
+    @glimpsed == old @glimpsed + loops.as_timers(thread, drivers, loops.declared(thread, rules))
+      and @timers == old @timers
+  }
+
   periods = loops.declared(thread, rules)
-  refusal = loops.refusal(thread, periods)
-  for period in periods {
-    source = Source.loop_in(thread.task, copy drivers)
-    timer = Timer { process: thread.process, source, schedule: Schedule { period } }
-    if refusal is some(reason) {
-      @unsteady_timers.push(UnsteadyTimer { process: thread.process, source, reason })
-      @glimpsed.push(timer)
-    } else {
-      @timers.push(timer)
-    }
+  declared = loops.as_timers(thread, drivers, periods)
+  if loops.refusal(thread, periods) is some(reason) {
+    @unsteady_timers.append(declared.map(timer => UnsteadyTimer {
+      process: timer.process,
+      source: timer.source,
+      reason,
+    }))
+
+    @glimpsed.append(declared)
+  } else {
+    @timers.append(declared)
   }
 }
 
