@@ -1,6 +1,6 @@
 # What Wakes the Robot
 
-`wakes` shows what keeps an idle robot's processor from resting. It counts each thread's wakeups, matches them to the process's timer descriptors (timerfd), flags threads that never sleep, and proposes timer periods that would tick together. It runs on Linux, and only reads /proc and your file of tolerances.
+`wakes` shows what keeps an idle robot's processor from resting. It counts each thread's wakeups, matches them to the process's timer descriptors (timerfd), flags threads that never sleep, and proposes timer periods that would tick together, also for loops that you declare. It runs on Linux, and only reads /proc and your file of tolerances.
 
 ## Running it
 Build it with `stet release -o out/wakes`. Run it as the user of the robot's processes, or as root, and name them by id or by name:
@@ -17,7 +17,7 @@ The tolerances say how far each period may move, either way. A timer that has no
     listener   20ms   critical
     listener   250ms  15ms
 
-A process is a name, an id or `*`. A timer is its present period, a descriptor such as `fd:5`, or `*`. A tolerance is a time (`us`, `ms` or `s`), a percentage or `critical`. If several lines name a timer, the strictest wins.
+A process is a name, an id or `*`. A timer is its present period, a descriptor such as `fd:5`, a loop such as `loop:dsp@50ms` (see below), or `*`. A tolerance is a time (`us`, `ms` or `s`), a percentage or `critical`. If several lines name a timer, the strictest wins.
 
 If a `critical` line names no timer in the sample, periodic or left out, no periods are proposed. The line may have a slip in it, or be about a process that shares its timers with one that you sampled. The report is still printed, with the numbers of those lines, and the exit code is 2. For a run on fewer processes, take those lines out.
 
@@ -60,11 +60,52 @@ TIMERS                              WAKEUPS/S  SAVED/HOUR  SAVED
 as they run now                         81.03
 same periods, started together          77.62      12,259     4%
 proposed periods, started together      50.00     111,697    38%
+
+Not included: 14.29 wakeups a second that no timer explains.
 ```
 
 A thread is `NEVER SLEEPS` if it was running throughout, `BUSY` if it was awake for most of the time or woke and kept running, `quiet` if it slept throughout, and otherwise `wakes`.
 
 A thread that starts or ends during the sample can't be measured, and isn't ranked by itself. But if a process used at least 5% of one processor and 0.1 seconds outside its measured threads, that time gets a row whose thread is `(unmeasured)`. It's `BUSY` above 50% and otherwise `wakes`, and ranks above the measured threads of its state. Its wakeups aren't counted, and the report says so.
+
+## Declaring a loop
+Sleep loops, poll timeouts, POSIX timers and descriptors that are set again for each tick have no interval to read. If you know the period of one, declare it as `loop:THREAD@PERIOD`. THREAD is a thread's id, or its name if that has no space or `#` in it, and PERIOD is at least 1 ms. A name means every measured thread that has it, and a thread may have several loops.
+
+    audio  20ms           critical
+    audio  loop:dsp@50ms  20%
+
+The stand-in for these lines is test/robot.c built as `out/audio`, and run with `mic:timers=20 dsp:poll=50`. Its report ends like this:
+
+```text
+Proposed periods
+PROCESS       TIMER            PERIOD  TOLERANCE   PROPOSED
+audio[18990]  fd:4               20ms   critical  unchanged
+audio[18990]  loop:dsp[18993]    50ms    40-60ms       60ms
+
+Estimated processor wakeups from the periodic timers
+TIMERS                              WAKEUPS/S  SAVED/HOUR  SAVED
+as they run now                         69.90
+same periods, started together          60.00      35,628    14%
+proposed periods, started together      50.00      71,628    28%
+
+Loops count as sharing no ticks now. To share them, a loop has to wait for absolute times from the common start.
+```
+
+A thread's loops are checked against the wakeups that they'd cause in the sample, if started together. They're all left out if that's under five ("needs a longer sample"), or if the thread woke fewer than nine tenths as often ("its thread wakes too seldom"). **The check goes by rate alone, so a wrong declaration can pass it.** A thread that wakes every 10 ms passes for a 100 ms loop, and so does one that wakes as often for any other reason. Look for what's left of its wakeups among the unexplained.
+
+A loop that passes is a periodic timer like any other, so `*` and its period name it too, and it moves with the other timers of that period. A line that names a left-out descriptor by `fd:` also names every loop of that process, since the descriptor may drive any of them. Loops explain their thread's wakeups first, and descriptors are matched to the rest. A loop's phase can't be read, so the estimate for now adds the wakeups that each thread's loops explain, up to their stated rates.
+
+To follow the proposal, changing 50 to 60 in a sleep or a timeout isn't enough, since each such wait starts a little late and the loop drifts. Wait for absolute times from the moment at which you start the other timers:
+
+```c
+for (long long next = start_ns + 60000000;; next += 60000000) {
+  struct timespec due = {next / 1000000000, next % 1000000000};
+  while (clock_nanosleep(CLOCK_MONOTONIC, TIMER_ABSTIME, &due, NULL) == EINTR) {}
+  work();
+}
+```
+
+Set a POSIX timer with `TIMER_ABSTIME`, and a descriptor with `TFD_TIMER_ABSTIME`. A loop that polls can poll such a descriptor in place of its timeout, and then needs no `loop:` line. Otherwise, restate the line with the new period. The next report still counts the loop as sharing no ticks now, so it shows a saving for starting together that you already have.
 
 ## Timers that drift
 Ticks within 50 microseconds of each other count as one wakeup, so a 100 ms timer adds nothing to one at 30 Hz (33.333333 ms). But such periods don't divide exactly, and the timers do drift apart in the end. From then on, each wakes the processor by itself. The estimates allow for that, but only cover the first hour.
@@ -81,32 +122,34 @@ For the timers as they run now, the tool goes through every tick of the hour. If
 
 ## What it can't see
 - Linux doesn't record what woke a thread, so a match is an inference from rates. A `?` marks threads that could be swapped. A timer that explains only part of a thread's wakeups is a guess even without one. A longer sample tells rates apart better.
-- Sleep loops, poll timeouts, POSIX timers and descriptors that are set again for each tick have no interval to read. Their wakeups are listed as unexplained.
+- Sleep loops, poll timeouts, POSIX timers and descriptors that are set again for each tick have no interval to read. Unless you declare them as loops, their wakeups are listed as unexplained, and the estimates leave them out. A loop that's declared for a periodic descriptor's ticks is counted twice in the estimate for now.
 - The tool looks at the timers six times: at both ends of the sample, and once in each quarter. It leaves out a timer that any look shows to have been set again, but one that has moved by whole periods at every look passes for periodic. The four moments are chosen to fall late in the timers' periods, where a watchdog never gets. That catches one that's put off at least twice in its interval, if the sample is four intervals or longer, and has at most four timers. Otherwise it's a matter of chance. Among hundreds of timers, about one in 16 is missed if it's put off twice in its interval, and one in 600 if five times. A sample of another length gives another chance.
 - Linux gives a process's CPU time to within 20 ms, so an `(unmeasured)` row is no finer. It also loses what the measured threads use in the moment between their readings and the process's. Linux forgets a process that has ended and been collected, so for one of those the row has only the time that it had used at the last look that found it.
 - A timer that has two descriptors, after `dup` or `fork`, looks like two timers. So timers with the same period always get the same proposal, and the strictest of their tolerances holds. That includes the tolerances of descriptors that are left out. It only covers the processes that you sample, and whose descriptors you may read.
 - A timer's phase is read to within a few microseconds, so two ticks that are very nearly 50 microseconds apart may count as one wakeup or as two. Beside a timer of 50 microseconds or less, the estimates may be far off.
-- The estimate covers only the periodic timers, and counts ticks within 50 microseconds as one wakeup. To get that saving, start all the timers, critical ones too, from one moment (`TFD_TIMER_ABSTIME`).
+- The estimate covers only the periodic timers, with the loops that passed, and counts ticks within 50 microseconds as one wakeup. To get that saving, start all the timers, critical ones too, from one moment (`TFD_TIMER_ABSTIME`).
 
 ## What's proved and what's tested
-The proofs run from the parsed tolerances and the parsed readings of /proc to the cells of the report's tables. Parsing comes before them and the layout of those cells after them, and both are only tested. So is collecting a process's timers, and telling which are steady.
+The proofs run from the parsed tolerances and the parsed readings of /proc to the cells of the report's tables. Parsing comes before them and the layout of those cells after them, and both are only tested. So is collecting a process's timers, and telling which are steady. A timer here may be an accepted loop, except under Timers, Wakeups and the count for now, which are about descriptors.
 
 Proved, for all inputs:
-- **Tolerances.** Each new period is a whole number of milliseconds, within the tolerance of every line that names its timer. A timer that a line calls critical, or that no line names, isn't changed. A line names just the timers that its process and timer words describe, with a long name cut as Linux cuts it. Timers with the same period get the same answer, so all of this holds for a second descriptor too. It also holds for the descriptors that were left out, though collecting those is only tested.
+- **Tolerances.** Each new period is a whole number of milliseconds, within the tolerance of every line that names its timer. A timer that a line calls critical, or that no line names, isn't changed. A line names just the timers that its process and timer words describe, with a long name cut as Linux cuts it. Timers with the same period get the same answer, so all of this holds for a second descriptor too. It also holds for the descriptors and loops that were left out, though collecting those is only tested.
 - **Critical lines.** While a `critical` line names no timer in the sample, periodic or left out, no period is changed and the third estimate equals the second. Just then, the report says that nothing is proposed, and the exit code after it is 2. The line numbers in that message are only tested.
 - **Timers.** A timer that's found steady has the process, the descriptor and the period that were read at every look, and its next tick was at most a period away. Each look that could read its phase found it in step, though working out those phases is only tested. When to look, and so which watchdogs are caught, is only tested.
 - **Running threads.** A thread that was running at either end of the sample, used CPU time or went to sleep during it isn't called quiet. One that was running at both ends, with no sleep between, is flagged as never sleeping. Each thread in a process's two looks is either measured or listed as unmeasured. Taking those looks for each process is only tested.
 - **Unmeasured time.** The time in an `(unmeasured)` row is the process's, less that of the measured threads, and reaches both limits. Time that does so always gets the row, if a look saw an unmeasured thread or each measured thread's exact time was read. Reading those times and collecting them for each process is only tested, and so is that a process whose threads all last gets no row.
 - **Wakeups.** A descriptor goes to one thread at most, of its own process. A thread's timers explain at most one wakeup for each of their whole periods in the sample, and one more each. The rest of its wakeups are unexplained. If none of its timers are in step, they explain just that many, up to its count, and if all are and none drift, their shared ticks count once, and a period that's a multiple of one matched before it adds nothing. Which thread gets a timer, if any does, is only tested, and so is the exact count for a mix, or for timers that drift.
-- **Estimates.** The two counts for timers that start together are exactly the wakeups in the first hour, where a wakeup handles the ticks of the next 50 microseconds. If all periods are whole milliseconds, or one is 50 microseconds or less, they're the moments at which a timer ticks. The count for the timers as they run now is exactly the wakeups in that hour too, with the phases that they were given, if all are slower than 50 microseconds. The count for starting together takes its place just if that's higher, or is within both 1% and one wakeup for each timer. Beside a faster timer, it's only proved to be at most all their ticks, and to equal the count for starting together if they're all in step and none drift. Working out a phase from a reading is only tested, as is telling whether timers with different periods and phases are in step, and whether they drift. Timers in whole milliseconds are proved never to count as drifting.
-- **The report.** What's printed has a row for every measured thread and for the unmeasured time that was found, with those that never sleep first and the quiet ones last. It has each proposed period beside its own timer, each matched timer beside its thread, and every thread that has unexplained wakeups with their count. The wakeups saved in an hour by the proposal are the count for now less the proposal's. It has a warning if a line names no periodic timer. The rates, the percentages, the TOLERANCE column, the headings, and how a name or a present period is spelled are only tested.
+- **Loops.** A thread has one loop for each period that a line declares in it. They become periodic timers just if they pass the check, and otherwise are kept only for their tolerances. Only periodic timers get a proposal, explain wakeups or count in an estimate. A thread's own loops explain its wakeups, up to one for each of their whole periods and one more each, and descriptors are matched to exactly the rest. Doing this for each measured thread is only tested, as are finding the left-out descriptors that may drive a loop, the order of the rows, and the table of what was left out.
+- **Estimates.** The two counts for timers that start together are exactly the wakeups in the first hour, where a wakeup handles the ticks of the next 50 microseconds. If all periods are whole milliseconds, or one is 50 microseconds or less, they're the moments at which a timer ticks. The count for the timers as they run now is exactly the wakeups in that hour too, with the phases that they were given, if all are slower than 50 microseconds. The count for starting together takes its place just if that's higher, or is within both 1% and one wakeup for each timer. Beside a faster timer, it's only proved to be at most all their ticks, and to equal the count for starting together if they're all in step and none drift. To that count, each thread's loops add the wakeups that they explain, at most at their stated rates, and the sum is never put below the count for starting all the timers together. Working out a phase from a reading is only tested, as is telling whether timers with different periods and phases are in step, and whether they drift. Timers in whole milliseconds are proved never to count as drifting.
+- **The report.** What's printed has a row for every measured thread and for the unmeasured time that was found, with those that never sleep first and the quiet ones last. It has each proposed period beside its own timer, each matched timer beside its thread, and every thread that has unexplained wakeups with their count. The wakeups saved in an hour by the proposal are the count for now less the proposal's. It has a warning if a line names no periodic timer. If there are estimates, it ends with a line about loops just if one was accepted, and one about what's not included just if wakeups are unexplained. The wording of those lines, the rates, the percentages, the TOLERANCE column, the headings, and how a name or a present period is spelled are only tested.
 
 Checked on every run:
 - New periods are only proposed if their count is lower than that of the present ones, started together. Otherwise all stay as they are. As those counts are exact, following a proposal adds no wakeups to that hour, if every timer is slower than 50 microseconds. The count for now is never put below the one for starting together, so the saving is never negative. That starting together never adds wakeups in the long run is a known theorem for timers that don't drift, which is only tested here. For those that do, see NOTES.md.
 - The program can't write files, run programs or use the network. package.stet sets that limit.
 
 Only tested:
-- Reading /proc and the tolerances, and laying out the report, on a simulated machine and on real processes of about 1,000 threads and as many timers. For generated robots and tolerances, the printed periods and unexplained wakeups are checked against a separate model.
+- Reading /proc and the tolerances, and laying out the report, on a simulated machine and on real processes of about 1,000 threads and as many timers. For generated robots and tolerances, the printed periods and unexplained wakeups are checked against a separate model, and so are the loops that pass and what they add to the estimate for now.
+- That real sleep loops, poll timeouts, POSIX timers and descriptors that are set for each tick pass the check or fail it as they should.
 - That the count for now is right for real timers: with known phases, including ticks that are 45 microseconds apart, and for a process that follows a proposal.
 - That sampling a real process wakes none of its threads, and takes no tick from its timer.
 - That the proposal is a good one. For three timers with a few milliseconds of tolerance it's compared with the best of all choices, and so is one timer beside another at 10 to 60 Hz, to within 1%. With many timers the search is a heuristic, and may miss some savings.
