@@ -12,6 +12,9 @@ import ./tolerances { Limit, Rule }
 fn label(task: Task) -> Text { "{task.name}[{task.id}]" }
 
 fn timer_label(source: Source) -> Text {
+  claim if source is :descriptor(fd) { result == "fd:{fd}" }
+  claim if source is :loop_in(thread, _) { result == "loop:{label(thread)}" }
+
   match source {
     :descriptor(fd) => "fd:{fd}"
     :loop_in(thread, _) => "loop:{label(thread)}"

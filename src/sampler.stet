@@ -44,6 +44,8 @@ pub data Sample {
 
 // The periodic timers that aren't loops.
 pub fn Sample.descriptors(self) -> List<Timer> {
+  claim result == @timers.filter(timer => timer.source is not :loop_in(_, _))
+
   @timers.filter(timer => timer.source is :descriptor(_))
 }
 
