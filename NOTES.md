@@ -1,7 +1,7 @@
 # Notes
 
 ## Open questions about the spec
-- **What does a line name in a process whose descriptors may not be read, now that it can have loops?** Taken as: its loops, by `loop:`, `*` or their period, and nothing else. So a `critical` line that names such a loop no longer stops the proposal, though it may also be meant for a descriptor there. An `fd:` line names no loop there, since no descriptor is known to be left out. It gets the warning, and stops the proposal if it's `critical`.
+- **Does `--quiet-below` fold a thread that seldom wakes because it seldom sleeps?** The ticket goes by the rate alone, and a thread that spins has a rate of 0.00. Taken as: no, since rule 3 outranks it. A `NEVER SLEEPS` thread keeps its row. So does a `BUSY` one, which may have run throughout but for one short sleep, or ever since it woke. A thread whose state is `wakes` goes by its rate alone, though it may have used up to half a processor.
 
 ## Rules that must always hold
 1. Every period that I'm told to use is a whole number of milliseconds, within the tolerance that I stated for that timer.
@@ -14,6 +14,8 @@
 8. CPU time that reaches 5% of a processor and 0.1 seconds is never hidden because its threads were unmeasured.
 9. A loop that the sample doesn't bear out gets no new period, explains no wakeup, and adds nothing to any estimate.
 10. Every rule that holds for a timer's new period holds for a loop's.
+11. Each measured thread either has its row in the ranking or is counted in the "Not shown" line, and never both.
+12. `--quiet-below` changes no match, unexplained wakeup, proposed period, estimate or exit code.
 
 ## Other rules that a user would notice
 - Tolerances come from a file, since Linux keeps none for a timer descriptor. A timer that the file doesn't mention is never changed.
@@ -41,6 +43,7 @@
 - A tolerance is measured from the period that the timer has now. After following a proposal, restate it, or the next proposal may move the period further.
 - A line of the tolerances that matches no periodic timer gets a warning in the report. That includes a `critical` line that also stops the proposal. Any other isn't an error.
 - A `critical` line names a timer that's left out by its descriptor, by `*`, or by a period that it had at a look. It names no descriptor in a process whose descriptors may not be read, so there it stops the proposal, unless it names a loop.
+- In a process whose descriptors may not be read, a line names its loops, by `loop:`, `*` or their period, and nothing else. So a `critical` line that names such a loop doesn't stop the proposal, though it may also be meant for a descriptor there. An `fd:` line names no loop there. It gets the warning, and stops the proposal if it's `critical`.
 - `loop:THREAD@PERIOD` declares and names a loop in each measured thread of the line's processes that has that id or name. The period is at least 1 ms, and any other timer that starts with `loop:` is a mistake. The same thread and period are one loop.
 - A loop's THREAD ends at the last `@`, and `*` there is just a name. A thread whose name has a space or a `#` has to be given by its id. A thread that's renamed goes by its name at the end of the sample.
 - A thread's loops are checked together, against the wakeups that they'd cause in the sample if started together. All are left out if that's under five, or if the thread woke fewer times than nine tenths of it, rounded down.
@@ -49,3 +52,6 @@
 - In each table, loops follow their process's descriptors, by thread id and then by period. Where the descriptors may not be read, loops that are left out follow the row that says so.
 - The estimate for now adds to the descriptors' count the wakeups that each thread's loops explain, at their measured rate, but at most their stated rates. Each of those rates is rounded down to whole wakeups in an hour.
 - Below the estimates, a line says that loops share no ticks now, if any is accepted. Another gives the sum of the unexplained wakeups' rates, if there are any. With no estimates, neither is printed.
+- The RATE of `--quiet-below` is above 0, and is digits with at most two of them after a point. So `.5` is one, and `1.`, `0.500`, `+1` and `1e2` are mistakes.
+- With that option, a thread whose state is `wakes` or `quiet` loses its row if its rate, as the ranking prints it, is below RATE. An `(unmeasured)` row has no rate, and always stays, with the ranking's title and header.
+- The "Not shown" line comes right after the ranking, if any thread lost its row. It adds up their rates before they're rounded, as "Not included" does, so it may differ from the sum of the rows that it replaces.
