@@ -1359,6 +1359,19 @@ test "loops follow their process's descriptors, even if those may not be read" w
   })
 }
 
+test "where descriptors may not be read, a line names a loop by anything but fd:" with scenarios {
+  with_robot(() => {
+    main_host().edit_disk(disk => { disk.denied = ["/proc/100/task/100/fdinfo"] })
+    (timer, is_named) = each(("loop:dsp@50ms", true), ("*", true), ("50ms", true), ("fd:3", false))
+    lines: List<Text> = ["audio loop:dsp@50ms 10%", "audio {timer} critical"]
+    output = report_of_audio(lines, exit_code: if is_named { 0 } else { 2 })
+    tolerance = if is_named { "critical" } else { "45-55ms" }
+    expect rows(output, "Proposed") == ["audio[100] loop:dsp[102] 50ms {tolerance} unchanged"]
+    expect output.contains("{warning}2\n") == not is_named
+    expect output.contains("{no_proposal}2\n") == not is_named
+  })
+}
+
 fn timer_names(output: Str, title: Str) -> Text {
   rows(output, title).filter_map(row => "{try row.words().get(1)}").join(" ")
 }
