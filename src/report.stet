@@ -347,9 +347,8 @@ fn not_included_note(estimate: Estimate, matches: [Match]) -> Text {
   "\nNot included: {rate.to_fixed(2)} wakeups a second that no timer explains.\n"
 }
 
-pub fn text(sample: Sample, length: Window, rules: [Rule]) -> Text {
+fn below_ranking(sample: Sample, rules: [Rule]) -> Text {
   // The report has each table that a rule relies on, made from the whole sample and all the lines.
-  claim result.contains(threads_table(sample).text())
   claim result.contains(unmeasured_table(sample.unmeasured).text())
   claim result.contains(timers_table(sample.timers, matches_in(sample)).text())
   claim result.contains(unexplained_table(matches_in(sample)).text())
@@ -364,11 +363,7 @@ pub fn text(sample: Sample, length: Window, rules: [Rule]) -> Text {
 
   matches = matches_in(sample)
   proposed = plan.propose(sample, rules)
-  thread_count = sample.threads.size.with_noun("thread", "threads")
-  process_count = sample.processes.size.with_noun("process", "processes")
-  findings = "Sampled {thread_count} of {process_count} for {length}.\n"
-    + threads_table(sample).text()
-    + unmeasured_table(sample.unmeasured).text()
+  findings = unmeasured_table(sample.unmeasured).text()
     + timers_table(sample.timers, matches).text()
     + ambiguity_note(matches)
     + left_out_table(sample).text()
@@ -382,4 +377,17 @@ pub fn text(sample: Sample, length: Window, rules: [Rule]) -> Text {
     + not_included_note(proposed.estimate, matches)
   prove advice.contains(estimate_table(proposed.estimate).text())
   findings + advice
+}
+
+fn first_line(sample: Sample, length: Window) -> Text {
+  thread_count = sample.threads.size.with_noun("thread", "threads")
+  process_count = sample.processes.size.with_noun("process", "processes")
+  "Sampled {thread_count} of {process_count} for {length}.\n"
+}
+
+pub fn text(sample: Sample, length: Window, rules: [Rule]) -> Text {
+  claim result
+    == first_line(sample, length) + threads_table(sample).text() + below_ranking(sample, rules)
+
+  first_line(sample, length) + threads_table(sample).text() + below_ranking(sample, rules)
 }
