@@ -2,6 +2,7 @@ import cli
 import io
 import system
 import ./plan
+import ./rates
 import ./report
 import ./sampler
 import ./tolerance_file
@@ -12,13 +13,17 @@ type Length = Duration where it > 0s, "has to be longer than 0s"
 
 // Shows what wakes an idle robot's threads, and which timer periods would let it rest longer.
 data Options {
-  targets: Targets,       // a process's id or name
-  length: Length = 10s,   // how long to sample
-  tolerances: cli.File?,  // lines of PROCESS TIMER TOLERANCE, such as "listener 20ms 10%"
+  targets: Targets,          // a process's id or name
+  length: Length = 10s,      // how long to sample
+  tolerances: cli.File?,     // lines of PROCESS TIMER TOLERANCE, such as "listener 20ms 10%"
+  quiet_below: rates.Rate?,  // fold idle threads with fewer wakeups a second into one line
 }
 
 Options is cli.Cli {
-  targets as "PROCESS", length as "--for TIME", tolerances as "-t --tolerances FILE"
+  targets as "PROCESS",
+  length as "--for TIME",
+  tolerances as "-t --tolerances FILE",
+  quiet_below as "--quiet-below RATE"
 }
 
 fn complain(exit_code: u8, message: Str) -> u8 {
@@ -42,7 +47,7 @@ fn run(options: Options, rules: [Rule]) -> u8 {
   claim if succeeds {
     any sampler.take_sample(_, _, given) returned sample {
       given == rules
-        and io.printed() == report.text(sample, options.length, rules).bytes
+        and io.printed() == report.text(sample, options.length, rules, options.quiet_below).bytes
         and result
           == if rules.any(rule => plan.is_unmatched_critical(rule, sample)) { 2 } else { 0 }
     }
@@ -50,7 +55,7 @@ fn run(options: Options, rules: [Rule]) -> u8 {
 
   processes = sampler.find_processes(options.targets)
   sample = sampler.take_sample(processes, options.length, rules)
-  io.write_stdout(report.text(sample, options.length, rules))
+  io.write_stdout(report.text(sample, options.length, rules, options.quiet_below))
   if plan.unmatched_critical(sample, rules).is_empty() { 0 } else { 2 }
 }
 

@@ -1477,3 +1477,171 @@ test "a printed period keeps to every line that names a loop with the old one" (
     }
   })
 }
+
+fn not_shown(count: Str, rate: Str) -> Text {
+  "\nNot shown: {count}, with {rate} wakeups a second in all.\n"
+}
+
+// The thread mic reads a 20 ms descriptor, log wakes twice, and 13 more threads sleep throughout.
+fn report_of_sleepy_audio(options: Str) -> Text {
+  put(FakeThread { id: 100, name: "audio" })
+  put(FakeThread { id: 101, name: "mic" })
+  put(FakeThread { id: 102, name: "log" })
+  for id in 103..115 { put(FakeThread { id, name: "idle" }) }
+
+  put_timer(3, 20, 5)
+  report_of("audio {options}", () => {
+    put(FakeThread { id: 101, name: "mic", sleeps: 500 })
+    put(FakeThread { id: 102, name: "log", sleeps: 2 })
+  })
+}
+
+test "quiet threads are folded into one line, and their wakeups are still listed" with scenarios {
+  with_robot(() => {
+    output = report_of_sleepy_audio("--quiet-below 1")
+    expect output.starts_with("Sampled 15 threads of 1 process for 10s.\n")
+    expect rows(output, "Threads") == ["audio[100] mic[101] 50.00 0% wakes"]
+    expect output.contains(" wakes\n" + not_shown("14 quiet threads", "0.20") + "\nPeriodic timers")
+    expect rows(output, "Wakeups that") == ["audio[100] log[102] 0.20 2"]
+    expect output.ends_with(not_included("0.20"))
+  })
+}
+
+test "the rows that aren't folded keep their order and their states" with scenarios {
+  with_robot(() => {
+    output = report_of_sleepy_audio("--quiet-below " + each("0.1", ".2", "0.01"))
+    expect rows(output, "Threads")
+      == ["audio[100] mic[101] 50.00 0% wakes", "audio[100] log[102] 0.20 0% wakes"]
+    expect output.contains(not_shown("13 quiet threads", "0.00"))
+  })
+}
+
+test "a ranking whose threads are all folded has no title, and their timers are still matched"
+    with scenarios {
+  with_robot(() => {
+    write_file("rules", "audio 20ms 10%\n")
+    output = report_of_sleepy_audio("-t rules --quiet-below " + each("100", "9".repeat(30)))
+    expect output.starts_with(
+      "Sampled 15 threads of 1 process for 10s.\n"
+        + not_shown("15 quiet threads", "50.20")
+        + "\nPeriodic timers\n"
+    )
+
+    expect rows(output, "Periodic timers") == ["audio[100] fd:3 20ms mic[101]"]
+    expect proposed(output) == ["22ms"] and estimates(output) == ["50.00", "50.00", "45.45"]
+  })
+}
+
+// The thread hb wakes 10 times between two looks that are 10.004 seconds apart.
+fn report_of_heartbeat(options: Str) -> Text {
+  put(FakeThread { id: 100, name: "nav" })
+  put(FakeThread { id: 101, name: "hb" })
+  report_of("nav --for 10004ms {options}", () => put(FakeThread {
+    id: 101,
+    name: "hb",
+    sleeps: 10,
+  }))
+}
+
+test "a thread's rate is compared as the ranking prints it" with scenarios {
+  with_robot(() => {
+    kept = report_of_heartbeat("--quiet-below 1")
+    expect rows(kept, "Threads") == ["nav[100] hb[101] 1.00 0% wakes"]
+    expect kept.contains(not_shown("1 quiet thread", "0.00"))
+
+    folded = report_of_heartbeat("--quiet-below 1.01")
+    expect rows(folded, "Threads").is_empty()
+    expect folded.contains(not_shown("2 quiet threads", "1.00"))
+  })
+}
+
+test "a folded thread's loop still gets a proposal" with scenarios {
+  with_robot(() => {
+    write_file("rules", "nav loop:hb@1s 10%\n")
+    output = report_of_heartbeat("--quiet-below 2 -t rules")
+    expect rows(output, "Threads").is_empty()
+    expect proposed(output) == ["1100ms"] and estimates(output) == ["1.00", "1.00", "0.91"]
+  })
+}
+
+test "with no quiet thread, the report is as it is without the option" with scenarios {
+  with_robot(() => {
+    put_timer(3, 20, 5)
+    plain = report_of("robot", () => put(FakeThread { id: 100, name: "robot", sleeps: 500 }))
+    expect plain == report_of("robot --quiet-below 1", () => {
+      put(FakeThread { id: 100, name: "robot", sleeps: 1000 })
+    })
+  })
+}
+
+test "threads that keep running are never folded, however seldom they wake" with scenarios {
+  with_robot(() => {
+    put(FakeThread { id: 101, name: "spins", state: "R" })
+    put(FakeThread { id: 102, name: "starved", state: "R" })
+    put(FakeThread { id: 103, name: "blinks", state: "R" })
+    put(FakeThread { id: 104, name: "late" })
+    output = report_of("robot --quiet-below 1", () => {
+      put(FakeThread { id: 101, name: "spins", state: "R", cpu_ticks: 1000 })
+      put(FakeThread { id: 103, name: "blinks", state: "R", sleeps: 1, cpu_ticks: 999 })
+      put(FakeThread { id: 104, name: "late", state: "R", cpu_ticks: 200 })
+    })
+
+    expect rows(output, "Threads") == [
+      "robot[100] spins[101] 0.00 100% NEVER SLEEPS",
+      "robot[100] starved[102] 0.00 0% NEVER SLEEPS",
+      "robot[100] blinks[103] 0.10 100% BUSY",
+      "robot[100] late[104] 0.00 20% BUSY",
+    ]
+
+    expect output.contains(not_shown("1 quiet thread", "0.00"))
+  })
+}
+
+test "unmeasured time keeps its row when every measured thread is folded" with scenarios {
+  with_robot(() => {
+    output = report_of("robot --quiet-below 1", () => {
+      put(FakeThread { id: 101, name: "late", cpu_ticks: 200, started: 600 })
+      put_process_cpu(200)
+    })
+
+    expect rows(output, "Threads, most") == ["robot[100] (unmeasured) - 20% wakes"]
+    expect output.contains(not_shown("1 quiet thread", "0.00") + "\nThreads that couldn't")
+  })
+}
+
+test "the folded threads' rates are added up before they're rounded" with scenarios {
+  with_robot(() => {
+    put_crowd("exact", sleeps: 0, cpu_micros: 0)
+    output = report_of(
+      "robot --for 3s --quiet-below 1",
+      () => put_crowd("exact", sleeps: 1, cpu_micros: 0),
+    )
+    expect output.contains(not_shown("31 quiet threads", "10.00"))
+  })
+}
+
+test "a wrong RATE ends the run before any sample" with scenarios {
+  with_robot(() => {
+    rate = each(
+      " 0",
+      " 0.00",
+      " -1",
+      " 0.005",
+      " 1/s",
+      " few",
+      "",
+      "=",
+      " 0.500",
+      " 1.",
+      " .",
+      " +1",
+      " 1e2",
+      " 1.e1",
+      " inf",
+    )
+    began = Clock.monotonic()
+    refused = run_command("robot --quiet-below{rate}")
+    expect refused.exit_code == 2 and refused.stdout == "" and Clock.monotonic() - began < 1s
+    expect refused.stderr.contains("--quiet-below")
+  })
+}

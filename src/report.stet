@@ -3,6 +3,7 @@ import unicode
 import ./loops
 import ./matching { Match }
 import ./plan { Estimate, Proposal }
+import ./rates { Rate }
 import ./sampler { Sample }
 import ./threads { Entry, Task, Thread, Window }
 import ./ticks
@@ -71,14 +72,26 @@ fn ranking_row(entry: Entry) -> Row {
   }
 }
 
-fn entries(sample: Sample) -> List<Entry> {
-  sample.threads.map(thread => Entry.measured(thread))
+// A thread that keeps running seldom wakes either, so the rate alone can't decide this.
+fn is_folded(thread: Thread, quiet_below: Rate?) -> Bool {
+  limit = quiet_below else return false
+  thread.activity is :wakes | :quiet
+    and rates.is_below(per_second(thread.wakeups, thread.window), limit)
+}
+
+fn entries(sample: Sample, quiet_below: Rate?) -> List<Entry> {
+  sample.threads
+      .filter(thread => not is_folded(thread, quiet_below))
+      .map(thread => Entry.measured(thread))
     + sample.remainders.map(rest => Entry.unmeasured(rest))
 }
 
-fn threads_table(sample: Sample) -> Table {
-  claim is_permutation(result.rows, entries(sample).map(ranking_row))
-  claim every thread in sample.threads { result.rows.has(ranking_row(:measured(thread))) }
+fn threads_table(sample: Sample, quiet_below: Rate?) -> Table {
+  claim is_permutation(result.rows, entries(sample, quiet_below).map(ranking_row))
+  claim every thread in sample.threads {
+    is_folded(thread, quiet_below) or result.rows.has(ranking_row(:measured(thread)))
+  }
+
   claim every rest in sample.remainders { result.rows.has(ranking_row(:unmeasured(rest))) }
 
   // Only quiet threads are printed below a quiet one, and those that never sleep come first.
@@ -93,9 +106,17 @@ fn threads_table(sample: Sample) -> Table {
   Table {
     title: "Threads, most restless first",
     header: ["PROCESS", "THREAD", "WAKEUPS/S", "CPU", "STATE"],
-    rows: threads.ranked(entries(sample)).map(ranking_row),
+    rows: threads.ranked(entries(sample, quiet_below)).map(ranking_row),
     aligned: [:left, :left, :right, :right],
   }
+}
+
+fn not_shown_note(sample: Sample, quiet_below: Rate?) -> Text {
+  folded = sample.threads.filter(thread => is_folded(thread, quiet_below))
+  if folded.is_empty() { return "" }
+  count = folded.size.with_noun("quiet thread", "quiet threads")
+  rate = folded.sum(thread => F64(thread.wakeups) / thread.window.float_seconds())
+  "\nNot shown: {count}, with {rate.to_fixed(2)} wakeups a second in all.\n"
 }
 
 fn unmeasured_table(unmeasured: [sampler.Unmeasured]) -> Table {
@@ -385,9 +406,15 @@ fn first_line(sample: Sample, length: Window) -> Text {
   "Sampled {thread_count} of {process_count} for {length}.\n"
 }
 
-pub fn text(sample: Sample, length: Window, rules: [Rule]) -> Text {
+pub fn text(sample: Sample, length: Window, rules: [Rule], quiet_below: Rate?) -> Text {
   claim result
-    == first_line(sample, length) + threads_table(sample).text() + below_ranking(sample, rules)
+    == first_line(sample, length)
+      + threads_table(sample, quiet_below).text()
+      + not_shown_note(sample, quiet_below)
+      + below_ranking(sample, rules)
 
-  first_line(sample, length) + threads_table(sample).text() + below_ranking(sample, rules)
+  first_line(sample, length)
+    + threads_table(sample, quiet_below).text()
+    + not_shown_note(sample, quiet_below)
+    + below_ranking(sample, rules)
 }
