@@ -1645,3 +1645,82 @@ test "a wrong RATE ends the run before any sample" with scenarios {
     expect refused.stderr.contains("--quiet-below")
   })
 }
+
+type FewSleeps = Int where 0 <= it <= 30
+type CpuTicks = Int where 0 <= it <= 300
+data Stirring { sleeps: FewSleeps, cpu_ticks: CpuTicks, was_running: Bool, is_running: Bool }
+type Stirrings = List<Stirring> where it.size <= 4
+type Hundredths = Int where 1 <= it <= 1100
+
+// Samples for 3 seconds, so that most rates have to be rounded.
+fn report_of_stirrings(
+  stirrings: Stirrings,
+  other_ticks: Int,
+  options: Str,
+  exit_code: Int,
+) -> Text {
+  for at, each in stirrings {
+    put(FakeThread { id: 101 + at, name: "t", state: if each.was_running { "R" } else { "S" } })
+  }
+
+  put_process_cpu(0)
+  put_timer(3, 500, 5)
+  report_of("robot --for 3s -t rules {options}", () => {
+    put_process_cpu(other_ticks + stirrings.sum(each => each.cpu_ticks))
+    for at, each in stirrings {
+      state = if each.is_running { "R" } else { "S" }
+      put(FakeThread {
+        id: 101 + at,
+        name: "t",
+        state,
+        sleeps: each.sleeps,
+        cpu_ticks: each.cpu_ticks,
+      })
+    }
+  }, exit_code)
+}
+
+test "folding only takes rows out of the ranking, and counts just those" (
+  stirrings: Stirrings,
+  other_ticks: CpuTicks,
+  limit: Hundredths,
+  has_slip: Bool,
+) with scenarios {
+  exit_code = if has_slip { 2 } else { 0 }
+  with_robot(() => {
+    write_file(
+      "rules",
+      "* * 10%\n* loop:t@400ms 20%\n" + if has_slip { "* 9ms critical" } else { "" },
+    )
+    plain = report_of_stirrings(stirrings, other_ticks, "", exit_code)
+    option = "--quiet-below {limit / 100}.{(limit % 100).zero_pad(2)}"
+    output = report_of_stirrings(stirrings, other_ticks, option, exit_code)
+
+    var kept = List<Text>(), count = 0, wakeups = 0
+    for row in rows(plain, "Threads, most") {
+      [_, _, rate, _, state, ..] = row.words().list() else panic("a wrong row: {row}")
+      if state is "wakes" | "quiet"
+          and rate.replace(".", "").to_int() is some(hundredths)
+          and hundredths < limit {
+        count += 1
+        wakeups += (hundredths * 3 + 50) / 100
+      } else {
+        kept.push(row)
+      }
+    }
+
+    expect rows(output, "Threads, most") == kept
+
+    // The report's parts are its first line, the ranking and the rest.
+    before = plain.split_text("\n\n").list()
+    var expected: List<Text> = [before[0]]
+    if count > 0 {
+      total = (F64(wakeups) / 3.0).to_fixed(2)
+      expected.push(not_shown(count.with_noun("quiet thread", "quiet threads"), total).trim())
+    }
+
+    var after = output.split_text("\n\n").list()
+    if not kept.is_empty() { _ = after.remove(1) }
+    expect after.join("\n\n") == expected.join("\n\n") + "\n\n" + before[2..].join("\n\n")
+  })
+}
