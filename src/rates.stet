@@ -17,4 +17,10 @@ fn is_rate(text: Str) -> Bool {
 fn number(rate: Str) -> F64 { rate.to_float() else panic("a rate is a number") }
 
 // Takes a rate as the report prints it, so that 0.9996 isn't below 1.
-pub fn is_below(printed: Str, limit: Rate) -> Bool { number(printed) < number(limit) }
+pub fn is_below(printed: Str, limit: Rate) -> Bool {
+  claim printed.to_float() is some(rate)
+    and limit.to_float() is some(bound)
+    and result == (rate < bound)
+
+  number(printed) < number(limit)
+}

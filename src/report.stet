@@ -74,12 +74,24 @@ fn ranking_row(entry: Entry) -> Row {
 
 // A thread that keeps running seldom wakes either, so the rate alone can't decide this.
 fn is_folded(thread: Thread, quiet_below: Rate?) -> Bool {
+  // It goes by the state and the rate that the thread's row would have.
+  spec row = ranking_row(:measured(thread))
+  claim result
+    == (quiet_below is some(limit)
+      and (row[4] == "wakes" or row[4] == "quiet")
+      and rates.is_below(row[2], limit))
+
   limit = quiet_below else return false
   thread.activity is :wakes | :quiet
     and rates.is_below(per_second(thread.wakeups, thread.window), limit)
 }
 
 fn entries(sample: Sample, quiet_below: Rate?) -> List<Entry> {
+  claim every thread: Thread {
+    result.count_of(:measured(thread))
+      == if is_folded(thread, quiet_below) { 0 } else { sample.threads.count_of(thread) }
+  }
+
   sample.threads
       .filter(thread => not is_folded(thread, quiet_below))
       .map(thread => Entry.measured(thread))
@@ -93,6 +105,15 @@ fn threads_table(sample: Sample, quiet_below: Rate?) -> Table {
   }
 
   claim every rest in sample.remainders { result.rows.has(ranking_row(:unmeasured(rest))) }
+
+  // The folded threads are just those that are missing, and none of them kept running.
+  claim result.rows.size + sample.threads.count(thread => is_folded(thread, quiet_below))
+    == sample.threads.size + sample.remainders.size
+  claim every thread in sample.threads {
+    if quiet_below is none or thread.activity is :never_sleeps | :busy {
+      result.rows.has(ranking_row(:measured(thread)))
+    }
+  }
 
   // Only quiet threads are printed below a quiet one, and those that never sleep come first.
   claim every low in 0..result.rows.size {
@@ -112,6 +133,13 @@ fn threads_table(sample: Sample, quiet_below: Rate?) -> Table {
 }
 
 fn not_shown_note(sample: Sample, quiet_below: Rate?) -> Text {
+  spec missing = sample.threads.count(thread => is_folded(thread, quiet_below))
+  claim result.is_empty() == (missing == 0)
+  claim missing == 0
+    or result.starts_with(
+      "\nNot shown: {missing.with_noun("quiet thread", "quiet threads")}, with "
+    )
+
   folded = sample.threads.filter(thread => is_folded(thread, quiet_below))
   if folded.is_empty() { return "" }
   count = folded.size.with_noun("quiet thread", "quiet threads")
