@@ -7,6 +7,7 @@ Build it with `stet release -o out/wakes`. Run it as the user of the robot's pro
 
     out/wakes listener                                  # samples for 10 seconds
     out/wakes listener --for 1m --tolerances tolerances.txt
+    out/wakes listener --quiet-below 1                  # folds the quiet threads into one line
 
 It exits with 0 after a report, 1 if it can't take the sample, and 2 for a mistake in the command line or the tolerances.
 
@@ -67,6 +68,15 @@ Not included: 14.29 wakeups a second that no timer explains.
 A thread is `NEVER SLEEPS` if it was running throughout, `BUSY` if it was awake for most of the time or woke and kept running, `quiet` if it slept throughout, and otherwise `wakes`.
 
 A thread that starts or ends during the sample can't be measured, and isn't ranked by itself. But if a process used at least 5% of one processor and 0.1 seconds outside its measured threads, that time gets a row whose thread is `(unmeasured)`. It's `BUSY` above 50% and otherwise `wakes`, and ranks above the measured threads of its state. Its wakeups aren't counted, and the report says so.
+
+## Folding the quiet threads
+With `--quiet-below RATE`, threads that wake fewer than RATE times a second get no rows in the ranking, and one line after it counts them:
+
+    Not shown: 14 quiet threads, with 0.20 wakeups a second in all.
+
+RATE is a number above 0 with at most two decimals, such as `1` or `0.5`. It's compared with the rate as the ranking prints it, so `1.00` isn't below `1`. A thread that's `NEVER SLEEPS` or `BUSY` keeps its row however seldom it wakes, and an `(unmeasured)` row stays too. If no rows remain, the ranking's title and header go.
+
+The rest of the report is as it is without the option. The first line counts every measured thread, and a folded thread can still be matched to a timer, have a loop, or be listed with unexplained wakeups.
 
 ## Declaring a loop
 Sleep loops, poll timeouts, POSIX timers and descriptors that are set again for each tick have no interval to read. If you know the period of one, declare it as `loop:THREAD@PERIOD`. THREAD is a thread's id, or its name if that has no space or `#` in it, and PERIOD is at least 1 ms. A name means every measured thread that has it, and a thread may have several loops.
@@ -136,12 +146,13 @@ Proved, for all inputs:
 - **Tolerances.** Each new period is a whole number of milliseconds, within the tolerance of every line that names its timer. A timer that a line calls critical, or that no line names, isn't changed. A line names just the timers that its process and timer words describe, with a long name cut as Linux cuts it. Timers with the same period get the same answer, so all of this holds for a second descriptor too. It also holds for the descriptors and loops that were left out, though collecting those is only tested.
 - **Critical lines.** While a `critical` line names no timer in the sample, periodic or left out, no period is changed and the third estimate equals the second. Just then, the report says that nothing is proposed, and the exit code after it is 2. The line numbers in that message are only tested.
 - **Timers.** A timer that's found steady has the process, the descriptor and the period that were read at every look, and its next tick was at most a period away. Each look that could read its phase found it in step, though working out those phases is only tested. When to look, and so which watchdogs are caught, is only tested.
-- **Running threads.** A thread that was running at either end of the sample, used CPU time or went to sleep during it isn't called quiet. One that was running at both ends, with no sleep between, is flagged as never sleeping. Each thread in a process's two looks is either measured or listed as unmeasured. Taking those looks for each process is only tested.
+- **Running threads.** A thread that was running at either end of the sample, used CPU time or went to sleep during it doesn't get the state `quiet`. One that was running at both ends, with no sleep between, is flagged as never sleeping. Each thread in a process's two looks is either measured or listed as unmeasured. Taking those looks for each process is only tested.
 - **Unmeasured time.** The time in an `(unmeasured)` row is the process's, less that of the measured threads, and reaches both limits. Time that does so always gets the row, if a look saw an unmeasured thread or each measured thread's exact time was read. Reading those times and collecting them for each process is only tested, and so is that a process whose threads all last gets no row.
 - **Wakeups.** A descriptor goes to one thread at most, of its own process. A thread's timers explain at most one wakeup for each of their whole periods in the sample, and one more each. The rest of its wakeups are unexplained. If none of its timers are in step, they explain just that many, up to its count, and if all are and none drift, their shared ticks count once, and a period that's a multiple of one matched before it adds nothing. Which thread gets a timer, if any does, is only tested, and so is the exact count for a mix, or for timers that drift.
 - **Loops.** A thread has one loop for each period that a line declares in it. They become periodic timers just if they pass the check, and otherwise are kept only for their tolerances. Only periodic timers get a proposal, explain wakeups or count in an estimate. A thread's own loops explain its wakeups, up to one for each of their whole periods and one more each, and descriptors are matched to exactly the rest. Doing this for each measured thread is only tested, as are finding the left-out descriptors that may drive a loop, the order of the rows, and the table of what was left out.
 - **Estimates.** The two counts for timers that start together are exactly the wakeups in the first hour, where a wakeup handles the ticks of the next 50 microseconds. If all periods are whole milliseconds, or one is 50 microseconds or less, they're the moments at which a timer ticks. The count for the timers as they run now is exactly the wakeups in that hour too, with the phases that they were given, if all are slower than 50 microseconds. The count for starting together takes its place just if that's higher, or is within both 1% and one wakeup for each timer. Beside a faster timer, it's only proved to be at most all their ticks, and to equal the count for starting together if they're all in step and none drift. To that count, each thread's loops add the wakeups that they explain, at most at their stated rates, and the sum is never put below the count for starting all the timers together. Working out a phase from a reading is only tested, as is telling whether timers with different periods and phases are in step, and whether they drift. Timers in whole milliseconds are proved never to count as drifting.
-- **The report.** What's printed has a row for every measured thread and for the unmeasured time that was found, with those that never sleep first and the quiet ones last. It has each proposed period beside its own timer, each matched timer beside its thread, and every thread that has unexplained wakeups with their count. The wakeups saved in an hour by the proposal are the count for now less the proposal's. It has a warning if a line names no periodic timer. If there are estimates, it ends with a line about loops just if one was accepted, and one about what's not included just if wakeups are unexplained. The wording of those lines, the rates, the percentages, the TOLERANCE column, the headings, and how a name or a present period is spelled are only tested.
+- **Folding.** With `--quiet-below`, a thread is folded just if its row would say `wakes` or `quiet`, with a rate below RATE. So one that's `NEVER SLEEPS` or `BUSY` keeps its row, as every thread does without the option. Each measured thread either has its row or is counted in the "Not shown" line, never both, and that line is there just if one is folded. For a given sample, the option changes nothing before the ranking or after that line, nor the exit code. Which RATEs are accepted, the sum in that line, and that the remaining rows keep their exact order are only tested.
+- **The report.** What's printed has a row for every measured thread that isn't folded, and for the unmeasured time that was found, with those that never sleep first and the quiet ones last. It has each proposed period beside its own timer, each matched timer beside its thread, and every thread that has unexplained wakeups with their count. The wakeups saved in an hour by the proposal are the count for now less the proposal's. It has a warning if a line names no periodic timer. If there are estimates, it ends with a line about loops just if one was accepted, and one about what's not included just if wakeups are unexplained. The wording of those lines, the rates, the percentages, the TOLERANCE column, the headings, and how a name or a present period is spelled are only tested.
 
 Checked on every run:
 - New periods are only proposed if their count is lower than that of the present ones, started together. Otherwise all stay as they are. As those counts are exact, following a proposal adds no wakeups to that hour, if every timer is slower than 50 microseconds. The count for now is never put below the one for starting together, so the saving is never negative. That starting together never adds wakeups in the long run is a known theorem for timers that don't drift, which is only tested here. For those that do, see NOTES.md.
