@@ -140,19 +140,26 @@ For the timers as they run now, the tool goes through every tick of the hour. If
 - The estimate covers only the periodic timers, with the loops that passed, and counts ticks within 50 microseconds as one wakeup. To get that saving, start all the timers, critical ones too, from one moment (`TFD_TIMER_ABSTIME`).
 
 ## What's proved and what's tested
-The proofs run from the parsed tolerances and the parsed readings of /proc to the cells of the report's tables. Parsing comes before them and the layout of those cells after them, and both are only tested. So is collecting a process's timers, and telling which are steady. A timer here may be an accepted loop, except under Timers, Wakeups and the count for now, which are about descriptors.
+The proofs begin once the command line, the tolerances and /proc have been read, and end at the cells of the report's tables. These steps are only tested, so every rule below depends on them:
+- Reading the command line, the tolerances and /proc, and laying out the report. Give `--tolerances` just once, since only the last file is read.
+- Gathering each process's threads, CPU times, timers and loops, including those that are left out.
+- Telling which timers are steady, what their phases are, and whether they're in step or drift.
 
 Proved, for all inputs:
-- **Tolerances.** Each new period is a whole number of milliseconds, within the tolerance of every line that names its timer. A timer that a line calls critical, or that no line names, isn't changed. A line names just the timers that its process and timer words describe, with a long name cut as Linux cuts it. Timers with the same period get the same answer, so all of this holds for a second descriptor too. It also holds for the descriptors and loops that were left out, though collecting those is only tested.
-- **Critical lines.** While a `critical` line names no timer in the sample, periodic or left out, no period is changed and the third estimate equals the second. Just then, the report says that nothing is proposed, and the exit code after it is 2. The line numbers in that message are only tested.
-- **Timers.** A timer that's found steady has the process, the descriptor and the period that were read at every look, and its next tick was at most a period away. Each look that could read its phase found it in step, though working out those phases is only tested. When to look, and so which watchdogs are caught, is only tested.
-- **Running threads.** A thread that was running at either end of the sample, used CPU time or went to sleep during it doesn't get the state `quiet`. One that was running at both ends, with no sleep between, is flagged as never sleeping. Each thread in a process's two looks is either measured or listed as unmeasured. Taking those looks for each process is only tested.
-- **Unmeasured time.** The time in an `(unmeasured)` row is the process's, less that of the measured threads, and reaches both limits. Time that does so always gets the row, if a look saw an unmeasured thread or each measured thread's exact time was read. Reading those times and collecting them for each process is only tested, and so is that a process whose threads all last gets no row.
-- **Wakeups.** A descriptor goes to one thread at most, of its own process. A thread's timers explain at most one wakeup for each of their whole periods in the sample, and one more each. The rest of its wakeups are unexplained. If none of its timers are in step, they explain just that many, up to its count, and if all are and none drift, their shared ticks count once, and a period that's a multiple of one matched before it adds nothing. Which thread gets a timer, if any does, is only tested, and so is the exact count for a mix, or for timers that drift.
-- **Loops.** A thread has one loop for each period that a line declares in it. They become periodic timers just if they pass the check, and otherwise are kept only for their tolerances. Only periodic timers get a proposal, explain wakeups or count in an estimate. A thread's own loops explain its wakeups, up to one for each of their whole periods and one more each, and descriptors are matched to exactly the rest. Doing this for each measured thread is only tested, as are finding the left-out descriptors that may drive a loop, the order of the rows, and the table of what was left out.
-- **Estimates.** The two counts for timers that start together are exactly the wakeups in the first hour, where a wakeup handles the ticks of the next 50 microseconds. If all periods are whole milliseconds, or one is 50 microseconds or less, they're the moments at which a timer ticks. The count for the timers as they run now is exactly the wakeups in that hour too, with the phases that they were given, if all are slower than 50 microseconds. The count for starting together takes its place just if that's higher, or is within both 1% and one wakeup for each timer. Beside a faster timer, it's only proved to be at most all their ticks, and to equal the count for starting together if they're all in step and none drift. To that count, each thread's loops add the wakeups that they explain, at most at their stated rates, and the sum is never put below the count for starting all the timers together. Working out a phase from a reading is only tested, as is telling whether timers with different periods and phases are in step, and whether they drift. Timers in whole milliseconds are proved never to count as drifting.
-- **Folding.** With `--quiet-below`, a thread is folded just if its row would say `wakes` or `quiet`, with a rate below RATE. So one that's `NEVER SLEEPS` or `BUSY` keeps its row, as every thread does without the option. Each measured thread either has its row or is counted in the "Not shown" line, never both, and that line is there just if one is folded. For a given sample, the option changes nothing before the ranking or after that line, nor the exit code. Which RATEs are accepted, the sum in that line, and that the remaining rows keep their exact order are only tested.
-- **The report.** What's printed has a row for every measured thread that isn't folded, and for the unmeasured time that was found, with those that never sleep first and the quiet ones last. It has each proposed period beside its own timer, each matched timer beside its thread, and every thread that has unexplained wakeups with their count. The wakeups saved in an hour by the proposal are the count for now less the proposal's. It has a warning if a line names no periodic timer. If there are estimates, it ends with a line about loops just if one was accepted, and one about what's not included just if wakeups are unexplained. The wording of those lines, the rates, the percentages, the TOLERANCE column, the headings, and how a name or a present period is spelled are only tested.
+- **Tolerances.** Each new period is a whole number of milliseconds, within the tolerance of every line that names its timer or loop. One that a line calls critical, or that no line names, isn't changed. A line names just what its process and timer words describe, with a long name cut as Linux cuts it. Timers with the same period get the same answer, which also keeps to the tolerances of any left-out timer with that period.
+- **Critical lines.** While a `critical` line names no timer in the sample, periodic or left out, no period is changed and the third estimate equals the second. Just then, the report has a line about it, and the exit code is 2.
+- **Timers.** A descriptor that's listed as periodic had that period at every look, and its next tick was at most a period away. Each look that could read its phase found it in step. That doesn't show that it ticked at every period in between. When to look, and so which watchdogs are caught, is only tested.
+- **Running threads.** Each thread that's seen at either end of the sample is measured, or listed as unmeasured. A measured thread doesn't get the state `quiet` if it was running at either end, used CPU time or went to sleep. It's `NEVER SLEEPS` just if it was running at both ends, with no sleep between. It's only tested that a thread that lasts is measured, and whether one is `BUSY` or `wakes`.
+- **Unmeasured time.** An `(unmeasured)` row has the process's CPU time less that of its measured threads, and that's at least 5% of a processor and 0.1 seconds. That much time always gets the row, if a look saw an unmeasured thread or each measured thread's exact time was read. This covers only the time that was read, so a process that ends during the sample may get no row. That a process whose threads all last gets no row is only tested.
+- **Wakeups.** A descriptor is matched to one thread at most, of its own process. It explains at most one wakeup for each of its whole periods in the sample, and one more. Whatever a thread's loops and descriptors don't explain is listed as unexplained. The count is exact if none of the thread's descriptors are in step, or if all are and none drift, and then shared ticks count once. Which thread gets a descriptor, if any does, isn't proved and can be wrong, so wakeups may be listed as unexplained that a timer did cause.
+- **Loops.** A thread has one loop for each period that a line declares in it. They become periodic timers just if they pass the check. Otherwise they get no new period, explain no wakeup and count in no estimate. Each explains its own thread's wakeups, up to one for each whole period and one more, and descriptors are matched to exactly the rest.
+- **Estimates.** They count the wakeups in the first hour, where a wakeup handles the ticks of the next 50 microseconds. They assume that each periodic timer ticks at every period, so they're too high for one that's read less often than that.
+  - The two counts for starting together are exact.
+  - The count for now is exact for the descriptors, given their phases. It's replaced by their count for starting together if that's higher, or is within both 1% and one wakeup for each descriptor.
+  - Loops then add the wakeups that they explain, at most at their stated rates. The sum is never put below the count for starting all the timers together.
+  - Beside a timer of 50 microseconds or less, the counts for starting together are of every moment with a tick, and the one for now has only loose bounds.
+- **Folding.** With `--quiet-below`, a thread is folded just if its row would say `wakes` or `quiet`, and show a rate below RATE. So a thread keeps its row if it's `NEVER SLEEPS` or `BUSY`, but not just for using CPU time. Each measured thread either has its row or is counted in the "Not shown" line, never both, and that line is there just if one is folded. For a given sample, the option changes nothing before the ranking or after that line, nor the exit code.
+- **The report.** The ranking has a row for every measured thread that isn't folded, and for the unmeasured time that was found. Threads that never sleep come first, and quiet ones last. Each proposed period is beside its own timer, and each matched timer beside its thread. Every thread with unexplained wakeups is listed with their count. The proposal's SAVED/HOUR is the count for now less its own. There's a warning if a line names no periodic timer. Below any estimates, there's a line about loops just if one was accepted, and one about what's not included just if wakeups are unexplained. All else that's printed is only tested, including every rate, percentage and line number, the TOLERANCE column, the second estimate's saving, the table of what was left out, and the exact order of the rows.
 
 Checked on every run:
 - New periods are only proposed if their count is lower than that of the present ones, started together. Otherwise all stay as they are. As those counts are exact, following a proposal adds no wakeups to that hour, if every timer is slower than 50 microseconds. The count for now is never put below the one for starting together, so the saving is never negative. That starting together never adds wakeups in the long run is a known theorem for timers that don't drift, which is only tested here. For those that do, see NOTES.md.
