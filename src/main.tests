@@ -707,6 +707,17 @@ test "tolerances that can't be read end the run with 2" with scenarios {
   })
 }
 
+test "a second file of tolerances ends the run before any sample" with scenarios {
+  with_robot(() => {
+    write_file("a.txt", "audio 37ms critical\n")
+    write_file("b.txt", "audio * 10%\n")
+    (first, second) = (each("-t", "--tolerances"), each("-t", "--tolerances"))
+    refused = run_command("no_such_robot {first} a.txt {second} b.txt")
+    expect refused.exit_code == 2 and refused.stdout == ""
+    expect refused.stderr.contains("--tolerances")
+  })
+}
+
 test "a loop that's written wrongly ends the run before any sample" with scenarios {
   with_robot(() => {
     timer = each("loop:dsp", "loop:@50ms", "loop:dsp@50", "loop:dsp@500us")
