@@ -718,6 +718,45 @@ test "a second file of tolerances ends the run before any sample" with scenarios
   })
 }
 
+table Spelling | before_file: Str {
+  short        | "-t "
+  short_joined | "-t"
+  long         | "--tolerances "
+  long_joined  | "--tolerances="
+}
+
+type Argument = tolerances(Spelling) | length | quiet_below | process
+type Arguments = List<Argument> where it.size <= 4
+
+test "a run that gives a report has heeded every file of tolerances" (arguments: Arguments)
+    with scenarios {
+  with_robot(() => {
+    // Each file marks a timer of its own as critical.
+    var words: List<Text> = ["robot"], files = 0
+    for argument in arguments {
+      words.push(match argument {
+        :tolerances(spelling) => {
+          files += 1
+          put_timer(files, 37 * files, 5)
+          write_file("rules{files}", "* * 10%\nrobot fd:{files} critical\n")
+          "{spelling.before_file}rules{files}"
+        }
+        :length => "--for 1s"
+        :quiet_below => "--quiet-below 1"
+        :process => "100"
+      })
+    }
+
+    if files > 1
+        and run_command(words.join(" ")) is CommandResult { exit_code: 2, stdout: "", .. } {
+      return
+    }
+
+    printed = rows(report_of(words.join(" "), () => {}), "Proposed periods")
+    expect printed.count(row => row.ends_with(" critical unchanged")) == files
+  })
+}
+
 test "a loop that's written wrongly ends the run before any sample" with scenarios {
   with_robot(() => {
     timer = each("loop:dsp", "loop:@50ms", "loop:dsp@50", "loop:dsp@500us")
