@@ -11,7 +11,7 @@ Build it with `stet release -o out/wakes`. Run it as the user of the robot's pro
 
 It exits with 0 after a report, 1 if it can't take the sample, and 2 for a mistake in the command line or the tolerances.
 
-The tolerances say how far each period may move, either way. A timer that has none is never changed.
+The tolerances say how far each period may move, either way. A timer that has none is never changed. They go in one file, and giving `--tolerances` or `-t` more than once is a mistake.
 
     # process  timer  tolerance
     listener   *      10%
@@ -141,7 +141,7 @@ For the timers as they run now, the tool goes through every tick of the hour. If
 
 ## What's proved and what's tested
 The proofs begin once the command line, the tolerances and /proc have been read, and end at the cells of the report's tables. These steps are only tested, so every rule below depends on them:
-- Reading the command line, the tolerances and /proc, and laying out the report. Give `--tolerances` just once, since only the last file is read.
+- Reading the command line, the tolerances and /proc, and laying out the report.
 - Gathering each process's threads, CPU times, timers and loops, including those that are left out.
 - Telling which timers are steady, what their phases are, and whether they're in step or drift.
 

@@ -26,6 +26,14 @@ Options is cli.Cli {
   quiet_below as "--quiet-below RATE"
 }
 
+// `cli.read` keeps only an option's last value, and its `reject_repeats` would refuse a second
+// `--for` too. In a command line that it accepts, whatever starts like this option is a use of it.
+fn repeats_tolerances() -> Bool {
+  arguments = Env.args()
+  end = arguments.find_where(word => word == "--") else arguments.size
+  arguments[..end].count(word => word.starts_with("-t") or word.starts_with("--tolerances")) > 1
+}
+
 fn complain(exit_code: u8, message: Str) -> u8 {
   io.report(exit_code, "wakes: {system.unquoted_line(message)}")
 }
@@ -68,6 +76,7 @@ fn main() -> u8 {
   claim every run(_, _) returned exit_code { result == exit_code }
 
   options = cli.read<Options>("wakes") catch e { return cli.report(e) }
+  if repeats_tolerances() { return complain(2, "--tolerances may be given only once") }
   rules = read_rules(options) catch e {
     return match e {
       tolerance_file.BadLine(bad) =>

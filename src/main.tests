@@ -718,6 +718,15 @@ test "a second file of tolerances ends the run before any sample" with scenarios
   })
 }
 
+test "other options may be repeated, and what follows -- is a process" with scenarios {
+  with_robot(() => {
+    put(FakeThread { process: 200, id: 200, name: "-tracker" })
+    write_file("rules", "* * 10%\n")
+    output = report_of("robot --for 1s --for 2s -t rules -- -tracker", () => {})
+    expect output.starts_with("Sampled 2 threads of 2 processes for 2s.\n")
+  })
+}
+
 table Spelling | before_file: Str {
   short        | "-t "
   short_joined | "-t"
