@@ -766,6 +766,30 @@ test "a run that gives a report has heeded every file of tolerances" (arguments:
   })
 }
 
+test "lines that run together are refused, and other long names aren't" with scenarios {
+  with_robot(() => {
+    (text, line) = each(
+      ("# the left microphone\nlistener_audio_left 37ms criticallistener_audio_left * 10%\n", 2),
+      ("listener_audio_left 37ms critical, * 10%\n", 1),
+      ("* * 10%\naudio 20ms 5%\nm * criticalm * 10%\n", 3),
+    )
+
+    write_file("both.txt", text)
+    refused = run_command("no_such_robot -t both.txt")
+    expect refused.exit_code == 2 and refused.stdout == ""
+    expect refused.stderr.starts_with("wakes: line {line} of the tolerances: ")
+
+    write_file(
+      "names.txt",
+      "listener_audio_left 37ms critical\nleft microphone * 10%\ncritical task 20ms critical\n",
+    )
+    expect run_command("no_such_robot -t names.txt") == CommandResult {
+      exit_code: 1,
+      stderr: "wakes: no running process has the id or name no_such_robot\n",
+    }
+  })
+}
+
 test "a loop that's written wrongly ends the run before any sample" with scenarios {
   with_robot(() => {
     timer = each("loop:dsp", "loop:@50ms", "loop:dsp@50", "loop:dsp@500us")
