@@ -38,6 +38,63 @@ test "a loop is a thread's id or name, and a period of at least 1 ms" {
   expect parse("a loop:{rest} 5ms") fails BadLine { line: 1, mistake: :bad_timer }
 }
 
+type NameSize = Int where 1 <= it <= 20
+data FakeLine { name_size: NameSize?, timer: TimerWord, is_critical: Bool }
+type FakeLines = List<(FakeLine, Separator)> where it.size <= 3
+
+table TimerWord | word: Str {
+  star          | "*"
+  period        | "37ms"
+  descriptor    | "fd:4"
+}
+
+table Separator   | between: Str {
+  line_break      | "\n"
+  nothing         | ""
+  space           | " "
+  comma           | ", "
+  tab             | "\t"
+  carriage_return | "\r"
+}
+
+fn FakeLine.text(self) -> Text {
+  process = @name_size.map(size => "m".repeat(size)) else "*"
+  "{process} {@timer.word} {if @is_critical { "critical" } else { "10%" }}"
+}
+
+test "however lines run together, they're refused or every critical mark is kept" (
+  lines: FakeLines,
+) {
+  text = lines.map(((line, separator)) => line.text() + separator.between).join("")
+  rules = parse(text) catch _ {
+    expect lines.any(((_, separator)) => separator is not :line_break)
+    return
+  }
+
+  expect rules.count(rule => rule.tolerance is :critical) == text.count("critical")
+}
+
+table NamePart | text: Str {
+  letter       | "m"
+  accented     | "é"
+  word         | "audio"
+  critical     | "critical"
+}
+
+type NameWord = List<NamePart> where 1 <= it.size <= 3
+type NameWords = List<NameWord> where 1 <= it.size <= 3
+
+test "a name is refused just if it has several words, and is long or has a later critical" (
+  words: NameWords,
+) {
+  name = words.map(word => word.map(part => part.text).join("")).join(" ")
+  if words.size > 1 and (name.size > 15 or words[1..].any(word => word.has(:critical))) {
+    expect parse("* * 1%\n{name} * 5%") fails BadLine { line: 2, .. }
+  } else {
+    expect parse("{name} * 5%")[0].processes == :called(name)
+  }
+}
+
 test "no text makes the parser panic" (text: Text) {
   _ = parse(text) catch _ { [] }
 }
