@@ -16,6 +16,7 @@
 10. Every rule that holds for a timer's new period holds for a loop's.
 11. Each measured thread either has its row in the ranking or is counted in the "Not shown" line, and never both.
 12. `--quiet-below` changes no match, unexplained wakeup, proposed period, estimate or exit code.
+13. No file of tolerances that I give is ignored, and no `critical` mark is lost by being taken for part of a process's name.
 
 ## Other rules that a user would notice
 - Tolerances come from a file, since Linux keeps none for a timer descriptor. A timer that the file doesn't mention is never changed.
@@ -26,6 +27,7 @@
 - Each process has its own `(unmeasured)` row, and among those of one state the one with the most CPU time comes first. They don't count as threads in the report's first line.
 - On a kernel without `schedstat`, a thread's time is only known to 20 ms. If neither look saw an unmeasured thread there, the time for an `(unmeasured)` row has to be more than 20 ms for each thread that ran, and 20 more. That's the one exception to rule 8.
 - A name means every process that has it. Linux keeps 15 bytes of a name, so only those are compared. On the command line, a thread's id means its whole process. In the tolerances it matches nothing, and gets the warning below.
+- In the tolerances, the 15 bytes that a name of several words may have include the spaces between them. `critical` counts there even as part of a later word.
 - An id or a name that matches no process ends the run, and the others aren't sampled. A process whose threads have all ended is no match, though Linux still lists it.
 - If a process's descriptors may not be read, its threads are still measured, and the report says that its timers were left out.
 - A timer that's unread, has no interval, or was set again during the sample is listed as left out, and isn't matched, changed or estimated. So is one whose next tick is more than a period away at any look, since it hasn't begun to tick. A timer that's stopped at every look isn't listed, and one that's in use at only some is left out. It's unread if it is at both ends of the sample.

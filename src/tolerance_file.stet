@@ -1,4 +1,5 @@
 // Parses a file of tolerances, which has a line such as "listener 20ms 10%" for each rule.
+import ./proc_text
 import ./ticks { Millis, Nanos, Period, millisecond }
 import ./tolerances { Processes, Rule, Timers, Tolerance }
 
@@ -6,6 +7,7 @@ pub table Mistake | message: Str {
   too_few_words   | "expected a process, a timer and a tolerance"
   bad_timer       | "the timer has to be a period such as 20ms, a descriptor such as fd:5, a loop of 1ms or more such as loop:dsp@50ms, or *"
   bad_tolerance   | "the tolerance has to be a time such as 5ms, a share such as 10%, or critical"
+  run_together    | "a process name of several words can't be over 15 bytes, or have critical after its first word. Is a line break missing?"
 }
 
 pub data BadLine { line: Int, mistake: Mistake }
@@ -23,6 +25,14 @@ fn nanos(word: Str) -> Nanos? {
 }
 
 fn task_id(word: Str) -> Size? { Size.of(try word.parse_digits(10)) }
+
+// A line that has run into the next looks like a name of several words. Only a name's first bytes
+// are compared, so it might still match a process, and the rest would be lost without a warning.
+fn is_run_together(name: Str) -> Bool {
+  words = name.words().list()
+  words.size > 1
+    and (name.size > proc_text.max_name_bytes or words[1..].any(word => word.contains("critical")))
+}
 
 fn processes(name: Str) -> Processes {
   if name == "*" { return :any_process }
@@ -66,12 +76,15 @@ pub fn parse(text: Str) -> List<Rule> {
     timer_word = words[words.size - 2]
     tolerance_word = words[words.size - 1]
     name = content.trim_suffix(tolerance_word).trim().trim_suffix(timer_word).trim()
-    rules.push(Rule {
+    rule = Rule {
       line,
       processes: processes(name),
       timers: timers(timer_word) else fail BadLine { line, mistake: :bad_timer },
       tolerance: tolerance(tolerance_word) else fail BadLine { line, mistake: :bad_tolerance },
-    })
+    }
+
+    if is_run_together(name) { fail BadLine { line, mistake: :run_together } }
+    rules.push(rule)
   }
 
   rules
