@@ -1680,6 +1680,39 @@ test "threads that keep running are never folded, however seldom they wake" with
   })
 }
 
+test "a thread that seldom wakes keeps its row if it works for 5% of the time" with scenarios {
+  with_robot(() => {
+    put(FakeThread { id: 100, name: "audio" })
+    workers = [(102, "map", 400), (103, "five", 50), (104, "four", 40)]
+    put(FakeThread { id: 101, name: "mic" })
+    for (id, name, _) in workers { put(FakeThread { id, name }) }
+
+    put_timer(3, 20, 5)
+    output = report_of("audio --quiet-below 1", () => {
+      put(FakeThread { id: 101, name: "mic", sleeps: 500 })
+      for (id, name, cpu_ticks) in workers { put(FakeThread { id, name, sleeps: 5, cpu_ticks }) }
+    })
+
+    expect rows(output, "Threads") == [
+      "audio[100] mic[101] 50.00 0% wakes",
+      "audio[100] map[102] 0.50 40% wakes",
+      "audio[100] five[103] 0.50 5% wakes",
+    ]
+    expect output.contains(not_shown("2 quiet threads", "0.50"))
+  })
+}
+
+test "a thread's CPU is compared as the ranking prints it" with scenarios {
+  with_robot(() => {
+    (cpu_ticks, is_kept) = each((44, false), (46, true))
+    output = report_of("robot --quiet-below 1", () => {
+      put(FakeThread { id: 100, name: "robot", sleeps: 5, cpu_ticks })
+    })
+
+    expect output.contains(" 5%  wakes\n") == is_kept and output.contains("Not shown") != is_kept
+  })
+}
+
 test "unmeasured time keeps its row when every measured thread is folded" with scenarios {
   with_robot(() => {
     output = report_of("robot --quiet-below 1", () => {
