@@ -72,6 +72,14 @@ fn ranking_row(entry: Entry) -> Row {
   }
 }
 
+// Whether a row of the ranking shows 5% CPU or more.
+spec fn shows_work(row: Row) -> Bool {
+  row.get(3) is some(cell)
+    and cell.strip_suffix("%") is some(number)
+    and number.to_float() is some(percent)
+    and percent >= 5.0
+}
+
 // A thread that keeps running seldom wakes either, so the rate alone can't decide this.
 fn is_folded(thread: Thread, quiet_below: Rate?) -> Bool {
   // It goes by the state and the rate that the thread's row would have.
@@ -111,6 +119,13 @@ fn threads_table(sample: Sample, quiet_below: Rate?) -> Table {
     == sample.threads.size + sample.remainders.size
   claim every thread in sample.threads {
     if quiet_below is none or thread.activity is :never_sleeps | :busy {
+      result.rows.has(ranking_row(:measured(thread)))
+    }
+  }
+
+  // No option hides a thread that does real work.
+  claim every thread in sample.threads {
+    if shows_work(ranking_row(:measured(thread))) {
       result.rows.has(ranking_row(:measured(thread)))
     }
   }
