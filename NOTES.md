@@ -1,7 +1,7 @@
 # Notes
 
 ## Open questions about the spec
-- **Does `--quiet-below` fold a thread that seldom wakes because it seldom sleeps?** The ticket goes by the rate alone, and a thread that spins has a rate of 0.00. Taken as: no, since rule 3 outranks it. A `NEVER SLEEPS` thread keeps its row. So does a `BUSY` one, which may have run throughout but for one short sleep, or ever since it woke. A thread whose state is `wakes` goes by its rate alone, though it may have used up to half a processor.
+None.
 
 ## Rules that must always hold
 1. Every period that I'm told to use is a whole number of milliseconds, within the tolerance that I stated for that timer.
@@ -17,6 +17,7 @@
 11. Each measured thread either has its row in the ranking or is counted in the "Not shown" line, and never both.
 12. `--quiet-below` changes no match, unexplained wakeup, proposed period, estimate or exit code.
 13. No file of tolerances that I give is ignored, and no `critical` mark is lost by being taken for part of a process's name.
+14. A thread whose row would show 5% CPU or more is never folded, and nor is one that's `NEVER SLEEPS` or `BUSY`.
 
 ## Other rules that a user would notice
 - Tolerances come from a file, since Linux keeps none for a timer descriptor. A timer that the file doesn't mention is never changed.
@@ -55,5 +56,5 @@
 - The estimate for now adds to the descriptors' count the wakeups that each thread's loops explain, at their measured rate, but at most their stated rates. Each of those rates is rounded down to whole wakeups in an hour.
 - Below the estimates, a line says that loops share no ticks now, if any is accepted. Another gives the sum of the unexplained wakeups' rates, if there are any. With no estimates, neither is printed.
 - The RATE of `--quiet-below` is above 0, and is digits with at most two of them after a point. So `.5` is one, and `1.`, `0.500`, `+1` and `1e2` are mistakes.
-- With that option, a thread whose state is `wakes` or `quiet` loses its row if its rate, as the ranking prints it, is below RATE. An `(unmeasured)` row has no rate, and always stays, with the ranking's title and header.
+- With that option, a thread whose state is `wakes` or `quiet` loses its row if its rate, as the ranking prints it, is below RATE, and its CPU is printed as less than 5%. So one that uses 4.6% keeps it. An `(unmeasured)` row has no rate, and always stays, with the ranking's title and header.
 - The "Not shown" line comes right after the ranking, if any thread lost its row. It adds up their rates before they're rounded, as "Not included" does, so it may differ from the sum of the rows that it replaces.

@@ -76,7 +76,7 @@ With `--quiet-below RATE`, threads that wake fewer than RATE times a second get 
 
     Not shown: 14 quiet threads, with 0.20 wakeups a second in all.
 
-RATE is a number above 0 with at most two decimals, such as `1` or `0.5`. It's compared with the rate as the ranking prints it, so `1.00` isn't below `1`. A thread that's `NEVER SLEEPS` or `BUSY` keeps its row however seldom it wakes, and an `(unmeasured)` row stays too. If no rows remain, the ranking's title and header go.
+RATE is a number above 0 with at most two decimals, such as `1` or `0.5`. It's compared with the rate as the ranking prints it, so `1.00` isn't below `1`. However seldom it wakes, a thread keeps its row if it's `NEVER SLEEPS` or `BUSY`, or if its CPU is printed as 5% or more. An `(unmeasured)` row stays too. If no rows remain, the ranking's title and header go.
 
 The rest of the report is as it is without the option. The first line counts every measured thread, and a folded thread can still be matched to a timer, have a loop, or be listed with unexplained wakeups.
 
@@ -160,7 +160,7 @@ Proved, for all inputs:
   - The count for now is exact for the descriptors, given their phases. It's replaced by their count for starting together if that's higher, or is within both 1% and one wakeup for each descriptor.
   - Loops then add the wakeups that they explain, at most at their stated rates. The sum is never put below the count for starting all the timers together.
   - Beside a timer of 50 microseconds or less, the counts for starting together are of every moment with a tick, and the one for now has only loose bounds.
-- **Folding.** With `--quiet-below`, a thread is folded just if its row would say `wakes` or `quiet`, and show a rate below RATE. So a thread keeps its row if it's `NEVER SLEEPS` or `BUSY`, but not just for using CPU time. Each measured thread either has its row or is counted in the "Not shown" line, never both, and that line is there just if one is folded. For a given sample, the option changes nothing before the ranking or after that line, nor the exit code.
+- **Folding.** With `--quiet-below`, a thread is folded just if its row would say `wakes` or `quiet`, and show a rate below RATE and less than 5% CPU. So a thread keeps its row if it's `NEVER SLEEPS` or `BUSY`, or if that row shows 5% or more. Each measured thread either has its row or is counted in the "Not shown" line, never both, and that line is there just if one is folded. For a given sample, the option changes nothing before the ranking or after that line, nor the exit code.
 - **The report.** The ranking has a row for every measured thread that isn't folded, and for the unmeasured time that was found. Threads that never sleep come first, and quiet ones last. Each proposed period is beside its own timer, and each matched timer beside its thread. Every thread with unexplained wakeups is listed with their count. The proposal's SAVED/HOUR is the count for now less its own. There's a warning if a line names no periodic timer. Below any estimates, there's a line about loops just if one was accepted, and one about what's not included just if wakeups are unexplained. All else that's printed is only tested, including every rate, percentage and line number, the TOLERANCE column, the second estimate's saving, the table of what was left out, and the exact order of the rows.
 
 Checked on every run:

@@ -1814,8 +1814,9 @@ test "folding only takes rows out of the ranking, and counts just those" (
 
     var kept = List<Text>(), count = 0, wakeups = 0
     for row in rows(plain, "Threads, most") {
-      [_, _, rate, _, state, ..] = row.words().list() else panic("a wrong row: {row}")
+      [_, _, rate, cpu, state, ..] = row.words().list() else panic("a wrong row: {row}")
       if state is "wakes" | "quiet"
+          and cpu is "0%" | "1%" | "2%" | "3%" | "4%"
           and rate.replace(".", "").to_int() is some(hundredths)
           and hundredths < limit {
         count += 1

@@ -10,6 +10,9 @@ import ./ticks
 import ./timers { Source, Timer }
 import ./tolerances { Limit, Rule }
 
+// A thread whose row shows this much CPU is never folded.
+const working_percent = 5.0
+
 fn label(task: Task) -> Text { "{task.name}[{task.id}]" }
 
 fn timer_label(source: Source) -> Text {
@@ -80,18 +83,23 @@ spec fn shows_work(row: Row) -> Bool {
     and percent >= 5.0
 }
 
-// A thread that keeps running seldom wakes either, so the rate alone can't decide this.
+// A thread that keeps running, or works in long spells, seldom wakes either. So the rate alone
+// can't decide this.
 fn is_folded(thread: Thread, quiet_below: Rate?) -> Bool {
-  // It goes by the state and the rate that the thread's row would have.
+  // It goes by the state, the rate and the CPU that the thread's row would have.
   spec row = ranking_row(:measured(thread))
   claim result
     == (quiet_below is some(limit)
       and (row[4] == "wakes" or row[4] == "quiet")
-      and rates.is_below(row[2], limit))
+      and rates.is_below(row[2], limit)
+      and not shows_work(row))
 
   limit = quiet_below else return false
+  percent = cpu_share(thread.cpu, thread.window).strip_suffix("%")?.to_float()
+    else panic("a share is a percentage")
   thread.activity is :wakes | :quiet
     and rates.is_below(per_second(thread.wakeups, thread.window), limit)
+    and percent < working_percent
 }
 
 fn entries(sample: Sample, quiet_below: Rate?) -> List<Entry> {
