@@ -487,6 +487,41 @@ test "a fast timer stays listed if a look only ever finds it as it ticks" with s
   })
 }
 
+// Gives robot[100] a timer that's due at each multiple of its period. As in Linux, it ticks once
+// after it's read, and then waits to be read again.
+fn put_timer_last_read(fd: Int, period_ms: Int, read_ms: Int, now_ms: Int) {
+  remaining_ms = (read_ms.floor_div(period_ms) + 1) * period_ms - now_ms
+  text = fdinfo(period_ms * 1_000_000, max(remaining_ms, 0) * 1_000_000)
+  ticks = Int(remaining_ms <= 0)
+  write_file("/proc/100/task/100/fdinfo/{fd}", text.replace("ticks: 0", "ticks: {ticks}"))
+}
+
+// The last time that a thread read a timer, if it does so this long after each multiple of a time.
+fn last_read(now_ms: Int, every_ms: Int, late_ms: Int = 0) -> Int {
+  now_ms - (now_ms - late_ms).floor_mod(every_ms)
+}
+
+// Samples a robot that `play` describes at any time, from this long after it began.
+fn report_from(start_ms: Int, arguments: Str, play: fn(Int)) -> Text {
+  play(start_ms)
+  report_with(arguments, now_ms => play(start_ms + now_ms))
+}
+
+test "a timer is periodic if its thread works before it reads each tick" with scenarios {
+  with_robot(() => {
+    write_file("rules", "ctl 100ms critical\nctl 200ms 10%\n")
+    output = report_from(each(0..20) * 10, "ctl -t rules", now_ms => {
+      put(FakeThread { id: 100, name: "ctl", sleeps: now_ms / 100 })
+      put_timer_last_read(3, 100, last_read(now_ms, 100, late_ms: 30), now_ms)
+      put_timer_last_read(4, 200, now_ms, now_ms)
+    })
+
+    expect rows(output, "Proposed periods")
+      == ["ctl[100] fd:3 100ms critical unchanged", "ctl[100] fd:4 200ms 180-220ms unchanged"]
+    expect estimates(output) == ["10.00", "10.00", "10.00"] and not output.contains(warning)
+  })
+}
+
 test "a timer whose first tick is hours away adds nothing to the estimate" with scenarios {
   with_robot(() => {
     put_timer(3, 10, 7_200_000)
