@@ -522,6 +522,55 @@ test "a timer is periodic if its thread works before it reads each tick" with sc
   })
 }
 
+const expired = "has expired, and won't tick again until it's read"
+
+test "a timer that's read less often than it ticks is left out" with scenarios {
+  with_robot(() => {
+    write_file("rules", "* * 10%\n")
+    output = report_from(each(0..20) * 5, "robot -t rules", now_ms => {
+      put(FakeThread { id: 100, name: "robot", sleeps: now_ms / 50 })
+      put_timer_last_read(3, 20, last_read(now_ms, 50), now_ms)
+    })
+
+    expect rows(output, "Timers that were left out") == ["robot[100] fd:3 {expired}"]
+    expect proposed(output).is_empty() and estimates(output).is_empty()
+    expect rows(output, "Wakeups that") == ["robot[100] robot[100] 20.00 200"]
+  })
+}
+
+test "a timer whose reader stops is left out, and its tolerance still holds" with scenarios {
+  with_robot(() => {
+    (period_ms, line, new_period, third) = each(
+      (1, "", "22ms", "45.45"),
+      (20, "robot fd:4 5%", "21ms", "47.62"),
+      (20, "robot fd:4 critical", "=", "50.00"),
+    )
+
+    write_file("rules", "* * 10%\n{line}")
+    output = report_from(0, "robot -t rules", now_ms => {
+      put_timer_last_read(3, 20, now_ms, now_ms)
+      put_timer_last_read(4, period_ms, min(now_ms, 1200), now_ms)
+    })
+
+    expect rows(output, "Timers that were left out") == ["robot[100] fd:4 {expired}"]
+    expect proposed(output) == [new_period] and estimates(output) == ["50.00", "50.00", third]
+  })
+}
+
+test "a process that's stopped during the sample gets no proposal and no estimate" with scenarios {
+  with_robot(() => {
+    write_file("rules", "* * 10%\n")
+    output = report_from(0, "robot -t rules", now_ms => {
+      put(FakeThread { id: 100, name: "robot", state: if now_ms < 300 { "S" } else { "T" } })
+      for fd, period_ms in [20, 1] { put_timer_last_read(fd, period_ms, min(now_ms, 300), now_ms) }
+    })
+
+    expect rows(output, "Timers that were left out")
+      == ["robot[100] fd:0 {expired}", "robot[100] fd:1 {expired}"]
+    expect proposed(output).is_empty() and estimates(output).is_empty()
+  })
+}
+
 test "a timer whose first tick is hours away adds nothing to the estimate" with scenarios {
   with_robot(() => {
     put_timer(3, 10, 7_200_000)

@@ -13,6 +13,10 @@
 //   NAME:twice=MS      waits for a timer that has a second descriptor
 //   NAME:watchdog=MS   waits for a timer, and at each tick puts off another that's five times as slow
 //   NAME:unread=MS     starts a timer, and never reads it
+//   NAME:works=MS,MS   waits for aligned timers of the first period and twice that, and spins for
+//                      the second time before it reads the faster one
+//   NAME:seldom=MS,MS  starts a timer with the first period, and sleeps for the second between reads
+//   NAME:quits=MS      waits for a timer until it gets SIGUSR1, and then sleeps for good
 //   NAME:fork          forks a child with this name, which keeps the descriptors
 //
 // It prints "ready" and any child's id once they have all started, and ends by itself after two minutes.
@@ -101,6 +105,37 @@ static void sleep_until_multiples(char *periods) {
   }
 }
 
+static int start_aligned(long long period, int flags) {
+  int timer = timerfd_create(CLOCK_MONOTONIC, flags);
+  struct itimerspec setting = {from_ns(period), from_ns(start_ns)};
+  if (timerfd_settime(timer, TFD_TIMER_ABSTIME, &setting, NULL) != 0) abort();
+  return timer;
+}
+
+static int take_ticks(int timer) { return read(timer, &(unsigned long long){0}, 8) == 8; }
+
+static void work_before_reading(char *times) {
+  long long period = strtod(times, &times) * 1e6, work = atof(times + 1) * 1e6;
+  struct pollfd timers[] = {{start_aligned(period, 0), POLLIN}, {start_aligned(period * 2, 0), POLLIN}};
+  for (;;) {
+    poll(timers, 2, -1);
+    if (timers[1].revents) take_ticks(timers[1].fd);
+    if (!timers[0].revents) continue;
+    for (long long end = now_ns(CLOCK_MONOTONIC) + work; now_ns(CLOCK_MONOTONIC) < end;) {}
+    take_ticks(timers[0].fd);
+  }
+}
+
+static void read_seldom(char *times) {
+  int timer = start_aligned(strtod(times, &times) * 1e6, TFD_NONBLOCK);
+  for (;; take_ticks(timer)) usleep(atof(times + 1) * 1000);
+}
+
+static void read_until_told(long long period) {
+  int timer = start_aligned(period, 0);
+  while (sigtimedwait(&go, NULL, &(struct timespec){0}) < 0) take_ticks(timer);
+}
+
 static void *run(void *argument) {
   char *job = argument;
   char *name = strsep(&job, ":");
@@ -127,6 +162,9 @@ static void *run(void *argument) {
   if (strcmp(kind, "posix") == 0) wait_for_posix_timer(atoi(job) * 1000000LL);
   if (strcmp(kind, "rearm") == 0) set_for_each_tick(atoi(job) * 1000000LL);
   if (strcmp(kind, "absolute") == 0) sleep_until_multiples(job);
+  if (strcmp(kind, "works") == 0) work_before_reading(job);
+  if (strcmp(kind, "seldom") == 0) read_seldom(job);
+  if (strcmp(kind, "quits") == 0) read_until_told(atoi(job) * 1000000LL);
   if (is_unread || !has_timers) for (;;) pause();
   for (;;) {
     struct epoll_event event;
