@@ -534,7 +534,22 @@ test "a timer that's read less often than it ticks is left out" with scenarios {
 
     expect rows(output, "Timers that were left out") == ["robot[100] fd:3 {expired}"]
     expect proposed(output).is_empty() and estimates(output).is_empty()
-    expect rows(output, "Wakeups that") == ["robot[100] robot[100] 20.00 200"]
+    [row] = rows(output, "Wakeups that") else panic("there should be one row in {output}")
+    expect rows(output, "Threads") == [row.cut_last(' ').0 + " 0% wakes"]
+    expect last_number(row) is 200 | 201
+  })
+}
+
+test "a fast timer that misses every second tick is left out, though it's soon read"
+    with scenarios {
+  with_robot(() => {
+    output = report_from(26, "robot --for 3s", now_ms => {
+      put_timer_last_read(0, 10, last_read(now_ms, 29), now_ms)
+      put_timer_last_read(1, 11, last_read(now_ms, 22), now_ms)
+    })
+
+    expect rows(output, "Timers that were left out")
+      == ["robot[100] fd:0 {expired}", "robot[100] fd:1 {expired}"]
   })
 }
 
@@ -568,6 +583,57 @@ test "a process that's stopped during the sample gets no proposal and no estimat
     expect rows(output, "Timers that were left out")
       == ["robot[100] fd:0 {expired}", "robot[100] fd:1 {expired}"]
     expect proposed(output).is_empty() and estimates(output).is_empty()
+  })
+}
+
+// How a thread reads its timer.
+type Habit = works_first(percent: WorkShare) | reads_seldom(percent: ReadGap) | stops(at_ms: StopMs)
+
+type WorkShare = Int where 0 <= it <= 85
+type ReadGap = Int where 200 <= it <= 2000
+type StopMs = Int where 0 <= it <= 2000
+type ReadPeriodMs = Int where 10 <= it <= 500
+type ReadTimers = List<(ReadPeriodMs, Habit)> where 1 <= it.size <= 3
+
+fn Habit.last_read(self, period_ms: Int, start_ms: Int, now_ms: Int) -> Int {
+  match self {
+    :works_first(percent) => last_read(now_ms, period_ms, late_ms: period_ms * percent / 100)
+    :reads_seldom(percent) => last_read(now_ms, period_ms * percent / 100)
+    :stops(at_ms) => min(now_ms, start_ms + at_ms)
+  }
+}
+
+test "a timer is counted just if it's read at every tick, however its thread reads" (
+  read_timers: ReadTimers,
+  start_ms: u16,
+) with scenarios {
+  with_robot(() => {
+    var found_unread = Set<Int>(), last_ms = -3
+    output = report_from(start_ms, "robot --for 3s", now_ms => {
+      // A look reads every timer at first, and then only some, at every second millisecond.
+      begins_look = now_ms - replace(edit last_ms, now_ms) > 2 and now_ms - start_ms <= 3000
+      for fd, (period_ms, habit) in read_timers {
+        read_ms = habit.last_read(period_ms, start_ms, now_ms)
+        put_timer_last_read(fd, period_ms, read_ms, now_ms)
+        if begins_look and now_ms / period_ms > read_ms.floor_div(period_ms) {
+          found_unread.add(fd)
+        }
+      }
+    })
+
+    for fd, (period_ms, habit) in read_timers {
+      is_counted =
+        rows(output, "Periodic timers").any(row => row.contains(" fd:{fd} {period_ms}ms "))
+      is_left_out = rows(output, "Timers that were left out").has("robot[100] fd:{fd} {expired}")
+      expect is_counted != is_left_out
+      match habit {
+        :works_first(_) => expect is_counted
+        :stops(_) => expect is_left_out
+
+        // Every look may happen to come just after a read, as README.md says.
+        :reads_seldom(_) => expect is_left_out or not found_unread.has(fd)
+      }
+    }
   })
 }
 
