@@ -8,8 +8,8 @@ None.
 2. A timer that I marked critical, or gave no tolerance, is never changed.
 3. A constantly running thread is never called quiet, or ranked below a quiet one.
 4. No wakeup goes missing: each is put down to a loop of its own thread or a timer of its own process, or listed separately as unexplained.
-5. Over the hour, following the proposal never wakes the processor more often than keeping my periods and starting them together, leaving aside ticks that are shared for less than a minute.
-6. Measuring changes nothing on the robot, and wakes none of its threads.
+5. Over the hour, following the proposal never wakes the processor more often than keeping my periods and starting them together, leaving aside ticks that are shared for less than a minute. This covers only the timers that are counted, which are the periodic ones and the accepted loops.
+6. Measuring changes nothing on the robot, wakes none of its threads, and takes no tick from a timer.
 7. I'm never given a new period while one of my `critical` lines names no timer.
 8. CPU time that reaches 5% of a processor and 0.1 seconds is never hidden because its threads were unmeasured.
 9. A loop that the sample doesn't bear out gets no new period, explains no wakeup, and adds nothing to any estimate.
@@ -31,7 +31,8 @@ None.
 - In the tolerances, the 15 bytes that a name of several words may have include the spaces between them. `critical` counts there even as part of a later word.
 - An id or a name that matches no process ends the run, and the others aren't sampled. A process whose threads have all ended is no match, though Linux still lists it.
 - If a process's descriptors may not be read, its threads are still measured, and the report says that its timers were left out.
-- A timer that's unread, has no interval, or was set again during the sample is listed as left out, and isn't matched, changed or estimated. So is one whose next tick is more than a period away at any look, since it hasn't begun to tick. A timer that's stopped at every look isn't listed, and one that's in use at only some is left out. It's unread if it is at both ends of the sample.
+- A timer that's unread, has no interval, or was set again during the sample is listed as left out, and isn't matched, changed or estimated. So is one whose next tick is more than a period away at any look, since it hasn't begun to tick. A timer that's stopped at every look isn't listed, and one that's in use at only some is left out.
+- README.md has the rule for which timers are unread. Watching them adds at most 2 seconds to a run, and comes after the sample, so it's in no thread's rate. A timer that's found out of step while it's watched is left out as set again. One that's closed or stopped then, or whose process ends, goes by the readings that it had.
 - A timer explains at most one wakeup for each whole period in the sample, and one more, so one stray wakeup for each timer can go unlisted. A descriptor that's in step with another of its thread's, at a multiple of its period, explains none of its own. A thread may miss a tenth of its timers' ticks and still be matched.
 - A wakeup handles the 50 microseconds from its first tick. So three ticks are two wakeups if each is within 50 microseconds of the next, but the outer two aren't.
 - Ticks that stay within 50 microseconds of each other are one wakeup, even if their periods don't divide exactly. That goes for the estimates, the proposal and the matching. The matching adds the time that it took to read the timers to the 50, and the estimate for now doesn't.

@@ -119,6 +119,16 @@ for (long long next = start_ns + 60000000;; next += 60000000) {
 
 Set a POSIX timer with `TIMER_ABSTIME`, and a descriptor with `TFD_TIMER_ABSTIME`. A loop that polls can poll such a descriptor in place of its timeout, and then needs no `loop:` line. Otherwise, restate the line with the new period. The next report still counts the loop as sharing no ticks now, so it shows a saving for starting together that you already have.
 
+## Timers that aren't read
+Linux doesn't tick a timer again until its last tick has been read. So a timer that isn't read at every tick doesn't wake the processor at its rate, and is left out as one that "has expired, and won't tick again until it's read". Its tolerance still holds for other timers with its period.
+
+A thread may just be working before it reads, so the rule asks whether it has read by the next tick. Each timer that a look finds unread is watched for 1.5 seconds after the sample, every 1 to 3 ms. They're all watched at once, so the run is that much longer however many there are. **A timer stays periodic if it's seen to have been read, at the last look or since, and is unread at no more than a quarter of the readings that fall in the last tenth of its period.**
+
+That can't be right for every timer:
+- A steady timer may be left out if its thread reads only in the last tenth of the period, or over 1.5 seconds after the tick.
+- A timer that misses up to about a quarter of its ticks is counted at its full rate. So is one that no look found unread, and one whose reader paused during the sample but is back at its end.
+- The watch sees few ticks of a timer that's slower than about half a second, and has few readings for each of many hundreds of timers. Such a timer may pass though it's read too seldom.
+
 ## Timers that drift
 Ticks within 50 microseconds of each other count as one wakeup, so a 100 ms timer adds nothing to one at 30 Hz (33.333333 ms). But such periods don't divide exactly, and the timers do drift apart in the end. From then on, each wakes the processor by itself. The estimates allow for that, but only cover the first hour.
 
@@ -140,22 +150,23 @@ For the timers as they run now, the tool goes through every tick of the hour. If
 - A timer that has two descriptors, after `dup` or `fork`, looks like two timers. So timers with the same period always get the same proposal, and the strictest of their tolerances holds. That includes the tolerances of descriptors that are left out. It only covers the processes that you sample, and whose descriptors you may read.
 - A timer's phase is read to within a few microseconds, so two ticks that are very nearly 50 microseconds apart may count as one wakeup or as two. Beside a timer of 50 microseconds or less, the estimates may be far off.
 - The estimate covers only the periodic timers, with the loops that passed, and counts ticks within 50 microseconds as one wakeup. To get that saving, start all the timers, critical ones too, from one moment (`TFD_TIMER_ABSTIME`).
+- A proposal can add wakeups beside ticks that aren't counted, such as those of a timer that was left out, or of an undeclared loop that's in step. If a 20 ms timer ticks together with an undeclared 20 ms loop, making it 22 ms is said to save 9%, but turns 50 wakeups a second into 91. Declare such loops before you follow a proposal.
 
 ## What's proved and what's tested
 The proofs begin once the command line, the tolerances and /proc have been read, and end at the cells of the report's tables. These steps are only tested, so every rule below depends on them:
 - Reading the command line, the tolerances and /proc, and laying out the report.
 - Gathering each process's threads, CPU times, timers and loops, including those that are left out.
-- Telling which timers are steady, what their phases are, and whether they're in step or drift.
+- Telling which timers are steady and read in time, what their phases are, and whether they're in step or drift.
 
 Proved, for all inputs:
 - **Tolerances.** Each new period is a whole number of milliseconds, within the tolerance of every line that names its timer or loop. One that a line calls critical, or that no line names, isn't changed. A line names just what its process and timer words describe, with a long name cut as Linux cuts it. Timers with the same period get the same answer, which also keeps to the tolerances of any left-out timer with that period.
 - **Critical lines.** While a `critical` line names no timer in the sample, periodic or left out, no period is changed and the third estimate equals the second. Just then, the report has a line about it, and the exit code is 2.
-- **Timers.** A descriptor that's listed as periodic had that period at every look, and its next tick was at most a period away. Each look that could read its phase found it in step. That doesn't show that it ticked at every period in between. When to look, and so which watchdogs are caught, is only tested.
+- **Timers.** A descriptor that's listed as periodic had that period at every look, and its next tick was at most a period away. Each look that could read its phase found it in step. It isn't one that stayed expired at the last look and at every reading after it. That doesn't show that it ticked at every period. When to look, and so which watchdogs are caught, is only tested, and so is the rest of the rule for timers that aren't read.
 - **Running threads.** Each thread that's seen at either end of the sample is measured, or listed as unmeasured. A measured thread doesn't get the state `quiet` if it was running at either end, used CPU time or went to sleep. It's `NEVER SLEEPS` just if it was running at both ends, with no sleep between. It's only tested that a thread that lasts is measured, and whether one is `BUSY` or `wakes`.
 - **Unmeasured time.** An `(unmeasured)` row has the process's CPU time less that of its measured threads, and that's at least 5% of a processor and 0.1 seconds. That much time always gets the row, if a look saw an unmeasured thread or each measured thread's exact time was read. This covers only the time that was read, so a process that ends during the sample may get no row. That a process whose threads all last gets no row is only tested.
 - **Wakeups.** A descriptor is matched to one thread at most, of its own process. It explains at most one wakeup for each of its whole periods in the sample, and one more. Whatever a thread's loops and descriptors don't explain is listed as unexplained. The count is exact if none of the thread's descriptors are in step, or if all are and none drift, and then shared ticks count once. Which thread gets a descriptor, if any does, isn't proved and can be wrong, so wakeups may be listed as unexplained that a timer did cause.
 - **Loops.** A thread has one loop for each period that a line declares in it. They become periodic timers just if they pass the check. Otherwise they get no new period, explain no wakeup and count in no estimate. Each explains its own thread's wakeups, up to one for each whole period and one more, and descriptors are matched to exactly the rest.
-- **Estimates.** They count the wakeups in the first hour, where a wakeup handles the ticks of the next 50 microseconds. They assume that each periodic timer ticks at every period, so they're too high for one that's read less often than that.
+- **Estimates.** They count the wakeups in the first hour, where a wakeup handles the ticks of the next 50 microseconds. They assume that each periodic timer ticks at every period, so they're too high for one that misses ticks and isn't left out.
   - The two counts for starting together are exact.
   - The count for now is exact for the descriptors, given their phases. It's replaced by their count for starting together if that's higher, or is within both 1% and one wakeup for each descriptor.
   - Loops then add the wakeups that they explain, at most at their stated rates. The sum is never put below the count for starting all the timers together.
@@ -164,12 +175,14 @@ Proved, for all inputs:
 - **The report.** The ranking has a row for every measured thread that isn't folded, and for the unmeasured time that was found. Threads that never sleep come first, and quiet ones last. Each proposed period is beside its own timer, and each matched timer beside its thread. Every thread with unexplained wakeups is listed with their count. The proposal's SAVED/HOUR is the count for now less its own. There's a warning if a line names no periodic timer. Below any estimates, there's a line about loops just if one was accepted, and one about what's not included just if wakeups are unexplained. All else that's printed is only tested, including every rate, percentage and line number, the TOLERANCE column, the second estimate's saving, the table of what was left out, and the exact order of the rows.
 
 Checked on every run:
-- New periods are only proposed if their count is lower than that of the present ones, started together. Otherwise all stay as they are. As those counts are exact, following a proposal adds no wakeups to that hour, if every timer is slower than 50 microseconds. The count for now is never put below the one for starting together, so the saving is never negative. That starting together never adds wakeups in the long run is a known theorem for timers that don't drift, which is only tested here. For those that do, see NOTES.md.
+- New periods are only proposed if their count is lower than that of the present ones, started together. Otherwise all stay as they are. As those counts are exact, following a proposal adds no wakeups to that hour among the timers that are counted, if every timer is slower than 50 microseconds. The count for now is never put below the one for starting together, so the saving is never negative. That starting together never adds wakeups in the long run is a known theorem for timers that don't drift, which is only tested here. For those that do, see NOTES.md.
 - The program can't write files, run programs or use the network. package.stet sets that limit.
 
 Only tested:
 - Reading /proc and the tolerances, and laying out the report, on a simulated machine and on real processes of about 1,000 threads and as many timers. For generated robots and tolerances, the printed periods and unexplained wakeups are checked against a separate model, and so are the loops that pass and what they add to the estimate for now.
 - That real sleep loops, poll timeouts, POSIX timers and descriptors that are set for each tick pass the check or fail it as they should.
+- That a timer is counted if its thread works before it reads, and is left out if it's read too seldom or no longer, on generated timers and on real ones. That watching them adds less than 2 seconds.
+- That a second file of tolerances is refused, and that lines that run together lose no `critical` mark to a process's name, on generated command lines and files.
 - That the count for now is right for real timers: with known phases, including ticks that are 45 microseconds apart, and for a process that follows a proposal.
 - That sampling a real process wakes none of its threads, and takes no tick from its timer.
 - That the proposal is a good one. For three timers with a few milliseconds of tolerance it's compared with the best of all choices, and so is one timer beside another at 10 to 60 Hz, to within 1%. With many timers the search is a heuristic, and may miss some savings.

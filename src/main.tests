@@ -586,6 +586,42 @@ test "a process that's stopped during the sample gets no proposal and no estimat
   })
 }
 
+test "unread timers are watched all at once, and only if there are some" with scenarios {
+  with_robot(() => {
+    put_timer(0, 20, 5)
+    count = each(0, 5)
+    for id in 2..2 + count {
+      put(FakeThread { process: id * 100, id: id * 100, name: "robot" })
+      text = fdinfo(id * 1_000_000_000, 0).replace("ticks: 0", "ticks: 1")
+      for fd in 0..2 {
+        write_file("/proc/{id * 100}/task/{id * 100}/fdinfo/{fd}", text)
+      }
+    }
+
+    began = Clock.monotonic()
+    output = report_of("robot", () => {})
+    expect Clock.monotonic() - began <= if count == 0 { 10s } else { 12s }
+    expect output.count(expired) == count * 2
+  })
+}
+
+test "a process that ends while it's watched still gets its report" with scenarios {
+  with_robot(() => {
+    is_denied = each(false, true)
+    output = report_from(0, "robot", now_ms => {
+      put_timer_last_read(3, 100, last_read(now_ms, 100, late_ms: 30), now_ms)
+      if now_ms < 10_500 { return }
+      if is_denied {
+        main_host().edit_disk(disk => { disk.denied = ["/proc/100/task/100/fdinfo/3"] })
+      } else {
+        scenarios.remove_file("/proc/100/task/100/fdinfo/3")
+      }
+    })
+
+    expect estimates(output) == ["10.00", "10.00", "10.00"]
+  })
+}
+
 // How a thread reads its timer.
 type Habit = works_first(percent: WorkShare) | reads_seldom(percent: ReadGap) | stops(at_ms: StopMs)
 

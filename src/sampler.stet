@@ -1,6 +1,8 @@
 // Looks at the robot's processes in /proc at both ends of the sample, and at their timers four
-// times in between. It sleeps for the rest, so that it adds few wakeups of its own.
+// times in between. It sleeps for the rest, so that it adds few wakeups of its own. Afterwards it
+// watches any timers that it found unread.
 import io
+import random
 import tasks
 import ./loops
 import ./proc_text
@@ -11,6 +13,10 @@ import ./tolerances { Rule }
 // A timer that's caught between a tick and its reader is read again, this often and this far apart.
 const max_rereads = 3
 const reread_delay = 1300us
+
+// The timers that were found unread are watched for this long, all at once. It has to stay short of
+// the 2 seconds that this may add to a run.
+const watch_length = 1500ms
 
 pub type Problem = no_process(Text) | unknown_format(Text) | interrupted
 
@@ -188,8 +194,14 @@ fn read_timer(fdinfo: Path, fd: Size) -> timers.Reading? {
   timers.Reading { info, from_micros, to_micros }
 }
 
-fn read_timers(fdinfo: Path) -> Map<Size, timers.Reading> {
-  var readings = Map<Size, timers.Reading>(), wanted = ids_in(fdinfo)
+// One look at a process's timers.
+data TimerLook {
+  readings: Map<Size, timers.Reading> = Map(),
+  unread: Set<Size> = Set(),  // those that were unread at any moment of the look
+}
+
+fn read_timers(fdinfo: Path) -> TimerLook {
+  var readings = Map<Size, timers.Reading>(), unread = Set<Size>(), wanted = ids_in(fdinfo)
   for round in 0..=max_rereads {
     if wanted.is_empty() { break }
     if round > 0 { pause(reread_delay) }
@@ -197,27 +209,26 @@ fn read_timers(fdinfo: Path) -> Map<Size, timers.Reading> {
       // A timer looks stopped for an instant as it ticks, so that doesn't replace what was read.
       reading = read_timer(fdinfo, fd) else continue
       if round == 0 or reading.is_in_use() { readings[fd] = reading }
+      if reading.is_unread() { unread.add(fd) }
     }
 
     wanted.retain(fd => readings.get(fd) is some(reading) and reading.has_no_phase())
   }
 
-  readings
+  TimerLook { readings, unread }
 }
 
-// One look at a process's timers. It's none if this user may not read them.
-type TimerLook = Map<Size, timers.Reading>?
-
-fn look_at_timers(process: Task) -> TimerLook {
+// Returns none if this user may not read them.
+fn look_at_timers(process: Task) -> TimerLook? {
   // The process's own fdinfo is empty once its main thread has ended, so this asks a live thread.
-  live = live_thread(process) else return Map<Size, timers.Reading>()
+  live = live_thread(process) else return TimerLook {}
   read_timers("/proc/{process.id}/task/{live}/fdinfo") catch io.Error { reason: :denied, .. } {
     none
   }
 }
 
 // One look at a process. Its CPU times are none if it has gone.
-data Look { threads: Map<Size, Reading> = Map(), cpu: CpuTimes?, timers: TimerLook }
+data Look { threads: Map<Size, Reading> = Map(), cpu: CpuTimes?, timers: TimerLook? }
 
 // A look between the ends leaves out the threads. The CPU time is in case the process doesn't last.
 fn glance_at(process: Task) -> Look {
@@ -232,6 +243,31 @@ fn look_at(process: Task, end: End) -> Look {
 
   cpu = read_cpu_times(process, readings.values(), end)
   Look { threads: readings, cpu, timers: look_at_timers(process) }
+}
+
+// A descriptor that a look found unread, and its readings from after the sample.
+data Watched { process: Task, thread: Size, fd: Size, readings: List<timers.Reading> = [] }
+
+fn found_unread(process: Task, looks: [Look]) -> List<Watched> {
+  fds = Set.of(looks.filter_map(look => look.timers?.unread.keys()).flat_map(each => each))
+  if fds.is_empty() { return [] }
+  thread = live_thread(process) else return []
+  fds.map(fd => Watched { process, thread, fd })
+}
+
+fn watch(edit unread: List<Watched>, end: MonotonicTime) {
+  var rng = random.new(0)
+  while not unread.is_empty() {
+    for edit timer in unread {
+      if Clock.monotonic() >= end { return }
+      fdinfo: Path = "/proc/{timer.process.id}/task/{timer.thread}/fdinfo"
+      reading = read_timer(fdinfo, timer.fd) catch io.Error { reason: :denied, .. } { none }
+      if reading is some(found) { timer.readings.push(found) }
+    }
+
+    // The pauses vary, so that the readings fall all over each timer's period.
+    pause(1ms * (1 + rng.below(3)))
+  }
 }
 
 spec fn Sample.lists(self, task: Task) -> Bool {
@@ -295,15 +331,22 @@ fn Sample.add_remainder(edit self, process: Task, looks: [Look], length: Window)
   }
 }
 
-fn Sample.add_timers(edit self, process: Task, began_micros: Size, looks: [Look]) {
+fn Sample.add_timers(
+  edit self,
+  process: Task,
+  began_micros: Size,
+  looks: [Look],
+  unread: [Watched],
+) {
   if looks.any(look => look.timers is none) {
     @hidden.push(process)
     return
   }
 
-  for fd in Set.of(looks.filter_map(look => look.timers?.keys()).flat_map(fds => fds)) {
-    readings = looks.map(look => look.timers?.get(fd))
-    match timers.behavior(process, fd, began_micros, readings) {
+  for fd in Set.of(looks.filter_map(look => look.timers?.readings.keys()).flat_map(fds => fds)) {
+    readings = looks.map(look => look.timers?.readings.get(fd))
+    watched = unread.first_where(timer => timer.fd == fd and timer.process == process)?.readings
+    match timers.behavior(process, fd, began_micros, readings, watched else []) {
       :steady(timer) => @timers.push(timer)
       :unsteady(reason) => {
         @unsteady_timers.push(UnsteadyTimer { process, source: :descriptor(fd), reason })
@@ -355,7 +398,8 @@ pub fn take_sample(processes: [Task], length: Window, rules: [Rule]) -> Sample {
   began_micros = Clock.monotonic_micros()
   first_looks = processes.map(process => look_at(process, :first))
   from_micros = Clock.monotonic_micros()
-  first_timers = first_looks.filter_map(look => look.timers?.values()).flat_map(each => each)
+  first_timers =
+    first_looks.filter_map(look => look.timers?.readings.values()).flat_map(each => each)
   var looks_between = List<List<Look>>()
   for moment in timers.moments_to_look(first_timers, from_micros, length) {
     pause_until(moment)
@@ -364,13 +408,21 @@ pub fn take_sample(processes: [Task], length: Window, rules: [Rule]) -> Sample {
 
   pause_until(from_micros + length.micros())
   last_looks = processes.map(process => look_at(process, :last))
+  watch_end = Clock.monotonic() + watch_length
+  all_looks = List.filled_by(processes.size, at => {
+    [first_looks[at]] + looks_between.map(each => each[at]) + [last_looks[at]]
+  })
+
+  var unread = List<Watched>()
+  for at, process in processes { unread.append(found_unread(process, all_looks[at])) }
+  watch(edit unread, watch_end)
 
   var sample = Sample { processes: copy processes }
   for at, process in processes {
-    looks = [first_looks[at]] + looks_between.map(each => each[at]) + [last_looks[at]]
+    looks = all_looks[at]
     sample.add_threads(process, first_looks[at], last_looks[at])
     sample.add_remainder(process, looks, length)
-    sample.add_timers(process, began_micros, looks)
+    sample.add_timers(process, began_micros, looks, unread)
     sample.add_loops(process, rules)
   }
 

@@ -9,6 +9,9 @@ import ./ticks { Period, Schedule }
 const looks_between = 4
 const moments_tried = 100
 
+// A timer that's watched may miss up to one tick in this many, as any does on a busy machine.
+const max_miss = 4
+
 // A descriptor's state at some moment between two readings of the monotonic clock.
 pub data Reading { info: TimerInfo, from_micros: Size, to_micros: Size }
 
@@ -41,6 +44,8 @@ pub type Behavior = steady(Timer) | unsteady(Unsteady) | unused
 pub fn Reading.has_no_phase(self) -> Bool { @info.interval > 0 and @info.remaining == 0 }
 
 pub fn Reading.is_in_use(self) -> Bool { @info.remaining > 0 or @info.has_unread_ticks }
+
+pub fn Reading.is_unread(self) -> Bool { @has_no_phase() and @info.has_unread_ticks }
 
 // Once a periodic timer has begun to tick, its next tick is never more than a period away.
 fn Reading.is_delayed(self) -> Bool { @info.remaining > @info.interval }
@@ -83,9 +88,31 @@ pub fn moments_to_look(first: [Reading], from_micros: Size, length: Window) -> L
   moments
 }
 
+// Whether this was read in the last tenth of a period. It goes by the end of the read, since the
+// state may be from just after a tick that came during it.
+fn Reading.is_just_before_tick(self, schedule: Schedule, began_micros: Size) -> Bool {
+  age = (i128(@to_micros - began_micros) * 1000 - schedule.phase).floor_mod(schedule.period)
+  age * 10 >= i128(schedule.period) * 9
+}
+
+// A tick that's unread early in its period shows nothing, since its thread may work before it
+// reads. One that's still unread just before the next is due is taken to cost the timer that tick.
+fn is_read_in_time(readings: [Reading], schedule: Schedule, began_micros: Size) -> Bool {
+  due = readings.filter(reading => reading.is_just_before_tick(schedule, began_micros))
+  readings.any(reading => reading.info.remaining > 0)
+    and due.count(reading => reading.is_unread()) * max_miss <= due.size
+}
+
 // There's a reading for each look, in order. It's none if the descriptor wasn't an open timer then.
+// `watched` has those from after the sample, which are only taken if a look found the timer unread.
 // Phases are measured from when the sample began, since that's the time from which timers drift.
-pub fn behavior(process: Task, fd: Size, began_micros: Size, looks: [Reading?]) -> Behavior {
+pub fn behavior(
+  process: Task,
+  fd: Size,
+  began_micros: Size,
+  looks: [Reading?],
+  watched: [Reading] = [],
+) -> Behavior {
   // A steady timer is this descriptor's, and had its period and had begun to tick at every look.
   claim if result is :steady(timer) {
     timer.process == process and timer.source == :descriptor(fd) and every look in looks {
@@ -103,6 +130,12 @@ pub fn behavior(process: Task, fd: Size, began_micros: Size, looks: [Reading?]) 
     }
   }
 
+  // One that stays expired from the end of the sample on is never taken to tick.
+  claim if result is :steady(_) {
+    (looks.last() is some(some(last)) and last.info.remaining > 0)
+      or watched.any(reading => reading.info.remaining > 0)
+  }
+
   in_use = looks.filter_map(look => look).filter(reading => reading.is_in_use())
   (some(before), some(after)) = (in_use.first(), in_use.last()) else return :unused
   if in_use.all(reading => reading.info.interval == 0) { return :unsteady(:one_shot) }
@@ -115,16 +148,22 @@ pub fn behavior(process: Task, fd: Size, began_micros: Size, looks: [Reading?]) 
 
   if in_use.all(reading => reading.is_delayed()) { return :unsteady(:delayed) }
   if in_use.any(reading => reading.is_delayed()) { return :unsteady(:changed) }
-  if before.has_no_phase() and after.has_no_phase() { return :unsteady(:unread) }
 
+  // A timer looks stopped for an instant as it ticks, and many readings are bound to meet that.
+  later = watched.filter(reading => reading.is_in_use() and reading.info.interval == period)
   schedules = in_use.filter_map(reading => reading.schedule(period, began_micros))
-  sharpest = schedules.min_by(schedule => schedule.blur) else panic("one end has a phase")
+    + later.filter_map(reading => reading.schedule(period, began_micros))
+  sharpest = schedules.min_by(schedule => schedule.blur) else return :unsteady(:unread)
 
   // A watchdog that keeps being put off has an interval too, but its phase moves. That isn't seen
   // if it has moved by whole periods at every look (see README.md).
   if not schedules.all(schedule => schedule.is_in_step_with(sharpest)) {
     return :unsteady(:changed)
   }
+
+  prove looks.last() is some(some(last)) and last == after
+  prove every reading in later { watched.has(reading) }
+  if not is_read_in_time([after] + later, sharpest, began_micros) { return :unsteady(:unread) }
 
   has_ticked = before.info.remaining / 1000 <= after.to_micros - before.from_micros
   :steady(Timer { process, source: :descriptor(fd), schedule: sharpest, has_ticked })

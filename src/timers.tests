@@ -58,6 +58,34 @@ test "a timer stays steady if a look in between finds it in step, or just after 
   expect behavior(robot, 3, 0, [seen(0, 30, 7), middle, seen(1000, 30, 27)]) == steady(30, 7)
 }
 
+// What becomes of a 100 ms timer that both looks find unread, and that's then watched.
+fn after_watching(watched: [Reading]) -> Behavior {
+  behavior(robot, 3, 0, [seen(10, 100, 0, unread: true), seen(1010, 100, 0, unread: true)], watched)
+}
+
+test "a timer may be unread at a quarter of the readings in the last tenth of its period" {
+  (age_ms, missed, is_steady) = each((90, 2, true), (90, 3, false), (99, 3, false), (89, 7, true))
+  watched = List.filled_by(8, tick => {
+    is_missed = tick < missed
+    seen(1000 + tick * 100 + age_ms, 100, if is_missed { 0 } else { 100 - age_ms }, is_missed)
+  })
+
+  expect after_watching(watched) == if is_steady { steady(100, 0) } else { :unsteady(:unread) }
+}
+
+test "a timer may look stopped while it's watched, but not out of step" {
+  expect after_watching([seen(1050, 100, 50), seen(1100, 100, 0), seen(1195, 0, 0)])
+    == steady(100, 0)
+  expect after_watching([seen(1100, 100, 0)]) == :unsteady(:unread)
+  expect after_watching([seen(1050, 100, 50), seen(1150, 100, 70)]) == :unsteady(:changed)
+}
+
+test "a timer that's slower than the watch has to be seen to be read" {
+  looks: List<Reading?> = [seen(0, 9000, 500), seen(1000, 9000, 0, unread: true)]
+  expect behavior(robot, 3, 0, looks, [seen(2500, 9000, 0, unread: true)]) == :unsteady(:unread)
+  expect behavior(robot, 3, 0, looks, [seen(2500, 9000, 7000)]) == steady(9000, 500)
+}
+
 test "there's a look in each quarter of any sample, whatever the timers are" (
   first: List<Reading>,
   length: Window,

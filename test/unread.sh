@@ -46,3 +46,8 @@ start_robot mic:quits=20 imu:quits=1
 sample_with_signal STOP
 [ "$(grep -c 'has expired' out)" = 2 ]
 expect_no_advice
+
+# Many timers are watched all at once.
+start_robot "forgotten:unread=$(seq -s , 10 0.1 99.9)"
+timeout 20 "$PROGRAM" "$robot" --for 1s > out
+[ "$(grep -c 'has expired' out)" = 900 ]
