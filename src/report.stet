@@ -83,6 +83,13 @@ spec fn shows_work(row: Row) -> Bool {
     and percent >= 5.0
 }
 
+fn is_working(thread: Thread) -> Bool {
+  claim result == shows_work(ranking_row(:measured(thread)))
+
+  cpu = cpu_share(thread.cpu, thread.window)
+  cpu.strip_suffix("%")?.to_float() is some(percent) and percent >= working_percent
+}
+
 // A thread that keeps running, or works in long spells, seldom wakes either. So the rate alone
 // can't decide this.
 fn is_folded(thread: Thread, quiet_below: Rate?) -> Bool {
@@ -95,11 +102,9 @@ fn is_folded(thread: Thread, quiet_below: Rate?) -> Bool {
       and not shows_work(row))
 
   limit = quiet_below else return false
-  percent = cpu_share(thread.cpu, thread.window).strip_suffix("%")?.to_float()
-    else panic("a share is a percentage")
   thread.activity is :wakes | :quiet
     and rates.is_below(per_second(thread.wakeups, thread.window), limit)
-    and percent < working_percent
+    and not is_working(thread)
 }
 
 fn entries(sample: Sample, quiet_below: Rate?) -> List<Entry> {
