@@ -1,7 +1,7 @@
 # Notes
 
 ## Open questions about the spec
-None.
+- **Is a timer unread if its process was stopped during the sample, and resumed before the end?** Taken as: no. The rule in README.md goes by how the timer is read once the sample is over, and the estimates are for the hour to come.
 
 ## Rules that must always hold
 1. Every period that I'm told to use is a whole number of milliseconds, within the tolerance that I stated for that timer.

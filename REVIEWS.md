@@ -1,4 +1,5 @@
 # Reviews
+Mended since: bugs 1 and 3 of the first review and its folded worker, and bugs 1 and 2 of the second. A proposal can still add wakeups beside ticks that aren't counted, as README.md now says. The other bugs and gaps are open.
 
 ## 2027-01-07, at a39f954
 I ran the built tool on real processes. `audio` is test/robot.c built under that name, and samples last 10 seconds unless it says otherwise.
