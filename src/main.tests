@@ -586,6 +586,24 @@ test "a process that's stopped during the sample gets no proposal and no estimat
   })
 }
 
+test "a process that's resumed before the sample ends keeps its timers as periodic" with scenarios {
+  with_robot(() => {
+    write_file("rules", "* * 10%\n")
+    output = report_from(0, "audio -t rules", now_ms => {
+      is_stopped = 3000 <= now_ms < 6000
+      state = if is_stopped { "T" } else { "S" }
+      running_ms = min(now_ms, 3000) + max(now_ms - 6000, 0)
+      put(FakeThread { id: 100, name: "audio", state })
+      put(FakeThread { id: 101, name: "mic", state, sleeps: running_ms / 20 })
+      put_timer_last_read(3, 20, if is_stopped { 3000 } else { now_ms }, now_ms)
+    })
+
+    expect rows(output, "Periodic timers") == ["audio[100] fd:3 20ms none at this rate"]
+    expect rows(output, "Wakeups that") == ["audio[100] mic[101] 35.00 350"]
+    expect proposed(output) == ["22ms"] and estimates(output) == ["50.00", "50.00", "45.45"]
+  })
+}
+
 test "unread timers are watched all at once, and only if there are some" with scenarios {
   with_robot(() => {
     put_timer(0, 20, 5)
@@ -972,6 +990,46 @@ test "lines that run together are refused, and other long names aren't" with sce
     expect run_command("no_such_robot -t names.txt") == CommandResult {
       exit_code: 1,
       stderr: "wakes: no running process has the id or name no_such_robot\n",
+    }
+  })
+}
+
+test "the command line and the tolerances are checked before any process is looked for"
+    with scenarios {
+  with_robot(() => {
+    (options, tolerances, complaint) = each(
+      ("--for 0s", "", "longer than 0s"),
+      ("-t missing.txt", "", "missing.txt"),
+      ("-ta.txt --tolerances=a.txt", "audio 37ms\n", "only once"),
+      ("-t a.txt", "left microphone * 10%\nleft  microphone * 10%\n", "line 2"),
+      (
+        "-t a.txt",
+        "# loops\r\n\r\naudio loop:dsp@1000us 10%\r\naudio loop:dsp@999us 10%\r\naudio 20ms\r\n",
+        "line 4",
+      ),
+    )
+
+    write_file("a.txt", tolerances)
+    refused = run_command("no_such_robot {options}")
+    expect refused.exit_code == 2 and refused.stdout == "" and refused.stderr.contains(complaint)
+  })
+}
+
+test "an odd command line or file that has no mistake gets as far as the process" with scenarios {
+  with_robot(() => {
+    (options, target, tolerances) = each(
+      ("--quiet-below .5 --quiet-below 2 --", "-tno_such_robot", "# nothing is stated yet\n\n"),
+      (
+        "",
+        "no_such_robot",
+        "left microphone * 10%  # not critical, unlike motor 20ms critical\nmotor 20ms critical",
+      ),
+    )
+
+    write_file("a.txt", tolerances)
+    expect run_command("-t a.txt {options} {target}") == CommandResult {
+      exit_code: 1,
+      stderr: "wakes: no running process has the id or name {target}\n",
     }
   })
 }
