@@ -1,58 +1,12 @@
 // These tests run the real main on a simulated machine, and play the kernel by writing /proc.
 import sim { Sim }
 import tasks
-import server/scenarios { CommandResult, main_host, run_command, start_command, wait, write_file }
-import ./proc_text
+import server/scenarios { CommandResult, run_command, start_command, wait, write_file }
 import ./ticks { Period }
-
-data FakeThread {
-  process: Int = 100,
-  id: Int,
-  name: Text,
-  state: Text = "S",
-  sleeps: Int = 0,
-  cpu_ticks: Int = 0,
-  extra_micros: Int = 0,  // CPU time beyond those hundredths of a second
-  queued_ms: Int = 0,
-  started: Int = 500,
+import ./scenes/fake_proc {
+  FakeThread, Schedstat, advance_timers, close_timer, deny, put, put_crowd, put_process_cpu,
+  put_timer, put_timer_in_nanos, put_timer_last_read, put_unread_timer, put_watchdog,
 }
-
-fn FakeThread.stat(self) -> Text {
-  "{@id} ({@name}) {@state} 1 1 1 0 -1 0 0 0 0 0 {@cpu_ticks} 0 0 0 20 0 1 0 {@started} 0\n"
-}
-
-fn put(thread: FakeThread) {
-  status =
-    "State:\t{thread.state}\nTgid:\t{thread.process}\nvoluntary_ctxt_switches:\t{thread.sleeps}\n"
-  folder = "/proc/{thread.process}/task/{thread.id}"
-  cpu_micros = thread.cpu_ticks * 10_000 + thread.extra_micros
-  write_file("{folder}/stat", thread.stat())
-  write_file("{folder}/status", status)
-  write_file("{folder}/schedstat", "{cpu_micros * 1000} {thread.queued_ms * 1_000_000} 0\n")
-  write_file("/proc/{thread.id}/status", status)
-  if thread.id == thread.process { write_file("/proc/{thread.id}/stat", thread.stat()) }
-}
-
-// Sets the CPU time of all the threads that robot[100] has ever had.
-fn put_process_cpu(cpu_ticks: Int) {
-  write_file("/proc/100/stat", FakeThread { id: 100, name: "robot", cpu_ticks }.stat())
-}
-
-// Gives robot[100] a timer, which runs while a sample is taken.
-fn put_timer(fd: Int, interval_ms: Int, remaining_ms: Int, thread: Int = 100) {
-  put_timer_in_nanos(fd, interval_ms * 1_000_000, remaining_ms * 1_000_000, thread)
-}
-
-// A process's threads have the ids from its own to the next hundred.
-fn put_timer_in_nanos(fd: Int, interval: Int, remaining: Int, thread: Int = 100) {
-  write_file("/proc/{thread - thread % 100}/task/{thread}/fdinfo/{fd}", fdinfo(interval, remaining))
-}
-
-fn fdinfo(interval: Int, remaining: Int) -> Text {
-  "ticks: 0\nit_value: {timespec(remaining)}\nit_interval: {timespec(interval)}\n"
-}
-
-fn timespec(nanos: Int) -> Text { "({nanos / 1_000_000_000}, {nanos % 1_000_000_000})" }
 
 // Runs a test on a machine that has the process robot[100].
 fn with_robot(scene: fn()) {
@@ -60,19 +14,6 @@ fn with_robot(scene: fn()) {
   scenarios.run(main, autostart: false, () => {
     put(FakeThread { id: 100, name: "robot" })
     scene()
-  })
-}
-
-// Makes each periodic timer that's running look as it will this much later.
-fn advance_timers(ms: Int) {
-  main_host().edit_disk(disk => {
-    for path in disk.files.keys().filter(path => path.contains("/fdinfo/")) {
-      timer = proc_text.timer(disk.files[path]) else continue
-      if timer.interval == 0 or timer.remaining == 0 { continue }
-      left = timer.remaining - ms * 1_000_000
-      remaining = if left > 0 { left } else { timer.interval - (-left) % timer.interval }
-      disk.write_file(path, fdinfo(timer.interval, remaining))
-    }
   })
 }
 
@@ -309,27 +250,19 @@ test "unmeasured time needs 5% and 0.1 seconds to be ranked, and over 50% to be 
 test "the rounding of many threads' time isn't ranked, even on a kernel without schedstat"
     with scenarios {
   with_robot(() => {
-    kernel = each("exact", "zeros", "missing")
+    schedstat = each(Schedstat.all)
     unmeasured_ticks = each(0, 100)
-    put_crowd(kernel, sleeps: 1, cpu_micros: each(0, 100))
+    put_crowd(schedstat, sleeps: 1, cpu_micros: each(0, 100))
     output = report_of("robot --for 3s", () => {
-      put_crowd(kernel, sleeps: 31, cpu_micros: 9100)
+      put_crowd(schedstat, sleeps: 31, cpu_micros: 9100)
       put_process_cpu(27 + unmeasured_ticks)
     })
 
     expect output.contains("(unmeasured)") == (unmeasured_ticks > 0)
-    expect kernel != "exact"
+    expect schedstat is not :exact
       or unmeasured_ticks == 0
       or rows(output, "Threads")[0].contains(" 33% ")
   })
-}
-
-fn put_crowd(kernel: Str, sleeps: Int, cpu_micros: Int) {
-  for id in 101..=130 {
-    put(FakeThread { id, name: "t", sleeps, extra_micros: cpu_micros })
-    if kernel == "zeros" { write_file("/proc/100/task/{id}/schedstat", "0 0 0\n") }
-    if kernel == "missing" { scenarios.remove_file("/proc/100/task/{id}/schedstat") }
-  }
 }
 
 // Some threads that do alike. With no life, they start and end between the looks.
@@ -413,11 +346,6 @@ test "steady timers are listed apart from the others" with scenarios {
   })
 }
 
-// Makes a descriptor look like a watchdog that was last put off this long ago.
-fn put_watchdog(fd: Int, interval_ms: Int, age_ms: Int) {
-  put_timer(fd, interval_ms, interval_ms - age_ms)
-}
-
 const set_again = "was started, stopped or set again during the sample"
 
 test "a watchdog that's put off at each tick of another timer is left out" with scenarios {
@@ -475,25 +403,11 @@ test "a fast timer stays listed if a look only ever finds it as it ticks" with s
     output = report_with("robot", _ => {
       reads += 1
       put_timer(3, 1, if reads <= 4 { 0 } else { 1 })
-      if reads == unread_at {
-        write_file(
-          "/proc/100/task/100/fdinfo/3",
-          fdinfo(1_000_000, 0).replace("ticks: 0", "ticks: 1"),
-        )
-      }
+      if reads == unread_at { put_unread_timer(3, 1) }
     })
 
     expect rows(output, "Periodic timers") == ["robot[100] fd:3 1ms none at this rate"]
   })
-}
-
-// Gives robot[100] a timer that's due at each multiple of its period. As in Linux, it ticks once
-// after it's read, and then waits to be read again.
-fn put_timer_last_read(fd: Int, period_ms: Int, read_ms: Int, now_ms: Int) {
-  remaining_ms = (read_ms.floor_div(period_ms) + 1) * period_ms - now_ms
-  text = fdinfo(period_ms * 1_000_000, max(remaining_ms, 0) * 1_000_000)
-  ticks = Int(remaining_ms <= 0)
-  write_file("/proc/100/task/100/fdinfo/{fd}", text.replace("ticks: 0", "ticks: {ticks}"))
 }
 
 // The last time that a thread read a timer, if it does so this long after each multiple of a time.
@@ -610,10 +524,7 @@ test "unread timers are watched all at once, and only if there are some" with sc
     count = each(0, 5)
     for id in 2..2 + count {
       put(FakeThread { process: id * 100, id: id * 100, name: "robot" })
-      text = fdinfo(id * 1_000_000_000, 0).replace("ticks: 0", "ticks: 1")
-      for fd in 0..2 {
-        write_file("/proc/{id * 100}/task/{id * 100}/fdinfo/{fd}", text)
-      }
+      for fd in 0..2 { put_unread_timer(fd, id * 1000, thread: id * 100) }
     }
 
     began = Clock.monotonic()
@@ -629,11 +540,7 @@ test "a process that ends while it's watched still gets its report" with scenari
     output = report_from(0, "robot", now_ms => {
       put_timer_last_read(3, 100, last_read(now_ms, 100, late_ms: 30), now_ms)
       if now_ms < 10_500 { return }
-      if is_denied {
-        main_host().edit_disk(disk => { disk.denied = ["/proc/100/task/100/fdinfo/3"] })
-      } else {
-        scenarios.remove_file("/proc/100/task/100/fdinfo/3")
-      }
+      if is_denied { deny("/proc/100/task/100/fdinfo/3") } else { close_timer(3) }
     })
 
     expect estimates(output) == ["10.00", "10.00", "10.00"]
@@ -841,7 +748,7 @@ test "a critical timer stays as it is when its descriptor is closed, and a copy 
     put_timer(3, 100, 5)
     put_timer(4, 100, 5)
     write_file("rules", "robot * 10%\nrobot fd:3 critical\n")
-    output = report_of("robot -t rules", () => scenarios.remove_file("/proc/100/task/100/fdinfo/3"))
+    output = report_of("robot -t rules", () => close_timer(3))
     expect rows(output, "Proposed periods") == ["robot[100] fd:4 100ms 90-110ms unchanged"]
   })
 }
@@ -851,7 +758,7 @@ test "a descriptor that's left out only holds a timer to its own tolerance" with
     put_timer(3, 100, 5)
     put_timer(4, 100, 5)
     write_file("rules", "robot * 10%\nrobot fd:3 5%\n")
-    output = report_of("robot -t rules", () => scenarios.remove_file("/proc/100/task/100/fdinfo/3"))
+    output = report_of("robot -t rules", () => close_timer(3))
     expect rows(output, "Proposed periods") == ["robot[100] fd:4 100ms 90-110ms 105ms"]
   })
 }
@@ -1058,7 +965,7 @@ test "timers are found after the main thread has ended" with scenarios {
 test "the report says when it may not read a process's timers" with scenarios {
   with_robot(() => {
     put_timer(3, 20, 5)
-    main_host().edit_disk(disk => { disk.denied = ["/proc/100/task/100/fdinfo"] })
+    deny("/proc/100/task/100/fdinfo")
     expect rows(report_of("robot", () => {}), "Timers that were left out")
       == ["robot[100] any access is denied, so run this as the process's user or as root"]
 
@@ -1092,7 +999,7 @@ test "a sample that can't be taken ends with 1, and a wrong command line with 2"
       stderr: "wakes: /proc/100/task/100/stat isn't in the form that Linux writes\n",
     }
 
-    main_host().edit_disk(disk => { disk.denied = ["/proc/100/task/100/stat"] })
+    deny("/proc/100/task/100/stat")
     expect run_command("robot") == CommandResult {
       exit_code: 1,
       stderr: "wakes: /proc/100/task/100/stat: access is denied\n",
@@ -1337,16 +1244,12 @@ type Descriptors = List<(FakePeriod, Fate, ToleranceWord?)> where 2 <= it.size <
 
 fn put_descriptors(descriptors: Descriptors, is_first_look: Bool) {
   for fd, (period, fate, _) in descriptors {
-    file = "/proc/100/task/100/fdinfo/{fd}"
     if is_first_look or fate is not :stays { put_timer(fd, period.ms, 1) }
     match fate {
       :stays => {}
-      :closes => if not is_first_look { scenarios.remove_file(file) }
-      :opens => if is_first_look { scenarios.remove_file(file) }
-      :goes_unread => write_file(
-        file,
-        "ticks: 1\nit_value: (0, 0)\nit_interval: {timespec(period.ms * 1_000_000)}\n",
-      )
+      :closes => if not is_first_look { close_timer(fd) }
+      :opens => if is_first_look { close_timer(fd) }
+      :goes_unread => put_unread_timer(fd, period.ms)
       :is_set_again => if is_first_look { put_timer(fd, 7, 1) }
     }
   }
@@ -1669,7 +1572,7 @@ test "loops follow their process's descriptors, even if those may not be read" w
       put_timer(4, 0, 5, thread: process)
     }
 
-    main_host().edit_disk(disk => { disk.denied = ["/proc/200/task/200/fdinfo"] })
+    deny("/proc/200/task/200/fdinfo")
     write_file("rules", "* loop:t@50ms 10%\n")
     output = report_of("300 200 100 -t rules", () => {
       for id in [103, 101, 100, 203, 201, 200, 303, 301, 300] {
@@ -1688,7 +1591,7 @@ test "loops follow their process's descriptors, even if those may not be read" w
 
 test "where descriptors may not be read, a line names a loop by anything but fd:" with scenarios {
   with_robot(() => {
-    main_host().edit_disk(disk => { disk.denied = ["/proc/100/task/100/fdinfo"] })
+    deny("/proc/100/task/100/fdinfo")
     (timer, is_named) = each(("loop:dsp@50ms", true), ("*", true), ("50ms", true), ("fd:3", false))
     lines: List<Text> = ["audio loop:dsp@50ms 10%", "audio {timer} critical"]
     output = report_of_audio(lines, exit_code: if is_named { 0 } else { 2 })
@@ -1971,11 +1874,9 @@ test "unmeasured time keeps its row when every measured thread is folded" with s
 
 test "the folded threads' rates are added up before they're rounded" with scenarios {
   with_robot(() => {
-    put_crowd("exact", sleeps: 0, cpu_micros: 0)
-    output = report_of(
-      "robot --for 3s --quiet-below 1",
-      () => put_crowd("exact", sleeps: 1, cpu_micros: 0),
-    )
+    put_crowd(:exact, sleeps: 0, cpu_micros: 0)
+    output =
+      report_of("robot --for 3s --quiet-below 1", () => put_crowd(:exact, sleeps: 1, cpu_micros: 0))
     expect output.contains(not_shown("31 quiet threads", "10.00"))
   })
 }
