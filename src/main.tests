@@ -7,6 +7,10 @@ import ./scenes/fake_proc {
   FakeThread, Schedstat, advance_timers, close_timer, deny, put, put_crowd, put_process_cpu,
   put_timer, put_timer_in_nanos, put_timer_last_read, put_unread_timer, put_watchdog,
 }
+import ./scenes/reading {
+  about_loops, all_clear, estimates, expired, is_all_matched, last_number, no_proposal,
+  not_included, not_shown, proposed, rows, set_again, timer_names, uncounted, warning,
+}
 
 // Runs a test on a machine that has the process robot[100].
 fn with_robot(scene: fn()) {
@@ -46,12 +50,6 @@ fn report_of(arguments: Str, meanwhile: fn(), exit_code: Int = 0) -> Text {
     // A look that reads a timer again lasts a few milliseconds.
     if now_ms > 10 and replace(edit is_due, false) { meanwhile() }
   }, exit_code)
-}
-
-// Returns the rows below a section's title and header, with single spaces between their words.
-fn rows(output: Str, title: Str) -> List<Text> {
-  part = output.split_text("\n\n").first_where(part => part.starts_with(title)) else return []
-  part.lines()[2..].map(line => line.words().list().join(" "))
 }
 
 test "wakeups are the sleeps between the two looks" with scenarios {
@@ -148,9 +146,7 @@ test "a robot that crashes during the sample doesn't get an all-clear" with scen
     output =
       report_of("robot", () => put(FakeThread { id: 100, name: "robot", state: "Z", sleeps: 9000 }))
     expect not output.contains("No wakeups are unexplained")
-    expect output.contains(
-      "\nThe wakeups of the threads that couldn't be measured aren't counted.\n"
-    )
+    expect output.contains(uncounted)
   })
 }
 
@@ -175,8 +171,6 @@ test "the all-clear is given just if no thread could have woken without a timer"
       == lives.all(((life, wakes)) => life is :throughout and not wakes)
   })
 }
-
-const uncounted = "\nThe wakeups of the threads that couldn't be measured aren't counted.\n"
 
 test "a series of short threads is ranked, though neither look saw one" with scenarios {
   with_robot(() => {
@@ -346,8 +340,6 @@ test "steady timers are listed apart from the others" with scenarios {
   })
 }
 
-const set_again = "was started, stopped or set again during the sample"
-
 test "a watchdog that's put off at each tick of another timer is left out" with scenarios {
   with_robot(() => {
     length = each("3s", "10s", "2.37s")
@@ -435,8 +427,6 @@ test "a timer is periodic if its thread works before it reads each tick" with sc
     expect estimates(output) == ["10.00", "10.00", "10.00"] and not output.contains(warning)
   })
 }
-
-const expired = "has expired, and won't tick again until it's read"
 
 test "a timer that's read less often than it ticks is left out" with scenarios {
   with_robot(() => {
@@ -656,10 +646,6 @@ test "the estimate counts ticks at the same moment once" with scenarios {
   })
 }
 
-fn not_included(rate: Str) -> Text {
-  "\nNot included: {rate} wakeups a second that no timer explains.\n"
-}
-
 test "the wakeups that the estimates leave out are added up below them" with scenarios {
   with_robot(() => {
     (has_timer, has_others) = (each(false, true), each(false, true))
@@ -722,7 +708,7 @@ test "each timer gets its tolerance, and a line that matches none is pointed out
       "robot[100] fd:4 50ms 45-55ms unchanged",
       "robot[100] fd:5 100ms not stated unchanged",
     ]
-    expect output.contains("\nWarning: these lines of the tolerances match no periodic timer: 3\n")
+    expect output.contains("{warning}3\n")
   })
 }
 
@@ -763,8 +749,6 @@ test "a descriptor that's left out only holds a timer to its own tolerance" with
   })
 }
 
-const no_proposal = "\nNo periods are proposed, since these critical lines match no timer: "
-
 // Samples for 3.7 seconds, while motor[100] and its child helper[200] share timers of 20 and 37 ms.
 fn report_of_motor(targets: Str, second_line: Str, exit_code: Int) -> Text {
   for (id, name) in [(100, "motor"), (200, "helper")] {
@@ -790,7 +774,7 @@ test "a slip in any other line only gets a warning" with scenarios {
   with_robot(() => {
     output = report_of_motor("motor", "motr 37ms 5%", exit_code: 0)
     expect proposed(output) == ["=", "40ms"]
-    expect output.contains("\nWarning: these lines of the tolerances match no periodic timer: 2\n")
+    expect output.contains("{warning}2\n")
     expect not output.contains(no_proposal)
   })
 }
@@ -1041,8 +1025,7 @@ test "a line that gives a thread's id for the process is pointed out" with scena
     put(FakeThread { id: 101, name: "mic" })
     put_timer(3, 20, 5)
     write_file("rules", "101 * critical\n")
-    expect report_of("101 -t rules", () => {}, exit_code: 2)
-      .contains("\nWarning: these lines of the tolerances match no periodic timer: 1\n")
+    expect report_of("101 -t rules", () => {}, exit_code: 2).contains("{warning}1\n")
   })
 }
 
@@ -1056,20 +1039,6 @@ fn report_of_loop(periods: [Int], sleeps: Int, late_ms: Int = 0, tolerance: Str 
 
   write_file("rules", "robot fd:0 critical\nrobot * {tolerance}\n")
   report_of("robot -t rules", () => put(FakeThread { id: 100, name: "robot", sleeps }))
-}
-
-fn proposed(output: Str) -> List<Text> {
-  rows(output, "Proposed periods").filter_map(row => row.cut_last(' ').1?.replace("unchanged", "="))
-}
-
-fn estimates(output: Str) -> List<Text> {
-  rows(output, "Estimated")
-    .filter_map(row => "{try row.words().first_where(word => word.has('.'))}")
-}
-
-fn is_all_matched(output: Str) -> Bool {
-  rows(output, "Periodic timers").all(row => row.ends_with("ms robot[100]"))
-    and output.contains("\nNo wakeups are unexplained.\n")
 }
 
 test "a 100 ms timer shares every tick with one at 30 Hz" with scenarios {
@@ -1197,10 +1166,6 @@ fn ToleranceWord.allows(self, change_ms: Int, period_ms: Int) -> Bool {
 
 fn put_timers(timers: FakeTimers) {
   for fd, (period, phase_ms) in timers { put_timer(fd, period.ms, phase_ms % period.ms + 1) }
-}
-
-fn last_number(row: Str) -> Int {
-  (row.cut_last(' ').1?.trim_suffix("ms").to_int()) else panic("no whole number ends {row}")
 }
 
 test "every printed period keeps to the lines of the file" (
@@ -1368,11 +1333,6 @@ fn report_of_audio(lines: [Text], exit_code: Int = 0) -> Text {
   report_of_threads("audio", [("mic", 500), ("dsp", 199)], lines, exit_code)
 }
 
-const warning = "\nWarning: these lines of the tolerances match no periodic timer: "
-
-const about_loops = "\nLoops count as sharing no ticks now. "
-  + "To share them, a loop has to wait for absolute times from the common start.\n"
-
 test "a loop gets a proposal once it's declared, and the strictest line wins" with scenarios {
   with_robot(() => {
     undeclared = report_of_audio(["audio 20ms critical"])
@@ -1386,7 +1346,7 @@ test "a loop gets a proposal once it's declared, and the strictest line wins" wi
     expect estimates(output) == ["69.90", "60.00", "50.00"]
     expect output.ends_with("%\n" + about_loops)
     expect rows(output, "Threads") == rows(undeclared, "Threads")
-    expect output.contains("\nNo wakeups are unexplained.\n")
+    expect output.contains(all_clear)
 
     strict = report_of_audio(["audio 20ms critical", "audio loop:dsp@50ms 20%", "* * 5%"])
     expect rows(strict, "Proposed periods") == [
@@ -1442,7 +1402,7 @@ test "a loop and a descriptor with one period move as one" with scenarios {
       report_of_threads("two", [("a", 200), ("b", 200)], ["* * 10%", "two loop:a@50ms {tolerance}"])
     expect rows(output, "Periodic timers")
       == ["two[100] fd:3 50ms b[102]", "two[100] loop:a[101] 50ms a[101]"]
-    expect output.contains("\nNo wakeups are unexplained.\n")
+    expect output.contains(all_clear)
     expect proposed(output) == [period, period]
     expect estimates(output) == ["40.00", "20.00", third]
   })
@@ -1602,10 +1562,6 @@ test "where descriptors may not be read, a line names a loop by anything but fd:
   })
 }
 
-fn timer_names(output: Str, title: Str) -> Text {
-  rows(output, title).filter_map(row => "{try row.words().get(1)}").join(" ")
-}
-
 type FakeThreadAt = Int where 0 <= it <= 2
 data FakeLoop { thread: FakeThreadAt, is_by_id: Bool, period: FakePeriod, tolerance: ToleranceWord }
 type FakeLoops = List<FakeLoop> where it.size <= 4
@@ -1706,10 +1662,6 @@ test "a printed period keeps to every line that names a loop with the old one" (
       expect stated.all(tolerance => tolerance.allows((new_ms - period.ms).abs(), period.ms))
     }
   })
-}
-
-fn not_shown(count: Str, rate: Str) -> Text {
-  "\nNot shown: {count}, with {rate} wakeups a second in all.\n"
 }
 
 // The thread mic reads a 20 ms descriptor, log wakes twice, and 13 more threads sleep throughout.
