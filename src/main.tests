@@ -1,16 +1,16 @@
 // These tests run the real main on a simulated machine, and play the kernel by writing /proc.
-import sim { Sim }
-import tasks
+import sim
 import server/scenarios { CommandResult, run_command, start_command, wait, write_file }
 import ./ticks { Period }
 import ./scenes/fake_proc {
-  FakeThread, Schedstat, advance_timers, close_timer, deny, put, put_crowd, put_process_cpu,
-  put_timer, put_timer_in_nanos, put_timer_last_read, put_unread_timer, put_watchdog,
+  FakeThread, Schedstat, close_timer, deny, put, put_crowd, put_process_cpu, put_timer,
+  put_timer_in_nanos, put_timer_last_read, put_unread_timer, put_watchdog, threads_of,
 }
 import ./scenes/reading {
   about_loops, all_clear, estimates, expired, is_all_matched, last_number, no_proposal,
   not_included, not_shown, proposed, rows, set_again, timer_names, uncounted, warning,
 }
+import ./scenes/running { report_from, report_of, report_of_threads, report_with }
 
 // Runs a test on a machine that has the process robot[100].
 fn with_robot(scene: fn()) {
@@ -19,37 +19,6 @@ fn with_robot(scene: fn()) {
     put(FakeThread { id: 100, name: "robot" })
     scene()
   })
-}
-
-// Runs a command that has to print a report, and returns the report. Just before the command wakes,
-// this brings the timers up to date and calls `update` with the milliseconds since it began.
-fn report_with(arguments: Str, update: fn(Int), exit_code: Int = 0) -> Text {
-  command = start_command(arguments)
-  var now_ms = 0
-  while command.exit_code() is none {
-    asleep_ms = Sim.time_to_alarm(0)
-    if not (0 < asleep_ms < 3_600_000) {
-      _ = tasks.sleep(0s)  // The command is still looking.
-      continue
-    }
-
-    now_ms += asleep_ms
-    advance_timers(asleep_ms)
-    update(now_ms)
-    wait(1ms * asleep_ms)
-  }
-
-  expect command.exit_code() == exit_code and command.stderr() == ""
-  command.stdout()
-}
-
-// The same, but it calls `meanwhile` once, between the first look and the next.
-fn report_of(arguments: Str, meanwhile: fn(), exit_code: Int = 0) -> Text {
-  var is_due = true
-  report_with(arguments, now_ms => {
-    // A look that reads a timer again lasts a few milliseconds.
-    if now_ms > 10 and replace(edit is_due, false) { meanwhile() }
-  }, exit_code)
 }
 
 test "wakeups are the sleeps between the two looks" with scenarios {
@@ -407,12 +376,6 @@ fn last_read(now_ms: Int, every_ms: Int, late_ms: Int = 0) -> Int {
   now_ms - (now_ms - late_ms).floor_mod(every_ms)
 }
 
-// Samples a robot that `play` describes at any time, from this long after it began.
-fn report_from(start_ms: Int, arguments: Str, play: fn(Int)) -> Text {
-  play(start_ms)
-  report_with(arguments, now_ms => play(start_ms + now_ms))
-}
-
 test "a timer is periodic if its thread works before it reads each tick" with scenarios {
   with_robot(() => {
     write_file("rules", "ctl 100ms critical\nctl 200ms 10%\n")
@@ -609,18 +572,15 @@ test "a timer that begins to tick late in the sample doesn't explain a sleep loo
 
 test "timers are matched to threads, and the other wakeups are listed separately" with scenarios {
   with_robot(() => {
-    put(FakeThread { id: 101, name: "mic" })
-    put(FakeThread { id: 102, name: "radio" })
-    put(FakeThread { id: 103, name: "worker" })
     put_timer(3, 20, 5)
     put_timer(4, 500, 7)
     put_timer(5, 60_000, 50_000)
-    output = report_of("robot", () => {
-      put(FakeThread { id: 100, name: "robot", sleeps: 143 })
-      put(FakeThread { id: 101, name: "mic", sleeps: 500 })
-      put(FakeThread { id: 102, name: "radio", sleeps: 20 })
-      put(FakeThread { id: 103, name: "worker", sleeps: 20 })
-    })
+    output = report_of_threads("robot", [
+      FakeThread { id: 100, name: "robot", sleeps: 143 },
+      FakeThread { id: 101, name: "mic", sleeps: 500 },
+      FakeThread { id: 102, name: "radio", sleeps: 20 },
+      FakeThread { id: 103, name: "worker", sleeps: 20 },
+    ])
 
     expect rows(output, "Periodic timers") == [
       "robot[100] fd:3 20ms mic[101]",
@@ -1031,7 +991,12 @@ test "a line that gives a thread's id for the process is pointed out" with scena
 
 // Samples a robot whose one thread reads all the timers, which start just before the sample. The
 // first is critical, and the rest have the tolerance.
-fn report_of_loop(periods: [Int], sleeps: Int, late_ms: Int = 0, tolerance: Str = "10%") -> Text {
+fn report_of_one_reader(
+  periods: [Int],
+  sleeps: Int,
+  late_ms: Int = 0,
+  tolerance: Str = "10%",
+) -> Text {
   for fd, period in periods {
     age = 12_000_000 - if fd == 1 { late_ms * 1_000_000 } else { 0 }
     put_timer_in_nanos(fd, period, period - age.floor_mod(period))
@@ -1045,7 +1010,7 @@ test "a 100 ms timer shares every tick with one at 30 Hz" with scenarios {
   with_robot(() => {
     // How long the machine has been up makes no difference.
     wait(each(0s, 1h, 31h))
-    output = report_of_loop([33_333_333, 100_000_000], sleeps: 300)
+    output = report_of_one_reader([33_333_333, 100_000_000], sleeps: 300)
     expect proposed(output) == ["=", "="]
     expect estimates(output) == ["30.00", "30.00", "30.00"]
     expect is_all_matched(output)
@@ -1054,7 +1019,7 @@ test "a 100 ms timer shares every tick with one at 30 Hz" with scenarios {
 
 test "a 100 ms timer that starts late only has to start with the one at 30 Hz" with scenarios {
   with_robot(() => {
-    output = report_of_loop([33_333_333, 100_000_000], sleeps: 400, late_ms: 7)
+    output = report_of_one_reader([33_333_333, 100_000_000], sleeps: 400, late_ms: 7)
     expect proposed(output) == ["=", "="]
     expect estimates(output) == ["40.00", "30.00", "30.00"]
     expect is_all_matched(output)
@@ -1063,7 +1028,7 @@ test "a 100 ms timer that starts late only has to start with the one at 30 Hz" w
 
 test "a timer moves to a period that shares its ticks with one at 30 Hz" with scenarios {
   with_robot(() => {
-    output = report_of_loop([33_333_333, 105_000_000], sleeps: 391)
+    output = report_of_one_reader([33_333_333, 105_000_000], sleeps: 391)
     expect proposed(output) == ["=", "100ms"]
     expect estimates(output) == ["39.05", "39.05", "30.00"]
   })
@@ -1071,7 +1036,7 @@ test "a timer moves to a period that shares its ticks with one at 30 Hz" with sc
 
 test "a 250 ms timer shares every second tick with one at 30 Hz" with scenarios {
   with_robot(() => {
-    output = report_of_loop([33_333_333, 250_000_000], sleeps: 320)
+    output = report_of_one_reader([33_333_333, 250_000_000], sleeps: 320)
     expect proposed(output) == ["=", "="]
     expect estimates(output) == ["32.00", "32.00", "32.00"]
   })
@@ -1079,7 +1044,7 @@ test "a 250 ms timer shares every second tick with one at 30 Hz" with scenarios 
 
 test "timers share ticks with one at 60 Hz until they part" with scenarios {
   with_robot(() => {
-    output = report_of_loop([16_666_667, 50_000_000, 100_000_000, 1_000_000_000], sleeps: 600)
+    output = report_of_one_reader([16_666_667, 50_000_000, 100_000_000, 1_000_000_000], sleeps: 600)
     expect proposed(output) == ["=", "=", "=", "="]
     expect estimates(output) == ["66.11", "66.11", "66.11"]
     expect is_all_matched(output)
@@ -1088,14 +1053,14 @@ test "timers share ticks with one at 60 Hz until they part" with scenarios {
 
 test "timers at 60 and 30 Hz share ticks until they part" with scenarios {
   with_robot(() => {
-    output = report_of_loop([16_666_667, 33_333_333], sleeps: 600, tolerance: "critical")
+    output = report_of_one_reader([16_666_667, 33_333_333], sleeps: 600, tolerance: "critical")
     expect estimates(output) == ["76.11", "76.11", "76.11"]
   })
 }
 
 test "timers that part within seconds aren't kept for the ticks that they share" with scenarios {
   with_robot(() => {
-    output = report_of_loop([33_333_000, 100_000_000], sleeps: 350)
+    output = report_of_one_reader([33_333_000, 100_000_000], sleeps: 350)
     expect proposed(output) == ["=", "110ms"]
     expect estimates(output) == ["39.96", "39.96", "39.06"]
   })
@@ -1104,7 +1069,7 @@ test "timers that part within seconds aren't kept for the ticks that they share"
 test "staggered timers in whole milliseconds share just the ticks that meet" with scenarios {
   with_robot(() => {
     periods = [20_000_000, 20_000_000, 30_000_000]
-    output = report_of_loop(periods, sleeps: 1000, late_ms: 10, tolerance: "critical")
+    output = report_of_one_reader(periods, sleeps: 1000, late_ms: 10, tolerance: "critical")
     expect estimates(output) == ["100.00", "66.67", "66.67"]
   })
 }
@@ -1286,10 +1251,8 @@ test "every wakeup is printed as unexplained, or beside timers that ticked as of
 ) with scenarios {
   with_robot(() => {
     put_timers(timers)
-    for at in 0..3 { put(FakeThread { id: 101 + at, name: "t" }) }
-    output = report_of("robot", () => {
-      for at, sleeps in wakeups { put(FakeThread { id: 101 + at, name: "t", sleeps }) }
-    })
+    threads = List.filled_by(3, at => FakeThread { id: 101 + at, name: "t", sleeps: wakeups[at] })
+    output = report_of_threads("robot", threads)
 
     timer_rows = rows(output, "Periodic timers")
     for at, count in wakeups {
@@ -1310,36 +1273,22 @@ test "every wakeup is printed as unexplained, or beside timers that ticked as of
   })
 }
 
-// Samples process 100 for 10 seconds. Its threads have ids from 101, and sleep this often in that
-// time.
-fn report_of_threads(
-  process: Str,
-  sleepers: [(Text, Int)],
-  lines: [Text],
-  exit_code: Int = 0,
-) -> Text {
-  put(FakeThread { id: 100, name: process })
-  for at, (name, _) in sleepers { put(FakeThread { id: 101 + at, name }) }
-
+fn report_for_lines(threads: [FakeThread], lines: [Text], exit_code: Int = 0) -> Text {
   write_file("rules", lines.join("\n"))
-  report_of("100 -t rules", () => {
-    for at, (name, sleeps) in sleepers { put(FakeThread { id: 101 + at, name, sleeps }) }
-  }, exit_code)
+  report_of_threads("100 -t rules", threads, exit_code)
 }
 
-// The thread mic reads a 20 ms descriptor, and dsp polls with a 50 ms timeout.
-fn report_of_audio(lines: [Text], exit_code: Int = 0) -> Text {
-  put_timer(3, 20, 5)
-  report_of_threads("audio", [("mic", 500), ("dsp", 199)], lines, exit_code)
-}
+// The thread mic wakes for a 20 ms descriptor, and dsp polls with a 50 ms timeout.
+const audio = threads_of("audio", [("mic", 500), ("dsp", 199)])
 
 test "a loop gets a proposal once it's declared, and the strictest line wins" with scenarios {
   with_robot(() => {
-    undeclared = report_of_audio(["audio 20ms critical"])
+    put_timer(3, 20, 5)
+    undeclared = report_for_lines(audio, ["audio 20ms critical"])
     expect estimates(undeclared) == ["50.00", "50.00", "50.00"]
     expect undeclared.ends_with("0%\n" + not_included("19.90"))
 
-    output = report_of_audio(["audio 20ms critical", "audio loop:dsp@50ms 20%"])
+    output = report_for_lines(audio, ["audio 20ms critical", "audio loop:dsp@50ms 20%"])
     expect rows(output, "Periodic timers")
       == ["audio[100] fd:3 20ms mic[101]", "audio[100] loop:dsp[102] 50ms dsp[102]"]
     expect rows(output, "Proposed periods")[1] == "audio[100] loop:dsp[102] 50ms 40-60ms 60ms"
@@ -1348,7 +1297,7 @@ test "a loop gets a proposal once it's declared, and the strictest line wins" wi
     expect rows(output, "Threads") == rows(undeclared, "Threads")
     expect output.contains(all_clear)
 
-    strict = report_of_audio(["audio 20ms critical", "audio loop:dsp@50ms 20%", "* * 5%"])
+    strict = report_for_lines(audio, ["audio 20ms critical", "audio loop:dsp@50ms 20%", "* * 5%"])
     expect rows(strict, "Proposed periods") == [
       "audio[100] fd:3 20ms critical unchanged",
       "audio[100] loop:dsp[102] 50ms 48-52ms unchanged",
@@ -1359,16 +1308,16 @@ test "a loop gets a proposal once it's declared, and the strictest line wins" wi
 test "a line that names a left-out descriptor names every loop of its process" with scenarios {
   with_robot(() => {
     put_timer(3, 0, 5)
-    sleepers: List<(Text, Int)> = [("link", 400), ("beacon", 143), ("gauge", 40)]
+    radio = threads_of("radio", [("link", 400), ("beacon", 143), ("gauge", 40)])
     lines: List<Text> =
       ["link@25ms", "beacon@70ms", "gauge@250ms"].map(each => "radio loop:{each} 10%")
-    output = report_of_threads("radio", sleepers, lines)
+    output = report_for_lines(radio, lines)
     expect rows(output, "Timers that were left out")
       == ["radio[100] fd:3 has no interval, and is set again for each tick"]
     expect proposed(output) == ["=", "75ms", "="]
     expect estimates(output) == ["58.29", "51.43", "40.00"]
 
-    held = report_of_threads("radio", sleepers, lines + ["radio fd:3 critical"])
+    held = report_for_lines(radio, lines + ["radio fd:3 critical"])
     expect rows(held, "Proposed periods") == [
       "radio[100] loop:link[101] 25ms critical unchanged",
       "radio[100] loop:beacon[102] 70ms critical unchanged",
@@ -1398,8 +1347,10 @@ test "a loop and a descriptor with one period move as one" with scenarios {
   with_robot(() => {
     (tolerance, period, third) = each(("critical", "=", "20.00"), ("10%", "55ms", "18.18"))
     put_timer(3, 50, 5)
-    output =
-      report_of_threads("two", [("a", 200), ("b", 200)], ["* * 10%", "two loop:a@50ms {tolerance}"])
+    output = report_for_lines(threads_of("two", [("a", 200), ("b", 200)]), [
+      "* * 10%",
+      "two loop:a@50ms {tolerance}",
+    ])
     expect rows(output, "Periodic timers")
       == ["two[100] fd:3 50ms b[102]", "two[100] loop:a[101] 50ms a[101]"]
     expect output.contains(all_clear)
@@ -1412,16 +1363,12 @@ test "loops that the sample doesn't bear out are left out" with scenarios {
   with_robot(() => {
     put(FakeThread { id: 104, name: "vision", state: "R" })
     put_timer(3, 20, 5)
-    output = report_of_threads(
-      "audio",
-      [("mic", 500), ("dsp", 100), ("log", 2)],
-      [
-        "audio 20ms critical",
-        "audio loop:dsp@50ms 20%",
-        "audio loop:vision@40ms critical",
-        "audio loop:log@4s 10%",
-      ],
-    )
+    output = report_for_lines(threads_of("audio", [("mic", 500), ("dsp", 100), ("log", 2)]), [
+      "audio 20ms critical",
+      "audio loop:dsp@50ms 20%",
+      "audio loop:vision@40ms critical",
+      "audio loop:log@4s 10%",
+    ])
 
     expect rows(output, "Timers that were left out") == [
       "audio[100] loop:dsp[102] its thread wakes too seldom",
@@ -1441,18 +1388,19 @@ test "a loop that's left out still holds the timers with its period to its toler
     with scenarios {
   with_robot(() => {
     (tolerance, period) = each(("critical", "="), ("5%", "21ms"))
-    output = report_of_audio(["* * 10%", "audio loop:dsp@20ms {tolerance}"])
+    put_timer(3, 20, 5)
+    output = report_for_lines(audio, ["* * 10%", "audio loop:dsp@20ms {tolerance}"])
     expect proposed(output) == [period]
   })
 }
 
 test "a thread may have several loops, and one that's declared twice is one" with scenarios {
   with_robot(() => {
-    output = report_of_threads(
-      "nav",
-      [("exec", 500)],
-      ["nav loop:exec@100ms 10%", "nav loop:exec@20ms 10%", "nav loop:101@20ms 10%"],
-    )
+    output = report_for_lines(threads_of("nav", [("exec", 500)]), [
+      "nav loop:exec@100ms 10%",
+      "nav loop:exec@20ms 10%",
+      "nav loop:101@20ms 10%",
+    ])
     expect rows(output, "Proposed periods") == [
       "nav[100] loop:exec[101] 20ms 18-22ms 22ms",
       "nav[100] loop:exec[101] 100ms 90-110ms 110ms",
@@ -1463,7 +1411,7 @@ test "a thread may have several loops, and one that's declared twice is one" wit
 
 test "a loop explains a wakeup for each whole period, and one more" with scenarios {
   with_robot(() => {
-    output = report_of_threads("nav", [("imu", 1000)], ["nav loop:imu@100ms 10%"])
+    output = report_for_lines(threads_of("nav", [("imu", 1000)]), ["nav loop:imu@100ms 10%"])
     expect rows(output, "Wakeups that") == ["nav[100] imu[101] 89.90 899"]
     expect proposed(output) == ["110ms"] and estimates(output) == ["10.00", "10.00", "9.09"]
     expect output.ends_with(about_loops + not_included("89.90"))
@@ -1473,7 +1421,7 @@ test "a loop explains a wakeup for each whole period, and one more" with scenari
 test "descriptors are matched, and marked, by the wakeups that loops leave" with scenarios {
   with_robot(() => {
     put_timer(3, 20, 5)
-    output = report_of_threads("nav", [("a", 700), ("b", 500)], ["nav loop:a@50ms 10%"])
+    output = report_for_lines(threads_of("nav", [("a", 700), ("b", 500)]), ["nav loop:a@50ms 10%"])
     expect rows(output, "Periodic timers")[..2]
       == ["nav[100] fd:3 20ms b[102] ?", "nav[100] loop:a[101] 50ms a[101]"]
     expect rows(output, "Wakeups that") == ["nav[100] a[101] ? 49.90 499"]
@@ -1484,11 +1432,10 @@ test "loops count now at their measured rate, between starting together and thei
     with scenarios {
   with_robot(() => {
     (sleeps, now) = each((450, "50.00"), (550, "55.00"), (602, "60.00"), (900, "60.00"))
-    output = report_of_threads(
-      "nav",
-      [("exec", sleeps)],
-      ["nav loop:exec@20ms 0ms", "nav loop:exec@100ms 0ms"],
-    )
+    output = report_for_lines(threads_of("nav", [("exec", sleeps)]), [
+      "nav loop:exec@20ms 0ms",
+      "nav loop:exec@100ms 0ms",
+    ])
     expect estimates(output) == [now, "50.00", "50.00"]
   })
 }
@@ -1507,10 +1454,11 @@ test "a loop that's slower than an hour gives no estimates, and no lines below t
 
 test "a line whose thread wasn't measured names no timer" with scenarios {
   with_robot(() => {
-    stopped = report_of_audio(["* * 10%", "audio loop:dps@50ms critical"], exit_code: 2)
+    put_timer(3, 20, 5)
+    stopped = report_for_lines(audio, ["* * 10%", "audio loop:dps@50ms critical"], exit_code: 2)
     expect proposed(stopped) == ["="] and stopped.contains("{no_proposal}2\n")
 
-    warned = report_of_audio(["* * 10%", "audio loop:dps@50ms 5%"])
+    warned = report_for_lines(audio, ["* * 10%", "audio loop:dps@50ms 5%"])
     expect proposed(warned) == ["22ms"] and warned.contains("{warning}2\n")
     expect not warned.contains(no_proposal)
 
@@ -1554,7 +1502,8 @@ test "where descriptors may not be read, a line names a loop by anything but fd:
     deny("/proc/100/task/100/fdinfo")
     (timer, is_named) = each(("loop:dsp@50ms", true), ("*", true), ("50ms", true), ("fd:3", false))
     lines: List<Text> = ["audio loop:dsp@50ms 10%", "audio {timer} critical"]
-    output = report_of_audio(lines, exit_code: if is_named { 0 } else { 2 })
+    put_timer(3, 20, 5)
+    output = report_for_lines(audio, lines, exit_code: if is_named { 0 } else { 2 })
     tolerance = if is_named { "critical" } else { "45-55ms" }
     expect rows(output, "Proposed") == ["audio[100] loop:dsp[102] 50ms {tolerance} unchanged"]
     expect output.contains("{warning}2\n") == not is_named
@@ -1581,9 +1530,9 @@ fn is_borne_out(periods_ms: [Int], wakeups: Int) -> Bool {
   due >= 5 and wakeups >= due * 9 / 10
 }
 
-// Samples robot[100], whose threads t0 to t2 sleep this often.
-fn report_of_three(wakeups: [FakeWakeups; 3], lines: [Text]) -> Text {
-  report_of_threads("robot", List.filled_by(3, at => ("t{at}", Int(wakeups[at]))), lines)
+// The threads t0 to t2 of robot[100] sleep this often.
+fn three_threads(wakeups: [FakeWakeups; 3]) -> List<FakeThread> {
+  threads_of("robot", List.filled_by(3, at => ("t{at}", Int(wakeups[at]))))
 }
 
 test "loops explain wakeups and add to the estimates just if their thread bears them out" (
@@ -1611,7 +1560,7 @@ test "loops explain wakeups and add to the estimates just if their thread bears 
 
   together = ticks.wakeups_together(all_ms.map(ms => Period(ms)), 3_600_000)
   with_robot(() => {
-    output = report_of_three(wakeups, loops.map(each => each.text()))
+    output = report_for_lines(three_threads(wakeups), loops.map(each => each.text()))
     expect rows(output, "Periodic timers") == accepted
     expect rows(output, "Proposed periods").size == accepted.size
     expect timer_names(output, "Timers that were left out") == left_out.join(" ")
@@ -1647,7 +1596,7 @@ test "a printed period keeps to every line that names a loop with the old one" (
   with_robot(() => {
     put_timer(3, steady.ms, 1)
     put_timer(4, 0, 1)
-    printed = rows(report_of_three(wakeups, lines), "Proposed periods")
+    printed = rows(report_for_lines(three_threads(wakeups), lines), "Proposed periods")
     for period in FakePeriod.all {
       answers = Set.of(printed.filter(row => row.words().get(2) == "{period.ms}ms").map(row => {
         if row.ends_with(" unchanged") { period.ms } else { last_number(row) }
@@ -1664,23 +1613,14 @@ test "a printed period keeps to every line that names a loop with the old one" (
   })
 }
 
-// The thread mic reads a 20 ms descriptor, log wakes twice, and 13 more threads sleep throughout.
-fn report_of_sleepy_audio(options: Str) -> Text {
-  put(FakeThread { id: 100, name: "audio" })
-  put(FakeThread { id: 101, name: "mic" })
-  put(FakeThread { id: 102, name: "log" })
-  for id in 103..115 { put(FakeThread { id, name: "idle" }) }
-
-  put_timer(3, 20, 5)
-  report_of("audio {options}", () => {
-    put(FakeThread { id: 101, name: "mic", sleeps: 500 })
-    put(FakeThread { id: 102, name: "log", sleeps: 2 })
-  })
-}
+// The thread mic wakes for a 20 ms descriptor, log wakes twice, and 13 more sleep throughout.
+const sleepy_audio = threads_of("audio", [("mic", 500), ("log", 2)])
+  + List.filled_by(12, at => FakeThread { id: 103 + at, name: "idle" })
 
 test "quiet threads are folded into one line, and their wakeups are still listed" with scenarios {
   with_robot(() => {
-    output = report_of_sleepy_audio("--quiet-below 1")
+    put_timer(3, 20, 5)
+    output = report_of_threads("audio --quiet-below 1", sleepy_audio)
     expect output.starts_with("Sampled 15 threads of 1 process for 10s.\n")
     expect rows(output, "Threads") == ["audio[100] mic[101] 50.00 0% wakes"]
     expect output.contains(" wakes\n" + not_shown("14 quiet threads", "0.20") + "\nPeriodic timers")
@@ -1691,7 +1631,8 @@ test "quiet threads are folded into one line, and their wakeups are still listed
 
 test "the rows that aren't folded keep their order and their states" with scenarios {
   with_robot(() => {
-    output = report_of_sleepy_audio("--quiet-below " + each("0.1", ".2", "0.01"))
+    put_timer(3, 20, 5)
+    output = report_of_threads("audio --quiet-below " + each("0.1", ".2", "0.01"), sleepy_audio)
     expect rows(output, "Threads")
       == ["audio[100] mic[101] 50.00 0% wakes", "audio[100] log[102] 0.20 0% wakes"]
     expect output.contains(not_shown("13 quiet threads", "0.00"))
@@ -1702,7 +1643,9 @@ test "a ranking whose threads are all folded has no title, and their timers are 
     with scenarios {
   with_robot(() => {
     write_file("rules", "audio 20ms 10%\n")
-    output = report_of_sleepy_audio("-t rules --quiet-below " + each("100", "9".repeat(30)))
+    put_timer(3, 20, 5)
+    output =
+      report_of_threads("audio -t rules --quiet-below " + each("100", "9".repeat(30)), sleepy_audio)
     expect output.starts_with(
       "Sampled 15 threads of 1 process for 10s.\n"
         + not_shown("15 quiet threads", "50.20")
@@ -1714,24 +1657,16 @@ test "a ranking whose threads are all folded has no title, and their timers are 
   })
 }
 
-// The thread hb wakes 10 times between two looks that are 10.004 seconds apart.
-fn report_of_heartbeat(options: Str) -> Text {
-  put(FakeThread { id: 100, name: "nav" })
-  put(FakeThread { id: 101, name: "hb" })
-  report_of("nav --for 10004ms {options}", () => put(FakeThread {
-    id: 101,
-    name: "hb",
-    sleeps: 10,
-  }))
-}
+// In a sample of 10.004 seconds, the thread hb wakes just under once a second.
+const heartbeat = threads_of("nav", [("hb", 10)])
 
 test "a thread's rate is compared as the ranking prints it" with scenarios {
   with_robot(() => {
-    kept = report_of_heartbeat("--quiet-below 1")
+    kept = report_of_threads("nav --for 10004ms --quiet-below 1", heartbeat)
     expect rows(kept, "Threads") == ["nav[100] hb[101] 1.00 0% wakes"]
     expect kept.contains(not_shown("1 quiet thread", "0.00"))
 
-    folded = report_of_heartbeat("--quiet-below 1.01")
+    folded = report_of_threads("nav --for 10004ms --quiet-below 1.01", heartbeat)
     expect rows(folded, "Threads").is_empty()
     expect folded.contains(not_shown("2 quiet threads", "1.00"))
   })
@@ -1740,7 +1675,7 @@ test "a thread's rate is compared as the ranking prints it" with scenarios {
 test "a folded thread's loop still gets a proposal" with scenarios {
   with_robot(() => {
     write_file("rules", "nav loop:hb@1s 10%\n")
-    output = report_of_heartbeat("--quiet-below 2 -t rules")
+    output = report_of_threads("nav --for 10004ms --quiet-below 2 -t rules", heartbeat)
     expect rows(output, "Threads").is_empty()
     expect proposed(output) == ["1100ms"] and estimates(output) == ["1.00", "1.00", "0.91"]
   })
@@ -1781,16 +1716,14 @@ test "threads that keep running are never folded, however seldom they wake" with
 
 test "a thread that seldom wakes keeps its row if it works for 5% of the time" with scenarios {
   with_robot(() => {
-    put(FakeThread { id: 100, name: "audio" })
-    workers = [(102, "map", 400), (103, "five", 50), (104, "four", 40)]
-    put(FakeThread { id: 101, name: "mic" })
-    for (id, name, _) in workers { put(FakeThread { id, name }) }
-
     put_timer(3, 20, 5)
-    output = report_of("audio --quiet-below 1", () => {
-      put(FakeThread { id: 101, name: "mic", sleeps: 500 })
-      for (id, name, cpu_ticks) in workers { put(FakeThread { id, name, sleeps: 5, cpu_ticks }) }
-    })
+    output = report_of_threads("audio --quiet-below 1", [
+      FakeThread { id: 100, name: "audio" },
+      FakeThread { id: 101, name: "mic", sleeps: 500 },
+      FakeThread { id: 102, name: "map", sleeps: 5, cpu_ticks: 400 },
+      FakeThread { id: 103, name: "five", sleeps: 5, cpu_ticks: 50 },
+      FakeThread { id: 104, name: "four", sleeps: 5, cpu_ticks: 40 },
+    ])
 
     expect rows(output, "Threads") == [
       "audio[100] mic[101] 50.00 0% wakes",

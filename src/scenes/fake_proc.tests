@@ -15,6 +15,15 @@ pub data FakeThread {
   started: Int = 500,
 }
 
+// Describes process 100. Its main thread sleeps throughout. The others have ids from 101, and each
+// has a name and a count of sleeps.
+pub fn threads_of(process: Str, others: [(Text, Int)]) -> List<FakeThread> {
+  var threads: List<FakeThread> = [FakeThread { id: 100, name: process }]
+  for at, (name, sleeps) in others { threads.push(FakeThread { id: 101 + at, name, sleeps }) }
+
+  threads
+}
+
 fn FakeThread.stat(self) -> Text {
   "{@id} ({@name}) {@state} 1 1 1 0 -1 0 0 0 0 0 {@cpu_ticks} 0 0 0 20 0 1 0 {@started} 0\n"
 }
