@@ -270,128 +270,148 @@ fn watch(edit unread: List<Watched>, end: MonotonicTime) {
   }
 }
 
-spec fn Sample.lists(self, task: Task) -> Bool {
-  @threads.any(thread => thread.task == task) or @unmeasured.any(thread => thread.task == task)
+// The threads of one process that were seen at either end of the sample.
+data SeenThreads { measured: List<Thread> = [], unmeasured: List<Unmeasured> = [] }
+
+spec fn SeenThreads.lists(self, task: Task) -> Bool {
+  @measured.any(thread => thread.task == task) or @unmeasured.any(thread => thread.task == task)
 }
 
-fn Sample.add_threads(edit self, process: Task, first: Look, second: Look) {
+fn threads_of(process: Task, first: Look, last: Look) -> SeenThreads {
   // No thread that was seen is dropped: it's measured from its own two readings, or said not to be.
-  claim (old @threads).is_prefix_of(@threads) and (old @unmeasured).is_prefix_of(@unmeasured)
   claim every id, before in first.threads {
-    @unmeasured.any(thread => thread.task == before.task)
-      or second.threads.get(id) is some(after)
+    result.unmeasured.any(thread => thread.task == before.task)
+      or last.threads.get(id) is some(after)
         and before.at < after.at
         and threads.measure(process, before, after) is some(thread)
-        and @threads.has(thread)
+        and result.measured.has(thread)
   }
 
-  claim every _, after in second.threads { @lists(after.task) }
+  claim every _, after in last.threads { result.lists(after.task) }
 
-  var measured = Set<Size>()
+  var seen = SeenThreads {}, measured_ids = Set<Size>()
   for id, before in first.threads {
-    invariant every each, after in second.threads {
-      not measured.has(each) or @threads.any(thread => thread.task == after.task)
+    invariant every each, after in last.threads {
+      not measured_ids.has(each) or seen.measured.any(thread => thread.task == after.task)
     }
 
-    if second.threads.get(id) is some(after)
+    if last.threads.get(id) is some(after)
         and threads.measure(process, before, after) is some(thread) {
-      @threads.push(thread)
-      measured.add(id)
+      seen.measured.push(thread)
+      measured_ids.add(id)
     } else {
-      @unmeasured.push(Unmeasured { process, task: before.task, change: :ended })
+      seen.unmeasured.push(Unmeasured { process, task: before.task, change: :ended })
     }
   }
 
-  for id, after in second.threads {
-    if not measured.has(id) {
-      @unmeasured.push(Unmeasured { process, task: after.task, change: :started })
+  for id, after in last.threads {
+    if not measured_ids.has(id) {
+      seen.unmeasured.push(Unmeasured { process, task: after.task, change: :started })
     }
   }
+
+  seen
 }
 
-// This comes after the process's threads have been added.
-fn Sample.add_remainder(edit self, process: Task, looks: [Look], length: Window) {
-  before = looks[0].cpu else return
-  seen =
+fn remainder_of(process: Task, looks: [Look], seen: SeenThreads, length: Window) -> Remainder? {
+  before = try looks[0].cpu
+  times =
     looks.filter_map(look => look.cpu).filter(cpu => cpu.process.started == before.process.started)
-  latest = seen.last() else panic("the first look saw the process")
+  latest = times.last() else panic("the first look saw the process")
 
   // Linux forgets a process that has ended. What it was last seen to have used stands for the
   // sample.
-  after = if seen.size == looks.size {
+  after = if times.size == looks.size {
     latest
   } else {
     CpuTimes { ..latest, at: before.at + length }
   }
 
-  measured = @threads.filter(thread => thread.process == process)
-  has_unmeasured = @unmeasured.any(thread => thread.process == process)
-  if threads.remainder(process, before, after, measured, has_unmeasured) is some(remainder) {
-    @remainders.push(remainder)
-  }
+  threads.remainder(process, before, after, seen.measured, not seen.unmeasured.is_empty())
 }
 
-fn Sample.add_timers(
-  edit self,
+// Returns the numbers of the descriptors that were left out.
+fn add_descriptors(
+  edit sample: Sample,
   process: Task,
   began_micros: Size,
   looks: [Look],
   unread: [Watched],
-) {
+) -> List<Size> {
   if looks.any(look => look.timers is none) {
-    @hidden.push(process)
-    return
+    sample.hidden.push(process)
+    return []
   }
 
+  var left_out_fds = List<Size>()
   for fd in Set.of(looks.filter_map(look => look.timers?.readings.keys()).flat_map(fds => fds)) {
     readings = looks.map(look => look.timers?.readings.get(fd))
     watched = unread.first_where(timer => timer.fd == fd and timer.process == process)?.readings
     match timers.behavior(process, fd, began_micros, readings, watched else []) {
-      :steady(timer) => @timers.push(timer)
+      :steady(timer) => sample.timers.push(timer)
       :unsteady(reason) => {
-        @unsteady_timers.push(UnsteadyTimer { process, source: :descriptor(fd), reason })
-        @glimpsed.extend(Set.of(readings.filter_map(each => each?.timer(process, fd))).keys())
+        sample.unsteady_timers.push(UnsteadyTimer { process, source: :descriptor(fd), reason })
+        sample.glimpsed.extend(Set.of(readings.filter_map(each => each?.timer(process, fd))).keys())
+        left_out_fds.push(fd)
       }
       :unused => {}
     }
   }
+
+  left_out_fds
 }
 
 // A loop that's left out is kept as a left-out descriptor is, so that its tolerances still hold.
-fn Sample.add_loops_of(edit self, thread: Thread, drivers: [Size], rules: [Rule]) {
+fn add_loops(edit sample: Sample, thread: Thread, drivers: [Size], rules: [Rule]) {
   // The loops become periodic timers just if the sample bears them out, and none is dropped.
   claim if loops.bears_out(thread, loops.declared(thread, rules)) {
-    @timers == old @timers + loops.as_timers(thread, drivers, loops.declared(thread, rules))
-      and @glimpsed == old @glimpsed
+    sample.timers
+        == old sample.timers + loops.as_timers(thread, drivers, loops.declared(thread, rules))
+      and sample.glimpsed == old sample.glimpsed
   } else {
-    @glimpsed == old @glimpsed + loops.as_timers(thread, drivers, loops.declared(thread, rules))
-      and @timers == old @timers
+    sample.glimpsed
+        == old sample.glimpsed + loops.as_timers(thread, drivers, loops.declared(thread, rules))
+      and sample.timers == old sample.timers
   }
 
   periods = loops.declared(thread, rules)
   declared = loops.as_timers(thread, drivers, periods)
   if loops.refusal(thread, periods) is some(reason) {
-    @unsteady_timers.append(declared.map(timer => UnsteadyTimer {
+    sample.unsteady_timers.append(declared.map(timer => UnsteadyTimer {
       process: timer.process,
       source: timer.source,
       reason,
     }))
 
-    @glimpsed.append(declared)
+    sample.glimpsed.append(declared)
   } else {
-    @timers.append(declared)
+    sample.timers.append(declared)
   }
 }
 
-// This comes after the process's threads and descriptors have been added.
-fn Sample.add_loops(edit self, process: Task, rules: [Rule]) {
-  drivers = @unsteady_timers.filter_map(timer => {
-    if timer.process == process and timer.source is :descriptor(fd) { fd } else { none }
-  })
+fn add_process(
+  edit sample: Sample,
+  process: Task,
+  began_micros: Size,
+  length: Window,
+  looks: [Look],
+  unread: [Watched],
+  rules: [Rule],
+) {
+  require not looks.is_empty()
 
-  for thread in @threads.filter(thread => thread.process == process) {
-    @add_loops_of(thread, drivers, rules)
-  }
+  // The sample keeps the threads that it had, and gets all of this process's.
+  spec added = threads_of(process, looks[0], looks[looks.size - 1])
+  claim sample.threads == old sample.threads + added.measured
+  claim sample.unmeasured == old sample.unmeasured + added.unmeasured
+
+  seen = threads_of(process, looks[0], looks[looks.size - 1])
+  if remainder_of(process, looks, seen, length) is some(rest) { sample.remainders.push(rest) }
+  left_out_fds = add_descriptors(edit sample, process, began_micros, looks, unread)
+  for thread in seen.measured { add_loops(edit sample, thread, left_out_fds, rules) }
+
+  sample.threads.extend(seen.measured)
+  sample.unmeasured.extend(seen.unmeasured)
 }
 
 pub fn take_sample(processes: [Task], length: Window, rules: [Rule]) -> Sample {
@@ -419,11 +439,7 @@ pub fn take_sample(processes: [Task], length: Window, rules: [Rule]) -> Sample {
 
   var sample = Sample { processes: copy processes }
   for at, process in processes {
-    looks = all_looks[at]
-    sample.add_threads(process, first_looks[at], last_looks[at])
-    sample.add_remainder(process, looks, length)
-    sample.add_timers(process, began_micros, looks, unread)
-    sample.add_loops(process, rules)
+    add_process(edit sample, process, began_micros, length, all_looks[at], unread, rules)
   }
 
   sample
