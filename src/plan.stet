@@ -1,7 +1,7 @@
 // Proposes a period for each timer, and estimates what that saves.
 import ./beats { Flexible }
 import ./loops
-import ./sampler { Sample }
+import ./samples { Sample }
 import ./ticks { Period, millisecond }
 import ./timers { Timer }
 import ./tolerances { Limit, Ms, Rule }

@@ -4,7 +4,7 @@ import ./loops
 import ./matching { Match }
 import ./plan { Estimate, Proposal }
 import ./rates { Rate }
-import ./sampler { Sample }
+import ./samples { Sample }
 import ./threads { Entry, Task, Thread, Window }
 import ./ticks
 import ./timers { Source, Timer }
@@ -175,7 +175,7 @@ fn not_shown_note(sample: Sample, quiet_below: Rate?) -> Text {
   "\nNot shown: {count}, with {rate.to_fixed(2)} wakeups a second in all.\n"
 }
 
-fn unmeasured_table(unmeasured: [sampler.Unmeasured]) -> Table {
+fn unmeasured_table(unmeasured: [samples.Unmeasured]) -> Table {
   claim result.rows.size == unmeasured.size
   claim every at, row in result.rows { row.get(1) == label(unmeasured[at].task) }
 
@@ -306,7 +306,7 @@ fn unexplained_note(matches: [Match], sample: Sample) -> Text {
   if matches.any(found => found.unexplained() > 0) { "" } else { "\nNo wakeups are unexplained.\n" }
 }
 
-fn left_out_row(timer: sampler.UnsteadyTimer) -> Row {
+fn left_out_row(timer: samples.UnsteadyTimer) -> Row {
   [label(timer.process), timer_label(timer.source), timer.reason.description]
 }
 

@@ -6,8 +6,9 @@ import random
 import tasks
 import ./loops
 import ./proc_text
+import ./samples { Sample, Unmeasured, UnsteadyTimer }
 import ./threads { CpuTimes, Reading, Remainder, Task, Thread, Window }
-import ./timers { Source, Timer }
+import ./timers
 import ./tolerances { Rule }
 
 // A timer that's caught between a tick and its reader is read again, this often and this far apart.
@@ -29,33 +30,6 @@ Problem is Shown {
     }
   }
 }
-
-// A thread that was there at only one of the looks, so that its wakeups can't be counted.
-pub data Unmeasured { process: Task, task: Task, change: Change }
-
-pub type Change = started | ended
-
-pub data UnsteadyTimer { process: Task, source: Source, reason: timers.Unsteady }
-
-pub data Sample {
-  processes: List<Task>,
-  threads: List<Thread> = [],
-  unmeasured: List<Unmeasured> = [],
-  remainders: List<Remainder> = [],
-  timers: List<Timer> = [],
-  unsteady_timers: List<UnsteadyTimer> = [],
-  glimpsed: List<Timer> = [],  // what the unsteady ones were at each look, or were declared to be
-  hidden: List<Task> = [],     // the processes whose descriptors this user may not read
-}
-
-// The periodic timers that aren't loops.
-pub fn Sample.descriptors(self) -> List<Timer> {
-  claim result == @timers.filter(timer => timer.source is not :loop_in(_, _))
-
-  @timers.filter(timer => timer.source is :descriptor(_))
-}
-
-pub fn Sample.has_loops(self) -> Bool { @timers.any(timer => timer.source is :loop_in(_, _)) }
 
 // Lists the numbered entries of a folder in order. A folder that has gone has none.
 fn ids_in(folder: Path) -> List<Size> {
