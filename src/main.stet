@@ -2,9 +2,11 @@ import cli
 import io
 import system
 import ./plan
+import ./problems { Problem }
 import ./rates
 import ./report
 import ./sampler
+import ./targets
 import ./tolerance_file
 import ./tolerances { Rule }
 
@@ -61,7 +63,7 @@ fn run(options: Options, rules: [Rule]) -> u8 {
     }
   }
 
-  processes = sampler.find_processes(options.targets)
+  processes = targets.find_processes(options.targets)
   sample = sampler.take_sample(processes, options.length, rules)
   io.write_stdout(report.text(sample, options.length, rules, options.quiet_below))
   if plan.unmatched_critical(sample, rules).is_empty() { 0 } else { 2 }
@@ -87,7 +89,7 @@ fn main() -> u8 {
 
   run(options, rules) catch e {
     match e {
-      sampler.Problem(problem) => complain(1, problem.text())
+      Problem(problem) => complain(1, problem.text())
       io.Error(failure) => complain(1, failure.unquoted())
     }
   }

@@ -5,7 +5,8 @@ import io
 import random
 import tasks
 import ./loops
-import ./proc_text
+import ./problems { Problem }
+import ./proc_files { ids_in, live_thread, read_schedstat, read_stat, read_thread, read_timer }
 import ./samples { Sample, Unmeasured, UnsteadyTimer }
 import ./threads { CpuTimes, Reading, Remainder, Task, Thread, Window }
 import ./timers
@@ -18,114 +19,6 @@ const reread_delay = 1300us
 // The timers that were found unread are watched for this long, all at once. It has to stay short of
 // the 2 seconds that this may add to a run.
 const watch_length = 1500ms
-
-pub type Problem = no_process(Text) | unknown_format(Text) | interrupted
-
-Problem is Shown {
-  fn text(self) -> Text {
-    match self {
-      :no_process(target) => "no running process has the id or name {target}"
-      :unknown_format(file) => "{file} isn't in the form that Linux writes"
-      :interrupted => "the sample was interrupted"
-    }
-  }
-}
-
-// Lists the numbered entries of a folder in order. A folder that has gone has none.
-fn ids_in(folder: Path) -> List<Size> {
-  names = io.list_names(folder) catch e {
-    if e.reason is not :missing and io.exists(folder) { fail e }
-    return []
-  }
-
-  names.filter_map(name => Size.of(try name.parse_digits(10))).sorted()
-}
-
-// Returns none if the file isn't there. A task that ends in the middle of a read gives other errors
-// than `missing`, so those are told apart by looking again.
-fn read_if_there(file: Path) -> List<u8>? {
-  io.read(file) catch e {
-    if e.reason is not :missing and io.exists(file) { fail e }
-    return none
-  }
-}
-
-fn read_stat(folder: Path) -> proc_text.Stat? {
-  text = try read_if_there("{folder}/stat")
-  proc_text.stat(text) else fail Problem.unknown_format("{folder}/stat")
-}
-
-fn read_status(folder: Path) -> proc_text.Status? {
-  text = try read_if_there("{folder}/status")
-  proc_text.status(text) else fail Problem.unknown_format("{folder}/status")
-}
-
-// A kernel may be built without this file. Then only CPU time shows that a thread was awake.
-fn read_schedstat(folder: Path) -> proc_text.Schedstat? {
-  text = try read_if_there("{folder}/schedstat")
-  proc_text.schedstat(text) else fail Problem.unknown_format("{folder}/schedstat")
-}
-
-// /proc also answers to the id of any thread, and this returns that thread's process.
-fn process_with_id(id: Size) -> Task? {
-  process_id = (try read_status("/proc/{id}")).process_id
-  Task { id: process_id, name: (try read_stat("/proc/{process_id}")).name }
-}
-
-fn processes_called(name: Str) -> List<Task> {
-  var found = List<Task>()
-  for id in ids_in("/proc") {
-    // With hidepid=1, other users' processes are listed but can't be read.
-    stat = (read_stat("/proc/{id}") catch io.Error { reason: :denied, .. } { none }) else continue
-    process = Task { id, name: stat.name }
-    if process.is_called(name) { found.push(process) }
-  }
-
-  found
-}
-
-// A process that has ended stays in /proc until its parent collects it, but has no live thread. The
-// main thread comes first, as the least likely to end while it's being read.
-fn live_thread(process: Task) -> Size? {
-  if read_thread(process, process.id) is not none { return process.id }
-  ids_in("/proc/{process.id}/task").first_where(id => read_thread(process, id) is not none)
-}
-
-// Finds the processes that the targets name, each once. A target is an id or a name.
-pub fn find_processes(targets: [Text]) -> List<Task> {
-  var found = Map<Size, Task>()
-  for target in targets {
-    processes: List<Task> = if target.parse_digits(10) is some(number)
-        and Size.of(number) is some(id) {
-      if process_with_id(id) is some(process) { [process] } else { [] }
-    } else {
-      processes_called(target)
-    }
-
-    running = processes.filter(process => live_thread(process) is not none)
-    if running.is_empty() { fail Problem.no_process(target) }
-    for process in running { found[process.id] = process }
-  }
-
-  found.values()
-}
-
-fn read_thread(process: Task, id: Size) -> Reading? {
-  folder: Path = "/proc/{process.id}/task/{id}"
-  queued = read_schedstat(folder)?.queued else 0s
-  stat = try read_stat(folder)
-  status = try read_status(folder)
-  if status.state is :dead { return none }
-  Reading {
-    task: Task { id, name: stat.name },
-    started: stat.started,
-    at: Clock.monotonic(),
-    is_running: status.state is :running,
-    sleeps: status.sleeps,
-    cpu: stat.cpu,
-    queued,
-  }
-}
 
 fn read_exact_cpu(process: Task, readings: [Reading]) -> Map<Size, Duration> {
   var times = Map<Size, Duration>()
@@ -157,16 +50,6 @@ fn pause(length: Duration) {
 }
 
 fn pause_until(micros: Int) { pause(1us * max(micros - Clock.monotonic_micros(), 0)) }
-
-// Returns none if the descriptor is closed, or isn't a timer.
-fn read_timer(fdinfo: Path, fd: Size) -> timers.Reading? {
-  from_micros = Clock.monotonic_micros()
-  text = try read_if_there("{fdinfo}/{fd}")
-  to_micros = Clock.monotonic_micros()
-  if not proc_text.is_timer(text) { return none }
-  info = proc_text.timer(text) else fail Problem.unknown_format("{fdinfo}/{fd}")
-  timers.Reading { info, from_micros, to_micros }
-}
 
 // One look at a process's timers.
 data TimerLook {
