@@ -3,7 +3,7 @@
 import ./matching
 import ./threads { Thread }
 import ./ticks { Period, Schedule }
-import ./timers { Source, Timer, Unsteady }
+import ./timers { Source, Timer, WhyLeftOut }
 import ./tolerances { Rule }
 
 // A sample has to be long enough for a thread's loops to wake it this many times.
@@ -55,7 +55,7 @@ pub spec fn bears_out(thread: Thread, periods: [Period]) -> Bool {
 }
 
 // Why a thread's loops are all left out, or none if the sample bears them out.
-pub fn refusal(thread: Thread, periods: [Period]) -> Unsteady? {
+pub fn refusal(thread: Thread, periods: [Period]) -> WhyLeftOut? {
   spec due = ticks.wakeups_if_started_together(periods, thread.window.micros() * 1000)
   claim (result is none) == bears_out(thread, periods)
   claim result is none or result == if due < 5 { :short_sample } else { :too_seldom }

@@ -3,7 +3,7 @@ import ./beats { Flexible }
 import ./loops
 import ./samples { Sample }
 import ./ticks { Period, millisecond }
-import ./timers { Timer }
+import ./timers { LeftOut, Timer }
 import ./tolerances { Limit, Ms, Rule }
 
 // `new_ms` is none for a timer that stays as it is.
@@ -24,22 +24,42 @@ fn Proposal.period(self) -> Period {
   if @new_ms is some(ms) { ms * millisecond } else { @timer.schedule.period }
 }
 
+// What one timer's tolerances allow all the timers that have its period.
+data Constraint { period: Period, limit: Limit }
+
+// The timers that were left out get no proposal, but their tolerances hold for the others.
+fn constraints_of(left_out: [LeftOut], rules: [Rule]) -> List<Constraint> {
+  claim every timer in left_out {
+    every period in timer.periods {
+      result.has(Constraint { period, limit: tolerances.limit(rules, timer.with_period(period)) })
+    }
+  }
+
+  left_out.flat_map(timer => timer.periods.map(period => {
+    Constraint { period, limit: tolerances.limit(rules, timer.with_period(period)) }
+  }))
+}
+
+fn Proposal.constraint(self) -> Constraint {
+  Constraint { period: @timer.schedule.period, limit: @limit }
+}
+
 // How far all the timers with this period may move together, or none if one of them has to stay.
 // They may be descriptors of one timer, which /proc doesn't show. Moving them as one costs no
 // wakeups, since the strictest has to tick anyway.
-fn flexible(proposals: [Proposal], period: Period) -> Flexible? {
+fn flexible(constraints: [Constraint], period: Period) -> Flexible? {
   claim if result is some(shared) {
-    every proposal in proposals {
-      if proposal.timer.schedule.period == period {
-        proposal.limit is :between(low, high) and low <= shared.low and shared.high <= high
+    every constraint in constraints {
+      if constraint.period == period {
+        constraint.limit is :between(low, high) and low <= shared.low and shared.high <= high
       }
     }
   }
 
   var shared = Flexible { period, low: 1, high: tolerances.max_ms }
-  for proposal in proposals {
-    if proposal.timer.schedule.period != period { continue }
-    :between(low, high) = proposal.limit else return none
+  for constraint in constraints {
+    if constraint.period != period { continue }
+    :between(low, high) = constraint.limit else return none
     shared.low = max(shared.low, low)
     shared.high = min(shared.high, high)
   }
@@ -48,14 +68,14 @@ fn flexible(proposals: [Proposal], period: Period) -> Flexible? {
 }
 
 // A timer that's already on one of the beats is left alone, since moving it would save nothing.
-fn new_period(proposals: [Proposal], period: Period, chosen: [Period]) -> Ms? {
+fn new_period(constraints: [Constraint], period: Period, chosen: [Period]) -> Ms? {
   claim if result is some(ms) {
-    every proposal in proposals {
-      if proposal.timer.schedule.period == period { proposal.limit.allows(ms) }
+    every constraint in constraints {
+      if constraint.period == period { constraint.limit.allows(ms) }
     }
   }
 
-  timer = try flexible(proposals, period)
+  timer = try flexible(constraints, period)
   if chosen.any(beat => timer.is_on(beat)) { return none }
   chosen.filter_map(beat => timer.longest_on(beat)).max()
 }
@@ -64,10 +84,7 @@ fn new_period(proposals: [Proposal], period: Period, chosen: [Period]) -> Ms? {
 pub spec fn is_unmatched_critical(rule: Rule, sample: Sample) -> Bool {
   rule.tolerance is :critical
     and not sample.timers.any(timer => tolerances.names(rule, timer))
-    and not sample.glimpsed.any(timer => tolerances.names(rule, timer))
-    and not sample.unsteady_timers.any(timer => {
-      tolerances.names_source(rule, timer.process, timer.source, none)
-    })
+    and not sample.left_out.any(timer => tolerances.names_left_out(rule, timer))
 }
 
 // Such a line may be meant for any of the timers: it may have a slip in it, or name a process that
@@ -78,10 +95,7 @@ pub fn unmatched_critical(sample: Sample, rules: [Rule]) -> List<Rule> {
   rules.filter(rule => {
     rule.tolerance is :critical
       and not sample.timers.any(timer => rule.applies_to(timer))
-      and not sample.glimpsed.any(timer => rule.applies_to(timer))
-      and not sample.unsteady_timers.any(timer => {
-        rule.applies_to_source(timer.process, timer.source, none)
-      })
+      and not sample.left_out.any(timer => rule.applies_to_left_out(timer))
   })
 }
 
@@ -116,7 +130,6 @@ fn present_wakeups(sample: Sample) -> ticks.Wakeups {
   ticks.Wakeups { now: max(descriptors.now + looping, together), together }
 }
 
-// The timers that were left out get no proposal, but their tolerances hold for the others.
 pub fn propose(sample: Sample, rules: [Rule]) -> Plan {
   claim result.proposals.size == sample.timers.size
   claim every at in 0..sample.timers.size { result.proposals[at].timer == sample.timers[at] }
@@ -151,11 +164,11 @@ pub fn propose(sample: Sample, rules: [Rule]) -> Plan {
     }
   }
 
-  // The same goes for a descriptor that was left out.
+  // The same goes for a timer that was left out.
   claim every proposal in result.proposals {
-    every other in sample.glimpsed {
-      if proposal.new_ms is some(ms) and other.schedule.period == proposal.timer.schedule.period {
-        tolerances.is_permitted(rules, other, ms)
+    every other in sample.left_out {
+      if proposal.new_ms is some(ms) and other.periods.has(proposal.timer.schedule.period) {
+        tolerances.is_permitted(rules, other.with_period(proposal.timer.schedule.period), ms)
       }
     }
   }
@@ -197,14 +210,13 @@ pub fn propose(sample: Sample, rules: [Rule]) -> Plan {
   }
 
   kept = sample.timers.map(timer => Proposal { timer, limit: tolerances.limit(rules, timer) })
-  seen =
-    kept + sample.glimpsed.map(timer => Proposal { timer, limit: tolerances.limit(rules, timer) })
+  constraints = kept.map(proposal => proposal.constraint()) + constraints_of(sample.left_out, rules)
   periods = sample.timers.map(timer => timer.schedule.period)
-  fixed = periods.filter(period => flexible(seen, period) is none)
-  chosen = beats.search(fixed, periods.filter_map(period => flexible(seen, period)))
+  fixed = periods.filter(period => flexible(constraints, period) is none)
+  chosen = beats.search(fixed, periods.filter_map(period => flexible(constraints, period)))
   moved = kept.map(proposal => Proposal {
     ..proposal,
-    new_ms: new_period(seen, proposal.timer.schedule.period, chosen),
+    new_ms: new_period(constraints, proposal.timer.schedule.period, chosen),
   })
 
   ticks.Wakeups { now, together } = present_wakeups(sample)

@@ -7,7 +7,7 @@ import ./rates { Rate }
 import ./samples { Sample }
 import ./threads { Entry, Task, Thread, Window }
 import ./ticks
-import ./timers { Source, Timer }
+import ./timers { LeftOut, Source, Timer }
 import ./tolerances { Limit, Rule }
 
 // A thread whose row shows this much CPU is never folded.
@@ -306,13 +306,12 @@ fn unexplained_note(matches: [Match], sample: Sample) -> Text {
   if matches.any(found => found.unexplained() > 0) { "" } else { "\nNo wakeups are unexplained.\n" }
 }
 
-fn left_out_row(timer: samples.UnsteadyTimer) -> Row {
+fn left_out_row(timer: LeftOut) -> Row {
   [label(timer.process), timer_label(timer.source), timer.reason.description]
 }
 
 fn left_out_table(sample: Sample) -> Table {
-  var rows =
-    sample.unsteady_timers.filter(timer => not sample.hidden.has(timer.process)).map(left_out_row)
+  var rows = sample.left_out.filter(timer => not sample.hidden.has(timer.process)).map(left_out_row)
   for process in sample.hidden {
     rows.push([
       label(process),
@@ -320,7 +319,7 @@ fn left_out_table(sample: Sample) -> Table {
       "access is denied, so run this as the process's user or as root",
     ])
 
-    rows.append(sample.unsteady_timers.filter(timer => timer.process == process).map(left_out_row))
+    rows.append(sample.left_out.filter(timer => timer.process == process).map(left_out_row))
   }
 
   Table { title: "Timers that were left out", header: ["PROCESS", "TIMER", "WHY"], rows }

@@ -2,9 +2,9 @@
 // together what that showed.
 import ./looks { Look, Series }
 import ./loops
-import ./samples { Sample, Unmeasured, UnsteadyTimer }
+import ./samples { Sample, Unmeasured }
 import ./threads { CpuTimes, Remainder, Task, Thread, Window }
-import ./timers
+import ./timers { LeftOut }
 import ./tolerances { Rule }
 import ./watch { Watched }
 
@@ -83,9 +83,9 @@ fn add_descriptors(edit sample: Sample, series: Series, unread: [Watched]) -> Li
     watched = unread.first_where(timer => timer.fd == fd and timer.process == process)?.readings
     match timers.behavior(process, fd, began_micros, readings, watched else []) {
       :steady(timer) => sample.timers.push(timer)
-      :unsteady(reason) => {
-        sample.unsteady_timers.push(UnsteadyTimer { process, source: :descriptor(fd), reason })
-        sample.glimpsed.extend(Set.of(readings.filter_map(each => each?.timer(process, fd))).keys())
+      :left_out(reason) => {
+        periods = Set.of(readings.filter_map(reading => reading?.period())).keys()
+        sample.left_out.push(LeftOut { process, source: :descriptor(fd), periods, reason })
         left_out_fds.push(fd)
       }
       :unused => {}
@@ -95,29 +95,22 @@ fn add_descriptors(edit sample: Sample, series: Series, unread: [Watched]) -> Li
   left_out_fds
 }
 
-// A loop that's left out is kept as a left-out descriptor is, so that its tolerances still hold.
 fn add_loops(edit sample: Sample, thread: Thread, drivers: [Size], rules: [Rule]) {
   // The loops become periodic timers just if the sample bears them out, and none is dropped.
-  claim if loops.bears_out(thread, loops.declared(thread, rules)) {
-    sample.timers
-        == old sample.timers + loops.as_timers(thread, drivers, loops.declared(thread, rules))
-      and sample.glimpsed == old sample.glimpsed
+  spec stated = loops.declared(thread, rules)
+  spec added = loops.as_timers(thread, drivers, stated)
+  claim if loops.bears_out(thread, stated) {
+    sample.timers == old sample.timers + added and sample.left_out == old sample.left_out
   } else {
-    sample.glimpsed
-        == old sample.glimpsed + loops.as_timers(thread, drivers, loops.declared(thread, rules))
+    loops.refusal(thread, stated) is some(why)
+      and sample.left_out == old sample.left_out + added.map(timer => timer.left_out(why))
       and sample.timers == old sample.timers
   }
 
   periods = loops.declared(thread, rules)
   declared = loops.as_timers(thread, drivers, periods)
   if loops.refusal(thread, periods) is some(reason) {
-    sample.unsteady_timers.append(declared.map(timer => UnsteadyTimer {
-      process: timer.process,
-      source: timer.source,
-      reason,
-    }))
-
-    sample.glimpsed.append(declared)
+    sample.left_out.append(declared.map(timer => timer.left_out(reason)))
   } else {
     sample.timers.append(declared)
   }

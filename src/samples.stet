@@ -1,23 +1,20 @@
 // What a sample found. The sampler makes one, and the plan and the report work from it alone.
 import ./threads { Remainder, Task, Thread }
-import ./timers { Source, Timer }
+import ./timers { LeftOut, Timer }
 
 // A thread that was there at only one of the looks, so that its wakeups can't be counted.
 pub data Unmeasured { process: Task, task: Task, change: Change }
 
 pub type Change = started | ended
 
-pub data UnsteadyTimer { process: Task, source: Source, reason: timers.Unsteady }
-
 pub data Sample {
   processes: List<Task>,
   threads: List<Thread> = [],
   unmeasured: List<Unmeasured> = [],
   remainders: List<Remainder> = [],
-  timers: List<Timer> = [],
-  unsteady_timers: List<UnsteadyTimer> = [],
-  glimpsed: List<Timer> = [],  // what the unsteady ones were at each look, or were declared to be
-  hidden: List<Task> = [],     // the processes whose descriptors this user may not read
+  timers: List<Timer> = [],  // the periodic ones
+  left_out: List<LeftOut> = [],
+  hidden: List<Task> = [],  // the processes whose descriptors this user may not read
 }
 
 // The periodic timers that aren't loops.

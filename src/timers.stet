@@ -27,17 +27,40 @@ pub data Timer {
   has_ticked: Bool = true,  // false if it's so slow that the sample fell between its ticks
 }
 
-// Why a timer that's in use has no steady rate to match or to change.
-pub table Unsteady | description: Str {
-  one_shot         | "has no interval, and is set again for each tick"
-  unread           | "has expired, and won't tick again until it's read"
-  delayed          | "is waiting for a first tick that's more than a period away"
-  changed          | "was started, stopped or set again during the sample"
-  short_sample     | "needs a longer sample"
-  too_seldom       | "its thread wakes too seldom"
+// A timer that's in use or declared, but has no rate that can be matched, changed or estimated. Its
+// tolerances still hold for the periodic timers that have one of its periods.
+pub data LeftOut {
+  process: Task,
+  source: Source,
+  periods: List<Period>,  // each that it had at a look, or the one that it was declared with
+  reason: WhyLeftOut,
 }
 
-pub type Behavior = steady(Timer) | unsteady(Unsteady) | unused
+pub table WhyLeftOut | description: Str {
+  one_shot           | "has no interval, and is set again for each tick"
+  unread             | "has expired, and won't tick again until it's read"
+  delayed            | "is waiting for a first tick that's more than a period away"
+  changed            | "was started, stopped or set again during the sample"
+  short_sample       | "needs a longer sample"
+  too_seldom         | "its thread wakes too seldom"
+}
+
+// The timer that this was while it had one of its periods. It has no phase.
+pub fn LeftOut.with_period(self, period: Period) -> Timer {
+  claim result.process == @process and result.source == @source and result.schedule.period == period
+
+  Timer { process: @process, source: @source, schedule: Schedule { period } }
+}
+
+pub fn Timer.left_out(self, reason: WhyLeftOut) -> LeftOut {
+  claim result.process == @process
+    and result.source == @source
+    and result.periods == [@schedule.period]
+
+  LeftOut { process: @process, source: @source, periods: [@schedule.period], reason }
+}
+
+pub type Behavior = steady(Timer) | left_out(WhyLeftOut) | unused
 
 // Linux only schedules a periodic timer's next tick when the last one is read. Until then it shows
 // no time remaining, and so no phase.
@@ -138,40 +161,38 @@ pub fn behavior(
 
   in_use = looks.filter_map(look => look).filter(reading => reading.is_in_use())
   (some(before), some(after)) = (in_use.first(), in_use.last()) else return :unused
-  if in_use.all(reading => reading.info.interval == 0) { return :unsteady(:one_shot) }
+  if in_use.all(reading => reading.info.interval == 0) { return :left_out(:one_shot) }
   period = before.info.interval
   if not looks.all(
     look => look is some(seen) and seen.is_in_use() and seen.info.interval == period
   ) {
-    return :unsteady(:changed)
+    return :left_out(:changed)
   }
 
-  if in_use.all(reading => reading.is_delayed()) { return :unsteady(:delayed) }
-  if in_use.any(reading => reading.is_delayed()) { return :unsteady(:changed) }
+  if in_use.all(reading => reading.is_delayed()) { return :left_out(:delayed) }
+  if in_use.any(reading => reading.is_delayed()) { return :left_out(:changed) }
 
   // A timer looks stopped for an instant as it ticks, and many readings are bound to meet that.
   later = watched.filter(reading => reading.is_in_use() and reading.info.interval == period)
   schedules = in_use.filter_map(reading => reading.schedule(period, began_micros))
     + later.filter_map(reading => reading.schedule(period, began_micros))
-  sharpest = schedules.min_by(schedule => schedule.blur) else return :unsteady(:unread)
+  sharpest = schedules.min_by(schedule => schedule.blur) else return :left_out(:unread)
 
   // A watchdog that keeps being put off has an interval too, but its phase moves. That isn't seen
   // if it has moved by whole periods at every look (see README.md).
   if not schedules.all(schedule => schedule.is_in_step_with(sharpest)) {
-    return :unsteady(:changed)
+    return :left_out(:changed)
   }
 
   prove looks.last() is some(some(last)) and last == after
   prove every reading in later { watched.has(reading) }
-  if not is_read_in_time([after] + later, sharpest, began_micros) { return :unsteady(:unread) }
+  if not is_read_in_time([after] + later, sharpest, began_micros) { return :left_out(:unread) }
 
   has_ticked = before.info.remaining / 1000 <= after.to_micros - before.from_micros
   :steady(Timer { process, source: :descriptor(fd), schedule: sharpest, has_ticked })
 }
 
-// The timer that a descriptor was at one look, with no phase. It's none unless that was periodic.
-pub fn Reading.timer(self, process: Task, fd: Size) -> Timer? {
-  if not @is_in_use() { return none }
-  schedule = Schedule { period: try Period.of(@info.interval) }
-  Timer { process, source: :descriptor(fd), schedule }
+// The period that a descriptor had at one look. It's none if it was stopped, or had no interval.
+pub fn Reading.period(self) -> Period? {
+  if @is_in_use() { Period.of(@info.interval) } else { none }
 }

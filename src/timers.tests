@@ -38,19 +38,19 @@ test "the phase comes from the look that wasn't held up" {
 
 test "other timers are told apart" {
   expect between(seen(0, 30, 0), seen(1000, 30, 0)) == :unused
-  expect between(seen(0, 0, 5), seen(1000, 0, 0)) == :unsteady(:one_shot)
+  expect between(seen(0, 0, 5), seen(1000, 0, 0)) == :left_out(:one_shot)
   expect between(seen(0, 30, 0, unread: true), seen(1000, 30, 0, unread: true))
-    == :unsteady(:unread)
+    == :left_out(:unread)
 
   second: Reading? = each(none, seen(1000, 30, 0), seen(1000, 40, 7), seen(1000, 30, 20))
-  expect between(seen(0, 30, 7), second) == :unsteady(:changed)
-  expect between(none, seen(1000, 30, 27)) == :unsteady(:changed)
+  expect between(seen(0, 30, 7), second) == :left_out(:changed)
+  expect between(none, seen(1000, 30, 27)) == :left_out(:changed)
 }
 
 test "a look in between can show that a timer was set again" {
   middle: Reading? =
     each(none, seen(500, 0, 0), seen(500, 40, 17), seen(500, 30, 20), seen(500, 30, 47))
-  expect behavior(robot, 3, 0, [seen(0, 30, 7), middle, seen(1000, 30, 27)]) == :unsteady(:changed)
+  expect behavior(robot, 3, 0, [seen(0, 30, 7), middle, seen(1000, 30, 27)]) == :left_out(:changed)
 }
 
 test "a timer stays steady if a look in between finds it in step, or just after a tick" {
@@ -70,19 +70,19 @@ test "a timer may be unread at a quarter of the readings in the last tenth of it
     seen(1000 + tick * 100 + age_ms, 100, if is_missed { 0 } else { 100 - age_ms }, is_missed)
   })
 
-  expect after_watching(watched) == if is_steady { steady(100, 0) } else { :unsteady(:unread) }
+  expect after_watching(watched) == if is_steady { steady(100, 0) } else { :left_out(:unread) }
 }
 
 test "a timer may look stopped while it's watched, but not out of step" {
   expect after_watching([seen(1050, 100, 50), seen(1100, 100, 0), seen(1195, 0, 0)])
     == steady(100, 0)
-  expect after_watching([seen(1100, 100, 0)]) == :unsteady(:unread)
-  expect after_watching([seen(1050, 100, 50), seen(1150, 100, 70)]) == :unsteady(:changed)
+  expect after_watching([seen(1100, 100, 0)]) == :left_out(:unread)
+  expect after_watching([seen(1050, 100, 50), seen(1150, 100, 70)]) == :left_out(:changed)
 }
 
 test "a timer that's slower than the watch has to be seen to be read" {
   looks: List<Reading?> = [seen(0, 9000, 500), seen(1000, 9000, 0, unread: true)]
-  expect behavior(robot, 3, 0, looks, [seen(2500, 9000, 0, unread: true)]) == :unsteady(:unread)
+  expect behavior(robot, 3, 0, looks, [seen(2500, 9000, 0, unread: true)]) == :left_out(:unread)
   expect behavior(robot, 3, 0, looks, [seen(2500, 9000, 7000)]) == steady(9000, 500)
 }
 

@@ -1,7 +1,7 @@
 // What the user has stated about how far each timer's period may move.
 import ./threads { Task }
 import ./ticks { Nanos, Period, millisecond }
-import ./timers { Source, Timer }
+import ./timers { LeftOut, Source, Timer }
 
 // The longest whole period that Linux can keep.
 pub const max_ms = 9_223_372_036_854
@@ -44,6 +44,12 @@ pub spec fn names(rule: Rule, timer: Timer) -> Bool {
   names_source(rule, timer.process, timer.source, timer.schedule.period)
 }
 
+// A timer that was left out is named by any period that it had, or in a way that needs none.
+pub spec fn names_left_out(rule: Rule, timer: LeftOut) -> Bool {
+  names_source(rule, timer.process, timer.source, none)
+    or timer.periods.any(period => names_source(rule, timer.process, timer.source, period))
+}
+
 pub fn Rule.applies_to_source(self, process: Task, source: Source, period: Period?) -> Bool {
   claim result == names_source(self, process, source, period)
 
@@ -71,6 +77,13 @@ pub fn Rule.applies_to(self, timer: Timer) -> Bool {
   claim result == names(self, timer)
 
   @applies_to_source(timer.process, timer.source, timer.schedule.period)
+}
+
+pub fn Rule.applies_to_left_out(self, timer: LeftOut) -> Bool {
+  claim result == names_left_out(self, timer)
+
+  @applies_to_source(timer.process, timer.source, none)
+    or timer.periods.any(period => @applies_to_source(timer.process, timer.source, period))
 }
 
 pub spec fn is_within(tolerance: Tolerance, period: Int, ms: Int) -> Bool {
