@@ -1,9 +1,9 @@
 import cli
 import io
 import system
+import ./folding
 import ./plan
 import ./problems { Problem }
-import ./rates
 import ./report
 import ./sampler
 import ./targets
@@ -15,10 +15,10 @@ type Length = Duration where it > 0s, "has to be longer than 0s"
 
 // Shows what wakes an idle robot's threads, and which timer periods would let it rest longer.
 data Options {
-  targets: Targets,          // a process's id or name
-  length: Length = 10s,      // how long to sample
-  tolerances: cli.File?,     // lines of PROCESS TIMER TOLERANCE, such as "listener 20ms 10%"
-  quiet_below: rates.Rate?,  // fold idle threads with fewer wakeups a second into one line
+  targets: Targets,            // a process's id or name
+  length: Length = 10s,        // how long to sample
+  tolerances: cli.File?,       // lines of PROCESS TIMER TOLERANCE, such as "listener 20ms 10%"
+  quiet_below: folding.Rate?,  // fold idle threads with fewer wakeups a second into one line
 }
 
 Options is cli.Cli {

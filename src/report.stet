@@ -1,17 +1,15 @@
 // Words the findings as plain text.
 import unicode
+import ./figures { cpu_share, per_second, rate, rate_text }
+import ./folding { Rate, is_folded }
 import ./loops
 import ./matching { Match }
 import ./plan { Estimate, Proposal }
-import ./rates { Rate }
 import ./samples { Sample }
 import ./threads { Entry, Task, Thread, Window }
 import ./ticks
 import ./timers { LeftOut, Source, Timer }
 import ./tolerances { Limit, Rule }
-
-// A thread whose row shows this much CPU is never folded.
-const working_percent = 5.0
 
 fn label(task: Task) -> Text { "{task.name}[{task.id}]" }
 
@@ -25,10 +23,6 @@ fn timer_label(source: Source) -> Text {
   }
 }
 
-fn per_second(count: Int, window: Duration) -> Text {
-  (F64(count) / window.float_seconds()).to_fixed(2)
-}
-
 type Row = List<Text>
 
 data Table { title: Text, header: Row, rows: List<Row>, aligned: List<unicode.Align> = [] }
@@ -39,10 +33,6 @@ fn Table.text(self) -> Text {
 
   if @rows.is_empty() { return "" }
   "\n{@title}\n" + unicode.format_table([@header] + @rows, @aligned)
-}
-
-fn cpu_share(cpu: Duration, window: Duration) -> Text {
-  "{(100.0 * cpu.float_seconds() / window.float_seconds()).to_fixed(0)}%"
 }
 
 fn ranking_row(entry: Entry) -> Row {
@@ -83,28 +73,15 @@ spec fn shows_work(row: Row) -> Bool {
     and percent >= 5.0
 }
 
-fn is_working(thread: Thread) -> Bool {
-  claim result == shows_work(ranking_row(:measured(thread)))
-
-  cpu = cpu_share(thread.cpu, thread.window)
-  cpu.strip_suffix("%")?.to_float() is some(percent) and percent >= working_percent
-}
-
-// A thread that keeps running, or works in long spells, seldom wakes either. So the rate alone
-// can't decide this.
-fn is_folded(thread: Thread, quiet_below: Rate?) -> Bool {
-  // It goes by the state, the rate and the CPU that the thread's row would have.
+// Folding goes by the state, the rate and the CPU that the thread's row would have.
+pub proof fn folding_goes_by_the_row(thread: Thread, quiet_below: Rate?) {
   spec row = ranking_row(:measured(thread))
-  claim result
+  claim folding.is_working(thread) == shows_work(row)
+  claim is_folded(thread, quiet_below)
     == (quiet_below is some(limit)
       and (row[4] == "wakes" or row[4] == "quiet")
-      and rates.is_below(row[2], limit)
+      and folding.is_below(row[2], limit)
       and not shows_work(row))
-
-  limit = quiet_below else return false
-  thread.activity is :wakes | :quiet
-    and rates.is_below(per_second(thread.wakeups, thread.window), limit)
-    and not is_working(thread)
 }
 
 fn entries(sample: Sample, quiet_below: Rate?) -> List<Entry> {
@@ -171,8 +148,8 @@ fn not_shown_note(sample: Sample, quiet_below: Rate?) -> Text {
   folded = sample.threads.filter(thread => is_folded(thread, quiet_below))
   if folded.is_empty() { return "" }
   count = folded.size.with_noun("quiet thread", "quiet threads")
-  rate = folded.sum(thread => F64(thread.wakeups) / thread.window.float_seconds())
-  "\nNot shown: {count}, with {rate.to_fixed(2)} wakeups a second in all.\n"
+  total = folded.sum(thread => rate(thread.wakeups, thread.window))
+  "\nNot shown: {count}, with {rate_text(total)} wakeups a second in all.\n"
 }
 
 fn unmeasured_table(unmeasured: [samples.Unmeasured]) -> Table {
@@ -419,8 +396,8 @@ fn not_included_note(estimate: Estimate, matches: [Match]) -> Text {
   claim result.is_empty() == (estimate.now == 0 or matches.all(found => found.unexplained() == 0))
 
   if estimate.now == 0 or matches.all(found => found.unexplained() == 0) { return "" }
-  rate = matches.sum(found => F64(found.unexplained()) / found.thread.window.float_seconds())
-  "\nNot included: {rate.to_fixed(2)} wakeups a second that no timer explains.\n"
+  total = matches.sum(found => rate(found.unexplained(), found.thread.window))
+  "\nNot included: {rate_text(total)} wakeups a second that no timer explains.\n"
 }
 
 fn below_ranking(sample: Sample, rules: [Rule]) -> Text {
