@@ -99,6 +99,11 @@ pub fn unmatched_critical(sample: Sample, rules: [Rule]) -> List<Rule> {
   })
 }
 
+// The lines that name no periodic timer.
+pub fn unused_rules(sample: Sample, rules: [Rule]) -> List<Rule> {
+  rules.filter(rule => not sample.timers.any(timer => rule.applies_to(timer)))
+}
+
 // A loop's phase can't be read, so as the timers run now it counts as sharing no ticks.
 fn present_wakeups(sample: Sample) -> ticks.Wakeups {
   spec one_hour = 3600 * 1_000_000_000

@@ -1,8 +1,8 @@
 // Words the findings as plain text.
 import unicode
+import ./causes { matches_in }
 import ./figures { cpu_share, per_second, rate, rate_text }
 import ./folding { Rate, is_folded }
-import ./loops
 import ./matching { Match }
 import ./plan { Estimate, Proposal }
 import ./samples { Sample }
@@ -167,28 +167,6 @@ fn unmeasured_table(unmeasured: [samples.Unmeasured]) -> Table {
   }
 }
 
-// Loops go first, so each match's thread has only the wakeups that its loops leave.
-fn matches_in(sample: Sample) -> List<Match> {
-  claim result.size == sample.threads.size
-  claim every at, thread in sample.threads {
-    result[at].thread == Thread { ..thread, wakeups: result[at].thread.wakeups }
-      and result[at].thread.wakeups + loops.explained(thread, sample.timers) == thread.wakeups
-  }
-
-  // Only descriptors explain the rest, each in one thread at most.
-  claim every timer: Timer {
-    matching.times_given(result, timer)
-      <= if timer.source is :descriptor(_) { sample.timers.count_of(timer) } else { 0 }
-  }
-
-  remaining = sample.threads.map(thread => Thread {
-    ..thread,
-    wakeups: thread.wakeups - loops.explained(thread, sample.timers),
-  })
-
-  matching.match_timers(remaining, sample.descriptors())
-}
-
 fn matched_label(found: Match) -> Text {
   claim result.starts_with(label(found.thread.task))
 
@@ -350,7 +328,7 @@ fn unused_rules_warning(sample: Sample, rules: [Rule]) -> Text {
   claim result.is_empty()
     == every rule in rules { sample.timers.any(timer => tolerances.names(rule, timer)) }
 
-  unused = rules.filter(rule => not sample.timers.any(timer => rule.applies_to(timer)))
+  unused = plan.unused_rules(sample, rules)
   if unused.is_empty() { return "" }
   "\nWarning: these lines of the tolerances match no periodic timer: {line_numbers(unused)}\n"
 }
