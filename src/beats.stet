@@ -62,10 +62,13 @@ fn completed(take beats: List<Period>, timers: [Flexible]) -> List<Period> {
 fn added_wakeups(beat: Period, others: [Period]) -> Int {
   // This gives the same answer, but the search asks so often that the shortcut matters.
   if not others.any(other => drift.drifts(beat, other)) {
-    return ticks.unshared_ticks(beat, others, ticks.hour)
+    return ticks.count_unshared_ticks(beat, others, ticks.hour)
   }
 
-  Schedule { period: beat }.wakeups_added_to(others.map(period => Schedule { period }), ticks.hour)
+  Schedule { period: beat }.estimate_wakeups_added_to(
+    others.map(period => Schedule { period }),
+    ticks.hour,
+  )
 }
 
 // The wakeups in an hour that the timers add to the beats, if they're completed in the simplest

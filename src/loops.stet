@@ -50,20 +50,20 @@ pub fn as_timers(thread: Thread, drivers: [Size], periods: [Period]) -> List<Tim
 
 // Whether a thread woke for nine tenths of its loops' wakeups, rounded down, of at least five.
 pub spec fn bears_out(thread: Thread, periods: [Period]) -> Bool {
-  due = ticks.wakeups_if_started_together(periods, thread.window.micros() * 1000)
+  due = ticks.aligned_wakeups(periods, thread.window.micros() * 1000)
   due >= 5 and (thread.wakeups + 1) * 10 > due * 9
 }
 
 // Why a thread's loops are all left out, or none if the sample bears them out.
 pub fn refusal(thread: Thread, periods: [Period]) -> WhyLeftOut? {
-  spec due = ticks.wakeups_if_started_together(periods, thread.window.micros() * 1000)
+  spec due = ticks.aligned_wakeups(periods, thread.window.micros() * 1000)
   claim (result is none) == bears_out(thread, periods)
   claim result is none or result == if due < 5 { :short_sample } else { :too_seldom }
 
   // A thread that never sleeps is never taken for a loop that could be slowed down.
   claim if result is none { thread.wakeups >= 4 }
 
-  count = ticks.wakeups_from_one_start(periods, thread.window.micros() * 1000)
+  count = ticks.count_aligned_wakeups(periods, thread.window.micros() * 1000)
   if count < min_wakeups { return :short_sample }
   if thread.wakeups < count * 9 / 10 { :too_seldom } else { none }
 }

@@ -30,7 +30,7 @@ pub spec fn beat_count(timers: [Timer]) -> Int {
 
 // The most ticks for timers that are all in step, whose shared ticks wake the thread once.
 pub spec fn most_ticks_in_step(thread: Thread, timers: [Timer]) -> Int {
-  ticks.moments_together(timers.map(timer => timer.schedule), thread.window.micros() * 1000)
+  ticks.aligned_moments_of(timers.map(timer => timer.schedule), thread.window.micros() * 1000)
     + beat_count(timers)
 }
 
@@ -108,13 +108,13 @@ fn Match.expected_with(self, timer: Timer) -> Expected? {
   // A run of close ticks may keep a thread awake to its end, or wake it for each of the leaders.
   span = @thread.window.micros() * 1000
   schedules = @timers.map(other => other.schedule)
-  added = timer.schedule.wakeups_added_to(@leaders, span)
+  added = timer.schedule.estimate_wakeups_added_to(@leaders, span)
 
   // With thousands of timers, these counts take most of the report's time, so none is made twice.
   least_added = if schedules == @leaders {
     added
   } else {
-    timer.schedule.wakeups_added_to(schedules, span)
+    timer.schedule.estimate_wakeups_added_to(schedules, span)
   }
 
   Expected { least: @expected.least + least_added, most: @expected.most + added + 1 }

@@ -107,27 +107,28 @@ pub fn unused_rules(sample: Sample, rules: [Rule]) -> List<Rule> {
 // A loop's phase can't be read, so as the timers run now it counts as sharing no ticks.
 fn present_wakeups(sample: Sample) -> ticks.Wakeups {
   spec one_hour = 3600 * 1_000_000_000
-  claim result.together == ticks.wakeups_if_started_together(
-    sample.timers.map(timer => timer.schedule.period),
-    one_hour,
-  )
+  claim result.together
+    == ticks.aligned_wakeups(sample.timers.map(timer => timer.schedule.period), one_hour)
   claim if ticks.are_whole_ms(sample.timers.map(timer => timer.schedule.period)) {
     result.together
-      == ticks.moments_with_a_tick(sample.timers.map(timer => timer.schedule.period), one_hour)
+      == ticks.aligned_moments(sample.timers.map(timer => timer.schedule.period), one_hour)
   }
 
   claim result.now == max(
-    ticks.wakeups(sample.descriptors().map(timer => timer.schedule), one_hour).now
-      + sample.threads.sum(thread => loops.wakeups_in_an_hour(thread, sample.timers)),
+    ticks.phased_and_aligned_wakeups(
+      sample.descriptors().map(timer => timer.schedule),
+      one_hour,
+    ).now + sample.threads.sum(thread => loops.wakeups_in_an_hour(thread, sample.timers)),
     result.together,
   )
 
-  descriptors = ticks.wakeups(sample.descriptors().map(timer => timer.schedule), ticks.hour)
+  descriptors =
+    ticks.phased_and_aligned_wakeups(sample.descriptors().map(timer => timer.schedule), ticks.hour)
   looping = sample.threads.sum(thread => loops.wakeups_in_an_hour(thread, sample.timers))
 
   // This count can take seconds, so it isn't made twice for the same timers.
   together = if sample.has_loops() {
-    ticks.wakeups_from_one_start(sample.timers.map(timer => timer.schedule.period), ticks.hour)
+    ticks.count_aligned_wakeups(sample.timers.map(timer => timer.schedule.period), ticks.hour)
   } else {
     descriptors.together
   }
@@ -180,33 +181,34 @@ pub fn propose(sample: Sample, rules: [Rule]) -> Plan {
 
   // The estimates count every wakeup in an hour, and count it once.
   spec one_hour = 3600 * 1_000_000_000
-  claim result.estimate.together == ticks.wakeups_if_started_together(
-    sample.timers.map(timer => timer.schedule.period),
-    one_hour,
-  )
-  claim result.estimate.proposed == ticks.wakeups_if_started_together(
-    result.proposals.map(proposal => proposal.period()),
-    one_hour,
-  )
+  claim result.estimate.together
+    == ticks.aligned_wakeups(sample.timers.map(timer => timer.schedule.period), one_hour)
+  claim result.estimate.proposed
+    == ticks.aligned_wakeups(result.proposals.map(proposal => proposal.period()), one_hour)
 
   // Among whole milliseconds, that's each moment at which a timer ticks.
   claim if ticks.are_whole_ms(sample.timers.map(timer => timer.schedule.period)) {
     result.estimate.together
-        == ticks.moments_with_a_tick(sample.timers.map(timer => timer.schedule.period), one_hour)
+        == ticks.aligned_moments(sample.timers.map(timer => timer.schedule.period), one_hour)
       and result.estimate.proposed
-        == ticks.moments_with_a_tick(result.proposals.map(proposal => proposal.period()), one_hour)
+        == ticks.aligned_moments(result.proposals.map(proposal => proposal.period()), one_hour)
   }
 
   // Following the proposal never wakes the processor more often than starting together would.
   claim if sample.timers.all(timer => timer.schedule.period > 50_000) {
-    ticks.wakeup_moments(result.proposals.map(proposal => proposal.period()), one_hour).size
-      <= ticks.wakeup_moments(sample.timers.map(timer => timer.schedule.period), one_hour).size
+    ticks.aligned_wakeup_times(result.proposals.map(proposal => proposal.period()), one_hour).size
+      <= ticks.aligned_wakeup_times(
+        sample.timers.map(timer => timer.schedule.period),
+        one_hour,
+      ).size
   }
 
   // The saving is against the timers as they run now. It's never negative, and a change adds to it.
   claim result.estimate.now == max(
-    ticks.wakeups(sample.descriptors().map(timer => timer.schedule), one_hour).now
-      + sample.threads.sum(thread => loops.wakeups_in_an_hour(thread, sample.timers)),
+    ticks.phased_and_aligned_wakeups(
+      sample.descriptors().map(timer => timer.schedule),
+      one_hour,
+    ).now + sample.threads.sum(thread => loops.wakeups_in_an_hour(thread, sample.timers)),
     result.estimate.together,
   )
   claim result.estimate.proposed <= result.estimate.together <= result.estimate.now
@@ -225,7 +227,7 @@ pub fn propose(sample: Sample, rules: [Rule]) -> Plan {
   })
 
   ticks.Wakeups { now, together } = present_wakeups(sample)
-  proposed = ticks.wakeups_from_one_start(moved.map(proposal => proposal.period()), ticks.hour)
+  proposed = ticks.count_aligned_wakeups(moved.map(proposal => proposal.period()), ticks.hour)
   if proposed < together and unmatched_critical(sample, rules).is_empty() {
     Plan { proposals: moved, estimate: Estimate { now, together, proposed } }
   } else {

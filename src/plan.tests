@@ -208,7 +208,7 @@ test "beside a timer at any rate, a plan is within 1% of the best of all choices
   critical = (1_000_000_000 + hz / 2) / hz
   var best = Int.max_value()
   for choice in ms - ms / 10..=ms + ms / 10 {
-    best = min(best, ticks.wakeups_from_one_start([critical, choice * 1_000_000], ticks.hour))
+    best = min(best, ticks.count_aligned_wakeups([critical, choice * 1_000_000], ticks.hour))
   }
 
   expect plan_beside([critical], [ms]).estimate.proposed <= best + best / 100

@@ -1,4 +1,11 @@
 // The arithmetic of periodic timers. Times are in nanoseconds, as the kernel keeps them.
+//
+// The words in a count's name say what it counts:
+// - `moments` are those at which a timer ticks. Ticks are only joined in the very same nanosecond.
+// - `wakeups` are the processor's. Each joins the ticks of the 50 microseconds from its first.
+// - `aligned` timers all start together at 0, so only their periods matter.
+// - `phased` timers have the phases that were measured.
+// - `count_` is exact, and is proved equal to a spec function. `estimate_` may be off.
 part proofs/ticks
 
 import sorted/numbers
@@ -51,9 +58,8 @@ pub spec fn any_ticks_at(periods: [Period], moment: Int) -> Bool {
   periods.any(period => moment % period == 0)
 }
 
-// The wakeups that timers cause if they start together, found by looking at each moment in
-// 1..=span.
-pub spec fn moments_with_a_tick(periods: [Period], span: Int) -> Int {
+// How many of the moments in 1..=span have a tick, found by looking at each of them.
+pub spec fn aligned_moments(periods: [Period], span: Int) -> Int {
   range_list(1, span + 1).count(moment => any_ticks_at(periods, moment))
 }
 
@@ -68,31 +74,31 @@ pub spec fn has_tick_at(schedules: [Schedule], moment: Int) -> Bool {
 
 // When timers wake the processor, found by looking at each moment in 1..=span. A wakeup handles all
 // the ticks of the next 50 microseconds.
-pub spec fn wakeups_at(schedules: [Schedule], span: Int) -> [Int] {
+pub spec fn phased_wakeup_times(schedules: [Schedule], span: Int) -> [Int] {
   decreases span
 
   if span <= 0 { return [] }
-  earlier = wakeups_at(schedules, span - 1)
+  earlier = phased_wakeup_times(schedules, span - 1)
   is_awake = earlier.last() is some(last) and span - last <= 50_000
   if has_tick_at(schedules, span) and not is_awake { earlier + [span] } else { earlier }
 }
 
 // The same, for timers that start together.
-pub spec fn wakeup_moments(periods: [Period], span: Int) -> [Int] {
+pub spec fn aligned_wakeup_times(periods: [Period], span: Int) -> [Int] {
   decreases span
 
   if span <= 0 { return [] }
-  earlier = wakeup_moments(periods, span - 1)
+  earlier = aligned_wakeup_times(periods, span - 1)
   is_awake = earlier.last() is some(last) and span - last <= 50_000
   if any_ticks_at(periods, span) and not is_awake { earlier + [span] } else { earlier }
 }
 
 // How many those are. Beside a timer of 50 microseconds or less, each moment with a tick counts.
-pub spec fn wakeups_if_started_together(periods: [Period], span: Int) -> Int {
+pub spec fn aligned_wakeups(periods: [Period], span: Int) -> Int {
   if periods.all(period => period > 50_000) {
-    wakeup_moments(periods, span).size
+    aligned_wakeup_times(periods, span).size
   } else {
-    moments_with_a_tick(periods, span)
+    aligned_moments(periods, span)
   }
 }
 
@@ -104,8 +110,8 @@ pub spec fn are_whole_ms(periods: [Period]) -> Bool {
 fn stride(period: Period, other: Period) -> Period { Period(other / other.gcd(period)) }
 
 // Counts the moments in 1..=span that are a multiple of `period`, and of none of the `others`.
-pub fn unshared_ticks(period: Period, others: [Period], span: Nanos) -> Int {
-  claim result == moments_with_a_tick(others + [period], span) - moments_with_a_tick(others, span)
+pub fn count_unshared_ticks(period: Period, others: [Period], span: Nanos) -> Int {
+  claim result == aligned_moments(others + [period], span) - aligned_moments(others, span)
   claim 0 <= result <= span / period
   claim if others.is_empty() { result == span / period }
 
@@ -116,12 +122,12 @@ pub fn unshared_ticks(period: Period, others: [Period], span: Nanos) -> Int {
   }
 
   proof added_moments(period, others, strides, span)
-  count - wakeups_together(strides, count)
+  count - count_aligned_moments(strides, count)
 }
 
 // Counts the moments within the span at which at least one timer ticks, if all start together.
-pub fn wakeups_together(periods: [Period], span: Nanos) -> Int {
-  claim result == moments_with_a_tick(periods, span)
+pub fn count_aligned_moments(periods: [Period], span: Nanos) -> Int {
+  claim result == aligned_moments(periods, span)
 
   // A period that's too long to tick, or is a multiple of another, adds nothing. Leaving those out
   // is what keeps this recursion small, and each level of it at least halves the span.
@@ -129,10 +135,10 @@ pub fn wakeups_together(periods: [Period], span: Nanos) -> Int {
 
   var counted = List<Period>(), total = 0
   for period in periods.filter(period => period <= span).sorted() {
-    invariant total == moments_with_a_tick(counted, span)
+    invariant total == aligned_moments(counted, span)
 
     if counted.any(shorter => period % shorter == 0) { continue }
-    total += unshared_ticks(period, counted, span)
+    total += count_unshared_ticks(period, counted, span)
     counted.push(period)
   }
 
@@ -198,8 +204,8 @@ fn ticks_after(schedules: [Schedule], start: Nanos, length: u32) -> List<u32> {
 }
 
 // Goes through the ticks in order, so it takes time in proportion to their number.
-fn count_tick_by_tick(schedules: [Schedule], span: Nanos) -> Int {
-  claim result == wakeups_at(schedules, span).size
+fn count_phased_wakeups(schedules: [Schedule], span: Nanos) -> Int {
+  claim result == phased_wakeup_times(schedules, span).size
 
   var count = 0, awake_until = 0, start = 0
   while start < span {
@@ -230,18 +236,18 @@ fn count_tick_by_tick(schedules: [Schedule], span: Nanos) -> Int {
 }
 
 // Counts the processor's wakeups within the span, if all the timers start together.
-pub fn wakeups_from_one_start(periods: [Period], span: Nanos) -> Int {
-  claim result == wakeups_if_started_together(periods, span)
-  claim result <= moments_with_a_tick(periods, span)
+pub fn count_aligned_wakeups(periods: [Period], span: Nanos) -> Int {
+  claim result == aligned_wakeups(periods, span)
+  claim result <= aligned_moments(periods, span)
   claim if are_whole_ms(periods) or not may_nearly_meet(periods) {
-    result == moments_with_a_tick(periods, span)
+    result == aligned_moments(periods, span)
   }
 
   proof at_most_a_wakeup_each(periods, span)
   proof if are_whole_ms(periods) { a_wakeup_each(periods, 1_000_000, span) }
   if not may_nearly_meet(periods) {
     proof if common_step(periods) > 50_000 { a_wakeup_each(periods, common_step(periods), span) }
-    return wakeups_together(periods, span)
+    return count_aligned_moments(periods, span)
   }
 
   // A period that's a multiple of another adds nothing but time.
@@ -253,31 +259,32 @@ pub fn wakeups_from_one_start(periods: [Period], span: Nanos) -> Int {
   proof same_wakeups(periods, beats, span)
   schedules = beats.map(period => Schedule { period })
   proof started_together(beats, schedules, span)
-  count_tick_by_tick(schedules, span)
+  count_phased_wakeups(schedules, span)
 }
 
 // Counts the ticks that a timer shares with none of the others, which are each in step with it.
 // Two of them that are out of step with each other share different ticks. Past `max_staggered`
 // that's ignored, and the count may be too high.
-fn ticks_apart(period: Period, others: [Schedule], span: Nanos) -> Int {
+fn estimate_unshared_ticks(period: Period, others: [Schedule], span: Nanos) -> Int {
   claim 0 <= result <= span / period
   claim if others.is_empty() { result == span / period }
   claim if are_in_step(others) {
-    result == unshared_ticks(period, others.map(other => other.period), span)
+    result == count_unshared_ticks(period, others.map(other => other.period), span)
   }
 
   if others.size > max_staggered
       or others.all(one => others.all(other => one.is_in_step_with(other))) {
-    return unshared_ticks(period, others.map(other => other.period), span)
+    return count_unshared_ticks(period, others.map(other => other.period), span)
   }
 
   // Of the ticks that the rest leave, take away those that the last one shares.
   last = others[others.size - 1]
   rest = others[..others.size - 1]
-  left = ticks_apart(period, rest, span)
+  left = estimate_unshared_ticks(period, rest, span)
   step = stride(period, last.period)
   if step > span / period { return left }
-  shared = ticks_apart(period * step, rest.filter(other => last.is_in_step_with(other)), span)
+  shared =
+    estimate_unshared_ticks(period * step, rest.filter(other => last.is_in_step_with(other)), span)
 
   // Ticks that only nearly meet can be taken away twice.
   max(left - shared, 0)
@@ -296,8 +303,9 @@ pub spec fn keep_in_step(schedules: [Schedule]) -> Bool {
   }
 }
 
-pub spec fn moments_together(schedules: [Schedule], span: Int) -> Int {
-  moments_with_a_tick(schedules.map(schedule => schedule.period), span)
+// The same as `aligned_moments`, for the periods of these timers.
+pub spec fn aligned_moments_of(schedules: [Schedule], span: Int) -> Int {
+  aligned_moments(schedules.map(schedule => schedule.period), span)
 }
 
 // Whether the leaders are some of the timers, and each timer's period is a multiple of a leader's.
@@ -307,16 +315,16 @@ pub spec fn are_leaders_of(leaders: [Schedule], schedules: [Schedule]) -> Bool {
 }
 
 // Estimates how many wakeups a timer adds, within the span, to those that the others cause.
-pub fn Schedule.wakeups_added_to(self, others: [Schedule], span: Nanos) -> Int {
+pub fn Schedule.estimate_wakeups_added_to(self, others: [Schedule], span: Nanos) -> Int {
   claim 0 <= result <= span / @period
   claim if not others.any(other => @is_in_step_with(other)) { result == span / @period }
   claim if keep_in_step(others + [self]) {
-    result == moments_together(others + [self], span) - moments_together(others, span)
+    result == aligned_moments_of(others + [self], span) - aligned_moments_of(others, span)
   }
 
   in_step = others.filter(other => @is_in_step_with(other))
   steady = in_step.filter(other => not drift.drifts(@period, other.period))
-  if steady.size == in_step.size { return ticks_apart(@period, steady, span) }
+  if steady.size == in_step.size { return estimate_unshared_ticks(@period, steady, span) }
 
   // Count a part of the span at a time, in which no timer meets this one or parts from it.
   count = span / @period
@@ -325,7 +333,7 @@ pub fn Schedule.wakeups_added_to(self, others: [Schedule], span: Nanos) -> Int {
   for end in (stretches.flat_map(each => [each.from, each.until]) + [count]).sorted() {
     if end <= done { continue }
     shared = stretches.filter(each => each.from <= done < each.until).map(each => each.shared)
-    total += ticks_apart(@period, copy steady + shared, (end - done) * @period)
+    total += estimate_unshared_ticks(@period, copy steady + shared, (end - done) * @period)
     done = end
   }
 
@@ -334,9 +342,9 @@ pub fn Schedule.wakeups_added_to(self, others: [Schedule], span: Nanos) -> Int {
 
 // Estimates the wakeups that timers cause with the phases that they have. It's only for use beside
 // a timer so fast that the processor never rests, whose ticks are too many to go through.
-fn wakeups_as_phased(schedules: [Schedule], span: Nanos) -> Int {
+fn estimate_phased_wakeups(schedules: [Schedule], span: Nanos) -> Int {
   claim result <= schedules.sum(each => span / each.period)
-  claim if keep_in_step(schedules) { result == moments_together(schedules, span) }
+  claim if keep_in_step(schedules) { result == aligned_moments_of(schedules, span) }
 
   // A timer that follows another has no wakeups for later ones to share, so it's left out.
   sorted = schedules.sorted_by(schedule => (schedule.period, schedule.phase))
@@ -344,11 +352,11 @@ fn wakeups_as_phased(schedules: [Schedule], span: Nanos) -> Int {
   for at, schedule in sorted {
     invariant total <= sorted[..at].sum(each => span / each.period)
     invariant are_leaders_of(leaders, sorted[..at])
-    invariant if keep_in_step(schedules) { total == moments_together(leaders, span) }
+    invariant if keep_in_step(schedules) { total == aligned_moments_of(leaders, span) }
 
     if leaders.any(leader => schedule.follows(leader)) { continue }
     prove if keep_in_step(schedules) { keep_in_step(leaders + [schedule]) }
-    total += schedule.wakeups_added_to(leaders, span)
+    total += schedule.estimate_wakeups_added_to(leaders, span)
     leaders.push(schedule)
   }
 
@@ -359,10 +367,11 @@ fn wakeups_as_phased(schedules: [Schedule], span: Nanos) -> Int {
 // The wakeups that timers cause with the phases that they have, and if they all start together.
 pub data Wakeups { now: Int, together: Int }
 
-pub fn wakeups(schedules: [Schedule], span: Nanos) -> Wakeups {
-  claim result.together == wakeups_if_started_together(schedules.map(each => each.period), span)
+// The phased count is only an estimate beside a timer of 50 microseconds or less.
+pub fn phased_and_aligned_wakeups(schedules: [Schedule], span: Nanos) -> Wakeups {
+  claim result.together == aligned_wakeups(schedules.map(each => each.period), span)
   claim if are_whole_ms(schedules.map(each => each.period)) {
-    result.together == moments_together(schedules, span)
+    result.together == aligned_moments_of(schedules, span)
   }
 
   claim result.together <= result.now
@@ -370,7 +379,7 @@ pub fn wakeups(schedules: [Schedule], span: Nanos) -> Wakeups {
   // The count for now is that of every tick, or else that for starting together, if that's more or
   // is within both 1% and a tick for each timer.
   claim if schedules.all(each => each.period > 50_000) {
-    count = wakeups_at(schedules, span).size
+    count = phased_wakeup_times(schedules, span).size
     gain = count - result.together
     result.now
       == if gain <= schedules.size and gain * 100 <= count { result.together } else { count }
@@ -379,15 +388,15 @@ pub fn wakeups(schedules: [Schedule], span: Nanos) -> Wakeups {
       and if keep_in_step(schedules) { result.now == result.together }
   }
 
-  together = wakeups_from_one_start(schedules.map(schedule => schedule.period), span)
+  together = count_aligned_wakeups(schedules.map(schedule => schedule.period), span)
   if schedules.any(schedule => schedule.period <= same_moment) {
     proof at_most_all_ticks(schedules, span)
-    return Wakeups { now: max(wakeups_as_phased(schedules, span), together), together }
+    return Wakeups { now: max(estimate_phased_wakeups(schedules, span), together), together }
   }
 
   // A timer may tick once more or less, depending on where the span begins, and that's no saving.
   // The count may also be lower than `together`, if timers that drift stay close for longer.
-  count = count_tick_by_tick(schedules, span)
+  count = count_phased_wakeups(schedules, span)
   is_saving = count - together > min(schedules.size, count / 100)
   Wakeups { now: if is_saving { count } else { together }, together }
 }

@@ -20,7 +20,7 @@ expect period_text(16_666_667) == "16.666667ms"
 type SmallPeriod = Int where 1 <= it <= 40
 type SmallSpan = Int where 0 <= it <= 2000
 
-test "wakeups together are the moments at which any timer ticks" (
+test "aligned moments are those at which any timer ticks" (
   periods: List<SmallPeriod>,
   span: SmallSpan,
 ) {
@@ -29,19 +29,19 @@ test "wakeups together are the moments at which any timer ticks" (
     if periods.any(period => moment % period == 0) { moments += 1 }
   }
 
-  expect wakeups_together(periods.map(period => Period(period)), span) == moments
+  expect count_aligned_moments(periods.map(period => Period(period)), span) == moments
 }
 
 test "a wakeup handles the ticks of 50 microseconds, and no more" {
-  expect wakeups_from_one_start([1_000_000, 1_050_000], 1_500_000) == 1
-  expect wakeups_from_one_start([1_000_000, 1_050_001], 1_500_000) == 2
-  expect wakeups_from_one_start([1_000_000, 1_040_000, 1_080_000], 1_500_000) == 2
+  expect count_aligned_wakeups([1_000_000, 1_050_000], 1_500_000) == 1
+  expect count_aligned_wakeups([1_000_000, 1_050_001], 1_500_000) == 2
+  expect count_aligned_wakeups([1_000_000, 1_040_000, 1_080_000], 1_500_000) == 2
 }
 
 // These are in units of 10 microseconds, so that ticks often nearly meet.
 type NearPeriod = Int where 6 <= it <= 60
 
-test "wakeups from one start are the ticks that find the processor at rest" (
+test "aligned wakeups are the ticks that find the processor at rest" (
   periods: List<NearPeriod>,
   span: SmallSpan,
 ) {
@@ -54,30 +54,35 @@ test "wakeups from one start are the ticks that find the processor at rest" (
   }
 
   in_nanos = periods.map(period => Period(period * 10_000))
-  expect wakeups_from_one_start(in_nanos, span * 10_000) == count
+  expect count_aligned_wakeups(in_nanos, span * 10_000) == count
 }
 
 test "only timers that are in step share wakeups" {
   second = 1_000_000_000
-  expect wakeups([schedule(20_000, 0), schedule(10_000, 0)], second).now == 100
-  expect wakeups([schedule(20_000, 3000), schedule(10_000, 0)], second).now == 150
-  expect wakeups([schedule(20_000, 5000), schedule(50_000, 15_000)], second).now == 60
-  expect wakeups([], second).now == 0
+  expect phased_and_aligned_wakeups([schedule(20_000, 0), schedule(10_000, 0)], second).now == 100
+  expect phased_and_aligned_wakeups([schedule(20_000, 3000), schedule(10_000, 0)], second).now
+    == 150
+  expect phased_and_aligned_wakeups([schedule(20_000, 5000), schedule(50_000, 15_000)], second).now
+    == 60
+  expect phased_and_aligned_wakeups([], second).now == 0
 }
 
 test "starting timers together never adds wakeups" (timers: List<(SmallPeriod, SmallSpan)>) {
   schedules = timers.map(((period_ms, phase_us)) => schedule(period_ms * 1000, phase_us * 20))
   minute = hour / 60
-  together = wakeups_together(schedules.map(each => each.period), minute)
+  together = count_aligned_moments(schedules.map(each => each.period), minute)
   all_ticks = schedules.sum(each => minute.ceil_div(each.period))
-  expect together <= wakeups(schedules, minute).now <= all_ticks
-  expect wakeups(schedules.map(each => Schedule { period: each.period }), minute).now == together
+  expect together <= phased_and_aligned_wakeups(schedules, minute).now <= all_ticks
+  expect phased_and_aligned_wakeups(
+    schedules.map(each => Schedule { period: each.period }),
+    minute,
+  ).now == together
 }
 
 test "a tick is shared whichever of two staggered timers it meets" {
   // Each tick of the last timer meets one of the first two, which never meet each other.
   staggered = [schedule(20_000, 0), schedule(20_000, 10_000), schedule(30_000, 0)]
-  expect wakeups(staggered, hour).now == 100 * 3600
+  expect phased_and_aligned_wakeups(staggered, hour).now == 100 * 3600
 }
 
 // Any of these periods divides the cycle, so the count doesn't depend on where the cycle starts.
@@ -101,7 +106,8 @@ fn moments_in_cycle(timers: [Phased]) -> Int {
 }
 
 test "wakeups are the moments at which any timer ticks, whatever its phase" (timers: List<Phased>) {
-  estimate = wakeups(schedules_in_cycle(timers), 100 * cycle_ms * millisecond).now
+  estimate =
+    phased_and_aligned_wakeups(schedules_in_cycle(timers), 100 * cycle_ms * millisecond).now
   moments = moments_in_cycle(timers)
   expect estimate == 100 * moments
 
@@ -113,16 +119,17 @@ test "any number of staggered timers is counted exactly" {
   // The 21 ms timer meets each 20 ms timer once in 20 ticks.
   count = each(1..=20)
   staggered = List.filled_by(count, at => schedule(20_000, at * 1000)) + [schedule(21_000, 0)]
-  expect wakeups(staggered, 420 * millisecond).now == count * 21 + 20 - count
+  expect phased_and_aligned_wakeups(staggered, 420 * millisecond).now == count * 21 + 20 - count
 }
 
 test "where the hour begins gives no saving to timers that are in step" (phase_us: u16) {
-  found = wakeups([schedule(37_000, phase_us), schedule(20_000, phase_us)], hour)
+  found = phased_and_aligned_wakeups([schedule(37_000, phase_us), schedule(20_000, phase_us)], hour)
   expect found.now == found.together
 }
 
 test "beside a timer of 50 microseconds, the count for now is only estimated" {
-  expect wakeups([schedule(50, 0), schedule(1000, 20)], hour).now == 20_000 * 3600
+  expect phased_and_aligned_wakeups([schedule(50, 0), schedule(1000, 20)], hour).now
+    == 20_000 * 3600
 }
 
 type LateMicros = Int where 0 <= it <= 400
@@ -139,7 +146,8 @@ test "a wakeup handles 50 microseconds of a run of ticks, in whatever order the 
   }
 
   // The run starts a millisecond in, so that the ends of the hour don't cut it in two.
-  expect wakeups(late_us.map(late => schedule(100_000, 1000 + late)), hour).now == count * 36_000
+  expect phased_and_aligned_wakeups(late_us.map(late => schedule(100_000, 1000 + late)), hour).now
+    == count * 36_000
 }
 
 const hz_30 = 33_333_333
@@ -150,17 +158,17 @@ test "timers that are running share ticks from when they meet until they part" {
   (late_us, seconds_shared) = each((0, 3600), (-30, 2000), (-51, 0), (60, 2600), (7000, 0))
   slow = schedule(100_000, 10_000)
   fast = Schedule { period: hz_30, phase: (10_000 + late_us) * 1000 }
-  expect slow.wakeups_added_to([fast], hour) == (3600 - seconds_shared) * 10
+  expect slow.estimate_wakeups_added_to([fast], hour) == (3600 - seconds_shared) * 10
 }
 
 test "a timer that shares ticks with two that drift has each tick taken away once" {
   // The 100 ms timer parts from 60 Hz after 2,500 seconds. Half its ticks meet one of 200 ms.
   others = [Schedule { period: hz_60 }, schedule(200_000, 100_000)]
-  expect schedule(100_000, 0).wakeups_added_to(others, hour) == 1100 * 5
+  expect schedule(100_000, 0).estimate_wakeups_added_to(others, hour) == 1100 * 5
 
   // The 250 ms timer's even ticks meet the first of these, and its odd ticks the second.
   halves = [Schedule { period: hz_30 }, Schedule { period: hz_30, phase: hz_60 }]
-  expect schedule(250_000, 0).wakeups_added_to(halves, hour) == 0
+  expect schedule(250_000, 0).estimate_wakeups_added_to(halves, hour) == 0
 }
 
 // Each of these is a whole number of ticks at 600 Hz, give or take the rounding.
@@ -194,7 +202,7 @@ test "the count for now is within 1% of a count of every tick, for two timers wi
     if min(gap, one.period - gap) > 50_000 { count += 1 }
   }
 
-  found = wakeups(schedules, hour)
+  found = phased_and_aligned_wakeups(schedules, hour)
   expect (found.now - max(count, found.together)).abs() <= count / 100
 }
 
@@ -248,7 +256,7 @@ test "the count for now is within 1% of a count of every tick, for any timers an
 ) {
   span = 10_000 * millisecond
   schedules = banks.flat_map(bank => bank.schedules())
-  found = wakeups(schedules, span)
+  found = phased_and_aligned_wakeups(schedules, span)
   count = max(wakeups_of_every_tick(schedules, span), found.together)
   expect (found.now - count).abs() <= count / 100
 }

@@ -61,8 +61,8 @@ proof fn stride_is_right(period: Period, other: Period) {
 
 proof fn one_more_moment(periods: [Period], span: Int) {
   require span >= 1
-  claim moments_with_a_tick(periods, span)
-    == moments_with_a_tick(periods, span - 1) + Int(any_ticks_at(periods, span))
+  claim aligned_moments(periods, span)
+    == aligned_moments(periods, span - 1) + Int(any_ticks_at(periods, span))
 }
 
 // A timer adds its ticks, less the shared ones, which are counted as if strides were periods.
@@ -70,8 +70,8 @@ proof fn added_moments(period: Period, others: [Period], strides: [Period], span
   require strides.size == others.size
   require every at in 0..others.size { is_stride(strides[at], period, others[at]) }
   decreases span
-  claim moments_with_a_tick(others + [period], span) - moments_with_a_tick(others, span)
-    == span / period - moments_with_a_tick(strides, span / period)
+  claim aligned_moments(others + [period], span) - aligned_moments(others, span)
+    == span / period - aligned_moments(strides, span / period)
 
   if span > 0 {
     added_moments(period, others, strides, span - 1)
@@ -89,14 +89,14 @@ proof fn added_moments(period: Period, others: [Period], strides: [Period], span
 proof fn covered_adds_nothing(periods: [Period], beats: [Period], span: Int) {
   require every period in periods { period > span or any_ticks_at(beats, period) }
   decreases span
-  claim moments_with_a_tick(periods, span) <= moments_with_a_tick(beats, span)
+  claim aligned_moments(periods, span) <= aligned_moments(beats, span)
 
   if span > 0 { covered_adds_nothing(periods, beats, span - 1) }
 }
 
 proof fn leaders_have_every_tick(leaders: [Schedule], schedules: [Schedule], span: Int) {
   require are_leaders_of(leaders, schedules)
-  claim moments_together(leaders, span) == moments_together(schedules, span)
+  claim aligned_moments_of(leaders, span) == aligned_moments_of(schedules, span)
 
   covered_adds_nothing(leaders.map(each => each.period), schedules.map(each => each.period), span)
   covered_adds_nothing(schedules.map(each => each.period), leaders.map(each => each.period), span)
@@ -116,12 +116,12 @@ pub proof fn leaders_stand_for_all(
         == schedules.any(each => next.period % each.period == 0)
   }
 
-  claim moments_together(leaders, span) == moments_together(schedules, span)
-  claim moments_together(schedules + [next], span)
+  claim aligned_moments_of(leaders, span) == aligned_moments_of(schedules, span)
+  claim aligned_moments_of(schedules + [next], span)
     == if leaders.any(leader => next.follows(leader)) {
-      moments_together(leaders, span)
+      aligned_moments_of(leaders, span)
     } else {
-      moments_together(leaders + [next], span)
+      aligned_moments_of(leaders + [next], span)
     }
 
   if leaders.any(leader => next.follows(leader)) {
@@ -133,7 +133,7 @@ pub proof fn leaders_stand_for_all(
 
 proof fn at_most_all_ticks(schedules: [Schedule], span: Nanos) {
   decreases schedules.size
-  claim moments_together(schedules, span) <= schedules.sum(each => span / each.period)
+  claim aligned_moments_of(schedules, span) <= schedules.sum(each => span / each.period)
 
   if schedules.last() is some(last) {
     rest = schedules[..schedules.size - 1]
@@ -144,17 +144,16 @@ proof fn at_most_all_ticks(schedules: [Schedule], span: Nanos) {
 
 proof fn adds_at_most_its_ticks(period: Period, others: [Period], span: Nanos) {
   decreases span
-  claim moments_with_a_tick(others + [period], span)
-    <= moments_with_a_tick(others, span) + span / period
+  claim aligned_moments(others + [period], span) <= aligned_moments(others, span) + span / period
 
   if span > 0 { adds_at_most_its_ticks(period, others, span - 1) }
 }
 
 // Whether these are the wakeups up to a moment, and the end of the last one.
 spec fn is_counted(schedules: [Schedule], moment: Int, count: Int, awake_until: Int) -> Bool {
-  count == wakeups_at(schedules, moment).size
+  count == phased_wakeup_times(schedules, moment).size
     and awake_until
-      == if wakeups_at(schedules, moment).last() is some(last) { last + 50_000 } else { 0 }
+      == if phased_wakeup_times(schedules, moment).last() is some(last) { last + 50_000 } else { 0 }
 }
 
 proof fn no_wakeup_between(schedules: [Schedule], ticks: [u32], start: Int, done: Int, until: u32) {
@@ -165,7 +164,8 @@ proof fn no_wakeup_between(schedules: [Schedule], ticks: [u32], start: Int, done
 
   require every at in ticks { at <= done or at > until }
   decreases until
-  claim wakeups_at(schedules, start + until) == wakeups_at(schedules, start + done)
+  claim phased_wakeup_times(schedules, start + until)
+    == phased_wakeup_times(schedules, start + done)
 
   if done < until { no_wakeup_between(schedules, ticks, start, done, until - 1) }
 }
@@ -177,14 +177,14 @@ proof fn started_together(periods: [Period], schedules: [Schedule], span: Nanos)
   }
 
   decreases span
-  claim wakeups_at(schedules, span) == wakeup_moments(periods, span)
+  claim phased_wakeup_times(schedules, span) == aligned_wakeup_times(periods, span)
 
   if span > 0 { started_together(periods, schedules, span - 1) }
 }
 
 proof fn at_most_a_wakeup_each(periods: [Period], span: Nanos) {
   decreases span
-  claim wakeup_moments(periods, span).size <= moments_with_a_tick(periods, span)
+  claim aligned_wakeup_times(periods, span).size <= aligned_moments(periods, span)
 
   if span > 0 { at_most_a_wakeup_each(periods, span - 1) }
 }
@@ -193,8 +193,10 @@ proof fn at_most_a_wakeup_each(periods: [Period], span: Nanos) {
 proof fn a_wakeup_each(periods: [Period], step: Int, span: Nanos) {
   require step > 50_000, every period in periods { period % step == 0 }
   decreases span
-  claim wakeup_moments(periods, span).size == moments_with_a_tick(periods, span)
-  claim if wakeup_moments(periods, span).last() is some(last) { last <= span and last % step == 0 }
+  claim aligned_wakeup_times(periods, span).size == aligned_moments(periods, span)
+  claim if aligned_wakeup_times(periods, span).last() is some(last) {
+    last <= span and last % step == 0
+  }
 
   if span > 0 {
     a_wakeup_each(periods, step, span - 1)
@@ -206,7 +208,7 @@ proof fn same_wakeups(periods: [Period], beats: [Period], span: Nanos) {
   require every beat in beats { periods.has(beat) }
   require every period in periods { any_ticks_at(beats, period) }
   decreases span
-  claim wakeup_moments(periods, span) == wakeup_moments(beats, span)
+  claim aligned_wakeup_times(periods, span) == aligned_wakeup_times(beats, span)
 
   if span > 0 { same_wakeups(periods, beats, span - 1) }
 }

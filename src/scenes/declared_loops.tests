@@ -306,7 +306,7 @@ test "loops explain wakeups and add to the estimates just if their thread bears 
     all_ms.extend(periods)
   }
 
-  together = ticks.wakeups_together(all_ms.map(ms => Period(ms)), 3_600_000)
+  together = ticks.count_aligned_moments(all_ms.map(ms => Period(ms)), 3_600_000)
   with_robot(() => {
     output = report_for_lines(three_threads(wakeups), loops.map(each => each.text()))
     expect rows(output, "Periodic timers") == accepted
