@@ -75,13 +75,14 @@ spec fn shows_work(row: Row) -> Bool {
 
 // Folding goes by the state, the rate and the CPU that the thread's row would have.
 pub proof fn folding_goes_by_the_row(thread: Thread, quiet_below: Rate?) {
-  spec row = ranking_row(:measured(thread))
-  claim folding.is_working(thread) == shows_work(row)
-  claim is_folded(thread, quiet_below)
-    == (quiet_below is some(limit)
-      and (row[4] == "wakes" or row[4] == "quiet")
-      and folding.is_below(row[2], limit)
-      and not shows_work(row))
+  claim folding.is_working(thread) == shows_work(ranking_row(:measured(thread)))
+  claim if ranking_row(:measured(thread)) returns row {
+    is_folded(thread, quiet_below)
+      == (quiet_below is some(limit)
+        and (row[4] == "wakes" or row[4] == "quiet")
+        and folding.is_below(row[2], limit)
+        and not shows_work(row))
+  }
 }
 
 fn entries(sample: Sample, quiet_below: Rate?) -> List<Entry> {

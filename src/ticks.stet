@@ -3,6 +3,7 @@
 // The words in a count's name say what it counts:
 // - `moments` are those at which a timer ticks. Ticks are only joined in the very same nanosecond.
 // - `wakeups` are the processor's. Each joins the ticks of the 50 microseconds from its first.
+//   Beside a timer that's at least that fast, `aligned_wakeups` falls back on moments.
 // - `aligned` timers all start together at 0, so only their periods matter.
 // - `phased` timers have the phases that were measured.
 // - `count_` is exact, and is proved equal to a spec function. `estimate_` may be off.
