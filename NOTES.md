@@ -7,7 +7,7 @@ A timer here is a descriptor or a declared loop.
 2. No `critical` mark is lost. No file of tolerances that I give is ignored, no mark is taken for part of a process's name, and I'm never given a new period while one of my `critical` lines names no timer.
 3. A constantly running thread is never called quiet, or ranked below a quiet one.
 4. No wakeup goes missing: each is put down to a loop of its own thread or a descriptor of its own process, or listed separately as unexplained.
-5. Over the hour, following the proposal never wakes the processor more often than keeping my periods and starting them together, leaving aside ticks that are shared for less than a minute. This covers only the timers that are counted, which are the periodic descriptors and the accepted loops.
+5. Over the hour, taking all the proposed periods and starting the timers together never wakes the processor more often than keeping my periods and starting them together, leaving aside ticks that are shared for less than a minute. This covers only the timers that are counted, which are the periodic descriptors and the accepted loops.
 6. Measuring changes nothing on the robot, wakes none of its threads, and takes no tick from a timer.
 7. CPU time that reaches 5% of a processor and 0.1 seconds is never hidden because its threads were unmeasured. This covers only the time that can be read, which falls short for a process that ends early, and on a kernel without `schedstat`.
 8. A loop that the sample doesn't bear out gets no new period, explains no wakeup, and adds nothing to any estimate.
@@ -37,11 +37,9 @@ A timer here is a descriptor or a declared loop.
 - If one of the timers that have the same period has no tolerance, none of them is changed.
 - A period that stays as it is isn't "proposed". A 16.667 ms timer that is critical, or has no whole millisecond within its tolerance, is shown as unchanged and isn't rounded.
 - A proposed period may be shorter than the present one, if that lets it share ticks, even with a timer that it drifts against. A timer whose period already fits the proposal is left as it is, even if it could be slower.
-- Following the proposal is taking all its periods, and starting all the timers from one moment. Rule 5 doesn't hold for the periods alone.
-- A tolerance is measured from the period that the timer has now. After following a proposal, restate it, or the next proposal may move the period further.
 
 ### Matches and estimates
-- A wakeup handles the 50 microseconds from its first tick, even for timers in different threads. So three ticks are two wakeups if each is within 50 microseconds of the next, but the outer two aren't. The estimates join all such ticks, even those that meet only in passing. The matching adds the time that it took to read the timers to the 50. Neither it nor the choice of periods joins the ticks of drifting timers that part within a minute, or meet at under one in 100 of the slower one's ticks.
+- A wakeup handles the 50 microseconds from its first tick, for the estimates, the proposal and the matching alike. So three ticks are two wakeups if each is within 50 microseconds of the next, but the outer two aren't. The estimates even join ticks that meet only in passing. The matching adds the time that it took to read the timers to the 50. Neither it nor the choice of periods joins the ticks of drifting timers that part within a minute, or meet at under one in 100 of the slower one's ticks.
 - A thread may miss a tenth of its timers' ticks and still be matched. A descriptor that's in step with another of its thread's, at a multiple of its period, explains no wakeup of its own.
 - The hour of the estimates begins with the sample, or when the timers are started together. So a slow timer's one extra tick may show as a saving: a 7 minute timer ticks 8 times from a common start, and 8 or 9 times as it runs now. A timer that's slower than an hour adds nothing, or one wakeup to the estimate for now.
 - The "Not shown" and "Not included" lines add up rates before they're rounded, so each may differ from the sum of the rows that it stands for.

@@ -1,62 +1,57 @@
 # What Wakes the Robot
 
-`wakes` shows what keeps an idle robot's processor from resting. It counts each thread's wakeups, matches them to the process's timer descriptors (timerfd), flags threads that never sleep, and proposes timer periods that would tick together, also for loops that you declare. It runs on Linux, and only reads /proc and your file of tolerances.
+A rescue robot may sit listening in rubble for hours, and software that keeps waking drains its battery. `wakes` shows what keeps an idle robot's processor from resting. It counts each thread's wakeups, matches them to the process's timer descriptors (timerfd), and flags threads that never sleep. If you say how far each timer's period may move, it proposes periods that tick together, so that the processor wakes less often.
 
-## Running it
-Build it with `stet release -o out/wakes`. Run it as the user of the robot's processes, or as root, and name them by id or by name:
+It runs on Linux. It only reads /proc and one file of yours, and leaves any change to you.
 
-    out/wakes listener                                  # samples for 10 seconds
-    out/wakes listener --for 1m --tolerances tolerances.txt
-    out/wakes listener --quiet-below 1                  # folds the quiet threads into one line
+## A first run
+You don't need a robot to try it. Run these commands in a shell, from the top of this project. They build the tool, start the stand-in for a robot that the tests use, and sample it for 10 seconds.
 
-It exits with 0 after a report, 1 if it can't take the sample, and 2 for a mistake in the command line or the tolerances.
+```sh
+stet release -o out/wakes
+cc -pthread -o out/listener test/robot.c
 
-The tolerances say how far each period may move, either way. A timer that has none is never changed. They go in one file, and giving `--tolerances` or `-t` more than once is a mistake.
+cat > out/tolerances.txt <<'END'
+# process  timer  tolerance
+listener   *      10%
+listener   20ms   critical
+listener   250ms  15ms
+END
 
-    # process  timer  tolerance
-    listener   *      10%
-    listener   20ms   critical
-    listener   250ms  15ms
+out/listener vision:spin mic:timers=20 events:timers=37,250 radio:sleep=70 > /dev/null &
+sleep 1
+out/wakes listener --tolerances out/tolerances.txt
+kill $!
+```
 
-A process is a name, an id or `*`. A timer is its present period, a descriptor such as `fd:5`, a loop such as `loop:dsp@50ms` (see below), or `*`. A tolerance is a time (`us`, `ms` or `s`), a percentage or `critical`. If several lines name a timer, the strictest wins.
-
-A name may have spaces in it. But a name of several words is a mistake if it's longer than 15 bytes, or has `critical` anywhere after its first word, since that's how two lines look when they've run together.
-
-If a `critical` line names no timer in the sample, periodic or left out, no periods are proposed. The line may have a slip in it, or be about a process that shares its timers with one that you sampled. The report is still printed, with the numbers of those lines, and the exit code is 2. For a run on fewer processes, take those lines out.
-
-To try it without a robot, save those lines as tolerances.txt and start the tests' stand-in:
-
-    cc -pthread -o out/listener test/robot.c
-    out/listener vision:spin mic:timers=20 events:timers=37,250 radio:sleep=70 &
-    out/wakes listener --tolerances tolerances.txt
-    kill $!
+In this stand-in, the thread `vision` spins, `mic` waits for a 20 ms timer, `events` waits for timers of 37 and 250 ms, and `radio` sleeps for 70 ms at a time. The file of tolerances lets any timer move by 10%, except that the 20 ms one mustn't change, and the 250 ms one may only move by 15 ms. Your report will have other ids, and slightly different rates.
 
 ```text
 Sampled 5 threads of 1 process for 10s.
 
 Threads, most restless first
 PROCESS          THREAD           WAKEUPS/S   CPU  STATE
-listener[14823]  vision[14825]         0.00  100%  NEVER SLEEPS
-listener[14823]  mic[14826]           50.06    0%  wakes
-listener[14823]  events[14827]        31.17    0%  wakes
-listener[14823]  radio[14828]         14.29    0%  wakes
-listener[14823]  listener[14823]       0.00    0%  quiet
+listener[20510]  vision[20512]         0.00  100%  NEVER SLEEPS
+listener[20510]  mic[20513]           49.99    0%  wakes
+listener[20510]  events[20514]        31.00    0%  wakes
+listener[20510]  radio[20515]         14.30    0%  wakes
+listener[20510]  listener[20510]       0.00    0%  quiet
 
 Periodic timers
 PROCESS          TIMER  PERIOD  MATCHING THREAD
-listener[14823]  fd:5     37ms  events[14827]
-listener[14823]  fd:6     20ms  mic[14826]
-listener[14823]  fd:7    250ms  events[14827]
+listener[20510]  fd:5     37ms  events[20514]
+listener[20510]  fd:6     20ms  mic[20513]
+listener[20510]  fd:7    250ms  events[20514]
 
 Wakeups that no timer explains
 PROCESS          THREAD        WAKEUPS/S  COUNT
-listener[14823]  radio[14828]      14.29    143
+listener[20510]  radio[20515]      14.30    143
 
 Proposed periods
 PROCESS          TIMER  PERIOD  TOLERANCE   PROPOSED
-listener[14823]  fd:5     37ms    34-40ms       40ms
-listener[14823]  fd:6     20ms   critical  unchanged
-listener[14823]  fd:7    250ms  235-265ms      260ms
+listener[20510]  fd:5     37ms    34-40ms       40ms
+listener[20510]  fd:6     20ms   critical  unchanged
+listener[20510]  fd:7    250ms  235-265ms      260ms
 
 Estimated processor wakeups from the periodic timers
 TIMERS                              WAKEUPS/S  SAVED/HOUR  SAVED
@@ -64,19 +59,62 @@ as they run now                         81.03
 same periods, started together          77.62      12,259     4%
 proposed periods, started together      50.00     111,697    38%
 
-Not included: 14.29 wakeups a second that no timer explains.
+Not included: 14.30 wakeups a second that no timer explains.
 ```
 
-A thread is `NEVER SLEEPS` if it was running throughout, `BUSY` if it was awake for most of the time or woke and kept running, `quiet` if it slept throughout, and otherwise `wakes`.
+### Reading the report
+- **Threads** ranks each thread by how restless it is. A thread is `NEVER SLEEPS` if it was running throughout, `BUSY` if it was awake for most of the time or woke and kept running, `quiet` if it slept throughout, and otherwise `wakes`.
+- **Periodic timers** lists the timers that kept a steady rate, each with the thread whose wakeups fit it. A `?` marks threads that could be swapped. If a timer had no steady rate, another table says why it was left out.
+- **Wakeups that no timer explains** lists the rest. Here they come from the sleeps of `radio`, which have no descriptor that the tool could read.
+- **Proposed periods** gives the whole milliseconds that your tolerances allow for each timer, and the period to use.
+- **Estimated processor wakeups** compares the timers as they run now, the same periods started together, and the proposal. Ticks that come together wake the processor only once, though each of their threads still has to run.
 
-A thread that starts or ends during the sample can't be measured, and isn't ranked by itself. But if a process used at least 5% of one processor and 0.1 seconds outside its measured threads, that time gets a row whose thread is `(unmeasured)`. It's `BUSY` above 50% and otherwise `wakes`, and ranks above the measured threads of its state. Its wakeups aren't counted, and the report says so.
+### Acting on it
+1. Deal first with any thread that's `NEVER SLEEPS` or `BUSY`. While `vision` spins, its processor can't rest, whatever the timers do.
+2. Give the timers all the proposed periods, which here are 40 and 260 ms.
+3. Start all the timers, critical ones too, from one moment (`TFD_TIMER_ABSTIME`). The saving depends on that, and the new periods alone may even add wakeups.
+4. Look in the code for what causes the unexplained wakeups. If it's a loop with a fixed period, [declare it](#declaring-a-loop), and it gets a proposal too.
+5. Sample again. A tolerance is measured from the period that a timer has now, so restate yours first, or the next proposal may move a period further.
+
+These commands run the stand-in's three timers as proposed. The estimate for now falls from 81.03 wakeups a second to 50.00.
+
+```sh
+out/listener mic:aligned=20 events:aligned=40,260 > /dev/null &
+sleep 1
+out/wakes listener
+kill $!
+```
+
+Read the [limits](#limits) before you change a real robot.
+
+## Running it on a robot
+Run it as the user of the robot's processes, or as root, and name one or more of them by id or by name:
+
+    out/wakes listener                                  # samples for 10 seconds
+    out/wakes listener --for 1m --tolerances tolerances.txt
+    out/wakes listener --quiet-below 1                  # folds the quiet threads into one line
+
+It exits with 0 after a report, 1 if it can't take the sample, and 2 for a mistake in the command line or the tolerances.
+
+A thread that starts or ends during the sample can't be measured, so it's listed apart and isn't ranked by itself. But if a process used at least 5% of one processor and 0.1 seconds outside its measured threads, that time gets a row whose thread is `(unmeasured)`. It's `BUSY` above 50% and otherwise `wakes`, and ranks above the measured threads of its state. Its wakeups aren't counted, and the report says so.
+
+## Stating tolerances
+Linux keeps no tolerance for a timer descriptor, so you state them in a file. Each line has a process, a timer, and how far that timer's period may move, either way. A timer that no line names is never changed. There's only one such file, and giving `--tolerances` or `-t` more than once is a mistake.
+
+A process is a name, an id or `*`. A timer is its present period, a descriptor such as `fd:5`, a loop such as `loop:dsp@50ms` (see below), or `*`. A tolerance is a time (`us`, `ms` or `s`), a percentage or `critical`. If several lines name a timer, the strictest wins.
+
+A timer that has two descriptors, after `dup` or `fork`, looks like two timers. So timers with the same period always get the same proposal, and the strictest of their tolerances holds. That includes the tolerances of descriptors and loops that are left out.
+
+A name may have spaces in it. But a name of several words is a mistake if it's longer than 15 bytes, or has `critical` anywhere after its first word, since that's how two lines look when they've run together.
+
+If a `critical` line names no timer in the sample, periodic or left out, no periods are proposed. The line may have a slip in it, or be about a process that shares its timers with one that you sampled. The report is still printed, with the numbers of those lines, and the exit code is 2. For a run on fewer processes, take those lines out.
 
 ## Folding the quiet threads
 With `--quiet-below RATE`, threads that wake fewer than RATE times a second get no rows in the ranking, and one line after it counts them:
 
     Not shown: 14 quiet threads, with 0.20 wakeups a second in all.
 
-RATE is a number above 0 with at most two decimals, such as `1` or `0.5`. It's compared with the rate as the ranking prints it, so `1.00` isn't below `1`. However seldom it wakes, a thread keeps its row if it's `NEVER SLEEPS` or `BUSY`, or if its CPU is printed as 5% or more. An `(unmeasured)` row stays too. If no rows remain, the ranking's title and header go.
+RATE is a number above 0 with at most two decimals, such as `1`, `0.5` or `.5`. The forms `1.`, `0.500`, `+1` and `1e2` are mistakes. RATE is compared with the rate as the ranking prints it, so `1.00` isn't below `1`. However seldom it wakes, a thread keeps its row if it's `NEVER SLEEPS` or `BUSY`, or if its CPU is printed as 5% or more, as 4.6% is. An `(unmeasured)` row stays too. If no rows remain, the ranking's title and header go.
 
 The rest of the report is as it is without the option. The first line counts every measured thread, and a folded thread can still be matched to a timer, have a loop, or be listed with unexplained wakeups.
 
