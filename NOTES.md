@@ -1,7 +1,7 @@
 # Notes
 
 ## Rules that must always hold
-A timer here is a descriptor or a declared loop.
+A timer here is a descriptor or a declared loop. The limits in README.md say where the program is known to fall short of these.
 
 1. Every period that I'm told to use is a whole number of milliseconds, within the tolerance that I stated for that timer. So a timer that I marked critical, or gave no tolerance, is never changed.
 2. No `critical` mark is lost. No file of tolerances that I give is ignored, no mark is taken for part of a process's name, and I'm never given a new period while one of my `critical` lines names no timer.
@@ -16,8 +16,7 @@ A timer here is a descriptor or a declared loop.
 ## Other rules that a user would notice
 
 ### Processes and threads
-- A name means every process that has it. Linux keeps 15 bytes of a name, so only those are compared.
-- On the command line, a thread's id means its whole process. As the process of a line of the tolerances, it matches nothing.
+- A name means every process that has it. On the command line, a thread's id means its whole process. As the process of a line of the tolerances, it matches nothing.
 - An id or a name that matches no process ends the run, and the others aren't sampled. A process whose threads have all ended is no match, though Linux still lists it.
 - The tool looks at the threads twice, at the start and the end. If a thread was there only once, the report says that its wakeups aren't counted, and never that none are unexplained. One that lived only in between isn't listed, and only its CPU time is seen.
 - Each process has its own `(unmeasured)` row, and among those of one state the one with the most CPU time comes first. They don't count as threads in the report's first line.

@@ -180,15 +180,39 @@ A robot that waits for longer can start its timers together again before they pa
 
 For the timers as they run now, the tool goes through every tick of the hour. If some periods aren't whole milliseconds, it may do so for the other two estimates too. Each takes about half a second for timers that tick 10,000 times a second in all, and longer in proportion. Matching grows with the square of a thread's timers. It's under a second for 1,000, but takes about nine for 5,000 on one thread, if their periods all differ and aren't whole milliseconds.
 
-## What it can't see
-- Linux doesn't record what woke a thread, so a match is an inference from rates. A `?` marks threads that could be swapped. A timer that explains only part of a thread's wakeups is a guess even without one. A longer sample tells rates apart better.
-- Sleep loops, poll timeouts, POSIX timers and descriptors that are set again for each tick have no interval to read. Unless you declare them as loops, their wakeups are listed as unexplained, and the estimates leave them out. A loop that's declared for a periodic descriptor's ticks is counted twice in the estimate for now.
-- The tool looks at the timers six times: at both ends of the sample, and once in each quarter. It leaves out a timer that any look shows to have been set again, but one that has moved by whole periods at every look passes for periodic. The four moments are chosen to fall late in the timers' periods, where a watchdog never gets. That catches one that's put off at least twice in its interval, if the sample is four intervals or longer, and has at most four timers. Otherwise it's a matter of chance. Among hundreds of timers, about one in 16 is missed if it's put off twice in its interval, and one in 600 if five times. A sample of another length gives another chance.
-- Linux gives a process's CPU time to within 20 ms, so an `(unmeasured)` row is no finer. It also loses what the measured threads use in the moment between their readings and the process's. Linux forgets a process that has ended and been collected, so for one of those the row has only the time that it had used at the last look that found it.
-- A timer that has two descriptors, after `dup` or `fork`, looks like two timers. So timers with the same period always get the same proposal, and the strictest of their tolerances holds. That includes the tolerances of descriptors that are left out. It only covers the processes that you sample, and whose descriptors you may read.
-- A timer's phase is read to within a few microseconds, so two ticks that are very nearly 50 microseconds apart may count as one wakeup or as two. Beside a timer of 50 microseconds or less, the estimates may be far off.
-- The estimate covers only the periodic timers, with the loops that passed, and counts ticks within 50 microseconds as one wakeup. To get that saving, start all the timers, critical ones too, from one moment (`TFD_TIMER_ABSTIME`).
+## Limits
+These are the known bugs and gaps.
+
+### A timer can move when it shouldn't
+- **A critical timer in a process whose descriptors you may not read can get a new period through a child's descriptor, if its line also names a loop.** Say that you sample both `motor` and its child, which inherits its timer. The line `motor * critical` stops the proposal, since it names no timer that the tool can see. Once you declare a loop in `motor`, the line names that loop, and the child's descriptor can move, with exit code 0.
+- Timers with the same period only share their tolerances among the processes that you sample, and whose descriptors you may read.
+- Linux keeps 15 bytes of a name, so only those are compared, and names that share them share their tolerances. A line for `listener_audio_left` also moves the timers of `listener_audio_right`, with no warning.
+- A slip in a strict line leaves its timer to any looser line. There's a warning, but the exit code is 0, since only a `critical` line stops the proposal.
+
+### A saving can be wrong
+- The estimates cover only the periodic timers, with the loops that passed. Other wakeups are listed as unexplained, and their sum is given below the estimates.
 - A proposal can add wakeups beside ticks that aren't counted, such as those of a timer that was left out, or of an undeclared loop that's in step. If a 20 ms timer ticks together with an undeclared 20 ms loop, making it 22 ms is said to save 9%, but turns 50 wakeups a second into 91. Declare such loops before you follow a proposal.
+- A saving can end after the first hour, and the report doesn't say so. Beside a critical 30 Hz timer, 105 ms becomes 100 ms, to save 23%. After 83 minutes they [drift apart](#timers-that-drift), and then wake the processor a little more often than the old periods did.
+- A false loop can pass on the strength of a true one in the same thread, since a thread's loops are checked together.
+- A loop that's declared for a periodic descriptor's ticks is counted twice in the estimate for now. That can happen by accident, since a loop that's declared by name lands in every thread with that name, and threads have their process's name unless the program names them.
+- The tool looks at the timers six times: at both ends of the sample, and once in each quarter. It leaves out a timer that any look shows to have been set again, but one that has moved by whole periods at every look passes for periodic. The four moments are chosen to fall late in the timers' periods, where a watchdog never gets. That catches one that's put off at least twice in its interval, if the sample is four intervals or longer, and has at most four timers. Otherwise it's a matter of chance. Among hundreds of timers, about one in 16 is missed if it's put off twice in its interval, and one in 600 if five times. A sample of another length gives another chance.
+- A timer's phase is read to within a few microseconds, so two ticks that are very nearly 50 microseconds apart may count as one wakeup or as two. Beside a timer of 50 microseconds or less, the estimates may be far off.
+- On a noisy machine, a steady timer as fast as 0.1 or 0.2 ms is sometimes left out, and said to have been set again.
+
+### Wakeups can be put down to the wrong cause
+- Linux doesn't record what woke a thread, so a match is an inference from rates. A timer that explains only part of a thread's wakeups is a guess, even with no `?`. A longer sample tells rates apart better.
+- When several threads each have timers that were started together, the timers can go to the wrong threads, with no `?`. Wakeups that they caused are then listed as unexplained, and said not to be included in the estimates, though they are.
+- A sleep loop can take another thread's timers, with no `?`. Its own wakeups then go unlisted, or are listed under the other thread.
+- An inherited descriptor can hide a child's sleep loop of the same period, since the one timer is taken to explain the wakeups of both processes.
+
+### Threads can be missed or measured wrongly
+- A thread that starts and ends within the sample is only seen by its CPU time. If that's too little for an `(unmeasured)` row, the report can say "No wakeups are unexplained" and miss nearly all of them.
+- A process that ends early can hide its CPU time. Linux forgets a process that has ended and been collected, so its `(unmeasured)` row has only the time that it had used at the last look that found it, and may be missing.
+- Linux gives a process's CPU time to within 20 ms, so an `(unmeasured)` row is no finer. It also loses what the measured threads use in the moment between their readings and the process's.
+- If a worker thread calls `exec` during the sample, the main thread's row can show the wakeups of the worker's whole life and a negative CPU share, below a false `(unmeasured)` row.
+
+### Sampling can disturb the robot
+- Sampling holds up a thread that waits on a large epoll set. With 19,000 descriptors in the set, some waits spun for up to 15 ms, and a 2 ms timer lost ticks. With 5,000, the longest took about 3 ms.
 
 ## What's proved and what's tested
 The proofs begin once the command line, the tolerances and /proc have been read, and end at the cells of the report's tables. These steps are only tested, so every rule below depends on them:
