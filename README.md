@@ -167,8 +167,15 @@ That can't be right for every timer:
 - A timer that misses up to about a quarter of its ticks is counted at its full rate. So is one that no look found unread, and one whose reader paused during the sample but is back at its end.
 - The watch sees few ticks of a timer that's slower than about half a second, and has few readings for each of many hundreds of timers. Such a timer may pass though it's read too seldom.
 
+## How wakeups are counted
+A descriptor or a loop explains at most one of its thread's wakeups for each of its whole periods in the sample, and one more. So one stray wakeup for each timer can go unlisted.
+
+The estimates count the processor's wakeups in the first hour, where one wakeup handles all the ticks of the next 50 microseconds. They assume that each periodic timer ticks at every period, so they're too high for one that misses ticks and isn't left out.
+
+The estimate for now begins with the descriptors' ticks, at the phases that were read. That count is replaced by their count for starting together if that's higher, as it can be for timers that drift, or is within both 1% and one wakeup for each descriptor. The loops' wakeups are then added, and the sum is never put below the count for starting all the timers together.
+
 ## Timers that drift
-Ticks within 50 microseconds of each other count as one wakeup, so a 100 ms timer adds nothing to one at 30 Hz (33.333333 ms). But such periods don't divide exactly, and the timers do drift apart in the end. From then on, each wakes the processor by itself. The estimates allow for that, but only cover the first hour.
+Since close ticks are one wakeup, a 100 ms timer adds nothing to one at 30 Hz (33.333333 ms). But such periods don't divide exactly, and the timers do drift apart in the end. From then on, each wakes the processor by itself. The estimates allow for that, but only cover the first hour.
 
 | Timers, started together | They part after |
 |-|-|
@@ -215,36 +222,52 @@ These are the known bugs and gaps.
 - Sampling holds up a thread that waits on a large epoll set. With 19,000 descriptors in the set, some waits spun for up to 15 ms, and a 2 ms timer lost ticks. With 5,000, the longest took about 3 ms.
 
 ## What's proved and what's tested
-The proofs begin once the command line, the tolerances and /proc have been read, and end at the cells of the report's tables. These steps are only tested, so every rule below depends on them:
-- Reading the command line, the tolerances and /proc, and laying out the report.
-- Gathering each process's threads, CPU times, timers and loops, including those that are left out.
-- Telling which timers are steady and read in time, what their phases are, and whether they're in step or drift.
+Stet's compiler proves some rules for every input. The proofs begin once the command line, the tolerances and /proc have been read, and end at the cells of the report's tables. So every proved rule depends on these steps, which are only tested:
+- The tool reads the command line, the tolerances and /proc, and lays out the report.
+- It gathers each process's threads, CPU times, timers and loops, including those that are left out.
+- It tells which timers are steady and read in time, what their phases are, and whether they tick in step or drift.
 
-Proved, for all inputs:
-- **Tolerances.** Each new period is a whole number of milliseconds, within the tolerance of every line that names its timer or loop. One that a line calls critical, or that no line names, isn't changed. A line names just what its process and timer words describe, with a long name cut as Linux cuts it. Timers with the same period get the same answer, which also keeps to the tolerances of any left-out timer with that period.
-- **Critical lines.** While a `critical` line names no timer in the sample, periodic or left out, no period is changed and the third estimate equals the second. Just then, the report has a line about it, and the exit code is 2.
-- **Timers.** A descriptor that's listed as periodic had that period at every look, and its next tick was at most a period away. Each look that could read its phase found it in step. It isn't one that stayed expired at the last look and at every reading after it. That doesn't show that it ticked at every period. When to look, and so which watchdogs are caught, is only tested, and so is the rest of the rule for timers that aren't read.
-- **Running threads.** Each thread that's seen at either end of the sample is measured, or listed as unmeasured. A measured thread doesn't get the state `quiet` if it was running at either end, used CPU time or went to sleep. It's `NEVER SLEEPS` just if it was running at both ends, with no sleep between. It's only tested that a thread that lasts is measured, and whether one is `BUSY` or `wakes`.
-- **Unmeasured time.** An `(unmeasured)` row has the process's CPU time less that of its measured threads, and that's at least 5% of a processor and 0.1 seconds. That much time always gets the row, if a look saw an unmeasured thread or each measured thread's exact time was read. This covers only the time that was read, so a process that ends during the sample may get no row. That a process whose threads all last gets no row is only tested.
-- **Wakeups.** A descriptor is matched to one thread at most, of its own process. It explains at most one wakeup for each of its whole periods in the sample, and one more. Whatever a thread's loops and descriptors don't explain is listed as unexplained. The count is exact if none of the thread's descriptors are in step, or if all are and none drift, and then shared ticks count once. Which thread gets a descriptor, if any does, isn't proved and can be wrong, so wakeups may be listed as unexplained that a timer did cause.
-- **Loops.** A thread has one loop for each period that a line declares in it. They become periodic timers just if they pass the check. Otherwise they get no new period, explain no wakeup and count in no estimate. Each explains its own thread's wakeups, up to one for each whole period and one more, and descriptors are matched to exactly the rest.
-- **Estimates.** They count the wakeups in the first hour, where a wakeup handles the ticks of the next 50 microseconds. They assume that each periodic timer ticks at every period, so they're too high for one that misses ticks and isn't left out.
-  - The two counts for starting together are exact.
-  - The count for now is exact for the descriptors, given their phases. It's replaced by their count for starting together if that's higher, or is within both 1% and one wakeup for each descriptor.
-  - Loops then add the wakeups that they explain, at most at their stated rates. The sum is never put below the count for starting all the timers together.
-  - Beside a timer of 50 microseconds or less, the counts for starting together are of every moment with a tick, and the one for now has only loose bounds.
-- **Folding.** With `--quiet-below`, a thread is folded just if its row would say `wakes` or `quiet`, and show a rate below RATE and less than 5% CPU. So a thread keeps its row if it's `NEVER SLEEPS` or `BUSY`, or if that row shows 5% or more. Each measured thread either has its row or is counted in the "Not shown" line, never both, and that line is there just if one is folded. For a given sample, the option changes nothing before the ranking or after that line, nor the exit code.
-- **The report.** The ranking has a row for every measured thread that isn't folded, and for the unmeasured time that was found. Threads that never sleep come first, and quiet ones last. Each proposed period is beside its own timer, and each matched timer beside its thread. Every thread with unexplained wakeups is listed with their count. The proposal's SAVED/HOUR is the count for now less its own. There's a warning if a line names no periodic timer. Below any estimates, there's a line about loops just if one was accepted, and one about what's not included just if wakeups are unexplained. All else that's printed is only tested, including every rate, percentage and line number, the TOLERANCE column, the second estimate's saving, the table of what was left out, and the exact order of the rows.
+### Proved
+- **A new period keeps to your tolerances.** It's a whole number of milliseconds, within the tolerance of every line that names its timer or loop. A timer that a line calls critical, or that no line names, isn't changed. A line names just what its words describe, with a long name cut as Linux cuts it. Timers with the same period get the same answer, which also keeps to the tolerances of any left-out timer with that period. This covers only the timers that the tool could see.
+- **A critical line that names no timer stops the proposal.** No period is then changed, and the third estimate equals the second. The report says so and the exit code is 2, and no other report has that line or that code.
+- **A running thread isn't called quiet.** That holds for each measured thread that was running at either end of the sample, used CPU time or went to sleep. One is `NEVER SLEEPS` exactly when it was running at both ends, with no sleep between. Each thread that's seen at either end is measured, or listed as unmeasured. It's only tested that a thread that lasts is measured, and whether one is `BUSY` or `wakes`.
+- **An `(unmeasured)` row has the CPU time that the measured threads don't account for.** That's at least 5% of a processor and 0.1 seconds. That much time always gets the row, if the tool saw an unmeasured thread or could read each measured thread's exact time. This covers only the time that was read, so a process that ends early may get no row. It's only tested that a process whose threads all last gets no row.
+- **A descriptor that's listed as periodic looked steady each time.** At every look it had that period, its next tick was at most a period away, and it was on schedule if that could be read. It didn't stay expired from the last look through every reading after it. That doesn't show that it ticked at every period. Which watchdogs are caught is only tested, and so is the rest of the rule for timers that aren't read.
+- **The wakeups that a measured thread's loops and descriptors don't explain are listed.** A descriptor goes to one thread at most, in its own process, and explains no more than [its ticks allow](#how-wakeups-are-counted). The count is exact if none of the thread's descriptors tick in step, or if all do and none drift. Which thread gets a descriptor, if any does, isn't proved and can be wrong.
+- **A declared loop counts exactly when it passes [the check](#declaring-a-loop).** A thread has one loop for each period that you declare in it. A loop that fails gets no new period, explains no wakeup and is in no estimate. One that passes explains its own thread's wakeups as far as its ticks allow, and descriptors are matched to the rest.
+- **The estimates are counted [as described above](#how-wakeups-are-counted),** from the periods and phases that were read. The exception is beside a timer of 50 microseconds or less. There the two counts for starting together take every moment with a tick for a wakeup, and the count for now has only loose bounds.
+- **`--quiet-below` folds just the threads that it should.** Those are the ones whose rows would say `wakes` or `quiet`, with a rate below RATE and less than 5% CPU. Each measured thread either has its row or is counted in the "Not shown" line, which is there exactly when one is folded. For a given sample, the option changes nothing else in the report, nor the exit code.
+- **The report shows what was found.** The ranking has every measured thread that isn't folded, and the unmeasured time that was found. Threads that never sleep come first, and quiet ones last. Each proposed period is beside its own timer, each matched timer is beside its thread, and each thread with unexplained wakeups is listed with their count. The proposal's SAVED/HOUR is the count for now less its own. A line that names no periodic timer gets a warning. Below any estimates, the line about loops is there exactly when one passed, and "Not included" exactly when wakeups are unexplained.
 
-Checked on every run:
-- New periods are only proposed if their count is lower than that of the present ones, started together. Otherwise all stay as they are. As those counts are exact, following a proposal adds no wakeups to that hour among the timers that are counted, if every timer is slower than 50 microseconds. The count for now is never put below the one for starting together, so the saving is never negative. That starting together never adds wakeups in the long run is a known theorem for timers that don't drift, which is only tested here. For those that do, see NOTES.md.
+### Checked on every run
+- New periods are only proposed if they'd wake the processor less often than the present ones, with both started together. Otherwise all stay as they are. So following a proposal adds no wakeups to that hour among the timers that are counted, if every timer is slower than 50 microseconds.
+- The saving is never shown as negative, since the count for now is never put below the one for starting together.
 - The program can't write files, run programs or use the network. package.stet sets that limit.
 
-Only tested:
-- Reading /proc and the tolerances, and laying out the report, on a simulated machine and on real processes of about 1,000 threads and as many timers. For generated robots and tolerances, the printed periods and unexplained wakeups are checked against a separate model, and so are the loops that pass and what they add to the estimate for now.
-- That real sleep loops, poll timeouts, POSIX timers and descriptors that are set for each tick pass the check or fail it as they should.
-- That a timer is counted if its thread works before it reads, and is left out if it's read too seldom or no longer, on generated timers and on real ones. That watching them adds less than 2 seconds.
-- That a second file of tolerances is refused, and that lines that run together lose no `critical` mark to a process's name, on generated command lines and files.
-- That the count for now is right for real timers: with known phases, including ticks that are 45 microseconds apart, and for a process that follows a proposal.
-- That sampling a real process wakes none of its threads, and takes no tick from its timer.
-- That the proposal is a good one. For three timers with a few milliseconds of tolerance it's compared with the best of all choices, and so is one timer beside another at 10 to 60 Hz, to within 1%. With many timers the search is a heuristic, and may miss some savings.
+### Only tested
+- All else that's printed is only tested. That includes every rate, percentage and line number, the TOLERANCE column, the second estimate's saving, the table of what was left out, and the exact order of the rows.
+- The whole tool runs on a simulated machine, and on real processes of about 1,000 threads and as many timers. For generated robots and tolerances, a separate model checks the printed periods, the unexplained wakeups, the loops that pass and what they add to the estimate for now.
+- Real sleep loops, poll timeouts, POSIX timers and descriptors that are set for each tick pass the check for loops, or fail it, as they should.
+- A timer is counted if its thread works before it reads, and is left out if it's read too seldom or no longer. That's tried on generated timers and on real ones. Watching them adds less than 2 seconds.
+- A second file of tolerances is refused, and lines that run together lose no `critical` mark to a process's name. That's tried on generated command lines and files.
+- The count for now is right for real timers with known phases, including ticks that are 45 microseconds apart, and for a process that follows a proposal.
+- Starting timers together never adds wakeups in the long run, if they don't drift. That's a known theorem, but isn't proved here.
+- Sampling a small real process wakes none of its threads, and takes no tick from its timer.
+- The proposal is a good one. For three timers with a few milliseconds of tolerance it's compared with the best of all choices, and so is one timer beside another at 10 to 60 Hz, to within 1%. With many timers the search is a heuristic, and may miss some savings.
+
+The tests only simulate descriptors that may not be read, and a kernel without `schedstat`. Another user's processes and a machine that suspends haven't been tried.
+
+## Working on it
+`stet test` runs the tests, and with `--scripts` it also samples real processes. `stet prove` proves the claims. .ci/run has all that a change has to pass.
+
+| Job | Files in src/ |
+|-|-|
+| Read the command line and the tolerances | main, tolerance_file, tolerances |
+| Read /proc, and find the processes | proc_files, proc_text, targets, problems |
+| Take a sample | looks, watch, sampler, samples |
+| Work out what each thread, descriptor and loop did | threads, timers, loops |
+| Put wakeups down to timers | causes, matching |
+| Count ticks, and propose periods | ticks, drift, beats, plan |
+| Print the report | report, folding, figures |
+
+A module's own tests are beside it. Those in src/main.tests and src/scenes/ run the whole tool on a simulated machine, and the scripts in test/ run it on the stand-in, test/robot.c.
