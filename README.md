@@ -103,9 +103,9 @@ Linux keeps no tolerance for a timer descriptor, so you state them in a file. Ea
 
 A process is a name, an id or `*`. A timer is its present period, a descriptor such as `fd:5`, a loop such as `loop:dsp@50ms` (see below), or `*`. A tolerance is a time (`us`, `ms` or `s`), a percentage or `critical`. If several lines name a timer, the strictest wins.
 
-A timer that has two descriptors, after `dup` or `fork`, looks like two timers. So timers with the same period always get the same proposal, and the strictest of their tolerances holds. That includes the tolerances of descriptors and loops that are left out.
-
 A name may have spaces in it. But a name of several words is a mistake if it's longer than 15 bytes, or has `critical` anywhere after its first word, since that's how two lines look when they've run together.
+
+A timer that has two descriptors, after `dup` or `fork`, looks like two timers. So timers with the same period always get the same proposal, and the strictest of their tolerances holds. That includes the tolerances of descriptors and loops that are left out.
 
 If a `critical` line names no timer in the sample, periodic or left out, no periods are proposed. The line may have a slip in it, or be about a process that shares its timers with one that you sampled. The report is still printed, with the numbers of those lines, and the exit code is 2. For a run on fewer processes, take those lines out.
 

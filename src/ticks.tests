@@ -111,7 +111,7 @@ test "wakeups are the moments at which any timer ticks, whatever its phase" (tim
   moments = moments_in_cycle(timers)
   expect estimate == 100 * moments
 
-  // Rule 5 relies on this, and here no estimate is involved.
+  // Rule 5 in NOTES.md relies on this, and here no estimate is involved.
   expect moments_in_cycle(timers.map(((index, _)) => (index, u8(0)))) <= moments
 }
 
